@@ -1,0 +1,17 @@
+# Notes
+
+## Open questions
+The brief is silent on these, so they were decided as follows.
+- Should limits change from step to step, or apply to states too? Here each input has one fixed
+  range. A state is kept in range by a cost.
+- Must the numbers of states and inputs be chosen at run time? Here they're part of the system's
+  type, so mixing them up doesn't compile. The number of steps is chosen at run time.
+
+## Rules that must always hold
+1. My plan has exactly one more state than it has inputs, and a correction rule for each input.
+2. If I replay the inputs from the starting state, I get exactly the plan's states and its cost.
+3. No input that I'm given is outside its limits, even after a correction, a shift or a replan.
+4. A revised plan is only accepted if its simulated cost is lower, so I never get back a plan that
+   is worse than the one I started from.
+5. I'm never given a NaN or an infinity as an input, a state, a cost or a gain.
+6. My step and cost functions are never called with an input outside its limits.

@@ -1,0 +1,19 @@
+// Why a call was refused.
+
+// A time is the number that the system's functions were given for that step.
+pub type Error =
+  | bad_limits(Int)        // No finite number is within the limits of the input at this position.
+  | input_not_finite(Int)  // The input for this time is NaN, or is infinite and has no limit.
+  | state_not_finite(Int)  // The state at this time holds a NaN or an infinity.
+  | cost_not_finite(Int)   // The total cost became NaN or infinite at this time.
+
+Error is Shown {
+  fn text(self) -> Text {
+    match self {
+      :bad_limits(input) => "no finite number is within the limits of input {input}"
+      :input_not_finite(time) => "the input at time {time} isn't finite"
+      :state_not_finite(time) => "the state at time {time} isn't finite"
+      :cost_not_finite(time) => "the cost at time {time} isn't finite"
+    }
+  }
+}

@@ -1,0 +1,63 @@
+// The little linear algebra that the solver needs, on arrays whose sizes are known at build time.
+
+pub type Matrix<rows, columns> = [[F64; columns]; rows]
+
+pub fn all_finite(numbers: [F64]) -> Bool { numbers.all(x => x.is_finite()) }
+
+pub fn dot<n>(a: [F64; n], b: [F64; n]) -> F64 {
+  var total = 0.0
+  for i in 0..n { total += a[i] * b[i] }
+  total
+}
+
+// sum += factor v
+pub fn add_scaled<n>(edit sum: [F64; n], factor: F64, v: [F64; n]) {
+  for i in 0..n { sum[i] += factor * v[i] }
+}
+
+// Returns base + aᵀv. Products are taken with a transpose so that the inner loop runs along a row.
+pub fn plus_transposed_vector<k, n>(base: [F64; n], a: Matrix<k, n>, v: [F64; k]) -> [F64; n] {
+  var sum = base
+  for i in 0..k { add_scaled(edit sum, v[i], a[i]) }
+  sum
+}
+
+// The factors L D Lᵀ of a symmetric, positive definite matrix. D is on the diagonal, and L is
+// below.
+pub type Factors<n> { entries: Matrix<n, n> }
+
+// A pivot that has shrunk to this fraction of its entry is mostly rounding error.
+const least_pivot = 1e-12
+
+// Returns none unless the matrix is positive definite.
+pub fn factorize<n>(matrix: Matrix<n, n>) -> Factors<n>? {
+  var entries = matrix
+  for j in 0..n {
+    for i in j..n {
+      for k in 0..j {
+        entries[i][j] -= entries[i][k] * entries[j][k] * entries[k][k]
+      }
+    }
+
+    pivot = entries[j][j]
+    if not (pivot.is_finite() and pivot > least_pivot * matrix[j][j].abs()) { return none }
+    for i in j + 1..n { entries[i][j] /= pivot }
+  }
+
+  Factors { entries }
+}
+
+// Returns the x for which matrix x = b.
+pub fn Factors.solve<n>(self, b: [F64; n]) -> [F64; n] {
+  var x = b
+  for i in 0..n {
+    for k in 0..i { x[i] -= @entries[i][k] * x[k] }
+  }
+
+  for i in reverse 0..n {
+    x[i] /= @entries[i][i]
+    for k in i + 1..n { x[i] -= @entries[k][i] * x[k] }
+  }
+
+  x
+}

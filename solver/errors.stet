@@ -6,6 +6,7 @@ pub type Error =
   | input_not_finite(Int)  // The input for this time is NaN, or is infinite and has no limit.
   | state_not_finite(Int)  // The state at this time holds a NaN or an infinity.
   | cost_not_finite(Int)   // The total cost became NaN or infinite at this time.
+  | bad_scale(Int)         // The system's state_scale wasn't finite and above 0 at this time.
 
 Error is Shown {
   fn text(self) -> Text {
@@ -14,6 +15,7 @@ Error is Shown {
       :input_not_finite(time) => "the input at time {time} isn't finite"
       :state_not_finite(time) => "the state at time {time} isn't finite"
       :cost_not_finite(time) => "the cost at time {time} isn't finite"
+      :bad_scale(time) => "the state's scale at time {time} isn't finite and above 0"
     }
   }
 }

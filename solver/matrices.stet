@@ -22,6 +22,36 @@ pub fn plus_transposed_vector<k, n>(base: [F64; n], a: Matrix<k, n>, v: [F64; k]
   sum
 }
 
+// Returns base + aᵀb.
+pub fn plus_transposed<k, rows, columns>(
+  base: Matrix<rows, columns>,
+  a: Matrix<k, rows>,
+  b: Matrix<k, columns>,
+) -> Matrix<rows, columns> {
+  var sum = base
+  for row in 0..rows {
+    for i in 0..k { add_scaled(edit sum[row], a[i][row], b[i]) }
+  }
+
+  sum
+}
+
+pub fn joined<n, m>(first: [F64; n], second: [F64; m]) -> [F64; n + m] {
+  var both = [0.0; n + m]
+  for i in 0..n { both[i] = first[i] }
+  for i in 0..m { both[n + i] = second[i] }
+  both
+}
+
+// Returns `size` numbers, starting at `from`.
+pub fn part<size>(numbers: [F64], from: Size) -> [F64; size] {
+  require from + size <= numbers.size
+
+  var taken = [0.0; size]
+  for i in 0..size { taken[i] = numbers[from + i] }
+  taken
+}
+
 // The factors L D Lᵀ of a symmetric, positive definite matrix. D is on the diagonal, and L is
 // below.
 pub type Factors<n> { entries: Matrix<n, n> }

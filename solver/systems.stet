@@ -11,4 +11,13 @@ pub trait System<n, m> {
 
   // Returns the cost of ending in this state.
   final_cost(self, time: Int, state: [F64; n]) -> F64 uses nothing
+
+  // Returns the size of a typical change in each part of the state, which has to be above 0.
+  // Derivatives are estimated over a ten-thousandth of it. Replace this if a state is tiny, or is
+  // far from 0 compared with its changes, as a map coordinate is.
+  state_scale(self, state: [F64; n]) -> [F64; n] uses nothing {
+    var scale = state
+    for i in 0..n { scale[i] = max(state[i].abs(), 1.0) }
+    scale
+  }
 }

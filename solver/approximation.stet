@@ -1,0 +1,78 @@
+// Describes a system near one trajectory, with linear steps and quadratic costs.
+
+import ./differences { Quadratic, Region, jacobian, quadratic }
+import ./errors { Error }
+import ./matrices { Matrix, joined, part }
+import ./simulation { Trajectory }
+import ./systems { System }
+
+// One step. Its coordinates are the n of the state, and then the m of the input.
+pub data Stage<n, m> { motion: Matrix<n, n + m>, cost: Quadratic<n + m> }
+
+pub data Approximation<n, m> {
+  stages: List<Stage<n, m>>,
+  final_cost: Quadratic<n>,
+
+  // Typical changes in each input and in one step's cost. They keep the search's own constants
+  // independent of the user's units.
+  input_scale: [F64; m],
+  cost_scale: F64,
+}
+
+pub fn approximate<S: System<n, m>, n, m>(system: S, path: Trajectory<n, m>) -> Approximation<n, m>
+    fails Error {
+  input_scale = input_scale_of(path)
+  var stages = List<Stage<n, m>>(), cost_scale = 0.0
+  for k, input in path.inputs {
+    time = path.start_time + k
+    states = state_region(system.state_scale(path.states[k]), time)
+    region = Region {
+      low: joined(states.low, path.limits.low),
+      high: joined(states.high, path.limits.high),
+      scale: joined(states.scale, input_scale),
+    }
+
+    point = joined(path.states[k], input)
+    motion = jacobian(point, region, at => system.step(time, part<n>(at, 0), part<m>(at, n)))
+    cost = quadratic(point, region, at => system.cost(time, part<n>(at, 0), part<m>(at, n)))
+    cost_scale = max(cost_scale, typical_change(cost, region))
+    stages.push(Stage { motion, cost })
+  }
+
+  end_time = path.start_time + path.inputs.size
+  end = path.states[path.inputs.size]
+  region = state_region(system.state_scale(end), end_time)
+  final_cost = quadratic(end, region, state => system.final_cost(end_time, state))
+  cost_scale = max(cost_scale, typical_change(final_cost, region))
+
+  // A cost that's flat here has no scale, so any will do.
+  if cost_scale == 0.0 { cost_scale = 1.0 }
+  Approximation { stages, final_cost, input_scale, cost_scale }
+}
+
+fn state_region<n>(scale: [F64; n], time: Int) -> Region<n> fails Error {
+  if not scale.all(size => size.is_finite() and size > 0.0) { fail :bad_scale(time) }
+  Region { low: [-F64.infinity(); n], high: [F64.infinity(); n], scale }
+}
+
+// Goes by the largest value in use, since wide limits may only stand for having none. Narrow
+// limits do show that an input is small.
+fn input_scale_of<n, m>(path: Trajectory<n, m>) -> [F64; m] {
+  var scale = [1.0; m]
+  for i in 0..m {
+    for input in path.inputs { scale[i] = max(scale[i], input[i].abs()) }
+    range = path.limits.high[i] - path.limits.low[i]
+    if range > 0.0 { scale[i] = min(scale[i], range) }
+  }
+
+  scale
+}
+
+fn typical_change<k>(cost: Quadratic<k>, region: Region<k>) -> F64 {
+  var change = 0.0
+  for i, size in region.scale {
+    change += (cost.slope[i].abs() + cost.curvature[i][i].abs() * size) * size
+  }
+
+  change
+}

@@ -1,0 +1,113 @@
+// Works backward through an approximation, to find the change in each input that would be best if
+// the approximation were exact.
+
+import ./approximation { Approximation, Stage }
+import ./box_minimum { minimize }
+import ./differences { Quadratic }
+import ./matrices { Matrix, all_finite, dot, part, plus_transposed, plus_transposed_vector }
+import ./simulation { Trajectory }
+
+// At step k, it adds nudges[k] + gains[k] × (how far the state has moved) to the input.
+pub data Proposal<n, m> {
+  nudges: List<[F64; m]>,
+  gains: List<Matrix<m, n>>,
+  saving: F64,  // How much the approximation expects the cost to fall.
+}
+
+// Damping charges for changing the inputs, which makes the nudges smaller and safer. Returns none
+// if it takes more damping for the cost to have a minimum, or if the numbers overflow.
+pub fn propose<n, m>(
+  path: Trajectory<n, m>,
+  model: Approximation<n, m>,
+  damping: F64,
+) -> Proposal<n, m>? {
+  require model.stages.size == path.inputs.size
+
+  steps = path.inputs.size
+  var nudges = List.filled(steps, [0.0; m]), gains = List.filled(steps, [[0.0; n]; m])
+  var saving = 0.0, cost_to_go = model.final_cost
+  for k in reverse 0..steps {
+    var choice = split<n, m>(cost_from(model.stages[k], cost_to_go))
+    var low = path.limits.low, high = path.limits.high
+    for i, size in model.input_scale {
+      choice.input.curvature[i][i] += damping * model.cost_scale / size / size
+      low[i] -= path.inputs[k][i]
+      high[i] -= path.inputs[k][i]
+    }
+
+    best = try minimize(choice.input.curvature, choice.input.slope, low, high)
+    nudges[k] = best.point
+    for j in 0..n {
+      for i, response in best.response(column(choice.coupling, j)) { gains[k][i][j] = response }
+    }
+
+    if not (all_finite(nudges[k]) and gains[k].all(row => all_finite(row))) { return none }
+    saving -= value_at(choice.input, nudges[k])
+    cost_to_go = cost_after_choosing(choice, nudges[k], gains[k])
+  }
+
+  if not saving.is_finite() { return none }
+  Proposal { nudges, gains, saving }
+}
+
+// Returns the cost of this step and all the later ones, by this step's state and input.
+fn cost_from<n, m>(stage: Stage<n, m>, cost_to_go: Quadratic<n>) -> Quadratic<n + m> {
+  carried = plus_transposed([[0.0; n + m]; n], cost_to_go.curvature, stage.motion)
+  Quadratic {
+    slope: plus_transposed_vector(stage.cost.slope, stage.motion, cost_to_go.slope),
+    curvature: plus_transposed(stage.cost.curvature, stage.motion, carried),
+  }
+}
+
+// A quadratic in a state and an input, as the terms in each alone and the terms in both.
+data Choice<n, m> { state: Quadratic<n>, input: Quadratic<m>, coupling: Matrix<m, n> }
+
+fn split<n, m>(cost: Quadratic<n + m>) -> Choice<n, m> {
+  var by_state = [[0.0; n]; n], by_input = [[0.0; m]; m], coupling = [[0.0; n]; m]
+  for i in 0..n { by_state[i] = part<n>(cost.curvature[i], 0) }
+  for i in 0..m {
+    coupling[i] = part<n>(cost.curvature[n + i], 0)
+    by_input[i] = part<m>(cost.curvature[n + i], n)
+  }
+
+  Choice {
+    state: Quadratic { slope: part<n>(cost.slope, 0), curvature: by_state },
+    input: Quadratic { slope: part<m>(cost.slope, n), curvature: by_input },
+    coupling,
+  }
+}
+
+// Returns the cost by the state alone, once the input follows the nudge and the gain. The general
+// formula has more terms, which cancel because each input is either at its best or held.
+fn cost_after_choosing<n, m>(
+  choice: Choice<n, m>,
+  nudge: [F64; m],
+  gain: Matrix<m, n>,
+) -> Quadratic<n> {
+  var curvature = plus_transposed(choice.state.curvature, choice.coupling, gain)
+
+  // Rounding makes it slightly asymmetric, and that would grow from step to step.
+  for i in 0..n {
+    for j in 0..i {
+      curvature[i][j] = (curvature[i][j] + curvature[j][i]) / 2.0
+      curvature[j][i] = curvature[i][j]
+    }
+  }
+
+  Quadratic { slope: plus_transposed_vector(choice.state.slope, choice.coupling, nudge), curvature }
+}
+
+fn column<m, n>(matrix: Matrix<m, n>, j: Int) -> [F64; m] {
+  var entries = [0.0; m]
+  for i in 0..m { entries[i] = matrix[i][j] }
+  entries
+}
+
+fn value_at<m>(cost: Quadratic<m>, point: [F64; m]) -> F64 {
+  var value = 0.0
+  for i in 0..m {
+    value += point[i] * (cost.slope[i] + dot(cost.curvature[i], point) / 2.0)
+  }
+
+  value
+}

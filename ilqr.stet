@@ -4,8 +4,11 @@ pub module
 
 import ./solver/bounds
 import ./solver/errors
+import ./solver/plans
 import ./solver/simulation
 import ./solver/systems
+
+pub type Tolerance = plans.Tolerance
 
 // What you implement: a step function, a cost for each step and a cost for the last state.
 pub trait System<n, m> = systems.System<n, m>
@@ -16,6 +19,11 @@ pub type Limits<m> = bounds.Limits<m>
 // Inputs, the states that they lead to, and their total cost.
 pub type Trajectory<n, m> = simulation.Trajectory<n, m>
 
+// A trajectory, with feedback gains for each of its steps.
+pub type Plan<n, m> = plans.Plan<n, m>
+
+pub type Options = plans.Options
+pub type Outcome = plans.Outcome
 pub type Error = errors.Error
 
 // Applies the inputs in turn. One that's outside its limits is moved to the nearest limit.
@@ -27,4 +35,17 @@ pub fn simulate<S: System<n, m>, n, m>(
   start_time: Size = 0,
 ) -> Trajectory<n, m> fails Error {
   simulation.steer(system, limits, start, start_time, inputs.size, (k, _) => inputs[k])
+}
+
+// Improves a guess at the inputs, and returns a plan with as many steps as the guess has. The
+// search is local, so the guess decides which minimum is found if there are several.
+pub fn solve<S: System<n, m>, n, m>(
+  system: S,
+  limits: Limits<m>,
+  start: [F64; n],
+  guess: [[F64; m]],
+  start_time: Size = 0,
+  options: Options = Options {},
+) -> Plan<n, m> fails Error {
+  plans.optimize(system, simulate(system, limits, start, guess, start_time), options)
 }

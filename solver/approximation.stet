@@ -1,5 +1,6 @@
-// Describes a system near one trajectory, with linear steps and quadratic costs.
+// Describes a system near one trajectory, with linear steps and convex quadratic costs.
 
+import ./convexity { nearest_convex }
 import ./differences { Quadratic, Region, jacobian, quadratic }
 import ./errors { Error }
 import ./matrices { Matrix, joined, part }
@@ -36,7 +37,7 @@ pub fn approximate<S: System<n, m>, n, m>(system: S, path: Trajectory<n, m>) -> 
     motion = jacobian(point, region, at => system.step(time, part<n>(at, 0), part<m>(at, n)))
     cost = quadratic(point, region, at => system.cost(time, part<n>(at, 0), part<m>(at, n)))
     cost_scale = max(cost_scale, typical_change(cost, region))
-    stages.push(Stage { motion, cost })
+    stages.push(Stage { motion, cost: convex(cost, region) })
   }
 
   end_time = path.start_time + path.inputs.size
@@ -47,7 +48,7 @@ pub fn approximate<S: System<n, m>, n, m>(system: S, path: Trajectory<n, m>) -> 
 
   // A cost that's flat here has no scale, so any will do.
   if cost_scale == 0.0 { cost_scale = 1.0 }
-  Approximation { stages, final_cost, input_scale, cost_scale }
+  Approximation { stages, final_cost: convex(final_cost, region), input_scale, cost_scale }
 }
 
 fn state_region<n>(scale: [F64; n], time: Int) -> Region<n> fails Error {
@@ -66,6 +67,10 @@ fn input_scale_of<n, m>(path: Trajectory<n, m>) -> [F64; m] {
   }
 
   scale
+}
+
+fn convex<k>(cost: Quadratic<k>, region: Region<k>) -> Quadratic<k> {
+  Quadratic { ..cost, curvature: nearest_convex(cost.curvature, region.scale) }
 }
 
 fn typical_change<k>(cost: Quadratic<k>, region: Region<k>) -> F64 {

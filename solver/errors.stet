@@ -7,6 +7,7 @@ pub type Error =
   | state_not_finite(Int)  // The state at this time holds a NaN or an infinity.
   | cost_not_finite(Int)   // The total cost became NaN or infinite at this time.
   | bad_scale(Int)         // The system's state_scale wasn't finite and above 0 at this time.
+  | no_gains               // The system is so sensitive along the path that its gains overflow.
 
 Error is Shown {
   fn text(self) -> Text {
@@ -16,6 +17,7 @@ Error is Shown {
       :state_not_finite(time) => "the state at time {time} isn't finite"
       :cost_not_finite(time) => "the cost at time {time} isn't finite"
       :bad_scale(time) => "the state's scale at time {time} isn't finite and above 0"
+      :no_gains => "the system is so sensitive along the path that its gains overflow"
     }
   }
 }

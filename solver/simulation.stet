@@ -2,6 +2,7 @@
 
 import ./bounds { Limits }
 import ./errors { Error }
+import ./matrices { Matrix, add_scaled, dot }
 import ./systems { System }
 
 // inputs[k] is applied to states[k] at the time start_time + k, and leads to states[k + 1].
@@ -16,6 +17,25 @@ pub type Trajectory<n, m> {
   claim every input in @inputs { @limits.allows(input) }
   claim every state in @states { state.all(x => x.is_finite()) }
   claim @cost.is_finite()
+
+// Says that both trajectories answer the same question.
+pub spec fn Trajectory.is_alternative_to<n, m>(self, other: Trajectory<n, m>) -> Bool {
+  @start_time == other.start_time
+    and @inputs.size == other.inputs.size
+    and identical(@states[0], other.states[0])
+    and identical(@limits, other.limits)
+}
+
+// Returns the input for step k, plus the gain times the state's distance from the planned one. The
+// limits haven't been applied to it.
+pub fn Trajectory.corrected<n, m>(self, k: Size, gain: Matrix<m, n>, state: [F64; n]) -> [F64; m] {
+  require k < @inputs.size
+
+  var drift = state, input = @inputs[k]
+  add_scaled(edit drift, -1.0, @states[k])
+  for i in 0..m { input[i] += dot(gain[i], drift) }
+  input
+}
 
 // Says that replaying the inputs on this system gives the same states and cost, bit for bit.
 pub spec fn Trajectory.replays_on<n, m, S: System<n, m>>(self, system: S) -> Bool {

@@ -1,0 +1,70 @@
+// Makes plans, by revising a trajectory until there's no more to gain.
+
+import ./approximation { approximate }
+import ./errors { Error }
+import ./matrices { Matrix }
+import ./search { Level, assess, revise }
+import ./simulation { Trajectory }
+import ./systems { System }
+
+pub type Tolerance = F64 where 0.0 <= it <= 1.0
+
+pub data Options {
+  // The search ends after this many accepted revisions. With 0, the guess only gets its gains.
+  max_revisions: Size = 500,
+
+  // It also ends when a revision is expected to save no more than this fraction of the cost.
+  tolerance: Tolerance = 1e-9,
+}
+
+// Why the search ended. The plan is valid in every case.
+pub type Outcome =
+  | converged  // No small change is expected to save more than the tolerance.
+  | stalled    // No trial was cheaper, but this may be a kink or a saddle and not a minimum.
+  | out_of_revisions
+
+pub type Plan<n, m> {
+  pub readonly path: Trajectory<n, m>,
+
+  // gains[k][i][j] is how much input i should change at step k, for each unit of drift in state j.
+  pub readonly gains: List<Matrix<m, n>>,
+  pub readonly outcome: Outcome,
+
+  // The cost that the search began with, and then the cost after each revision that it accepted.
+  pub readonly costs: List<F64>,
+}
+  claim @gains.size == @path.inputs.size
+  claim every gain in @gains {
+    every row in gain {
+      every x in row { x.is_finite() }
+    }
+  }
+  claim @costs.size >= 1 and identical(@costs[@costs.size - 1], @path.cost)
+  claim every k in 1..@costs.size { @costs[k] < @costs[k - 1] }
+
+pub fn optimize<S: System<n, m>, n, m>(
+  system: S,
+  take first: Trajectory<n, m>,
+  options: Options,
+) -> Plan<n, m> fails Error {
+  var path = first, level: Level = 0
+  var costs: List<F64> = [path.cost], model = approximate(system, path)
+  for _ in 0..options.max_revisions {
+    revised = revise(system, path, model, level, options.tolerance) else break
+    level = revised.next_level
+    path = revised.path
+    costs.push(path.cost)
+    model = approximate(system, path)
+  }
+
+  assessment = assess(path, model, options.tolerance) else fail :no_gains
+  outcome: Outcome = if assessment.is_minimum {
+    :converged
+  } else if costs.size > options.max_revisions {
+    :out_of_revisions
+  } else {
+    :stalled
+  }
+
+  Plan { path, gains: assessment.proposal.gains, outcome, costs }
+}

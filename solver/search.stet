@@ -1,0 +1,134 @@
+// Looks for a cheaper trajectory. Approximations only propose one, and a simulation decides.
+
+import ./approximation { Approximation }
+import ./backward { Proposal, propose }
+import ./matrices { add_scaled }
+import ./simulation { Trajectory, steer }
+import ./systems { System }
+
+// Level 0 is no damping, and each later level has ten times as much as the one before. The last is
+// about as much as a float can hold.
+const last_level = 320
+pub type Level = Int where 0 <= it <= last_level
+
+fn damping_at(level: Level) -> F64 {
+  if level == 0 { 0.0 } else { 10.0.powi(level - 15) }
+}
+
+// Up to this much damping only makes up for a flat cost, or for errors in the derivatives.
+const slight_damping = 1e-6
+
+// A proposal is tried at its full size, and then halved up to this many times.
+const max_halvings = 10
+
+// A trial that makes this fraction of the expected saving is good enough to stop halving.
+const enough_of_saving = 0.25
+
+// Derivatives can't show a saving that's less than this fraction of the cost's scale. It ends the
+// search when the best cost is 0, which no relative tolerance would.
+const resolution = 1e-18
+
+pub data Revision<n, m> { path: Trajectory<n, m>, next_level: Level }
+
+// Returns a cheaper trajectory, or none if there's no more to gain. `level` is a hint at how much
+// damping that will take.
+pub fn revise<S: System<n, m>, n, m>(
+  system: S,
+  path: Trajectory<n, m>,
+  model: Approximation<n, m>,
+  level: Level,
+  tolerance: F64,
+) -> Revision<n, m>? {
+  claim if result is some(revised) { improves_on(system, revised.path, path) }
+
+  if revise_from_level(system, path, model, level, tolerance) is some(revised) { return revised }
+
+  // Damping that an earlier trajectory needed mustn't hide what this one could gain.
+  if level > 0 { revise_from_level(system, path, model, 0, tolerance) } else { none }
+}
+
+spec fn improves_on<S: System<n, m>, n, m>(
+  system: S,
+  revised: Trajectory<n, m>,
+  path: Trajectory<n, m>,
+) -> Bool {
+  revised.cost < path.cost and revised.replays_on(system) and revised.is_alternative_to(path)
+}
+
+fn revise_from_level<S: System<n, m>, n, m>(
+  system: S,
+  path: Trajectory<n, m>,
+  model: Approximation<n, m>,
+  first_level: Level,
+  tolerance: F64,
+) -> Revision<n, m>? {
+  claim if result is some(revised) { improves_on(system, revised.path, path) }
+
+  for level in first_level..=last_level {
+    proposal = propose(path, model, damping_at(level)) else continue
+    if proposal.saving <= negligible_saving(path.cost, model.cost_scale, tolerance) { break }
+    cheaper = try_shrinking(system, path, proposal) else continue
+    return Revision { path: cheaper, next_level: max(level - 1, 0) }
+  }
+
+  none
+}
+
+fn negligible_saving(cost: F64, cost_scale: F64, tolerance: F64) -> F64 {
+  max(tolerance * cost.abs(), resolution * cost_scale)
+}
+
+// Simulates the proposal at shrinking sizes, and returns the cheapest trial that beats the path.
+fn try_shrinking<S: System<n, m>, n, m>(
+  system: S,
+  path: Trajectory<n, m>,
+  proposal: Proposal<n, m>,
+) -> Trajectory<n, m>? {
+  claim if result is some(revised) { improves_on(system, revised, path) }
+
+  var best: Trajectory<n, m>? = none
+  for halvings in 0..=max_halvings {
+    size = 0.5.powi(halvings)
+
+    // A trial that stops being finite went too far, just as one that costs more did.
+    trial = steer(
+      system,
+      path.limits,
+      path.states[0],
+      path.start_time,
+      path.inputs.size,
+      (k, state) => {
+        var input = path.corrected(k, proposal.gains[k], state)
+        add_scaled(edit input, size, proposal.nudges[k])
+        input
+      },
+    ) catch _ {
+      continue
+    }
+
+    saving = path.cost - trial.cost
+    if trial.cost < (best?.cost else path.cost) { best = trial }
+    if saving >= enough_of_saving * size * proposal.saving { break }
+  }
+
+  best
+}
+
+pub data Assessment<n, m> { proposal: Proposal<n, m>, is_minimum: Bool }
+
+// Returns the proposal that has the least damping, since damping weakens the gains, and whether it
+// shows the path to be a minimum. Returns none if every proposal overflows.
+pub fn assess<n, m>(
+  path: Trajectory<n, m>,
+  model: Approximation<n, m>,
+  tolerance: F64,
+) -> Assessment<n, m>? {
+  for level in 0..=last_level {
+    damping = damping_at(level)
+    proposal = propose(path, model, damping) else continue
+    is_settled = proposal.saving <= negligible_saving(path.cost, model.cost_scale, tolerance)
+    return Assessment { proposal, is_minimum: is_settled and damping <= slight_damping }
+  }
+
+  none
+}

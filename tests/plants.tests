@@ -1,0 +1,89 @@
+// Systems and checks that the tests share.
+
+import ilqr { Limits, Plan, System }
+
+// Its state is a position and a speed, and it should stop at 0.
+pub data Cart {}
+
+pub Cart is System<2, 1> {
+  fn step(self, _time: Int, state: [F64; 2], input: [F64; 1]) -> [F64; 2] {
+    [position, speed] = state
+    [position + 0.1 * speed, speed + 0.1 * input[0]]
+  }
+
+  fn cost(self, _time: Int, state: [F64; 2], input: [F64; 1]) -> F64 {
+    state[0].powi(2) + 0.1 * input[0].powi(2)
+  }
+
+  fn final_cost(self, _time: Int, state: [F64; 2]) -> F64 {
+    10.0 * (state[0].powi(2) + state[1].powi(2))
+  }
+}
+
+// Its state is an angle from upright and a spin, and it should end up balanced.
+pub data Pendulum {}
+
+pub Pendulum is System<2, 1> {
+  fn step(self, _time: Int, state: [F64; 2], input: [F64; 1]) -> [F64; 2] {
+    spin = state[1] + 0.05 * (9.8 * state[0].sin() + input[0])
+    [state[0] + 0.05 * spin, spin]
+  }
+
+  fn cost(self, _time: Int, state: [F64; 2], input: [F64; 1]) -> F64 {
+    1.0 - state[0].cos() + 0.01 * input[0].powi(2)
+  }
+
+  fn final_cost(self, _time: Int, state: [F64; 2]) -> F64 {
+    200.0 * (1.0 - state[0].cos()) + 10.0 * state[1].powi(2)
+  }
+}
+
+// Replays inputs without any of the package's code, and returns the states and the cost.
+pub fn replay<S: System<n, m>, n, m>(
+  system: S,
+  start: [F64; n],
+  inputs: [[F64; m]],
+  start_time: Int,
+) -> (List<[F64; n]>, F64) {
+  var states: List<[F64; n]> = [start], cost = 0.0
+  for k, input in inputs {
+    cost += system.cost(start_time + k, states[k], input)
+    states.push(system.step(start_time + k, states[k], input))
+  }
+
+  cost += system.final_cost(start_time + inputs.size, states[inputs.size])
+  (states, cost)
+}
+
+pub fn is_within<m>(limits: Limits<m>, input: [F64; m]) -> Bool {
+  every i in 0..m { limits.low[i] <= input[i] <= limits.high[i] }
+}
+
+pub fn expect_rules<S: System<n, m>, n, m>(
+  system: S,
+  limits: Limits<m>,
+  start: [F64; n],
+  plan: Plan<n, m>,
+) {
+  path = plan.path
+  expect path.states.size == path.inputs.size + 1 and plan.gains.size == path.inputs.size
+  expect replay(system, start, path.inputs, path.start_time) == (path.states, path.cost)
+  expect path.inputs.all(input => is_within(limits, input))
+  expect plan.costs.last() == path.cost
+  for k in 1..plan.costs.size { expect plan.costs[k] < plan.costs[k - 1] }
+}
+
+// Expects that moving any one input a little, within its limits, saves next to nothing.
+pub fn expect_local_minimum<S: System<n, m>, n, m>(system: S, plan: Plan<n, m>) {
+  path = plan.path
+  for k in 0..path.inputs.size {
+    for i in 0..m {
+      for change in [-1e-2, -1e-4, 1e-4, 1e-2] {
+        var inputs = copy path.inputs
+        inputs[k][i] = (inputs[k][i] + change).clamp(path.limits.low[i], path.limits.high[i])
+        (_, cost) = replay(system, path.states[0], inputs, path.start_time)
+        expect cost >= path.cost - 1e-7 * path.cost.abs()
+      }
+    }
+  }
+}

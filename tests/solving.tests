@@ -1,0 +1,55 @@
+import ilqr { Limits, Options, solve }
+import math { pi }
+import ./plants { Cart, Pendulum, expect_local_minimum, expect_rules, replay }
+
+test "with no limits, a linear system is solved in one revision" {
+  plan = solve(Cart {}, Limits.unlimited(), [1.0, 0.0], List.filled(40, [0.0]))
+  expect plan.outcome == :converged and plan.costs.size == 2
+  expect_rules(Cart {}, Limits.unlimited(), [1.0, 0.0], plan)
+  expect_local_minimum(Cart {}, plan)
+}
+
+test "a cart with a weak motor uses all of its power" {
+  limits = Limits.new([-0.5], [0.8])
+  plan = solve(Cart {}, limits, [2.0, 0.0], List.filled(50, [0.0]))
+  expect plan.outcome == :converged
+    and plan.path.inputs[0] == [-0.5]
+    and plan.path.inputs.has([0.8])
+  expect_rules(Cart {}, limits, [2.0, 0.0], plan)
+  expect_local_minimum(Cart {}, plan)
+}
+
+test "a pendulum that's too heavy to lift is swung up" {
+  limits = Limits.new([-3.0], [3.0])
+  plan = solve(Pendulum {}, limits, [pi, 0.0], List.filled(120, [each(0.1, -1.0, 3.0)]))
+  [angle, spin] = plan.path.states[120]
+  expect plan.outcome == :converged and angle.cos() > 0.999 and spin.abs() < 0.01
+  expect_rules(Pendulum {}, limits, [pi, 0.0], plan)
+  expect_local_minimum(Pendulum {}, plan)
+}
+
+test "a search that's cut short says so, and its plan is still valid" {
+  (limits, guess) = (Limits.new([-3.0], [3.0]), List.filled(60, [0.1]))
+  max_revisions = each(0, 1, 3)
+  plan = solve(Pendulum {}, limits, [2.0, 0.0], guess, options: Options { max_revisions })
+  expect plan.outcome == :out_of_revisions and plan.costs.size == max_revisions + 1
+  expect plan.costs[0] == replay(Pendulum {}, [2.0, 0.0], guess, 0).1
+  expect_rules(Pendulum {}, limits, [2.0, 0.0], plan)
+}
+
+test "a looser tolerance ends the search sooner" {
+  (limits, guess) = (Limits.new([-3.0], [3.0]), List.filled(120, [0.1]))
+  rough = solve(Pendulum {}, limits, [2.0, 0.0], guess, options: Options { tolerance: 1e-2 })
+  fine = solve(Pendulum {}, limits, [2.0, 0.0], guess)
+  expect rough.costs.size < fine.costs.size and rough.path.cost > fine.path.cost
+}
+
+test "a guess that's already the best is left alone" {
+  plan = solve(Cart {}, Limits.new([-1.0], [1.0]), [0.0, 0.0], List.filled(5, [0.0]))
+  expect plan.outcome == :converged and plan.costs == [0.0]
+}
+
+test "a plan can have no steps" {
+  plan = solve(Cart {}, Limits.new([-1.0], [1.0]), [1.0, 2.0], [])
+  expect plan.outcome == :converged and plan.path.states == [[1.0, 2.0]] and plan.path.cost == 50.0
+}

@@ -47,5 +47,5 @@ pub fn solve<S: System<n, m>, n, m>(
   start_time: Size = 0,
   options: Options = Options {},
 ) -> Plan<n, m> fails Error {
-  plans.optimize(system, simulate(system, limits, start, guess, start_time), options)
+  plans.optimize_guess(system, simulate(system, limits, start, guess, start_time), options)
 }

@@ -58,7 +58,7 @@ fn state_region<n>(scale: [F64; n], time: Int) -> Region<n> fails Error {
 
 // Goes by the largest value in use, since wide limits may only stand for having none. Narrow
 // limits do show that an input is small.
-fn input_scale_of<n, m>(path: Trajectory<n, m>) -> [F64; m] {
+pub fn input_scale_of<n, m>(path: Trajectory<n, m>) -> [F64; m] {
   var scale = [1.0; m]
   for i in 0..m {
     for input in path.inputs { scale[i] = max(scale[i], input[i].abs()) }

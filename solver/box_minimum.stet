@@ -75,9 +75,10 @@ fn slope_at<m>(point: [F64; m], curvature: Matrix<m, m>, slope: [F64; m]) -> [F6
   slope_here
 }
 
-// Returns true if a side of the box is all that stops x from going downhill.
+// Returns true if x can't move, or is pressed against a side of the box. One that only touches a
+// side stays free, so that it still responds to a push.
 fn is_pinned(x: F64, slope: F64, low: F64, high: F64) -> Bool {
-  (x <= low and slope >= 0.0) or (x >= high and slope <= 0.0)
+  low == high or (x <= low and slope > 0.0) or (x >= high and slope < 0.0)
 }
 
 fn first_to_free<m>(

@@ -3,7 +3,7 @@
 import ./approximation { approximate }
 import ./errors { Error }
 import ./matrices { Matrix }
-import ./search { Level, assess, revise }
+import ./search { Level, assess, revise, shaken }
 import ./simulation { Trajectory }
 import ./systems { System }
 
@@ -67,4 +67,21 @@ pub fn optimize<S: System<n, m>, n, m>(
   }
 
   Plan { path, gains: assessment.proposal.gains, outcome, costs }
+}
+
+// Like `optimize`, but for a guess that may be perfectly symmetric, such as no torque on a hanging
+// pendulum. Every slope is then 0, even at the worst plan. So if the guess can't be revised, this
+// searches again from beside it, and counts a cheaper result as one revision.
+pub fn optimize_guess<S: System<n, m>, n, m>(
+  system: S,
+  guess: Trajectory<n, m>,
+  options: Options,
+) -> Plan<n, m> fails Error {
+  plan = optimize(system, guess, options)
+  if plan.costs.size > 1 or options.max_revisions == 0 { return plan }
+
+  // The first plan stands if the system isn't finite beside it.
+  other = optimize(system, shaken(system, plan.path, plan.gains), options) catch _ { return plan }
+  if not (other.path.cost < plan.path.cost) { return plan }
+  Plan { ..other, costs: [plan.path.cost, other.path.cost] }
 }

@@ -1,8 +1,10 @@
 // Looks for a cheaper trajectory. Approximations only propose one, and a simulation decides.
 
-import ./approximation { Approximation }
+import random
+import ./approximation { Approximation, input_scale_of }
 import ./backward { Proposal, propose }
-import ./matrices { add_scaled }
+import ./errors { Error }
+import ./matrices { Matrix, add_scaled }
 import ./simulation { Trajectory, steer }
 import ./systems { System }
 
@@ -27,6 +29,9 @@ const enough_of_saving = 0.25
 // Derivatives can't show a saving that's less than this fraction of the cost's scale. It ends the
 // search when the best cost is 0, which no relative tolerance would.
 const resolution = 1e-18
+
+// A shake moves each input by up to this fraction of its scale.
+const shake_size = 0.01
 
 pub data Revision<n, m> { path: Trajectory<n, m>, next_level: Level }
 
@@ -91,27 +96,48 @@ fn try_shrinking<S: System<n, m>, n, m>(
     size = 0.5.powi(halvings)
 
     // A trial that stops being finite went too far, just as one that costs more did.
-    trial = steer(
-      system,
-      path.limits,
-      path.states[0],
-      path.start_time,
-      path.inputs.size,
-      (k, state) => {
-        var input = path.corrected(k, proposal.gains[k], state)
-        add_scaled(edit input, size, proposal.nudges[k])
-        input
-      },
-    ) catch _ {
-      continue
-    }
-
+    trial = follow(system, path, proposal.gains, proposal.nudges, size) catch _ { continue }
     saving = path.cost - trial.cost
     if trial.cost < (best?.cost else path.cost) { best = trial }
     if saving >= enough_of_saving * size * proposal.saving { break }
   }
 
   best
+}
+
+// Returns a trajectory beside the path, with no pattern in how its inputs differ. The seed is
+// fixed, so that a problem always has the same answer.
+pub fn shaken<S: System<n, m>, n, m>(
+  system: S,
+  path: Trajectory<n, m>,
+  gains: [Matrix<m, n>],
+) -> Trajectory<n, m> fails Error {
+  claim if succeeds { result.replays_on(system) and result.is_alternative_to(path) }
+
+  var rng = random.new(1), shakes = List.filled(path.inputs.size, input_scale_of(path))
+  for edit shake in shakes {
+    for edit size in shake { size *= 2.0 * rng.float() - 1.0 }
+  }
+
+  follow(system, path, gains, shakes, shake_size)
+}
+
+// Simulates the path again, with a multiple of each nudge added to its input. The gains make up
+// for how that moves the later states.
+fn follow<S: System<n, m>, n, m>(
+  system: S,
+  path: Trajectory<n, m>,
+  gains: [Matrix<m, n>],
+  nudges: [[F64; m]],
+  size: F64,
+) -> Trajectory<n, m> fails Error {
+  claim if succeeds { result.replays_on(system) and result.is_alternative_to(path) }
+
+  steer(system, path.limits, path.states[0], path.start_time, path.inputs.size, (k, state) => {
+    var input = path.corrected(k, gains[k], state)
+    add_scaled(edit input, size, nudges[k])
+    input
+  })
 }
 
 pub data Assessment<n, m> { proposal: Proposal<n, m>, is_minimum: Bool }

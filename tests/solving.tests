@@ -1,4 +1,4 @@
-import ilqr { Limits, Options, solve }
+import ilqr { Limits, Options, System, solve }
 import math { pi }
 import ./plants { Cart, Pendulum, expect_local_minimum, expect_rules, replay }
 
@@ -21,7 +21,7 @@ test "a cart with a weak motor uses all of its power" {
 
 test "a pendulum that's too heavy to lift is swung up" {
   limits = Limits.new([-3.0], [3.0])
-  plan = solve(Pendulum {}, limits, [pi, 0.0], List.filled(120, [each(0.1, -1.0, 3.0)]))
+  plan = solve(Pendulum {}, limits, [pi, 0.0], List.filled(120, [each(0.0, 0.1, -1.0, 3.0)]))
   [angle, spin] = plan.path.states[120]
   expect plan.outcome == :converged and angle.cos() > 0.999 and spin.abs() < 0.01
   expect_rules(Pendulum {}, limits, [pi, 0.0], plan)
@@ -52,4 +52,33 @@ test "a guess that's already the best is left alone" {
 test "a plan can have no steps" {
   plan = solve(Cart {}, Limits.new([-1.0], [1.0]), [1.0, 2.0], [])
   expect plan.outcome == :converged and plan.path.states == [[1.0, 2.0]] and plan.path.cost == 50.0
+}
+
+// Its state is x, y and a heading, and its inputs are a speed and a rate of turn. It should end up
+// one unit to its left, where neither input takes it by itself.
+data Rover {}
+
+Rover is System<3, 2> {
+  fn step(self, _time: Int, state: [F64; 3], input: [F64; 2]) -> [F64; 3] {
+    [x, y, heading] = state
+    [speed, turn] = input
+    [x + 0.1 * speed * heading.cos(), y + 0.1 * speed * heading.sin(), heading + 0.1 * turn]
+  }
+
+  fn cost(self, _time: Int, _state: [F64; 3], input: [F64; 2]) -> F64 {
+    0.01 * (input[0].powi(2) + input[1].powi(2))
+  }
+
+  fn final_cost(self, _time: Int, state: [F64; 3]) -> F64 {
+    100.0 * (state[0].powi(2) + (state[1] - 1.0).powi(2) + state[2].powi(2))
+  }
+}
+
+test "a rover parks sideways, though every slope is 0 at its guess" {
+  limits = Limits.new([-1.0, -1.0], [1.0, 1.0])
+  plan = solve(Rover {}, limits, [0.0; 3], List.filled(40, [0.0, 0.0]))
+  expect plan.outcome == :converged and plan.costs[0] == 100.0
+  expect plan.path.states[40][1].is_near(1.0, 0.01)
+  expect_rules(Rover {}, limits, [0.0; 3], plan)
+  expect_local_minimum(Rover {}, plan)
 }

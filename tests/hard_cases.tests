@@ -1,0 +1,171 @@
+// Problems that are awkward for derivatives: flat, kinked, badly scaled or undefined nearby.
+
+import ilqr { Limits, System, solve }
+import ./plants { Pendulum, expect_local_minimum, expect_rules }
+
+// Buys at a price that changes with time, and sells all that it has at the end for 2.5.
+data Market { prices: List<F64> }
+
+Market is System<1, 1> {
+  fn step(self, _time: Int, state: [F64; 1], input: [F64; 1]) -> [F64; 1] { [state[0] + input[0]] }
+  fn cost(self, time: Int, _state: [F64; 1], input: [F64; 1]) -> F64 { @prices[time] * input[0] }
+  fn final_cost(self, _time: Int, state: [F64; 1]) -> F64 { -2.5 * state[0] }
+}
+
+test "a linear cost sends each input to a limit, by the price at its own time" {
+  most = each(1e-6, 0.3, 1e6, 1e9)
+  market = Market { prices: [9.0, 1.0, 4.0, 2.0, 3.0] }
+  plan =
+    solve(market, Limits.new([0.0], [most]), [0.0], List.filled(4, [each(0.0, 0.1)]), start_time: 1)
+  expect plan.outcome == :converged and plan.path.inputs == [[most], [0.0], [most], [0.0]]
+}
+
+test "a cost with no minimum still ends in a valid plan" {
+  market = Market { prices: [1.0, 4.0] }
+  plan = solve(market, Limits.unlimited(), [0.0], [[0.0], [0.0]])
+  expect plan.outcome != :converged and plan.path.cost < -1e100
+  expect_rules(market, Limits.unlimited(), [0.0], plan)
+}
+
+// It drains by a power of its level: 1.5 over a weir, or 0.5 through a hole. Neither a negative
+// level nor a negative pump rate gives a number.
+data Cistern { rate: F64, power: F64 }
+
+const weir = Cistern { rate: 0.05, power: 1.5 }
+const hole = Cistern { rate: 0.2, power: 0.5 }
+
+Cistern is System<1, 1> {
+  fn step(self, _time: Int, state: [F64; 1], input: [F64; 1]) -> [F64; 1] {
+    [state[0] + input[0] - @rate * state[0].pow(@power)]
+  }
+
+  fn cost(self, _time: Int, _state: [F64; 1], input: [F64; 1]) -> F64 { input[0].pow(1.5) }
+  fn final_cost(self, _time: Int, state: [F64; 1]) -> F64 { 50.0 * (state[0] - 4.0).powi(2) }
+}
+
+test "a system can start at the edge of where it's defined" {
+  (cistern, guess) = (each(weir, hole), each(0.0, 0.5))
+  limits = Limits.new([0.0], [1.0])
+  plan = solve(cistern, limits, [0.0], List.filled(10, [guess]))
+  expect plan.outcome == :converged and plan.path.states[10][0].is_near(4.0, 0.05)
+  expect_rules(cistern, limits, [0.0], plan)
+  expect_local_minimum(cistern, plan)
+}
+
+// Its two inputs do the same job and cost nothing, so many plans are equally good.
+data Twins { power: F64 }
+
+Twins is System<1, 2> {
+  fn step(self, _time: Int, state: [F64; 1], input: [F64; 2]) -> [F64; 1] {
+    [state[0] + input[0] + input[1]]
+  }
+
+  fn cost(self, _time: Int, _state: [F64; 1], _input: [F64; 2]) -> F64 { 0.0 }
+  fn final_cost(self, _time: Int, state: [F64; 1]) -> F64 { (state[0] - 3.0).abs().pow(@power) }
+}
+
+test "inputs that are free and redundant reach a cost of 0" {
+  limits = each(
+    Limits<2>.unlimited(),
+    Limits.new([-1.0, -1.0], [1.0, 1.0]),
+    Limits.new([0.1, -9.0], [0.1, 9.0]),
+  )
+  plan = solve(Twins { power: 2.0 }, limits, [0.0], List.filled(4, [0.0, 0.0]))
+  expect plan.outcome == :converged and plan.path.cost < 1e-15
+  expect_rules(Twins { power: 2.0 }, limits, [0.0], plan)
+}
+
+test "a cost with a kink is brought to the kink" {
+  plan = solve(Twins { power: 1.0 }, Limits.unlimited(), [0.0], List.filled(4, [0.0, 0.0]))
+  expect plan.path.cost < 1e-6
+}
+
+// Another system, with its input and its cost in other units.
+data Rescaled<S> { inner: S, input_unit: F64, cost_unit: F64 }
+
+Rescaled<S: System<2, 1>> is System<2, 1> {
+  fn step(self, time: Int, state: [F64; 2], input: [F64; 1]) -> [F64; 2] {
+    @inner.step(time, state, [input[0] / @input_unit])
+  }
+
+  fn cost(self, time: Int, state: [F64; 2], input: [F64; 1]) -> F64 {
+    @cost_unit * @inner.cost(time, state, [input[0] / @input_unit])
+  }
+
+  fn final_cost(self, time: Int, state: [F64; 2]) -> F64 {
+    @cost_unit * @inner.final_cost(time, state)
+  }
+}
+
+test "the units of inputs and costs don't change the answer" {
+  (input_unit, cost_unit) = (each(1e-9, 1.0, 1e6), each(1e-30, 1.0, 1e30))
+  plain = solve(Pendulum {}, Limits.new([-3.0], [3.0]), [0.28, 0.0], List.filled(40, [0.0]))
+  rescaled = Rescaled { inner: Pendulum {}, input_unit, cost_unit }
+  limits = Limits.new([-3.0 * input_unit], [3.0 * input_unit])
+  plan = solve(rescaled, limits, [0.28, 0.0], List.filled(40, [0.0]))
+  expect plan.outcome == :converged and (plan.path.cost / cost_unit).is_near(plain.path.cost, 1e-6)
+}
+
+test "huge limits are as good as none" {
+  most = each(1e9, F64.max_value())
+  free = solve(Pendulum {}, Limits.unlimited(), [2.0, 0.0], List.filled(40, [0.0]))
+  plan = solve(Pendulum {}, Limits.new([-most], [most]), [2.0, 0.0], List.filled(40, [0.0]))
+  expect plan.outcome == :converged and plan.path.cost.is_near(free.path.cost, 1e-6)
+}
+
+// It should reach a spot that's a million units from the origin, and only a few units wide.
+data FarAway { scale: F64 }
+
+FarAway is System<1, 1> {
+  fn step(self, _time: Int, state: [F64; 1], input: [F64; 1]) -> [F64; 1] { [state[0] + input[0]] }
+  fn cost(self, _time: Int, _state: [F64; 1], input: [F64; 1]) -> F64 { 0.01 * input[0].powi(2) }
+  fn final_cost(self, _time: Int, state: [F64; 1]) -> F64 { -(-(state[0] - 1e6).powi(2)).exp() }
+  fn state_scale(self, _state: [F64; 1]) -> [F64; 1] { [@scale] }
+}
+
+test "a system can say how finely its state has to be probed" {
+  plan = solve(FarAway { scale: 1.0 }, Limits.unlimited(), [1e6 - 1.0], [[0.0], [0.0]])
+  expect plan.outcome == :converged and plan.path.states[2][0].is_near(1e6, 0.01)
+}
+
+test "a scale that isn't above 0 is refused" {
+  system = FarAway { scale: each(0.0, -1.0, F64.nan(), F64.infinity()) }
+  expect solve(system, Limits.unlimited(), [0.0], [[0.0]], start_time: 7) fails :bad_scale(7)
+}
+
+// Any drift from 0 grows tenfold at each step.
+data Runaway {}
+
+Runaway is System<1, 1> {
+  fn step(self, _time: Int, state: [F64; 1], input: [F64; 1]) -> [F64; 1] {
+    [10.0 * state[0] + input[0]]
+  }
+
+  fn cost(self, _time: Int, state: [F64; 1], input: [F64; 1]) -> F64 {
+    state[0].powi(2) + input[0].powi(2)
+  }
+
+  fn final_cost(self, _time: Int, state: [F64; 1]) -> F64 { state[0].powi(2) }
+}
+
+test "an unstable system is tamed, though the guess lets it run away" {
+  plan = solve(Runaway {}, Limits.unlimited(), [1.0], List.filled(each(5, 12, 40), [0.0]))
+  expect plan.outcome == :converged and plan.path.cost.is_near(100.01, 1e-3)
+}
+
+test "a guess that overflows is refused" {
+  expect solve(Runaway {}, Limits.unlimited(), [1.0], List.filled(400, [
+    0.0,
+  ])) fails :state_not_finite(309)
+}
+
+test "an input that only touches its limit still corrects drift" {
+  plan = solve(Runaway {}, Limits.new([0.0], [1.0]), [0.0], List.filled(400, [0.0]))
+  expect plan.path.cost == 0.0 and plan.gains[0][0][0].is_near(-9.9, 0.01)
+}
+
+test "a runaway that no input can correct is refused once its sensitivity overflows" {
+  fixed = Limits.new([0.0], [0.0])
+  expect solve(Runaway {}, fixed, [0.0], List.filled(100, [0.0])).outcome == :converged
+  expect solve(Runaway {}, fixed, [0.0], List.filled(400, [0.0])) fails :no_gains
+}

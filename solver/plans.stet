@@ -4,7 +4,7 @@ import ./approximation { approximate }
 import ./errors { Error }
 import ./matrices { Matrix }
 import ./search { Level, assess, revise, shaken }
-import ./simulation { Trajectory }
+import ./simulation { Trajectory, check_state }
 import ./systems { System }
 
 pub type Tolerance = F64 where 0.0 <= it <= 1.0
@@ -41,6 +41,18 @@ pub type Plan<n, m> {
   }
   claim @costs.size >= 1 and identical(@costs[@costs.size - 1], @path.cost)
   claim every k in 1..@costs.size { @costs[k] < @costs[k - 1] }
+
+// Returns the input to apply at step k of the plan, given the state that was measured there. It's
+// the planned input, corrected for drift and then kept within the limits.
+pub fn Plan.input_at<n, m>(self, k: Size, measured: [F64; n]) -> [F64; m] fails Error {
+  require k < @path.inputs.size
+
+  claim if succeeds { @path.limits.allows(result) }
+
+  time = @path.start_time + k
+  check_state(measured, time)
+  @path.limits.nearest(@path.corrected(k, @gains[k], measured)) else fail :input_not_finite(time)
+}
 
 pub fn optimize<S: System<n, m>, n, m>(
   system: S,

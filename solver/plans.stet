@@ -1,10 +1,10 @@
-// Makes plans, by revising a trajectory until there's no more to gain.
+// Makes plans, by revising a trajectory until there's no more to gain, and moves them on in time.
 
 import ./approximation { approximate }
 import ./errors { Error }
 import ./matrices { Matrix }
 import ./search { Level, assess, revise, shaken }
-import ./simulation { Trajectory, check_state }
+import ./simulation { Trajectory, check_state, steer }
 import ./systems { System }
 
 pub type Tolerance = F64 where 0.0 <= it <= 1.0
@@ -22,6 +22,7 @@ pub type Outcome =
   | converged  // No small change is expected to save more than the tolerance.
   | stalled    // No trial was cheaper, but this may be a kink or a saddle and not a minimum.
   | out_of_revisions
+  | shifted  // It was moved on from an earlier plan, and hasn't been optimized since.
 
 pub type Plan<n, m> {
   pub readonly path: Trajectory<n, m>,
@@ -52,6 +53,62 @@ pub fn Plan.input_at<n, m>(self, k: Size, measured: [F64; n]) -> [F64; m] fails 
   time = @path.start_time + k
   check_state(measured, time)
   @path.limits.nearest(@path.corrected(k, @gains[k], measured)) else fail :input_not_finite(time)
+}
+
+// Returns the plan as it will stand after some steps. It drops those, and keeps its length by
+// repeating its last input and gain. The states and the cost are simulated again.
+pub fn Plan.shifted<n, m, S: System<n, m>>(self, system: S, steps: Size = 1) -> Plan<n, m>
+    fails Error {
+  require steps <= @path.inputs.size
+
+  size = @path.inputs.size
+  inputs = shifted_items(@path.inputs, steps)
+  path = steer(
+    system,
+    @path.limits,
+    @path.states[steps],
+    @path.start_time + steps,
+    size,
+    (k, _) => inputs[k],
+  )
+  Plan { path, gains: shifted_items(@gains, steps), outcome: :shifted, costs: [path.cost] }
+}
+
+fn shifted_items<T: Plain>(items: [T], steps: Size) -> List<T> {
+  List.filled_by(items.size, k => items[min(k + steps, items.size - 1)])
+}
+
+// Optimizes the plan again, from the state that was measured at its first step.
+pub fn Plan.replanned<n, m, S: System<n, m>>(
+  self,
+  system: S,
+  measured: [F64; n],
+  options: Options = Options {},
+) -> Plan<n, m> fails Error {
+  optimize(system, @restarted(system, measured), options)
+}
+
+// Returns the cheaper of two ways to carry on. An unstable system needs the corrections, but they
+// can overreact to a state that's far from the plan.
+fn Plan.restarted<n, m, S: System<n, m>>(self, system: S, measured: [F64; n]) -> Trajectory<n, m>
+    fails Error {
+  corrected = @followed_from(system, measured, is_corrected: true) catch _ {
+    return @followed_from(system, measured, is_corrected: false)
+  }
+
+  bare = @followed_from(system, measured, is_corrected: false) catch _ { return corrected }
+  if bare.cost < corrected.cost { bare } else { corrected }
+}
+
+fn Plan.followed_from<n, m, S: System<n, m>>(
+  self,
+  system: S,
+  start: [F64; n],
+  is_corrected: Bool,
+) -> Trajectory<n, m> fails Error {
+  steer(system, @path.limits, start, @path.start_time, @path.inputs.size, (k, state) => {
+    if is_corrected { @path.corrected(k, @gains[k], state) } else { @path.inputs[k] }
+  })
 }
 
 pub fn optimize<S: System<n, m>, n, m>(

@@ -1,0 +1,137 @@
+// Tries the whole solver on generated problems.
+
+import ilqr { Limits, Options, System, solve }
+import ./plants { expect_rules, is_within, replay }
+
+type Small = Int where -4 <= it <= 4
+type Width = Int where 0 <= it <= 4
+type Steps = Int where 0 <= it <= 5
+
+// A linear system with a convex quadratic cost, which has just one minimum. The cost ties the
+// inputs to each other and to the state, and it changes with time.
+data Linear { motion: [[Small; 4]; 2], mix: [Small; 4], target: [Small; 2] }
+
+fn weighted(weights: [Small; 4], state: [F64; 2], input: [F64; 2]) -> F64 {
+  var total = 0.0
+  for i, x in [state[0], state[1], input[0], input[1]] { total += F64(weights[i]) / 4.0 * x }
+  total
+}
+
+Linear is System<2, 2> {
+  fn step(self, _time: Int, state: [F64; 2], input: [F64; 2]) -> [F64; 2] {
+    [weighted(@motion[0], state, input), weighted(@motion[1], state, input)]
+  }
+
+  fn cost(self, time: Int, state: [F64; 2], input: [F64; 2]) -> F64 {
+    (weighted(@mix, state, input) - F64(time)).powi(2) + input[0].powi(2) + 2.0 * input[1].powi(2)
+  }
+
+  fn final_cost(self, _time: Int, state: [F64; 2]) -> F64 {
+    (state[0] - F64(@target[0])).powi(2) + (state[1] - F64(@target[1])).powi(2)
+  }
+}
+
+// Moves one input at a time to the bottom of its parabola, until that saves nothing more.
+fn slow_best_cost(system: Linear, limits: Limits<2>, start: [F64; 2], steps: Steps) -> F64 {
+  var inputs = List.filled(steps, limits.low), best = F64.infinity()
+  loop {
+    for k in 0..steps {
+      for i in 0..2 {
+        var costs = List<F64>()
+        for value in [-1.0, 0.0, 1.0] {
+          inputs[k][i] = value
+          costs.push(replay(system, start, inputs, 0).1)
+        }
+
+        bottom = (costs[0] - costs[2]) / (2.0 * (costs[0] + costs[2] - 2.0 * costs[1]))
+        inputs[k][i] = bottom.clamp(limits.low[i], limits.high[i])
+      }
+    }
+
+    (_, cost) = replay(system, start, inputs, 0)
+    if cost >= best - 1e-12 { return cost }
+    best = cost
+  }
+}
+
+test "a linear problem with limits gets the cost that slow descent finds" (
+  system: Linear,
+  low: [Small; 2],
+  width: [Width; 2],
+  from: [Small; 2],
+  steps: Steps,
+) {
+  limits = Limits.new(
+    [F64(low[0]) / 2.0, F64(low[1]) / 2.0],
+    [F64(low[0]) / 2.0 + F64(width[0]), F64(low[1]) / 2.0 + F64(width[1])],
+  )
+
+  start = [F64(from[0]), F64(from[1])]
+  plan = solve(system, limits, start, List.filled(steps, [0.0, 0.0]))
+  best = slow_best_cost(system, limits, start, steps)
+  expect plan.outcome == :converged and plan.path.cost.is_near(best, 1e-7 * (1.0 + best))
+  expect_rules(system, limits, start, plan)
+}
+
+// It has jumps, kinks, poles and many minima, and it panics at an input outside its limits.
+data Hostile { limits: Limits<2>, shape: [Small; 4] }
+
+Hostile is System<2, 2> {
+  fn step(self, _time: Int, state: [F64; 2], input: [F64; 2]) -> [F64; 2] {
+    if not is_within(@limits, input) { panic("step was given an input outside its limits") }
+    [weighted(@shape, state, input).sin() + input[0] * state[1], state[0].floor() - input[1]]
+  }
+
+  fn cost(self, _time: Int, state: [F64; 2], input: [F64; 2]) -> F64 {
+    if not is_within(@limits, input) { panic("cost was given an input outside its limits") }
+    weighted(@shape, state, input).abs() + (input[0] * input[1]).cos()
+  }
+
+  fn final_cost(self, _time: Int, state: [F64; 2]) -> F64 {
+    state[0].powi(2) + (state[1] + 9.0).ln()
+  }
+}
+
+// Solves, shifts and replans, and checks the rules each time.
+fn exercise(system: Hostile, start: [F64; 2], guess: [[F64; 2]], measured: [F64; 2]) {
+  options = Options { max_revisions: 5 }
+  plan = solve(system, system.limits, start, guess, options: options)
+  expect_rules(system, system.limits, start, plan)
+  if guess.all(input => is_within(system.limits, input)) {
+    expect plan.path.cost <= replay(system, start, guess, 0).1
+  }
+
+  if guess.is_empty() { return }
+  later = plan.shifted(system)
+  expect_rules(system, system.limits, plan.path.states[1], later)
+  expect_rules(system, system.limits, measured, later.replanned(system, measured, options))
+  expect is_within(system.limits, later.input_at(0, measured))
+}
+
+test "the rules hold on a hostile system" (
+  shape: [Small; 4],
+  width: [Width; 2],
+  from: Small,
+  steps: Steps,
+) {
+  limits = Limits.new([-0.3, 0.1], [F64(width[0]) / 3.0 - 0.3, 0.1 + F64(width[1]) * 1e-7])
+  exercise(Hostile { limits, shape }, [F64(from), 0.5], List.filled(steps, [-0.3, 0.1]), [
+    1.0, -1.0,
+  ])
+}
+
+test "any floats at all get a valid plan or a refusal, and never a panic" (
+  shape: [Small; 4],
+  ends: [[F64; 2]; 2],
+  start: [F64; 2],
+  guess: [[F64; 2]; 3],
+  measured: [F64; 2],
+) {
+  [[a, b], [c, d]] = ends
+  limits = Limits.new([min(a, b), min(c, d)], [max(a, b), max(c, d)]) catch _ {
+    expect not [a, b, c, d].all(end => end.is_finite())
+    return
+  }
+
+  exercise(Hostile { limits, shape }, start, guess, measured) catch _ {}
+}

@@ -23,7 +23,7 @@ const slight_damping = 1e-6
 // A proposal is tried at its full size, and then halved up to this many times.
 const max_halvings = 10
 
-// A trial that makes this fraction of the expected saving is good enough to stop halving.
+// A trial that makes this fraction of the expected saving bears the approximation out.
 const enough_of_saving = 0.25
 
 // Derivatives can't show a saving that's less than this fraction of the cost's scale. It ends the
@@ -73,10 +73,19 @@ fn revise_from_level<S: System<n, m>, n, m>(
     proposal = propose(path, model, damping_at(level)) else continue
     if proposal.saving <= negligible_saving(path.cost, model.cost_scale, tolerance) { break }
     cheaper = try_shrinking(system, path, proposal) else continue
-    return Revision { path: cheaper, next_level: max(level - 1, 0) }
+    return Revision {
+      next_level: level_after(level, path.cost - cheaper.cost, proposal.saving),
+      path: cheaper,
+    }
   }
 
   none
+}
+
+// A revision that fell well short shows that the approximation was trusted too far. Lowering the
+// damping even then makes the search crawl along a steep penalty.
+fn level_after(level: Level, saving: F64, expected: F64) -> Level {
+  if saving >= enough_of_saving * expected { max(level - 1, 0) } else { min(level + 1, last_level) }
 }
 
 fn negligible_saving(cost: F64, cost_scale: F64, tolerance: F64) -> F64 {

@@ -34,6 +34,15 @@ pub fn simulate<S: System<n, m>, n, m>(
   inputs: [[F64; m]],
   start_time: Size = 0,
 ) -> Trajectory<n, m> fails Error {
+  claim if succeeds {
+    result.replays_on(system) and result.inputs.size == inputs.size
+  }
+
+  claim if succeeds { result.starts_from(start, start_time, limits) }
+  claim if succeeds {
+    every k, input in inputs { identical(some(result.inputs[k]), limits.nearest(input)) }
+  }
+
   simulation.steer(system, limits, start, start_time, inputs.size, (k, _) => inputs[k])
 }
 
@@ -47,5 +56,14 @@ pub fn solve<S: System<n, m>, n, m>(
   start_time: Size = 0,
   options: Options = Options {},
 ) -> Plan<n, m> fails Error {
+  claim if succeeds {
+    result.path.replays_on(system) and result.path.inputs.size == guess.size
+  }
+
+  claim if succeeds { result.path.starts_from(start, start_time, limits) }
+  claim if succeeds {
+    simulate(system, limits, start, guess, start_time) returns first and result.descends_from(first)
+  }
+
   plans.optimize_guess(system, simulate(system, limits, start, guess, start_time), options)
 }

@@ -2,7 +2,7 @@
 // the approximation were exact.
 
 import ./approximation { Approximation, Stage }
-import ./box_minimum { minimize }
+import ./box_minimum { BoxMinimum, minimize }
 import ./differences { Quadratic }
 import ./matrices { Matrix, all_finite, dot, part, plus_transposed, plus_transposed_vector }
 import ./simulation { Trajectory }
@@ -14,6 +14,15 @@ pub data Proposal<n, m> {
   saving: F64,  // How much the approximation expects the cost to fall.
 }
 
+// Says that there's a gain for each of the path's steps, and that they're all finite.
+pub spec fn are_gains_for<n, m>(gains: [Matrix<m, n>], path: Trajectory<n, m>) -> Bool {
+  gains.size == path.inputs.size and every gain in gains {
+    every row in gain {
+      every x in row { x.is_finite() }
+    }
+  }
+}
+
 // Damping charges for changing the inputs, which makes the nudges smaller and safer. Returns none
 // if it takes more damping for the cost to have a minimum, or if the numbers overflow.
 pub fn propose<n, m>(
@@ -22,6 +31,9 @@ pub fn propose<n, m>(
   damping: F64,
 ) -> Proposal<n, m>? {
   require model.stages.size == path.inputs.size
+
+  claim if result is some(proposal) { proposal.nudges.size == path.inputs.size }
+  claim if result is some(proposal) { are_gains_for(proposal.gains, path) }
 
   steps = path.inputs.size
   var nudges = List.filled(steps, [0.0; m]), gains = List.filled(steps, [[0.0; n]; m])
@@ -36,12 +48,10 @@ pub fn propose<n, m>(
     }
 
     best = try minimize(choice.input.curvature, choice.input.slope, low, high)
+    gain = gain_of(best, choice.coupling)
+    if not (all_finite(best.point) and gain.all(row => all_finite(row))) { return none }
     nudges[k] = best.point
-    for j in 0..n {
-      for i, response in best.response(column(choice.coupling, j)) { gains[k][i][j] = response }
-    }
-
-    if not (all_finite(nudges[k]) and gains[k].all(row => all_finite(row))) { return none }
+    gains[k] = gain
     saving -= value_at(choice.input, nudges[k])
     cost_to_go = cost_after_choosing(choice, nudges[k], gains[k])
   }
@@ -97,10 +107,16 @@ fn cost_after_choosing<n, m>(
   Quadratic { slope: plus_transposed_vector(choice.state.slope, choice.coupling, nudge), curvature }
 }
 
-fn column<m, n>(matrix: Matrix<m, n>, j: Int) -> [F64; m] {
-  var entries = [0.0; m]
-  for i in 0..m { entries[i] = matrix[i][j] }
-  entries
+// Drift in state j adds column j of the coupling to the input's slope.
+fn gain_of<n, m>(best: BoxMinimum<m>, coupling: Matrix<m, n>) -> Matrix<m, n> {
+  var gain = [[0.0; n]; m]
+  for j in 0..n {
+    var push = [0.0; m]
+    for i in 0..m { push[i] = coupling[i][j] }
+    for i, response in best.response(push) { gain[i][j] = response }
+  }
+
+  gain
 }
 
 fn value_at<m>(cost: Quadratic<m>, point: [F64; m]) -> F64 {

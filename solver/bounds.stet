@@ -33,6 +33,11 @@ pub spec fn Limits.allows<m>(self, input: [F64; m]) -> Bool {
 // an infinity on a side that has no limit.
 pub fn Limits.nearest<m>(self, wanted: [F64; m]) -> [F64; m]? {
   claim if result is some(input) { @allows(input) }
+  claim if result is some(input) {
+    every i in 0..m { input[i] == wanted[i].clamp(@low[i], @high[i]) }
+  }
+
+  claim if wanted.all(x => x.is_finite()) { result is not none }
   claim if @allows(wanted) { result is some(input) and identical(input, wanted) }
 
   var input = wanted

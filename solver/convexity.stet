@@ -74,6 +74,8 @@ fn diagonalize<k>(edit matrix: Matrix<k, k>) -> Matrix<k, k> {
 }
 
 fn is_negligible<k>(matrix: Matrix<k, k>, p: Int, q: Int) -> Bool {
+  require 0 <= p < q < k
+
   matrix[p][q].abs() <= accuracy * min(matrix[p][p].abs(), matrix[q][q].abs())
 }
 

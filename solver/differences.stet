@@ -71,6 +71,8 @@ fn probe_pair<k, r>(
   center: [F64; r],
   f: fn([F64; k]) -> [F64; r],
 ) -> [Probe<r>; 2]? {
+  require 0 <= i < k
+
   for fraction in probe_widths {
     // A width that's too small for the coordinate's size would be rounded away.
     width = max(fraction * region.scale[i], 16.0 * F64.epsilon() * point[i].abs())
@@ -92,6 +94,8 @@ fn probe<k, r>(
   center: [F64; r],
   f: fn([F64; k]) -> [F64; r],
 ) -> Probe<r>? {
+  require 0 <= i < k
+
   moved_to = point[i] + distance
   is_inside = moved_to.is_finite() and region.low[i] <= moved_to <= region.high[i]
   if not is_inside or moved_to == point[i] { return none }
@@ -106,6 +110,8 @@ fn probe<k, r>(
 
 // Returns the slope, at the center, of the parabola through the center and both probes.
 fn parabola_slope<r>(a: Probe<r>, b: Probe<r>, row: Int) -> F64 {
+  require 0 <= row < r
+
   toward_a = a.change[row] / a.offset
   toward_b = b.change[row] / b.offset
   toward_a - (toward_a - toward_b) * (a.offset / (a.offset - b.offset))
@@ -122,6 +128,8 @@ fn twist<k>(
   along_j: Probe<1>,
   f: fn([F64; k]) -> F64,
 ) -> F64? {
+  require 0 <= j < i < k
+
   var corner = point
   corner[i] = along_i.moved_to
   corner[j] = along_j.moved_to

@@ -43,6 +43,17 @@ pub type Plan<n, m> {
   claim @costs.size >= 1 and identical(@costs[@costs.size - 1], @path.cost)
   claim every k in 1..@costs.size { @costs[k] < @costs[k - 1] }
 
+// Says that the search began at this trajectory, and either kept it or found a cheaper one.
+pub spec fn Plan.descends_from<n, m>(self, first: Trajectory<n, m>) -> Bool {
+  is_kept_or_cheaper = if @costs.size == 1 {
+    identical(@path, first)
+  } else {
+    @path.cost < first.cost
+  }
+
+  is_kept_or_cheaper and identical(@costs[0], first.cost) and @path.is_alternative_to(first)
+}
+
 // Returns the input to apply at step k of the plan, given the state that was measured there. It's
 // the planned input, corrected for drift and then kept within the limits.
 pub fn Plan.input_at<n, m>(self, k: Size, measured: [F64; n]) -> [F64; m] fails Error {
@@ -60,6 +71,22 @@ pub fn Plan.input_at<n, m>(self, k: Size, measured: [F64; n]) -> [F64; m] fails 
 pub fn Plan.shifted<n, m, S: System<n, m>>(self, system: S, steps: Size = 1) -> Plan<n, m>
     fails Error {
   require steps <= @path.inputs.size
+
+  claim if succeeds {
+    result.path.replays_on(system) and result.path.inputs.size == @path.inputs.size
+  }
+
+  claim if succeeds {
+    result.path.starts_from(@path.states[steps], @path.start_time + steps, @path.limits)
+  }
+
+  claim if succeeds {
+    every k in 0..@path.inputs.size {
+      source = min(k + steps, @path.inputs.size - 1)
+      identical(result.path.inputs[k], @path.inputs[source])
+        and identical(result.gains[k], @gains[source])
+    }
+  }
 
   size = @path.inputs.size
   inputs = shifted_items(@path.inputs, steps)
@@ -85,6 +112,23 @@ pub fn Plan.replanned<n, m, S: System<n, m>>(
   measured: [F64; n],
   options: Options = Options {},
 ) -> Plan<n, m> fails Error {
+  claim if succeeds {
+    result.path.replays_on(system) and result.path.inputs.size == @path.inputs.size
+  }
+
+  claim if succeeds {
+    result.path.starts_from(measured, @path.start_time, @path.limits)
+  }
+
+  // It's no worse than carrying on, with the corrections or without them.
+  claim if succeeds and @followed_from(system, measured, true) returns corrected {
+    result.path.cost <= corrected.cost
+  }
+
+  claim if succeeds and @followed_from(system, measured, false) returns bare {
+    result.path.cost <= bare.cost
+  }
+
   optimize(system, @restarted(system, measured), options)
 }
 
@@ -106,6 +150,17 @@ fn Plan.followed_from<n, m, S: System<n, m>>(
   start: [F64; n],
   is_corrected: Bool,
 ) -> Trajectory<n, m> fails Error {
+  claim if succeeds {
+    result.replays_on(system) and result.inputs.size == @path.inputs.size
+  }
+
+  claim if succeeds { result.starts_from(start, @path.start_time, @path.limits) }
+  claim if succeeds {
+    every k, input in result.inputs {
+      identical(input, if is_corrected { @input_at(k, result.states[k]) } else { @path.inputs[k] })
+    }
+  }
+
   steer(system, @path.limits, start, @path.start_time, @path.inputs.size, (k, state) => {
     if is_corrected { @path.corrected(k, @gains[k], state) } else { @path.inputs[k] }
   })
@@ -116,6 +171,9 @@ pub fn optimize<S: System<n, m>, n, m>(
   take first: Trajectory<n, m>,
   options: Options,
 ) -> Plan<n, m> fails Error {
+  claim if succeeds { result.descends_from(old first) }
+  claim if succeeds and (old first).replays_on(system) { result.path.replays_on(system) }
+
   var path = first, level: Level = 0
   var costs: List<F64> = [path.cost], model = approximate(system, path)
   for _ in 0..options.max_revisions {
@@ -146,6 +204,9 @@ pub fn optimize_guess<S: System<n, m>, n, m>(
   guess: Trajectory<n, m>,
   options: Options,
 ) -> Plan<n, m> fails Error {
+  claim if succeeds { result.descends_from(guess) }
+  claim if succeeds and guess.replays_on(system) { result.path.replays_on(system) }
+
   plan = optimize(system, guess, options)
   if plan.costs.size > 1 or options.max_revisions == 0 { return plan }
 

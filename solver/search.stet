@@ -2,7 +2,7 @@
 
 import random
 import ./approximation { Approximation, input_scale_of }
-import ./backward { Proposal, propose }
+import ./backward { Proposal, are_gains_for, propose }
 import ./errors { Error }
 import ./matrices { Matrix, add_scaled }
 import ./simulation { Trajectory, steer }
@@ -158,6 +158,8 @@ pub fn assess<n, m>(
   model: Approximation<n, m>,
   tolerance: F64,
 ) -> Assessment<n, m>? {
+  claim if result is some(assessment) { are_gains_for(assessment.proposal.gains, path) }
+
   for level in 0..=last_level {
     damping = damping_at(level)
     proposal = propose(path, model, damping) else continue

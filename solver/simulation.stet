@@ -18,12 +18,19 @@ pub type Trajectory<n, m> {
   claim every state in @states { state.all(x => x.is_finite()) }
   claim @cost.is_finite()
 
+pub spec fn Trajectory.starts_from<n, m>(
+  self,
+  start: [F64; n],
+  time: Int,
+  limits: Limits<m>,
+) -> Bool {
+  identical(@states[0], start) and @start_time == time and identical(@limits, limits)
+}
+
 // Says that both trajectories answer the same question.
 pub spec fn Trajectory.is_alternative_to<n, m>(self, other: Trajectory<n, m>) -> Bool {
-  @start_time == other.start_time
-    and @inputs.size == other.inputs.size
-    and identical(@states[0], other.states[0])
-    and identical(@limits, other.limits)
+  @inputs.size == other.inputs.size
+    and @starts_from(other.states[0], other.start_time, other.limits)
 }
 
 // Returns the input for step k, plus the gain times the state's distance from the planned one. The
@@ -74,11 +81,12 @@ pub fn steer<S: System<n, m>, n, m>(
   wanted_input: fn(Int, [F64; n]) -> [F64; m],
 ) -> Trajectory<n, m> fails Error {
   claim if succeeds { result.replays_on(system) and result.inputs.size == steps }
+  claim if succeeds { result.starts_from(start, start_time, limits) }
   claim if succeeds {
-    identical(result.states[0], start) and result.start_time == start_time
+    every k in 0..steps {
+      identical(some(result.inputs[k]), limits.nearest(wanted_input(k, result.states[k])))
+    }
   }
-
-  claim if succeeds { identical(result.limits, limits) }
 
   check_state(start, start_time)
   var states: List<[F64; n]> = [start], inputs = List<[F64; m]>()

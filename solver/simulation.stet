@@ -10,10 +10,11 @@ pub type Trajectory<n, m> {
   pub readonly start_time: Size,
   pub readonly states: List<[F64; n]>,
   pub readonly inputs: List<[F64; m]>,
-  pub readonly cost: F64,
+  pub readonly spent: List<F64>,  // spent[k] is the cost of the first k steps.
+  pub readonly cost: F64,         // The cost of all the steps, and of the last state.
   pub readonly limits: Limits<m>,
 }
-  claim @states.size == @inputs.size + 1
+  claim @states.size == @inputs.size + 1 and @spent.size == @states.size
   claim every input in @inputs { @limits.allows(input) }
   claim every state in @states { state.all(x => x.is_finite()) }
   claim @cost.is_finite()
@@ -47,27 +48,12 @@ pub fn Trajectory.corrected<n, m>(self, k: Size, gain: Matrix<m, n>, state: [F64
 // Says that replaying the inputs on this system gives the same states and cost, bit for bit.
 pub spec fn Trajectory.replays_on<n, m, S: System<n, m>>(self, system: S) -> Bool {
   steps = @inputs.size
-  cost = cost_of_first(system, @start_time, @states, @inputs, steps)
-    + system.final_cost(@start_time + steps, @states[steps])
-
-  identical(@cost, cost) and every k in 0..steps {
-    identical(@states[k + 1], system.step(@start_time + k, @states[k], @inputs[k]))
+  total = @spent[steps] + system.final_cost(@start_time + steps, @states[steps])
+  identical(@cost, total) and @spent[0] == 0.0 and every k in 0..steps {
+    time = @start_time + k
+    identical(@states[k + 1], system.step(time, @states[k], @inputs[k]))
+      and identical(@spent[k + 1], @spent[k] + system.cost(time, @states[k], @inputs[k]))
   }
-}
-
-spec fn cost_of_first<S: System<n, m>, n, m>(
-  system: S,
-  start_time: Size,
-  states: [[F64; n]],
-  inputs: [[F64; m]],
-  steps: Size,
-) -> F64 {
-  require steps <= inputs.size, steps <= states.size
-
-  if steps == 0 { return 0.0 }
-  last = steps - 1
-  cost_of_first(system, start_time, states, inputs, last)
-    + system.cost(start_time + last, states[last], inputs[last])
 }
 
 // Asks for each input, given the step's position and the state that it's in, and applies the
@@ -89,40 +75,24 @@ pub fn steer<S: System<n, m>, n, m>(
   }
 
   check_state(start, start_time)
-  var states: List<[F64; n]> = [start], inputs = List<[F64; m]>()
+  var states: List<[F64; n]> = [start], inputs = List<[F64; m]>(), spent: List<F64> = [0.0]
   for k in 0..steps {
     time = start_time + k
     input = limits.nearest(wanted_input(k, states[k])) else fail :input_not_finite(time)
+    total = spent[k] + system.cost(time, states[k], input)
+    if not total.is_finite() { fail :cost_not_finite(time) }
     next = system.step(time, states[k], input)
     check_state(next, time + 1)
     inputs.push(input)
     states.push(next)
+    spent.push(total)
   }
 
-  cost = total_cost(system, start_time, states, inputs)
-  Trajectory { start_time, states, inputs, cost, limits }
+  cost = spent[steps] + system.final_cost(start_time + steps, states[steps])
+  if not cost.is_finite() { fail :cost_not_finite(start_time + steps) }
+  Trajectory { start_time, states, inputs, spent, cost, limits }
 }
 
 pub fn check_state<n>(state: [F64; n], time: Int) fails Error {
   if not state.all(x => x.is_finite()) { fail :state_not_finite(time) }
-}
-
-fn total_cost<S: System<n, m>, n, m>(
-  system: S,
-  start_time: Size,
-  states: [[F64; n]],
-  inputs: [[F64; m]],
-) -> F64 fails Error {
-  require states.size == inputs.size + 1
-
-  var total = 0.0
-  for k, input in inputs {
-    total += system.cost(start_time + k, states[k], input)
-    if not total.is_finite() { fail :cost_not_finite(start_time + k) }
-  }
-
-  end_time = start_time + inputs.size
-  total += system.final_cost(end_time, states[inputs.size])
-  if not total.is_finite() { fail :cost_not_finite(end_time) }
-  total
 }

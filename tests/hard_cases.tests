@@ -154,9 +154,8 @@ test "an unstable system is tamed, though the guess lets it run away" {
 }
 
 test "a guess that overflows is refused" {
-  expect solve(Runaway {}, Limits.unlimited(), [1.0], List.filled(400, [
-    0.0,
-  ])) fails :state_not_finite(309)
+  guess = List.filled(400, [0.0])
+  expect solve(Runaway {}, Limits.unlimited(), [1.0], guess) fails :cost_not_finite(155)
 }
 
 test "an input that only touches its limit still corrects drift" {

@@ -18,6 +18,7 @@ Tally is System<1, 1> {
 test "a simulation gives the states and the cost that were worked out by hand" {
   path = simulate(Tally {}, Limits.unlimited(), [1.0], [[2.0], [-7.0]], start_time: 3)
   expect path.states == [[1.0], [7.0], [11.0]] and path.inputs == [[2.0], [-7.0]]
+  expect path.spent == [0.0, 3.5, 6.5]
   expect path.cost == (0.5 + 3.0) + (-1.0 + 4.0) + 500.0 / 11.0
 }
 

@@ -1,0 +1,58 @@
+// Solves one problem with many steps and one with many states, and checks the plans.
+
+import ilqr { Limits, Options, System }
+
+// A row of n tanks that leak into each other. m of them have a pump, and the target level drifts.
+data Tanks<n, m> {}
+
+Tanks<n, m> is System<n, m> {
+  fn step(self, _time: Int, state: [F64; n], input: [F64; m]) -> [F64; n] {
+    var next = state
+    for i in 1..n {
+      flow = 0.1 * (state[i - 1] - state[i]).tanh()
+      next[i - 1] -= flow
+      next[i] += flow
+    }
+
+    for i in 0..m { next[i * n / m] += input[i] }
+    next
+  }
+
+  fn cost(self, time: Int, state: [F64; n], input: [F64; m]) -> F64 {
+    target = 2.0 + (F64(time) / 20.0).sin()
+    var total = 0.0
+    for level in state { total += (level - target).powi(2) }
+    for rate in input { total += rate.powi(2) }
+    total
+  }
+
+  fn final_cost(self, _time: Int, _state: [F64; n]) -> F64 { 0.0 }
+}
+
+fn check<n, m>(tanks: Tanks<n, m>, steps: Size) {
+  began = Clock.monotonic()
+  limits = Limits.new([-0.05; m], [0.2; m])
+  plan = ilqr.solve(tanks, limits, [0.0; n], List.filled(steps, [0.0; m]), options: Options {
+    tolerance: 1e-6,
+  })
+
+  Console.print(
+    "{n} states, {m} inputs, {steps} steps: {plan.costs.size - 1} revisions in {Clock.monotonic() - began}"
+  )
+
+  if plan.outcome != :converged or plan.path.cost > plan.costs[0] / 2.0 {
+    panic("it wasn't solved")
+  }
+
+  var state = [0.0; n]
+  for time, input in plan.path.inputs {
+    if not input.all(rate => -0.05 <= rate <= 0.2) { panic("an input is outside its limits") }
+    state = tanks.step(time, state, input)
+    if state != plan.path.states[time + 1] { panic("the replay differs") }
+  }
+}
+
+fn main() {
+  check(Tanks<2, 1> {}, 50_000)
+  check(Tanks<40, 10> {}, 100)
+}

@@ -15,3 +15,13 @@ The brief is silent on these, so they were decided as follows.
    is worse than the one I started from.
 5. I'm never given a NaN or an infinity as an input, a state, a cost or a gain.
 6. My step and cost functions are never called with an input outside its limits.
+
+## Other rules
+- The same problem always gets the same plan.
+- `simulate` and `solve` move an input that's outside its limits to the nearest limit, and refuse NaN.
+- A trial that stops being finite is dropped like a costlier one. A guess that does is refused.
+- An input that the search presses against a limit has a gain of 0, so corrections don't move it.
+- If `solve` can't revise a guess at all, it shakes the inputs by 1% and searches again, with its
+  own allowance of revisions. A cheaper result counts as one revision. `replanned` doesn't do this.
+- `replanned` starts from the cheaper of the old inputs with and without their corrections.
+- A shifted plan's outcome is `shifted`, and its gains are the old ones, until it's replanned.

@@ -8,8 +8,6 @@ import ./solver/plans
 import ./solver/simulation
 import ./solver/systems
 
-pub type Tolerance = plans.Tolerance
-
 // What you implement: a step function, a cost for each step and a cost for the last state.
 pub trait System<n, m> = systems.System<n, m>
 
@@ -22,8 +20,14 @@ pub type Trajectory<n, m> = simulation.Trajectory<n, m>
 // A trajectory, with feedback gains for each of its steps.
 pub type Plan<n, m> = plans.Plan<n, m>
 
+// When the search ends.
 pub type Options = plans.Options
+pub type Tolerance = plans.Tolerance
+
+// Why it ended.
 pub type Outcome = plans.Outcome
+
+// Why a call was refused.
 pub type Error = errors.Error
 
 // Applies the inputs in turn. One that's outside its limits is moved to the nearest limit.

@@ -115,9 +115,8 @@ test "the rules hold on a hostile system" (
   steps: Steps,
 ) {
   limits = Limits.new([-0.3, 0.1], [F64(width[0]) / 3.0 - 0.3, 0.1 + F64(width[1]) * 1e-7])
-  exercise(Hostile { limits, shape }, [F64(from), 0.5], List.filled(steps, [-0.3, 0.1]), [
-    1.0, -1.0,
-  ])
+  guess = List.filled(steps, [-0.3, 0.1])
+  exercise(Hostile { limits, shape }, [F64(from), 0.5], guess, [1.0, -1.0])
 }
 
 test "any floats at all get a valid plan or a refusal, and never a panic" (

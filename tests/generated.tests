@@ -31,27 +31,39 @@ Linear is System<2, 2> {
   }
 }
 
-// Moves one input at a time to the bottom of its parabola, until that saves nothing more.
-fn slow_best_cost(system: Linear, limits: Limits<2>, start: [F64; 2], steps: Steps) -> F64 {
-  var inputs = List.filled(steps, limits.low), best = F64.infinity()
+// Moves one input at a time to the bottom of its parabola, until none of them moves. Each step has
+// its own limits.
+fn slow_best_inputs(
+  system: Linear,
+  limits: [Limits<2>],
+  start: [F64; 2],
+  start_time: Int,
+) -> List<[F64; 2]> {
+  var inputs = List.filled(limits.size, [0.0, 0.0])
   loop {
-    for k in 0..steps {
+    var largest_move = 0.0
+    for k, allowed in limits {
       for i in 0..2 {
+        before = inputs[k][i]
         var costs = List<F64>()
         for value in [-1.0, 0.0, 1.0] {
           inputs[k][i] = value
-          costs.push(replay(system, start, inputs, 0).1)
+          costs.push(replay(system, start, inputs, start_time).1)
         }
 
         bottom = (costs[0] - costs[2]) / (2.0 * (costs[0] + costs[2] - 2.0 * costs[1]))
-        inputs[k][i] = bottom.clamp(limits.low[i], limits.high[i])
+        inputs[k][i] = bottom.clamp(allowed.low[i], allowed.high[i])
+        largest_move = max(largest_move, (inputs[k][i] - before).abs())
       }
     }
 
-    (_, cost) = replay(system, start, inputs, 0)
-    if cost >= best - 1e-12 { return cost }
-    best = cost
+    if largest_move < 1e-9 { return inputs }
   }
+}
+
+fn limits_from(low: [Small; 2], width: [Width; 2], offset: [F64; 2]) -> Limits<2> {
+  ends = [F64(low[0]) / 2.0 - offset[0], F64(low[1]) / 2.0 - offset[1]]
+  Limits.new(ends, [ends[0] + F64(width[0]), ends[1] + F64(width[1])])
 }
 
 test "a linear problem with limits gets the cost that slow descent finds" (
@@ -61,16 +73,48 @@ test "a linear problem with limits gets the cost that slow descent finds" (
   from: [Small; 2],
   steps: Steps,
 ) {
-  limits = Limits.new(
-    [F64(low[0]) / 2.0, F64(low[1]) / 2.0],
-    [F64(low[0]) / 2.0 + F64(width[0]), F64(low[1]) / 2.0 + F64(width[1])],
-  )
-
-  start = [F64(from[0]), F64(from[1])]
+  (limits, start) = (limits_from(low, width, [0.0, 0.0]), [F64(from[0]), F64(from[1])])
   plan = solve(system, limits, start, List.filled(steps, [0.0, 0.0]))
-  best = slow_best_cost(system, limits, start, steps)
+  best_inputs = slow_best_inputs(system, List.filled(steps, limits), start, 0)
+  (_, best) = replay(system, start, best_inputs, 0)
   expect plan.outcome == :converged and plan.path.cost.is_near(best, 1e-7 * (1.0 + best))
   expect_rules(system, limits, start, plan)
+}
+
+// Returns limits that fix the inputs which are at a limit, and free the others.
+fn holding(limits: Limits<2>, input: [F64; 2]) -> Limits<2> {
+  var low = [-F64.infinity(); 2], high = [F64.infinity(); 2]
+  for i, x in input {
+    if x == limits.low[i] or x == limits.high[i] { (low[i], high[i]) = (x, x) }
+  }
+
+  Limits.new(low, high) catch _ { panic("the input is finite") }
+}
+
+test "a gain is how far slow descent moves the best input, for a unit of drift" (
+  system: Linear,
+  low: [Small; 2],
+  width: [Width; 2],
+  from: [Small; 2],
+  steps: Steps,
+) {
+  // A best input that only just touches a limit has a different gain on each side. Two unrelated
+  // offsets keep the limits off the round numbers where that happens.
+  limits = limits_from(low, width, [0.5.sqrt(), 0.3.sqrt()])
+  (start, guess) = ([F64(from[0]), F64(from[1])], List.filled(steps, [0.0, 0.0]))
+  plan = solve(system, limits, start, guess, options: Options { tolerance: 0.0 })
+
+  best = slow_best_inputs(system, List.filled(steps, limits), start, 0)
+  (states, _) = replay(system, start, best, 0)
+  held = best.map(input => holding(limits, input))
+  for k, gain in plan.gains {
+    for j in 0..2 {
+      var drifted = copy states[k]
+      drifted[j] += 1.0
+      moved = slow_best_inputs(system, held[k..], drifted, k)[0]
+      for i in 0..2 { expect gain[i][j].is_near(moved[i] - best[k][i], 1e-4) }
+    }
+  }
 }
 
 // It has jumps, kinks, poles and many minima, and it panics at an input outside its limits.

@@ -1,0 +1,57 @@
+// Checks the gains that a plan is returned with, against ones that were worked out by hand.
+
+import ilqr { Limits, Options, System, solve }
+
+// Its first input moves x, and its second moves both x and y. It should end at (0, 0).
+data Coupled {}
+
+Coupled is System<2, 2> {
+  fn step(self, _time: Int, state: [F64; 2], input: [F64; 2]) -> [F64; 2] {
+    [state[0] + input[0] + input[1], state[1] + input[1]]
+  }
+
+  fn cost(self, _time: Int, _state: [F64; 2], input: [F64; 2]) -> F64 {
+    input[0].powi(2) + input[1].powi(2)
+  }
+
+  fn final_cost(self, _time: Int, state: [F64; 2]) -> F64 { state[0].powi(2) + state[1].powi(2) }
+}
+
+fn is_close(found: [F64; 2], exact: [F64; 2]) -> Bool {
+  found[0].is_near(exact[0], 1e-5) and found[1].is_near(exact[1], 1e-5)
+}
+
+// With both free, the best inputs are -(2x - y) / 5 and -(x + 2y) / 5.
+test "each of two free inputs has its own gains, even if the guess isn't revised" {
+  options = Options { max_revisions: each(0, 500) }
+  plan = solve(Coupled {}, Limits.unlimited(), [5.0, 0.0], [[0.0, 0.0]], options: options)
+  expect is_close(plan.gains[0][0], [-0.4, 0.2]) and is_close(plan.gains[0][1], [-0.2, -0.4])
+}
+
+test "a correction moves each of two free inputs to its best value" {
+  plan = solve(Coupled {}, Limits.unlimited(), [5.0, 0.0], [[0.0, 0.0]])
+  expect is_close(plan.input_at(0, [5.0, 5.0]), [-1.0, -3.0])
+}
+
+// With the first held at u, the best second input is -(x + y + u) / 3.
+test "the second input makes up for a first that's held at its limit" {
+  side = each(-1.0, 1.0)
+  plan = solve(Coupled {}, Limits.new([-1.0, -9.0], [1.0, 9.0]), [-5.0 * side, 0.0], [[0.0, 0.0]])
+  expect plan.path.inputs[0][0] == side and plan.gains[0][0] == [0.0, 0.0]
+  expect is_close(plan.gains[0][1], [-1.0 / 3.0, -1.0 / 3.0])
+  expect is_close(plan.input_at(0, [-4.0 * side, -3.0 * side]), [side, 2.0 * side])
+}
+
+// With the second held at u, the best first input is -(x + u) / 2.
+test "the first input makes up for a second that's held at its limit" {
+  side = each(-1.0, 1.0)
+  plan = solve(Coupled {}, Limits.new([-9.0, -0.5], [9.0, 0.5]), [-5.0 * side, 0.0], [[0.0, 0.0]])
+  expect plan.path.inputs[0][1] == 0.5 * side and plan.gains[0][1] == [0.0, 0.0]
+  expect is_close(plan.gains[0][0], [-0.5, 0.0])
+  expect is_close(plan.input_at(0, [-4.5 * side, -side]), [2.0 * side, 0.5 * side])
+}
+
+test "a correction that takes one input to its limit leaves the other's as it is" {
+  plan = solve(Coupled {}, Limits.new([-9.0, -2.0], [9.0, 2.0]), [5.0, 0.0], [[0.0, 0.0]])
+  expect is_close(plan.input_at(0, [5.0, 5.0]), [-1.0, -2.0])
+}

@@ -6,10 +6,11 @@ import ./plants { expect_rules, is_within, replay }
 type Small = Int where -4 <= it <= 4
 type Width = Int where 0 <= it <= 4
 type Steps = Int where 0 <= it <= 5
+type StartTime = Int where 0 <= it <= 4
 
 // A linear system with a convex quadratic cost, which has just one minimum. The cost ties the
-// inputs to each other and to the state, and it changes with time.
-data Linear { motion: [[Small; 4]; 2], mix: [Small; 4], target: [Small; 2] }
+// inputs to each other and to the state. The step and both costs change with time.
+data Linear { motions: [[[Small; 4]; 2]; 3], mix: [Small; 4], target: [Small; 2], drift: Small }
 
 fn weighted(weights: [Small; 4], state: [F64; 2], input: [F64; 2]) -> F64 {
   var total = 0.0
@@ -18,16 +19,17 @@ fn weighted(weights: [Small; 4], state: [F64; 2], input: [F64; 2]) -> F64 {
 }
 
 Linear is System<2, 2> {
-  fn step(self, _time: Int, state: [F64; 2], input: [F64; 2]) -> [F64; 2] {
-    [weighted(@motion[0], state, input), weighted(@motion[1], state, input)]
+  fn step(self, time: Int, state: [F64; 2], input: [F64; 2]) -> [F64; 2] {
+    motion = @motions[time % 3]
+    [weighted(motion[0], state, input), weighted(motion[1], state, input)]
   }
 
   fn cost(self, time: Int, state: [F64; 2], input: [F64; 2]) -> F64 {
     (weighted(@mix, state, input) - F64(time)).powi(2) + input[0].powi(2) + 2.0 * input[1].powi(2)
   }
 
-  fn final_cost(self, _time: Int, state: [F64; 2]) -> F64 {
-    (state[0] - F64(@target[0])).powi(2) + (state[1] - F64(@target[1])).powi(2)
+  fn final_cost(self, time: Int, state: [F64; 2]) -> F64 {
+    (state[0] - F64(@target[0])).powi(2) + (state[1] - F64(@target[1] + @drift * time)).powi(2)
   }
 }
 
@@ -71,12 +73,13 @@ test "a linear problem with limits gets the cost that slow descent finds" (
   low: [Small; 2],
   width: [Width; 2],
   from: [Small; 2],
+  start_time: StartTime,
   steps: Steps,
 ) {
   (limits, start) = (limits_from(low, width, [0.0, 0.0]), [F64(from[0]), F64(from[1])])
-  plan = solve(system, limits, start, List.filled(steps, [0.0, 0.0]))
-  best_inputs = slow_best_inputs(system, List.filled(steps, limits), start, 0)
-  (_, best) = replay(system, start, best_inputs, 0)
+  plan = solve(system, limits, start, List.filled(steps, [0.0, 0.0]), start_time)
+  best_inputs = slow_best_inputs(system, List.filled(steps, limits), start, start_time)
+  (_, best) = replay(system, start, best_inputs, start_time)
   expect plan.outcome == :converged and plan.path.cost.is_near(best, 1e-7 * (1.0 + best))
   expect_rules(system, limits, start, plan)
 }
@@ -96,22 +99,23 @@ test "a gain is how far slow descent moves the best input, for a unit of drift" 
   low: [Small; 2],
   width: [Width; 2],
   from: [Small; 2],
+  start_time: StartTime,
   steps: Steps,
 ) {
   // A best input that only just touches a limit has a different gain on each side. Two unrelated
   // offsets keep the limits off the round numbers where that happens.
   limits = limits_from(low, width, [0.5.sqrt(), 0.3.sqrt()])
   (start, guess) = ([F64(from[0]), F64(from[1])], List.filled(steps, [0.0, 0.0]))
-  plan = solve(system, limits, start, guess, options: Options { tolerance: 0.0 })
+  plan = solve(system, limits, start, guess, start_time, Options { tolerance: 0.0 })
 
-  best = slow_best_inputs(system, List.filled(steps, limits), start, 0)
-  (states, _) = replay(system, start, best, 0)
+  best = slow_best_inputs(system, List.filled(steps, limits), start, start_time)
+  (states, _) = replay(system, start, best, start_time)
   held = best.map(input => holding(limits, input))
   for k, gain in plan.gains {
     for j in 0..2 {
       var drifted = copy states[k]
       drifted[j] += 1.0
-      moved = slow_best_inputs(system, held[k..], drifted, k)[0]
+      moved = slow_best_inputs(system, held[k..], drifted, start_time + k)[0]
       for i in 0..2 { expect gain[i][j].is_near(moved[i] - best[k][i], 1e-4) }
     }
   }

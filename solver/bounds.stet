@@ -37,6 +37,7 @@ pub fn Limits.nearest<m>(self, wanted: [F64; m]) -> [F64; m]? {
     every i in 0..m { input[i] == wanted[i].clamp(@low[i], @high[i]) }
   }
 
+  claim (result is not none) == every i in 0..m { wanted[i].clamp(@low[i], @high[i]).is_finite() }
   claim if wanted.all(x => x.is_finite()) { result is not none }
   claim if @allows(wanted) { result is some(input) and identical(input, wanted) }
 

@@ -4,7 +4,7 @@ import ./approximation { approximate }
 import ./errors { Error }
 import ./matrices { Matrix }
 import ./search { Level, assess, revise, shaken }
-import ./simulation { Trajectory, check_state, steer }
+import ./simulation { Trajectory, check_state, steer, weighted_drift }
 import ./systems { System }
 
 pub type Tolerance = F64 where 0.0 <= it <= 1.0
@@ -54,12 +54,48 @@ pub spec fn Plan.descends_from<n, m>(self, first: Trajectory<n, m>) -> Bool {
   is_kept_or_cheaper and identical(@costs[0], first.cost) and @path.is_alternative_to(first)
 }
 
+// Input i of inputs[k] + gains[k] × (measured - states[k]), kept within its limits.
+pub spec fn Plan.wanted_input<n, m>(self, k: Int, i: Int, measured: [F64; n]) -> F64 {
+  opaque
+
+  require 0 <= k < @path.inputs.size, 0 <= i < m
+
+  claim if every j in 0..n { measured[j] == @path.states[k][j] } { result == @path.inputs[k][i] }
+  claim if every j in 0..n { @gains[k][i][j] == 0.0 } {
+    result == @path.inputs[k][i] or result.is_nan()
+  }
+
+  correction = weighted_drift(@gains[k][i], measured, @path.states[k], n)
+  (@path.inputs[k][i] + correction).clamp(@path.limits.low[i], @path.limits.high[i])
+}
+
 // Returns the input to apply at step k of the plan, given the state that was measured there. It's
 // the planned input, corrected for drift and then kept within the limits.
 pub fn Plan.input_at<n, m>(self, k: Size, measured: [F64; n]) -> [F64; m] fails Error {
   require k < @path.inputs.size
 
   claim if succeeds { @path.limits.allows(result) }
+  claim if succeeds {
+    every i in 0..m { result[i] == @wanted_input(k, i, measured) }
+  }
+
+  // It only refuses a measurement that isn't finite, or a correction that overflows and has no
+  // limit to stop at.
+  spec is_measured = every j in 0..n { measured[j].is_finite() }
+
+  claim succeeds == (is_measured and every i in 0..m { @wanted_input(k, i, measured).is_finite() })
+
+  // A system that's on course always gets the planned input.
+  claim if measured == @path.states[k] {
+    succeeds and every i in 0..m { result[i] == @path.inputs[k][i] }
+  }
+
+  // An input whose gains are 0 is never moved.
+  claim if succeeds {
+    every i in 0..m {
+      if every j in 0..n { @gains[k][i][j] == 0.0 } { result[i] == @path.inputs[k][i] }
+    }
+  }
 
   time = @path.start_time + k
   check_state(measured, time)

@@ -2,7 +2,7 @@
 
 import ./bounds { Limits }
 import ./errors { Error }
-import ./matrices { Matrix, add_scaled, dot }
+import ./matrices { Matrix, dot, sum_of_products }
 import ./systems { System }
 
 // inputs[k] is applied to states[k] at the time start_time + k, and leads to states[k + 1].
@@ -34,15 +34,64 @@ pub spec fn Trajectory.is_alternative_to<n, m>(self, other: Trajectory<n, m>) ->
     and @starts_from(other.states[0], other.start_time, other.limits)
 }
 
+// Adds up weights[j] × (state[j] - planned[j]), for the first `count` parts of the state.
+pub spec fn weighted_drift<n>(
+  weights: [F64; n],
+  state: [F64; n],
+  planned: [F64; n],
+  count: Int,
+) -> F64 {
+  require 0 <= count <= n
+
+  claim if every j in 0..count {
+    weights[j].is_finite() and state[j].is_finite() and state[j] == planned[j]
+  } {
+    result == 0.0
+  }
+
+  claim if every j in 0..count { weights[j] == 0.0 } { result == 0.0 or result.is_nan() }
+
+  if count == 0 { return 0.0 }
+  j = count - 1
+  weighted_drift(weights, state, planned, j) + weights[j] * (state[j] - planned[j])
+}
+
 // Returns the input for step k, plus the gain times the state's distance from the planned one. The
 // limits haven't been applied to it.
 pub fn Trajectory.corrected<n, m>(self, k: Size, gain: Matrix<m, n>, state: [F64; n]) -> [F64; m] {
   require k < @inputs.size
 
+  claim every i in 0..m {
+    identical(result[i], @inputs[k][i] + weighted_drift(gain[i], state, @states[k], n))
+  }
+
   var drift = state, input = @inputs[k]
-  add_scaled(edit drift, -1.0, @states[k])
+  for j in 0..n { drift[j] -= @states[k][j] }
+  prove every i in 0..m {
+    identical(sum_of_products(gain[i], drift, n), weighted_drift(gain[i], state, @states[k], n))
+  } by {
+    weighs_drift(gain[i], drift, state, @states[k], n)
+  }
+
   for i in 0..m { input[i] += dot(gain[i], drift) }
   input
+}
+
+proof fn weighs_drift<n>(
+  weights: [F64; n],
+  drift: [F64; n],
+  state: [F64; n],
+  planned: [F64; n],
+  count: Int,
+) {
+  require 0 <= count <= n, every j in 0..n { identical(drift[j], state[j] - planned[j]) }
+
+  claim identical(
+    sum_of_products(weights, drift, count),
+    weighted_drift(weights, state, planned, count),
+  )
+
+  if count > 0 { weighs_drift(weights, drift, state, planned, count - 1) }
 }
 
 // Says that replaying the inputs on this system gives the same states and cost, bit for bit.

@@ -47,6 +47,18 @@ pub fn simulate<S: System<n, m>, n, m>(
     every k, input in inputs { identical(some(result.inputs[k]), limits.nearest(input)) }
   }
 
+  // It succeeds whenever the inputs lead to finite states and costs, as a Trajectory's are.
+  claim every path: Trajectory<n, m> {
+    if path.inputs.size == inputs.size
+        and path.starts_from(start, start_time, limits)
+        and path.replays_on(system)
+        and every k in 0..inputs.size {
+          identical(some(path.inputs[k]), limits.nearest(inputs[k]))
+        } {
+      succeeds
+    }
+  }
+
   simulation.steer(system, limits, start, start_time, inputs.size, (k, _) => inputs[k])
 }
 

@@ -41,6 +41,7 @@ pub type Plan<n, m> {
     }
   }
   claim @costs.size >= 1 and identical(@costs[@costs.size - 1], @path.cost)
+  claim every cost in @costs { cost.is_finite() }
   claim every k in 1..@costs.size { @costs[k] < @costs[k - 1] }
 
 // Says that the search began at this trajectory, and either kept it or found a cheaper one.
@@ -121,6 +122,18 @@ pub fn Plan.shifted<n, m, S: System<n, m>>(self, system: S, steps: Size = 1) -> 
       source = min(k + steps, @path.inputs.size - 1)
       identical(result.path.inputs[k], @path.inputs[source])
         and identical(result.gains[k], @gains[source])
+    }
+  }
+
+  // It succeeds whenever the shifted inputs lead to finite states and costs.
+  claim every later: Trajectory<n, m> {
+    if later.inputs.size == @path.inputs.size
+        and later.starts_from(@path.states[steps], @path.start_time + steps, @path.limits)
+        and later.replays_on(system)
+        and every k in 0..later.inputs.size {
+          identical(later.inputs[k], @path.inputs[min(k + steps, @path.inputs.size - 1)])
+        } {
+      succeeds
     }
   }
 

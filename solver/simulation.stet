@@ -17,7 +17,7 @@ pub type Trajectory<n, m> {
   claim @states.size == @inputs.size + 1 and @spent.size == @states.size
   claim every input in @inputs { @limits.allows(input) }
   claim every state in @states { state.all(x => x.is_finite()) }
-  claim @cost.is_finite()
+  claim @cost.is_finite() and every cost in @spent { cost.is_finite() }
 
 pub spec fn Trajectory.starts_from<n, m>(
   self,
@@ -98,7 +98,7 @@ proof fn weighs_drift<n>(
 pub spec fn Trajectory.replays_on<n, m, S: System<n, m>>(self, system: S) -> Bool {
   steps = @inputs.size
   total = @spent[steps] + system.final_cost(@start_time + steps, @states[steps])
-  identical(@cost, total) and @spent[0] == 0.0 and every k in 0..steps {
+  identical(@cost, total) and identical(@spent[0], 0.0) and every k in 0..steps {
     time = @start_time + k
     identical(@states[k + 1], system.step(time, @states[k], @inputs[k]))
       and identical(@spent[k + 1], @spent[k] + system.cost(time, @states[k], @inputs[k]))
@@ -123,9 +123,33 @@ pub fn steer<S: System<n, m>, n, m>(
     }
   }
 
+  // It only fails if no finite trajectory would do.
+  claim every other: Trajectory<n, m> {
+    if other.inputs.size == steps
+        and other.starts_from(start, start_time, limits)
+        and other.replays_on(system)
+        and every j in 0..steps {
+          identical(some(other.inputs[j]), limits.nearest(wanted_input(j, other.states[j])))
+        } {
+      succeeds
+    }
+  }
+
   check_state(start, start_time)
   var states: List<[F64; n]> = [start], inputs = List<[F64; m]>(), spent: List<F64> = [0.0]
   for k in 0..steps {
+    // Such a trajectory has come the same way so far, so this step will be finite as its own is.
+    invariant every other: Trajectory<n, m> {
+      if other.inputs.size == steps
+          and other.starts_from(start, start_time, limits)
+          and other.replays_on(system)
+          and every j in 0..steps {
+            identical(some(other.inputs[j]), limits.nearest(wanted_input(j, other.states[j])))
+          } {
+        identical(other.states[k], states[k]) and identical(other.spent[k], spent[k])
+      }
+    }
+
     time = start_time + k
     input = limits.nearest(wanted_input(k, states[k])) else fail :input_not_finite(time)
     total = spent[k] + system.cost(time, states[k], input)

@@ -81,5 +81,10 @@ pub fn solve<S: System<n, m>, n, m>(
     simulate(system, limits, start, guess, start_time) returns first and result.descends_from(first)
   }
 
+  // A guess that can be simulated is only refused for a bad scale or gains that overflow.
+  claim if fails problem and simulate(system, limits, start, guess, start_time) returns first {
+    plans.may_refuse(system, first, problem)
+  }
+
   plans.optimize_guess(system, simulate(system, limits, start, guess, start_time), options)
 }

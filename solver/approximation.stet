@@ -20,8 +20,19 @@ pub data Approximation<n, m> {
   cost_scale: F64,
 }
 
+// Says that the system's scale is finite and above 0 at each of the path's states.
+pub spec fn has_scales<S: System<n, m>, n, m>(system: S, path: Trajectory<n, m>) -> Bool {
+  every state in path.states {
+    every size in system.state_scale(state) { 0.0 < size < F64.infinity() }
+  }
+}
+
 pub fn approximate<S: System<n, m>, n, m>(system: S, path: Trajectory<n, m>) -> Approximation<n, m>
     fails Error {
+  claim succeeds == has_scales(system, path)
+  claim if fails { fails :bad_scale(_) }
+  claim if succeeds { result.stages.size == path.inputs.size }
+
   input_scale = input_scale_of(path)
   var stages = List<Stage<n, m>>(), cost_scale = 0.0
   for k, input in path.inputs {

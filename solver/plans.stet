@@ -1,9 +1,9 @@
 // Makes plans, by revising a trajectory until there's no more to gain, and moves them on in time.
 
-import ./approximation { approximate }
+import ./approximation { approximate, has_scales }
 import ./errors { Error }
 import ./matrices { Matrix }
-import ./search { Level, assess, revise, shaken }
+import ./search { Level, assess, overflows, revise, shaken }
 import ./simulation { Trajectory, check_state, steer, weighted_drift }
 import ./systems { System }
 
@@ -178,6 +178,16 @@ pub fn Plan.replanned<n, m, S: System<n, m>>(
     result.path.cost <= bare.cost
   }
 
+  // If either way to carry on stays finite, it's only refused for a bad scale or gains that
+  // overflow.
+  claim if fails problem and @followed_from(system, measured, true) returns corrected {
+    may_refuse(system, corrected, problem)
+  }
+
+  claim if fails problem and @followed_from(system, measured, false) returns bare {
+    may_refuse(system, bare, problem)
+  }
+
   optimize(system, @restarted(system, measured), options)
 }
 
@@ -210,9 +220,57 @@ fn Plan.followed_from<n, m, S: System<n, m>>(
     }
   }
 
+  claim every other: Trajectory<n, m> {
+    if not is_corrected
+        and other.starts_from(start, @path.start_time, @path.limits)
+        and other.replays_on(system)
+        and identical(other.inputs, @path.inputs) {
+      succeeds
+    }
+  }
+
+  claim every other: Trajectory<n, m> {
+    if is_corrected
+        and other.inputs.size == @path.inputs.size
+        and other.starts_from(start, @path.start_time, @path.limits)
+        and other.replays_on(system)
+        and every k in 0..other.inputs.size {
+          @input_at(k, other.states[k]) returns input and identical(input, other.inputs[k])
+        } {
+      succeeds
+    }
+  }
+
   steer(system, @path.limits, start, @path.start_time, @path.inputs.size, (k, state) => {
     if is_corrected { @path.corrected(k, @gains[k], state) } else { @path.inputs[k] }
   })
+}
+
+// Says that a search from this trajectory may end with this error. It has to have met a trajectory,
+// at least as cheap, on which the system's scale is bad or its gains overflow.
+pub spec fn may_refuse<S: System<n, m>, n, m>(
+  system: S,
+  first: Trajectory<n, m>,
+  problem: Error,
+) -> Bool {
+  any path: Trajectory<n, m> {
+    path.replays_on(system)
+      and path.is_alternative_to(first)
+      and path.cost <= first.cost
+      and is_obstacle(system, path, problem)
+  }
+}
+
+spec fn is_obstacle<S: System<n, m>, n, m>(
+  system: S,
+  path: Trajectory<n, m>,
+  problem: Error,
+) -> Bool {
+  match problem {
+    :bad_scale(_) => not has_scales(system, path)
+    :no_gains => approximate(system, path) returns model and overflows(path, model)
+    else => false
+  }
 }
 
 pub fn optimize<S: System<n, m>, n, m>(
@@ -222,10 +280,17 @@ pub fn optimize<S: System<n, m>, n, m>(
 ) -> Plan<n, m> fails Error {
   claim if succeeds { result.descends_from(old first) }
   claim if succeeds and (old first).replays_on(system) { result.path.replays_on(system) }
+  claim if fails problem and (old first).replays_on(system) {
+    may_refuse(system, old first, problem)
+  }
 
   var path = first, level: Level = 0
   var costs: List<F64> = [path.cost], model = approximate(system, path)
   for _ in 0..options.max_revisions {
+    invariant path.is_alternative_to(old first) and path.cost <= (old first).cost
+    invariant if (old first).replays_on(system) { path.replays_on(system) }
+    invariant approximate(system, path) returns current and identical(current, model)
+
     revised = revise(system, path, model, level, options.tolerance) else break
     level = revised.next_level
     path = revised.path
@@ -255,6 +320,7 @@ pub fn optimize_guess<S: System<n, m>, n, m>(
 ) -> Plan<n, m> fails Error {
   claim if succeeds { result.descends_from(guess) }
   claim if succeeds and guess.replays_on(system) { result.path.replays_on(system) }
+  claim if fails problem and guess.replays_on(system) { may_refuse(system, guess, problem) }
 
   plan = optimize(system, guess, options)
   if plan.costs.size > 1 or options.max_revisions == 0 { return plan }

@@ -151,6 +151,12 @@ fn follow<S: System<n, m>, n, m>(
 
 pub data Assessment<n, m> { proposal: Proposal<n, m>, is_minimum: Bool }
 
+// Says that no amount of damping gives a proposal.
+pub spec fn overflows<n, m>(path: Trajectory<n, m>, model: Approximation<n, m>) -> Bool {
+  model.stages.size == path.inputs.size
+    and every level in 0..=last_level { propose(path, model, damping_at(level)) is none }
+}
+
 // Returns the proposal that has the least damping, since damping weakens the gains, and whether it
 // shows the path to be a minimum. Returns none if every proposal overflows.
 pub fn assess<n, m>(
@@ -158,6 +164,9 @@ pub fn assess<n, m>(
   model: Approximation<n, m>,
   tolerance: F64,
 ) -> Assessment<n, m>? {
+  require model.stages.size == path.inputs.size
+
+  claim (result is none) == overflows(path, model)
   claim if result is some(assessment) { are_gains_for(assessment.proposal.gains, path) }
 
   for level in 0..=last_level {

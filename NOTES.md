@@ -23,5 +23,7 @@ The brief is silent on these, so they were decided as follows.
 - An input that the search presses against a limit has a gain of 0, so corrections don't move it.
 - If `solve` can't revise a guess at all, it shakes the inputs by 1% and searches again, with its
   own allowance of revisions. A cheaper result counts as one revision. `replanned` doesn't do this.
+- If a search reaches a path whose gains overflow, it ends there, with the gains of its last
+  revision. Only a guess whose own gains overflow is refused as `no_gains`.
 - `replanned` starts from the cheaper of the old inputs with and without their corrections.
 - A shifted plan's outcome is `shifted`, and its gains are the old ones, until it's replanned.

@@ -1,9 +1,10 @@
 // Makes plans, by revising a trajectory until there's no more to gain, and moves them on in time.
 
 import ./approximation { approximate, has_scales }
+import ./backward { are_gains_for }
 import ./errors { Error }
 import ./matrices { Matrix }
-import ./search { Level, assess, overflows, revise, shaken }
+import ./search { Assessment, Level, assess, overflows, revise, shaken }
 import ./simulation { Trajectory, check_state, steer, weighted_drift }
 import ./systems { System }
 
@@ -178,14 +179,10 @@ pub fn Plan.replanned<n, m, S: System<n, m>>(
     result.path.cost <= bare.cost
   }
 
-  // If either way to carry on stays finite, it's only refused for a bad scale or gains that
-  // overflow.
-  claim if fails problem and @followed_from(system, measured, true) returns corrected {
-    may_refuse(system, corrected, problem)
-  }
-
-  claim if fails problem and @followed_from(system, measured, false) returns bare {
-    may_refuse(system, bare, problem)
+  // If either way to carry on stays finite, it's only refused for a bad scale, or for gains that
+  // overflow on the cheaper way.
+  claim if fails problem and @restarted(system, measured) returns first {
+    may_refuse(system, first, problem)
   }
 
   optimize(system, @restarted(system, measured), options)
@@ -195,6 +192,10 @@ pub fn Plan.replanned<n, m, S: System<n, m>>(
 // can overreact to a state that's far from the plan.
 fn Plan.restarted<n, m, S: System<n, m>>(self, system: S, measured: [F64; n]) -> Trajectory<n, m>
     fails Error {
+  claim succeeds
+    == (@followed_from(system, measured, true) succeeds
+      or @followed_from(system, measured, false) succeeds)
+
   corrected = @followed_from(system, measured, is_corrected: true) catch _ {
     return @followed_from(system, measured, is_corrected: false)
   }
@@ -246,29 +247,21 @@ fn Plan.followed_from<n, m, S: System<n, m>>(
   })
 }
 
-// Says that a search from this trajectory may end with this error. It has to have met a trajectory,
-// at least as cheap, on which the system's scale is bad or its gains overflow.
+// Says that a search from this trajectory may end with this error. Either its own gains overflow,
+// or the system's scale is bad on a trajectory that's at least as cheap.
 pub spec fn may_refuse<S: System<n, m>, n, m>(
   system: S,
   first: Trajectory<n, m>,
   problem: Error,
 ) -> Bool {
-  any path: Trajectory<n, m> {
-    path.replays_on(system)
-      and path.is_alternative_to(first)
-      and path.cost <= first.cost
-      and is_obstacle(system, path, problem)
-  }
-}
-
-spec fn is_obstacle<S: System<n, m>, n, m>(
-  system: S,
-  path: Trajectory<n, m>,
-  problem: Error,
-) -> Bool {
   match problem {
-    :bad_scale(_) => not has_scales(system, path)
-    :no_gains => approximate(system, path) returns model and overflows(path, model)
+    :no_gains => approximate(system, first) returns model and overflows(first, model)
+    :bad_scale(_) => any path: Trajectory<n, m> {
+      path.replays_on(system)
+        and path.is_alternative_to(first)
+        and path.cost <= first.cost
+        and not has_scales(system, path)
+    }
     else => false
   }
 }
@@ -284,21 +277,31 @@ pub fn optimize<S: System<n, m>, n, m>(
     may_refuse(system, old first, problem)
   }
 
-  var path = first, level: Level = 0
+  var path = first, level: Level = 0, last_gains: List<Matrix<m, n>>? = none
   var costs: List<F64> = [path.cost], model = approximate(system, path)
   for _ in 0..options.max_revisions {
     invariant path.is_alternative_to(old first) and path.cost <= (old first).cost
     invariant if (old first).replays_on(system) { path.replays_on(system) }
-    invariant approximate(system, path) returns current and identical(current, model)
+    invariant if last_gains is some(gains) {
+      are_gains_for(gains, path)
+    } else {
+      identical(path, old first)
+        and approximate(system, old first) returns current
+        and identical(current, model)
+    }
 
     revised = revise(system, path, model, level, options.tolerance) else break
     level = revised.next_level
     path = revised.path
+    last_gains = revised.gains
     costs.push(path.cost)
     model = approximate(system, path)
   }
 
-  assessment = assess(path, model, options.tolerance) else fail :no_gains
+  // A cost that has no minimum is followed until its derivatives overflow. The plan is still valid,
+  // with the gains that led to it.
+  assessment = assess(path, model, options.tolerance)
+    else Assessment { gains: last_gains else fail :no_gains, is_minimum: false }
   outcome: Outcome = if assessment.is_minimum {
     :converged
   } else if costs.size > options.max_revisions {
@@ -307,7 +310,7 @@ pub fn optimize<S: System<n, m>, n, m>(
     :stalled
   }
 
-  Plan { path, gains: assessment.proposal.gains, outcome, costs }
+  Plan { path, gains: assessment.gains, outcome, costs }
 }
 
 // Like `optimize`, but for a guess that may be perfectly symmetric, such as no torque on a hanging

@@ -33,7 +33,8 @@ const resolution = 1e-18
 // A shake moves each input by up to this fraction of its scale.
 const shake_size = 0.01
 
-pub data Revision<n, m> { path: Trajectory<n, m>, next_level: Level }
+// `gains` are the ones that the path was simulated with.
+pub data Revision<n, m> { path: Trajectory<n, m>, gains: List<Matrix<m, n>>, next_level: Level }
 
 // Returns a cheaper trajectory, or none if there's no more to gain. `level` is a hint at how much
 // damping that will take.
@@ -45,6 +46,7 @@ pub fn revise<S: System<n, m>, n, m>(
   tolerance: F64,
 ) -> Revision<n, m>? {
   claim if result is some(revised) { improves_on(system, revised.path, path) }
+  claim if result is some(revised) { are_gains_for(revised.gains, path) }
 
   if revise_from_level(system, path, model, level, tolerance) is some(revised) { return revised }
 
@@ -68,6 +70,7 @@ fn revise_from_level<S: System<n, m>, n, m>(
   tolerance: F64,
 ) -> Revision<n, m>? {
   claim if result is some(revised) { improves_on(system, revised.path, path) }
+  claim if result is some(revised) { are_gains_for(revised.gains, path) }
 
   for level in first_level..=last_level {
     proposal = propose(path, model, damping_at(level)) else continue
@@ -76,6 +79,7 @@ fn revise_from_level<S: System<n, m>, n, m>(
     return Revision {
       next_level: level_after(level, path.cost - cheaper.cost, proposal.saving),
       path: cheaper,
+      gains: proposal.gains,
     }
   }
 
@@ -149,7 +153,7 @@ fn follow<S: System<n, m>, n, m>(
   })
 }
 
-pub data Assessment<n, m> { proposal: Proposal<n, m>, is_minimum: Bool }
+pub data Assessment<n, m> { gains: List<Matrix<m, n>>, is_minimum: Bool }
 
 // Says that no amount of damping gives a proposal.
 pub spec fn overflows<n, m>(path: Trajectory<n, m>, model: Approximation<n, m>) -> Bool {
@@ -157,7 +161,7 @@ pub spec fn overflows<n, m>(path: Trajectory<n, m>, model: Approximation<n, m>) 
     and every level in 0..=last_level { propose(path, model, damping_at(level)) is none }
 }
 
-// Returns the proposal that has the least damping, since damping weakens the gains, and whether it
+// Returns the gains of the proposal that has the least damping, which weakens them, and whether it
 // shows the path to be a minimum. Returns none if every proposal overflows.
 pub fn assess<n, m>(
   path: Trajectory<n, m>,
@@ -167,13 +171,16 @@ pub fn assess<n, m>(
   require model.stages.size == path.inputs.size
 
   claim (result is none) == overflows(path, model)
-  claim if result is some(assessment) { are_gains_for(assessment.proposal.gains, path) }
+  claim if result is some(assessment) { are_gains_for(assessment.gains, path) }
 
   for level in 0..=last_level {
     damping = damping_at(level)
     proposal = propose(path, model, damping) else continue
     is_settled = proposal.saving <= negligible_saving(path.cost, model.cost_scale, tolerance)
-    return Assessment { proposal, is_minimum: is_settled and damping <= slight_damping }
+    return Assessment {
+      gains: proposal.gains,
+      is_minimum: is_settled and damping <= slight_damping,
+    }
   }
 
   none

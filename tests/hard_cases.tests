@@ -27,6 +27,28 @@ test "a cost with no minimum still ends in a valid plan" {
   expect_rules(market, Limits.unlimited(), [0.0], plan)
 }
 
+// It's paid more and more steeply for moving away from 0.
+data Escape { is_exponential: Bool }
+
+Escape is System<1, 1> {
+  fn step(self, _time: Int, state: [F64; 1], input: [F64; 1]) -> [F64; 1] {
+    [0.5 * state[0] + input[0]]
+  }
+
+  fn cost(self, time: Int, state: [F64; 1], _input: [F64; 1]) -> F64 { @final_cost(time, state) }
+
+  fn final_cost(self, _time: Int, state: [F64; 1]) -> F64 {
+    if @is_exponential { -state[0].exp() } else { -state[0].powi(2) }
+  }
+}
+
+test "a cost that falls until its derivatives overflow still ends in a valid plan" {
+  system = Escape { is_exponential: each(false, true) }
+  plan = solve(system, Limits.unlimited(), [1.0], List.filled(4, [0.0]))
+  expect plan.outcome == :stalled and plan.path.cost < -1e300
+  expect_rules(system, Limits.unlimited(), [1.0], plan)
+}
+
 // It drains by a power of its level: 1.5 over a weir, or 0.5 through a hole. Neither a negative
 // level nor a negative pump rate gives a number.
 data Cistern { rate: F64, power: F64 }

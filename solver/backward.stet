@@ -42,7 +42,7 @@ pub fn propose<n, m>(
     var choice = split<n, m>(cost_from(model.stages[k], cost_to_go))
     var low = path.limits.low, high = path.limits.high
     for i, size in model.input_scale {
-      choice.input.curvature[i][i] += damping * model.cost_scale / size / size
+      choice.input.curvature[i][i] += damping_term(damping * model.cost_scale, size)
       low[i] -= path.inputs[k][i]
       high[i] -= path.inputs[k][i]
     }
@@ -59,6 +59,11 @@ pub fn propose<n, m>(
   if not saving.is_finite() { return none }
   Proposal { nudges, gains, saving }
 }
+
+// Returns the curvature that charges this much for a change of this size. An input whose range is
+// tiny would make it overflow, and then no amount of damping would give a proposal. So it's capped,
+// unless the charge itself has overflowed.
+fn damping_term(charge: F64, size: F64) -> F64 { min(charge / size / size, max(charge, 1e300)) }
 
 // Returns the cost of this step and all the later ones, by this step's state and input.
 fn cost_from<n, m>(stage: Stage<n, m>, cost_to_go: Quadratic<n>) -> Quadratic<n + m> {

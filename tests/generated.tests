@@ -182,3 +182,47 @@ test "any floats at all get a valid plan or a refusal, and never a panic" (
 
   exercise(Hostile { limits, shape }, start, guess, measured) catch _ {}
 }
+
+// It settles by itself, and its step and its costs are bounded and gentle wherever it goes.
+data Calm { shape: [Small; 4] }
+
+Calm is System<2, 2> {
+  fn step(self, _time: Int, state: [F64; 2], input: [F64; 2]) -> [F64; 2] {
+    [0.5 * state[0].tanh() + input[0].tanh(), 0.5 * state[0].sin() - input[1].tanh()]
+  }
+
+  fn cost(self, _time: Int, state: [F64; 2], input: [F64; 2]) -> F64 {
+    weighted(@shape, state, [input[0].tanh(), input[1].tanh()]).sin()
+  }
+
+  fn final_cost(self, _time: Int, state: [F64; 2]) -> F64 { weighted(@shape, state, state).cos() }
+}
+
+fn expect_no_refusal(system: Calm, limits: Limits<2>, start: [F64; 2], guess: [[F64; 2]]) {
+  options = Options { max_revisions: 5 }
+  plan = solve(system, limits, start, guess, options: options)
+  expect_rules(system, limits, start, plan)
+  again = plan.shifted(system).replanned(system, start, options)
+  expect_rules(system, limits, start, again)
+  expect again.input_at(0, start) succeeds
+}
+
+test "a calm system is never refused, whatever its limits and its guess" (
+  system: Calm,
+  ends: [[F64; 2]; 2],
+  from: [Small; 2],
+  guess: [[F64; 2]; 3],
+) {
+  [[a, b], [c, d]] = ends
+  limits = Limits.new([min(a, b), min(c, d)], [max(a, b), max(c, d)]) catch _ {
+    Limits<2>.unlimited()
+  }
+
+  finite_guess = guess.map(input => if input.all(x => x.is_finite()) { input } else { [0.0, 0.0] })
+  expect_no_refusal(system, limits, [F64(from[0]), F64(from[1])], finite_guess)
+}
+
+test "a calm system isn't refused for an input whose range is tiny" {
+  limits = Limits.new([-1.0, 0.0], [1.0, each(1e-100, 1e-200, 1e-320)])
+  expect_no_refusal(Calm { shape: [1, 2, 3, 4] }, limits, [1.0, 0.0], [[0.0, 0.0], [0.0, 0.0]])
+}

@@ -1,11 +1,12 @@
 // Describes a system near one trajectory, with linear steps and convex quadratic costs.
 
+part differences
+
 import ./convexity { nearest_convex }
-import ./differences { Quadratic, Region, jacobian, quadratic }
 import ./errors { Error }
-import ./matrices { Matrix, joined, part }
+import ./matrices { Matrix, all_finite, joined, part }
 import ./simulation { Trajectory }
-import ./systems { System }
+import ./systems { System, cost_within, step_within }
 
 // One step. Its coordinates are the n of the state, and then the m of the input.
 pub data Stage<n, m> { motion: Matrix<n, n + m>, cost: Quadratic<n + m> }
@@ -45,8 +46,22 @@ pub fn approximate<S: System<n, m>, n, m>(system: S, path: Trajectory<n, m>) -> 
     }
 
     point = joined(path.states[k], input)
-    motion = jacobian(point, region, at => system.step(time, part<n>(at, 0), part<m>(at, n)))
-    cost = quadratic(point, region, at => system.cost(time, part<n>(at, 0), part<m>(at, n)))
+    prove every i in 0..m { region.allows(n + i, point[n + i]) }
+    prove every i in 0..m {
+      identical(region.low[n + i], path.limits.low[i])
+        and identical(region.high[n + i], path.limits.high[i])
+    }
+
+    motion = jacobian(
+      point,
+      region,
+      at => step_within(system, path.limits, time, part<n>(at, 0), part<m>(at, n)),
+    )
+    cost = quadratic(
+      point,
+      region,
+      at => cost_within(system, path.limits, time, part<n>(at, 0), part<m>(at, n)),
+    )
     cost_scale = max(cost_scale, typical_change(cost, region))
     stages.push(Stage { motion, cost: convex(cost, region) })
   }

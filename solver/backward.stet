@@ -1,9 +1,8 @@
 // Works backward through an approximation, to find the change in each input that would be best if
 // the approximation were exact.
 
-import ./approximation { Approximation, Stage }
+import ./approximation { Approximation, Quadratic, Stage }
 import ./box_minimum { BoxMinimum, minimize }
-import ./differences { Quadratic }
 import ./matrices { Matrix, all_finite, dot, part, plus_transposed, plus_transposed_vector }
 import ./simulation { Trajectory }
 

@@ -2,11 +2,18 @@
 //
 // A function is never tried outside its region. At the edge of that, or where the function stops
 // being finite, as a square root does at 0, both probes go to the side that works.
+//
+// This is a part so that its functions are private. Their proofs can then follow the closures that
+// they're given, and show that no probe takes an input outside its limits.
 
-import ./matrices { Matrix, all_finite }
+part of approximation
 
 // Where a function may be tried, and how large a typical change in each coordinate is.
 pub data Region<k> { low: [F64; k], high: [F64; k], scale: [F64; k] }
+
+spec fn Region.allows<k>(self, i: Int, x: F64) -> Bool {
+  0 <= i < k and x.is_finite() and @low[i] <= x <= @high[i]
+}
 
 // Stands for slope·d + ½ dᵀ curvature d, where d is the distance from some point.
 pub data Quadratic<k> { slope: [F64; k], curvature: Matrix<k, k> }
@@ -22,11 +29,7 @@ const probe_patterns = [(1.0, -1.0), (1.0, 2.0), (-1.0, -2.0)]
 data Probe<r> { moved_to: F64, offset: F64, change: [F64; r] }
 
 // Returns the derivative of each result (a row) by each coordinate (a column).
-pub fn jacobian<k, r>(
-  point: [F64; k],
-  region: Region<k>,
-  f: fn([F64; k]) -> [F64; r],
-) -> Matrix<r, k> {
+fn jacobian<k, r>(point: [F64; k], region: Region<k>, f: fn([F64; k]) -> [F64; r]) -> Matrix<r, k> {
   center = f(point)
   var slopes = [[0.0; k]; r]
   for i in 0..k {
@@ -38,11 +41,18 @@ pub fn jacobian<k, r>(
   slopes
 }
 
-pub fn quadratic<k>(point: [F64; k], region: Region<k>, f: fn([F64; k]) -> F64) -> Quadratic<k> {
+fn quadratic<k>(point: [F64; k], region: Region<k>, f: fn([F64; k]) -> F64) -> Quadratic<k> {
   center = f(point)
   var slope = [0.0; k], curvature = [[0.0; k]; k]
   var pairs: [[Probe<1>; 2]?; k] = [none; k]
   for i in 0..k {
+    // A corner is made of two probes, so it's in the region too.
+    invariant every j in 0..k {
+      if pairs[j] is some([a, b]) {
+        region.allows(j, a.moved_to) and region.allows(j, b.moved_to)
+      }
+    }
+
     pairs[i] = probe_pair(point, i, region, [center], moved => [f(moved)])
     [a, b] = pairs[i] else continue
     slope[i] = parabola_slope(a, b, 0)

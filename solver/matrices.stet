@@ -55,6 +55,9 @@ pub fn plus_transposed<k, rows, columns>(
 }
 
 pub fn joined<n, m>(first: [F64; n], second: [F64; m]) -> [F64; n + m] {
+  claim every i in 0..n { identical(result[i], first[i]) }
+  claim every i in 0..m { identical(result[n + i], second[i]) }
+
   var both = [0.0; n + m]
   for i in 0..n { both[i] = first[i] }
   for i in 0..m { both[n + i] = second[i] }
@@ -64,6 +67,8 @@ pub fn joined<n, m>(first: [F64; n], second: [F64; m]) -> [F64; n + m] {
 // Returns `size` numbers, starting at `from`.
 pub fn part<size>(numbers: [F64], from: Size) -> [F64; size] {
   require from + size <= numbers.size
+
+  claim every i in 0..size { identical(result[i], numbers[from + i]) }
 
   var taken = [0.0; size]
   for i in 0..size { taken[i] = numbers[from + i] }

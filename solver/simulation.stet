@@ -3,7 +3,7 @@
 import ./bounds { Limits }
 import ./errors { Error }
 import ./matrices { Matrix, dot, sum_of_products }
-import ./systems { System }
+import ./systems { System, cost_within, step_within }
 
 // inputs[k] is applied to states[k] at the time start_time + k, and leads to states[k + 1].
 pub type Trajectory<n, m> {
@@ -152,9 +152,9 @@ pub fn steer<S: System<n, m>, n, m>(
 
     time = start_time + k
     input = limits.nearest(wanted_input(k, states[k])) else fail :input_not_finite(time)
-    total = spent[k] + system.cost(time, states[k], input)
+    total = spent[k] + cost_within(system, limits, time, states[k], input)
     if not total.is_finite() { fail :cost_not_finite(time) }
-    next = system.step(time, states[k], input)
+    next = step_within(system, limits, time, states[k], input)
     check_state(next, time + 1)
     inputs.push(input)
     states.push(next)

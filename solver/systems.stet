@@ -1,5 +1,7 @@
 // What the solver needs to know about the thing that's being controlled.
 
+import ./bounds { Limits }
+
 // A system whose state is n numbers, and which takes m inputs at each step. `time` counts steps,
 // so that a system can look up a forecast or a moving target.
 pub trait System<n, m> {
@@ -20,4 +22,30 @@ pub trait System<n, m> {
     for i in 0..n { scale[i] = max(state[i].abs(), 1.0) }
     scale
   }
+}
+
+// The solver only gives a system an input through these two, so that each caller has to prove that
+// the input is within its limits. test/only_way_in.sh checks that there's no other way.
+internal fn step_within<S: System<n, m>, n, m>(
+  system: S,
+  limits: Limits<m>,
+  time: Int,
+  state: [F64; n],
+  input: [F64; m],
+) -> [F64; n] {
+  proved require limits.allows(input)
+
+  system.step(time, state, input)
+}
+
+internal fn cost_within<S: System<n, m>, n, m>(
+  system: S,
+  limits: Limits<m>,
+  time: Int,
+  state: [F64; n],
+  input: [F64; m],
+) -> F64 {
+  proved require limits.allows(input)
+
+  system.cost(time, state, input)
 }

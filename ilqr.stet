@@ -81,6 +81,8 @@ pub fn solve<S: System<n, m>, n, m>(
     simulate(system, limits, start, guess, start_time) returns first and result.descends_from(first)
   }
 
+  claim if succeeds { result.costs.size <= options.max_revisions + 1 }
+
   // A guess that can be simulated is only refused for a bad scale, or if its own gains overflow.
   claim if fails problem and simulate(system, limits, start, guess, start_time) returns first {
     plans.may_refuse(system, first, problem)

@@ -170,6 +170,8 @@ pub fn Plan.replanned<n, m, S: System<n, m>>(
     result.path.starts_from(measured, @path.start_time, @path.limits)
   }
 
+  claim if succeeds { result.costs.size <= options.max_revisions + 1 }
+
   // It's no worse than carrying on, with the corrections or without them.
   claim if succeeds and @followed_from(system, measured, true) returns corrected {
     result.path.cost <= corrected.cost
@@ -272,6 +274,7 @@ pub fn optimize<S: System<n, m>, n, m>(
   options: Options,
 ) -> Plan<n, m> fails Error {
   claim if succeeds { result.descends_from(old first) }
+  claim if succeeds { result.costs.size <= options.max_revisions + 1 }
   claim if succeeds and (old first).replays_on(system) { result.path.replays_on(system) }
   claim if fails problem and (old first).replays_on(system) {
     may_refuse(system, old first, problem)
@@ -322,6 +325,7 @@ pub fn optimize_guess<S: System<n, m>, n, m>(
   options: Options,
 ) -> Plan<n, m> fails Error {
   claim if succeeds { result.descends_from(guess) }
+  claim if succeeds { result.costs.size <= options.max_revisions + 1 }
   claim if succeeds and guess.replays_on(system) { result.path.replays_on(system) }
   claim if fails problem and guess.replays_on(system) { may_refuse(system, guess, problem) }
 

@@ -42,6 +42,32 @@ test "a looser tolerance ends the search sooner" {
   rough = solve(Pendulum {}, limits, [2.0, 0.0], guess, options: Options { tolerance: 1e-2 })
   fine = solve(Pendulum {}, limits, [2.0, 0.0], guess)
   expect rough.costs.size < fine.costs.size and rough.path.cost > fine.path.cost
+  expect rough.outcome == :converged and fine.outcome == :converged
+}
+
+// A pendulum that earns a fixed amount at the end, so that its costs are below 0.
+data Rewarded {}
+
+Rewarded is System<2, 1> {
+  fn step(self, time: Int, state: [F64; 2], input: [F64; 1]) -> [F64; 2] {
+    Pendulum {}.step(time, state, input)
+  }
+
+  fn cost(self, time: Int, state: [F64; 2], input: [F64; 1]) -> F64 {
+    Pendulum {}.cost(time, state, input)
+  }
+
+  fn final_cost(self, time: Int, state: [F64; 2]) -> F64 {
+    Pendulum {}.final_cost(time, state) - 1000.0
+  }
+}
+
+test "the tolerance also applies to a cost that's below 0" {
+  (limits, guess) = (Limits.new([-3.0], [3.0]), List.filled(120, [0.1]))
+  rough = solve(Rewarded {}, limits, [2.0, 0.0], guess, options: Options { tolerance: 1e-3 })
+  fine = solve(Rewarded {}, limits, [2.0, 0.0], guess)
+  expect rough.outcome == :converged and fine.outcome == :converged
+  expect fine.path.cost < rough.path.cost < 0.0
 }
 
 test "a guess that's already the best is left alone" {
@@ -81,4 +107,20 @@ test "a rover parks sideways, though every slope is 0 at its guess" {
   expect plan.path.states[40][1].is_near(1.0, 0.01)
   expect_rules(Rover {}, limits, [0.0; 3], plan)
   expect_local_minimum(Rover {}, plan)
+}
+
+test "a plan that was found by shaking the guess has the gains of its own path" {
+  limits = Limits.new([-1.0, -1.0], [1.0, 1.0])
+  plan = solve(Rover {}, limits, [0.0; 3], List.filled(40, [0.0, 0.0]))
+  unrevised =
+    solve(Rover {}, limits, [0.0; 3], plan.path.inputs, options: Options { max_revisions: 0 })
+  expect plan.gains == unrevised.gains
+}
+
+test "the search after a shake keeps to the caller's allowance of revisions" {
+  (limits, guess) = (Limits.new([-1.0, -1.0], [1.0, 1.0]), List.filled(40, [0.0, 0.0]))
+  unrevised = solve(Rover {}, limits, [0.0; 3], guess, options: Options { max_revisions: 0 })
+  expect unrevised.path.inputs == guess
+  brief = solve(Rover {}, limits, [0.0; 3], guess, options: Options { max_revisions: 1 })
+  expect brief.outcome == :out_of_revisions and brief.costs.size == 2
 }

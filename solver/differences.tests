@@ -31,8 +31,14 @@ test "a Jacobian has a row for each result" {
 }
 
 test "a linear function has no curvature at all" {
-  found = quadratic([0.3, 0.7], anywhere, ([x, y]) => 1000.0 + 0.1 * x + 3.3 * y)
+  base = each(1000.0, -1000.0)
+  found = quadratic([0.3, 0.7], anywhere, ([x, y]) => base + 0.1 * x + 3.3 * y)
   expect found.curvature == [[0.0; 2]; 2]
+}
+
+test "a coordinate that's huge for its scale is still moved" {
+  far = each(1e20, -1e20)
+  expect jacobian([far, 0.0], anywhere, ([x, _]) => [2.0 * x]) == [[2.0, 0.0]]
 }
 
 test "a function is probed on the side where it's finite" {

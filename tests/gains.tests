@@ -55,3 +55,30 @@ test "a correction that takes one input to its limit leaves the other's as it is
   plan = solve(Coupled {}, Limits.new([-9.0, -2.0], [9.0, 2.0]), [5.0, 0.0], [[0.0, 0.0]])
   expect is_close(plan.input_at(0, [5.0, 5.0]), [-1.0, -2.0])
 }
+
+test "large inputs get the same gains as small ones, whatever their sign" {
+  size = each(1e9, -1e9)
+  plan = solve(Coupled {}, Limits.unlimited(), [5.0 * size, 5.0 * size], [[-size, -3.0 * size]])
+  expect is_close(plan.gains[0][0], [-0.4, 0.2]) and is_close(plan.gains[0][1], [-0.2, -0.4])
+}
+
+// It spirals outward, so any rounding error in its cost to go grows at each step.
+data Spiral {}
+
+Spiral is System<2, 1> {
+  fn step(self, _time: Int, state: [F64; 2], input: [F64; 1]) -> [F64; 2] {
+    [1.1 * state[0] + 0.7 * state[1], 1.3 * state[1] - 0.9 * state[0] + input[0]]
+  }
+
+  fn cost(self, time: Int, state: [F64; 2], input: [F64; 1]) -> F64 {
+    @final_cost(time, state) + input[0].powi(2)
+  }
+
+  fn final_cost(self, _time: Int, state: [F64; 2]) -> F64 { state[0].powi(2) + state[1].powi(2) }
+}
+
+test "an unstable system's gains settle over a long plan, and rounding doesn't build up" {
+  plan = solve(Spiral {}, Limits.unlimited(), [0.0, 0.0], List.filled(300, [0.0]))
+  expect plan.outcome == :converged and plan.gains[0][0][1] < -1.0
+  for gain in plan.gains[..250] { expect is_close(gain[0], plan.gains[0][0]) }
+}

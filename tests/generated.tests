@@ -121,21 +121,25 @@ test "a gain is how far slow descent moves the best input, for a unit of drift" 
   }
 }
 
-// It has jumps, kinks, poles and many minima, and it panics at an input outside its limits.
+// It has jumps, kinks, poles and many minima, and it panics at an input outside its limits, or at a
+// state that isn't finite.
 data Hostile { limits: Limits<2>, shape: [Small; 4] }
 
 Hostile is System<2, 2> {
   fn step(self, _time: Int, state: [F64; 2], input: [F64; 2]) -> [F64; 2] {
     if not is_within(@limits, input) { panic("step was given an input outside its limits") }
+    if not state.all(x => x.is_finite()) { panic("step was given a state that isn't finite") }
     [weighted(@shape, state, input).sin() + input[0] * state[1], state[0].floor() - input[1]]
   }
 
   fn cost(self, _time: Int, state: [F64; 2], input: [F64; 2]) -> F64 {
     if not is_within(@limits, input) { panic("cost was given an input outside its limits") }
+    if not state.all(x => x.is_finite()) { panic("cost was given a state that isn't finite") }
     weighted(@shape, state, input).abs() + (input[0] * input[1]).cos()
   }
 
   fn final_cost(self, _time: Int, state: [F64; 2]) -> F64 {
+    if not state.all(x => x.is_finite()) { panic("final_cost was given a state that isn't finite") }
     state[0].powi(2) + (state[1] + 9.0).ln()
   }
 }

@@ -155,6 +155,48 @@ test "a scale that isn't above 0 is refused" {
   expect solve(system, Limits.unlimited(), [0.0], [[0.0]], start_time: 7) fails :bad_scale(7)
 }
 
+// It counts upward, and has no scale at one count.
+data Counter { unscaled: F64 }
+
+Counter is System<1, 1> {
+  fn step(self, _time: Int, state: [F64; 1], _input: [F64; 1]) -> [F64; 1] { [state[0] + 1.0] }
+  fn cost(self, _time: Int, _state: [F64; 1], input: [F64; 1]) -> F64 { input[0].powi(2) }
+  fn final_cost(self, _time: Int, _state: [F64; 1]) -> F64 { 0.0 }
+  fn state_scale(self, state: [F64; 1]) -> [F64; 1] { [(state[0] - @unscaled).abs()] }
+}
+
+test "the scale is asked for at each state, and a bad one is reported with its time" {
+  (k, guess) = (each(0..=2), [[0.0], [0.0]])
+  counter = Counter { unscaled: F64(k) }
+  expect solve(counter, Limits.unlimited(), [0.0], guess, start_time: 7) fails :bad_scale(time)
+    and time == 7 + k
+}
+
+// Its first state should go to 0. Its second stays at 0, but once the first is below 7, any drift
+// in it would be multiplied by 1e200.
+data Brittle {}
+
+Brittle is System<2, 1> {
+  fn step(self, _time: Int, state: [F64; 2], input: [F64; 1]) -> [F64; 2] {
+    [state[0] + input[0], if state[0] < 7.0 { 1e200 * state[1] } else { 0.0 }]
+  }
+
+  fn cost(self, time: Int, state: [F64; 2], input: [F64; 1]) -> F64 {
+    @final_cost(time, state) + input[0].powi(2)
+  }
+
+  fn final_cost(self, _time: Int, state: [F64; 2]) -> F64 { state[0].powi(2) + state[1].powi(2) }
+}
+
+test "a revised path whose gains overflow keeps the gains that led to it" {
+  plan = solve(Brittle {}, Limits.unlimited(), [10.0, 0.0], [[0.0], [0.0]])
+  expect plan.outcome == :stalled and plan.path.cost.is_near(160.0, 1e-6)
+  expect plan.gains[0][0][0].is_near(-0.6, 1e-5) and plan.gains[1][0][0].is_near(-0.5, 1e-5)
+
+  // As a guess, the same path has no earlier gains to keep.
+  expect solve(Brittle {}, Limits.unlimited(), [10.0, 0.0], plan.path.inputs) fails :no_gains
+}
+
 // Any drift from 0 grows tenfold at each step.
 data Runaway {}
 

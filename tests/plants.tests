@@ -69,6 +69,7 @@ pub fn expect_rules<S: System<n, m>, n, m>(
   expect path.states.size == path.inputs.size + 1 and plan.gains.size == path.inputs.size
   expect replay(system, start, path.inputs, path.start_time) == (path.states, path.cost)
   expect path.inputs.all(input => is_within(limits, input))
+  expect plan.gains.all(gain => gain.all(row => row.all(x => x.is_finite())))
   expect plan.costs.last() == path.cost
   for k in 1..plan.costs.size { expect plan.costs[k] < plan.costs[k - 1] }
 }

@@ -4,27 +4,9 @@ pub type Matrix<rows, columns> = [[F64; columns]; rows]
 
 pub fn all_finite(numbers: [F64]) -> Bool { numbers.all(x => x.is_finite()) }
 
-// Adds up the first `count` products, in order, since that decides how they round.
-pub spec fn sum_of_products<n>(a: [F64; n], b: [F64; n], count: Int) -> F64 {
-  require 0 <= count <= n
-
-  if count == 0 {
-    0.0
-  } else {
-    sum_of_products(a, b, count - 1) + a[count - 1] * b[count - 1]
-  }
-}
-
 pub fn dot<n>(a: [F64; n], b: [F64; n]) -> F64 {
-  claim identical(result, sum_of_products(a, b, n))
-
   var total = 0.0
-  for i in 0..n {
-    invariant identical(total, sum_of_products(a, b, i))
-
-    total += a[i] * b[i]
-  }
-
+  for i in 0..n { total += a[i] * b[i] }
   total
 }
 

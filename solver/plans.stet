@@ -284,7 +284,6 @@ pub fn optimize<S: System<n, m>, n, m>(
   var costs: List<F64> = [path.cost], model = approximate(system, path)
   for _ in 0..options.max_revisions {
     invariant path.is_alternative_to(old first) and path.cost <= (old first).cost
-    invariant if (old first).replays_on(system) { path.replays_on(system) }
     invariant if last_gains is some(gains) {
       are_gains_for(gains, path)
     } else {

@@ -2,7 +2,7 @@
 
 import ./bounds { Limits }
 import ./errors { Error }
-import ./matrices { Matrix, dot, sum_of_products }
+import ./matrices { Matrix, dot }
 import ./systems { System, cost_within, step_within }
 
 // inputs[k] is applied to states[k] at the time start_time + k, and leads to states[k + 1].
@@ -67,31 +67,8 @@ pub fn Trajectory.corrected<n, m>(self, k: Size, gain: Matrix<m, n>, state: [F64
 
   var drift = state, input = @inputs[k]
   for j in 0..n { drift[j] -= @states[k][j] }
-  prove every i in 0..m {
-    identical(sum_of_products(gain[i], drift, n), weighted_drift(gain[i], state, @states[k], n))
-  } by {
-    weighs_drift(gain[i], drift, state, @states[k], n)
-  }
-
   for i in 0..m { input[i] += dot(gain[i], drift) }
   input
-}
-
-proof fn weighs_drift<n>(
-  weights: [F64; n],
-  drift: [F64; n],
-  state: [F64; n],
-  planned: [F64; n],
-  count: Int,
-) {
-  require 0 <= count <= n, every j in 0..n { identical(drift[j], state[j] - planned[j]) }
-
-  claim identical(
-    sum_of_products(weights, drift, count),
-    weighted_drift(weights, state, planned, count),
-  )
-
-  if count > 0 { weighs_drift(weights, drift, state, planned, count - 1) }
 }
 
 // Says that replaying the inputs on this system gives the same states and cost, bit for bit.

@@ -62,8 +62,8 @@ if its limits are empty, or if it has no finite path or gains to work from.
 ## Getting a good plan
 - The search is local. If there are several minima, the guess decides which one you get.
 - `outcome` is `converged`, `out_of_revisions`, or `stalled` if no trial was cheaper although the
-  derivatives don't show a minimum, as at a kink. The plan is valid in every case. Smooth costs
-  converge best.
+  derivatives don't show a minimum, as at a kink or where they overflow. The plan is valid in every
+  case. Smooth costs converge best.
 - `time` moves on with each shift, so a forecast has to reach that much further. For a fixed
   deadline, solve for the steps that are left, as the demo does.
 - Derivatives are estimated over 1e-4 of each state's size, or of 1 if that's more. If that's too
@@ -72,23 +72,44 @@ if its limits are empty, or if it has no finite path or gains to work from.
   took about 1 µs a step for 2 states and 1 input, and 0.2 ms for 40 and 10.
 
 ## What's proved
-These hold for every call that succeeds. They're proved for a system about which nothing is known,
-at several sizes, and for the systems in demo/ and test/.
+The proofs are for a system about which nothing is known, at several sizes, and for the systems in
+demo/ and test/. Other sizes run the same code, but aren't proved one by one. A claim about a result
+says nothing about a call in which one of your functions panics.
+
+**Of every call that succeeds:**
 - A plan has exactly one more state than it has inputs, and a gain for each input.
 - It begins at the state that you gave, and replaying its inputs gives its states and its cost,
   bit for bit. That includes a plan that was shifted or replanned.
 - Every planned or corrected input is within the limits that you gave.
-- Each accepted revision has a lower simulated cost. `solve` returns your guess, moved within the
-  limits, or something cheaper. `replanned` costs no more than carrying on with the old plan.
+- `input_at` returns the formula in the table above. So a system that's on course gets the planned
+  input, and an input whose gains are 0 is never moved.
+- Each accepted revision has a lower simulated cost, and `plan.costs` lists no more than
+  `max_revisions` of them. `solve` returns your guess, moved within the limits, or something
+  cheaper. `replanned` costs no more than carrying on with the old plan.
 - A shift keeps the remaining inputs and gains as they were.
-- A plan's inputs, states, gains and cost are finite. This is checked on every call, which fails
-  otherwise.
+- A plan's inputs, states, gains and costs are finite. This is checked on every call, which drops or
+  refuses whatever isn't.
+
+**Of when a call succeeds:**
+- `simulate` and `shifted` succeed whenever their inputs lead to finite states and costs.
+- `input_at` succeeds exactly when the measurement and the formula's answer are finite.
+- `solve` succeeds whenever its guess can be simulated, with two exceptions: your `state_scale` is
+  bad on a path that's at least as cheap, or no damping gives finite gains for the guess itself.
+  The same goes for `replanned`, if carrying on stays finite with the corrections or without them.
+  That an ordinary system has finite gains is only tested.
+
+**Of your functions:** `step` and `cost` are never given an input outside its limits, even while
+derivatives are estimated, or in a call that fails. The proof covers the two functions through which
+the solver calls them. A script checks the source to see that nothing goes around those, and that
+the solver makes no limits of its own.
 
 ## What's only tested
-- That calls succeed, that a plan is a minimum, and that its gains and corrections are the right
-  ones. Tests compare them with hand calculations and with slow descent, and solve a pendulum, a
-  car, a reservoir and many awkward cases.
-- That your functions are never called with an input outside its limits. They may be called with
-  any finite state, and should return NaN for one that makes no sense, rather than panic.
+- That a plan is a minimum, and that its gains and its outcome are the right ones. Tests compare
+  them with hand calculations and with slow descent, for free and held inputs, and for systems that
+  change with time. They also solve a pendulum, a car, a reservoir and many awkward cases.
+- That a stable system with gentle costs is never refused as `no_gains`, whatever its limits.
+- Which error a refusal of `simulate`, `shifted` or `input_at` gives, and the time in any error.
+- That derivatives are taken at the right time, and that your functions only get finite states. They
+  may get any finite state, and should return NaN for one that makes no sense, rather than panic.
 
 Indexes are checked at run time, so asking for a step that the plan doesn't have panics.

@@ -1,6 +1,7 @@
 // Checks the gains that a plan is returned with, against ones that were worked out by hand.
 
 import ilqr { Limits, Options, System, solve }
+import ./plants { Cart }
 
 // Its first input moves x, and its second moves both x and y. It should end at (0, 0).
 data Coupled {}
@@ -81,4 +82,34 @@ test "an unstable system's gains settle over a long plan, and rounding doesn't b
   plan = solve(Spiral {}, Limits.unlimited(), [0.0, 0.0], List.filled(300, [0.0]))
   expect plan.outcome == :converged and plan.gains[0][0][1] < -1.0
   for gain in plan.gains[..250] { expect is_close(gain[0], plan.gains[0][0]) }
+}
+
+// Two carts that have nothing to do with each other. Its state is each one's position and speed.
+data TwoCarts {}
+
+TwoCarts is System<4, 2> {
+  fn step(self, time: Int, state: [F64; 4], input: [F64; 2]) -> [F64; 4] {
+    [position, speed] = Cart {}.step(time, [state[0], state[1]], [input[0]])
+    [other_position, other_speed] = Cart {}.step(time, [state[2], state[3]], [input[1]])
+    [position, speed, other_position, other_speed]
+  }
+
+  fn cost(self, time: Int, state: [F64; 4], input: [F64; 2]) -> F64 {
+    Cart {}.cost(time, [state[0], state[1]], [input[0]])
+      + Cart {}.cost(time, [state[2], state[3]], [input[1]])
+  }
+
+  fn final_cost(self, time: Int, state: [F64; 4]) -> F64 {
+    Cart {}.final_cost(time, [state[0], state[1]]) + Cart {}.final_cost(time, [state[2], state[3]])
+  }
+}
+
+test "a cart's gains don't depend on how far another cart has to go" {
+  (distance, most) = (each(1e3, 1e4, 1e5), each(5.0, F64.infinity()))
+  alone = solve(Cart {}, Limits.new([-most], [most]), [0.0, 0.0], List.filled(50, [0.0]))
+  limits = Limits.new([-most, -most], [most, most])
+  plan = solve(TwoCarts {}, limits, [distance, 0.0, 0.0, 0.0], List.filled(50, [0.0, 0.0]))
+  for k, gain in plan.gains {
+    for j in 0..2 { expect gain[1][2 + j].is_near(alone.gains[k][0][j], 1e-2) }
+  }
 }

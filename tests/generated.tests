@@ -121,6 +121,41 @@ test "a gain is how far slow descent moves the best input, for a unit of drift" 
   }
 }
 
+// A linear system that also pays a fixed fee at each step, and at the end.
+data WithFee { inner: Linear, fee: F64 }
+
+WithFee is System<2, 2> {
+  fn step(self, time: Int, state: [F64; 2], input: [F64; 2]) -> [F64; 2] {
+    @inner.step(time, state, input)
+  }
+
+  fn cost(self, time: Int, state: [F64; 2], input: [F64; 2]) -> F64 {
+    @fee + @inner.cost(time, state, input)
+  }
+
+  fn final_cost(self, time: Int, state: [F64; 2]) -> F64 { @fee + @inner.final_cost(time, state) }
+}
+
+type Digits = Int where 0 <= it <= 8
+
+// With no limits, a linear system has the same gains along every path.
+test "a cost that no input can change doesn't change the gains, however large it is" (
+  system: Linear,
+  from: [Small; 2],
+  fee: Small,
+  digits: Digits,
+  steps: Steps,
+) {
+  (start, guess) = ([F64(from[0]), F64(from[1])], List.filled(steps, [0.0, 0.0]))
+  plain = solve(system, Limits.unlimited(), start, guess)
+  charged = WithFee { inner: system, fee: F64(fee) * 10.0.powi(digits) }
+  for k, gain in solve(charged, Limits.unlimited(), start, guess).gains {
+    for i in 0..2 {
+      for j in 0..2 { expect gain[i][j].is_near(plain.gains[k][i][j], 1e-3) }
+    }
+  }
+}
+
 // It has jumps, kinks, poles and many minima, and it panics at an input outside its limits, or at a
 // state that isn't finite.
 data Hostile { limits: Limits<2>, shape: [Small; 4] }

@@ -25,8 +25,41 @@ const probe_widths = [1e-4, 1e-6, 1e-8]
 // Where the two probes go, in widths: one on each side, both above, or both below.
 const probe_patterns = [(1.0, -1.0), (1.0, 2.0), (-1.0, -2.0)]
 
+// Probes are widened, by this factor each time, while rounding blurs a function's curvature. Twice
+// takes them to a quarter of the scale, at which a pair still fits between an input's limits.
+const widening = 50.0
+const max_widenings = 2
+
+// An estimate is clear if it's this many times as large as its error.
+const clear_margin = 1e4
+
 // One coordinate was moved by `offset`, to `moved_to`, and the function changed by `change`.
 data Probe<r> { moved_to: F64, offset: F64, change: [F64; r] }
+type Pair<r> = [Probe<r>; 2]
+
+// A coordinate's first probes, and the ones that they were widened to, which may be the same.
+data Axis { narrow: Pair<1>, wide: Pair<1> }
+
+spec fn Region.allows_pair<k, r>(self, i: Int, pair: Pair<r>) -> Bool {
+  @allows(i, pair[0].moved_to) and @allows(i, pair[1].moved_to)
+}
+
+// A derivative, and the most that rounding can have changed it by.
+data Estimate { value: F64, error: F64 }
+
+fn Estimate.is_clear(self) -> Bool { @value.abs() >= clear_margin * @error }
+
+// Wider probes suffer less from rounding, but may reach a bend or a penalty that says nothing about
+// the center. So they're only believed if the narrower ones agree, as far as those can tell.
+fn Estimate.is_refined_by(self, wider: Estimate) -> Bool {
+  wider.error < @error and (wider.value - @value).abs() <= @error
+}
+
+// Returns 0 for a value that rounding alone could have made. Otherwise a cost that's linear, such
+// as a price, would seem to curve up or down at random.
+fn Estimate.above_rounding(self) -> F64 {
+  if @value.is_finite() and @value.abs() <= @error { 0.0 } else { @value }
+}
 
 // Returns the derivative of each result (a row) by each coordinate (a column).
 fn jacobian<k, r>(point: [F64; k], region: Region<k>, f: fn([F64; k]) -> [F64; r]) -> Matrix<r, k> {
@@ -34,8 +67,8 @@ fn jacobian<k, r>(point: [F64; k], region: Region<k>, f: fn([F64; k]) -> [F64; r
   var slopes = [[0.0; k]; r]
   for i in 0..k {
     // A coordinate that can't move, such as an input whose limits are equal, has no effect.
-    [a, b] = probe_pair(point, i, region, center, f) else continue
-    for row in 0..r { slopes[row][i] = parabola_slope(a, b, row) }
+    pair = probe_pair(point, i, region.scale[i], region, center, f) else continue
+    for row in 0..r { slopes[row][i] = parabola_slope(pair, center, row).value }
   }
 
   slopes
@@ -44,29 +77,32 @@ fn jacobian<k, r>(point: [F64; k], region: Region<k>, f: fn([F64; k]) -> [F64; r
 fn quadratic<k>(point: [F64; k], region: Region<k>, f: fn([F64; k]) -> F64) -> Quadratic<k> {
   center = f(point)
   var slope = [0.0; k], curvature = [[0.0; k]; k]
-  var pairs: [[Probe<1>; 2]?; k] = [none; k]
+  var axes: [Axis?; k] = [none; k]
   for i in 0..k {
     // A corner is made of two probes, so it's in the region too.
     invariant every j in 0..k {
-      if pairs[j] is some([a, b]) {
-        region.allows(j, a.moved_to) and region.allows(j, b.moved_to)
+      if axes[j] is some(axis) {
+        region.allows_pair(j, axis.narrow) and region.allows_pair(j, axis.wide)
       }
     }
 
-    pairs[i] = probe_pair(point, i, region, [center], moved => [f(moved)])
-    [a, b] = pairs[i] else continue
-    slope[i] = parabola_slope(a, b, 0)
-    bend = above_rounding(a.change[0] - b.change[0] * (a.offset / b.offset), center, a, b)
-    curvature[i][i] = 2.0 * bend / a.offset / (a.offset - b.offset)
+    axes[i] = probe_axis(point, i, region, center, moved => [f(moved)])
+    axis = axes[i] else continue
+    slope[i] = parabola_slope(axis.wide, [center], 0).value
+    curvature[i][i] = parabola_curvature(axis.wide, center).above_rounding()
 
     for j in 0..i {
-      [other_a, other_b] = pairs[j] else continue
+      other = axes[j] else continue
 
-      // Most pairs of coordinates don't interact, which one corner shows. If they do, the errors
-      // of two opposite corners cancel.
-      first = twist(point, center, i, a, j, other_a, f)
-      second = if first == 0.0 { first } else { twist(point, center, i, b, j, other_b, f) }
-      curvature[i][j] = mean_of_known(first, second)
+      // With no estimate, the term is left out. That can slow the search, but can't move its goal.
+      var mixed = mixed_derivative(point, center, i, axis.narrow, j, other.narrow, f) else continue
+      if (axis.wide != axis.narrow or other.wide != other.narrow)
+          and mixed_derivative(point, center, i, axis.wide, j, other.wide, f) is some(wider)
+          and mixed.is_refined_by(wider) {
+        mixed = wider
+      }
+
+      curvature[i][j] = mixed.above_rounding()
       curvature[j][i] = curvature[i][j]
     }
   }
@@ -74,18 +110,48 @@ fn quadratic<k>(point: [F64; k], region: Region<k>, f: fn([F64; k]) -> F64) -> Q
   Quadratic { slope, curvature }
 }
 
-fn probe_pair<k, r>(
+// Probes one coordinate, and then more widely if need be. A cost that's large for other reasons
+// rounds away a small term's second difference.
+fn probe_axis<k>(
   point: [F64; k],
   i: Int,
   region: Region<k>,
+  center: F64,
+  f: fn([F64; k]) -> [F64; 1],
+) -> Axis? {
+  require 0 <= i < k
+
+  var scale = region.scale[i]
+  narrow = try probe_pair(point, i, scale, region, [center], f)
+  var wide = narrow
+  for _ in 0..max_widenings {
+    invariant region.allows_pair(i, wide)
+
+    (slope, curvature) = (parabola_slope(wide, [center], 0), parabola_curvature(wide, center))
+    if curvature.is_clear() { break }
+    scale *= widening
+    wider = probe_pair(point, i, scale, region, [center], f) else break
+    if not slope.is_refined_by(parabola_slope(wider, [center], 0)) { break }
+    if not curvature.is_refined_by(parabola_curvature(wider, center)) { break }
+    wide = wider
+  }
+
+  Axis { narrow, wide }
+}
+
+fn probe_pair<k, r>(
+  point: [F64; k],
+  i: Int,
+  scale: F64,
+  region: Region<k>,
   center: [F64; r],
   f: fn([F64; k]) -> [F64; r],
-) -> [Probe<r>; 2]? {
+) -> Pair<r>? {
   require 0 <= i < k
 
   for fraction in probe_widths {
     // A width that's too small for the coordinate's size would be rounded away.
-    width = max(fraction * region.scale[i], 16.0 * F64.epsilon() * point[i].abs())
+    width = max(fraction * scale, 16.0 * F64.epsilon() * point[i].abs())
     for (first, second) in probe_patterns {
       a = probe(point, i, first * width, region, center, f) else continue
       b = probe(point, i, second * width, region, center, f) else continue
@@ -119,12 +185,46 @@ fn probe<k, r>(
 }
 
 // Returns the slope, at the center, of the parabola through the center and both probes.
-fn parabola_slope<r>(a: Probe<r>, b: Probe<r>, row: Int) -> F64 {
+fn parabola_slope<r>(pair: Pair<r>, center: [F64; r], row: Int) -> Estimate {
   require 0 <= row < r
 
+  [a, b] = pair
   toward_a = a.change[row] / a.offset
   toward_b = b.change[row] / b.offset
-  toward_a - (toward_a - toward_b) * (a.offset / (a.offset - b.offset))
+  Estimate {
+    value: toward_a - (toward_a - toward_b) * (a.offset / (a.offset - b.offset)),
+    error: rounding(center[row], a.change[row], b.change[row]) / a.offset.abs(),
+  }
+}
+
+fn parabola_curvature(pair: Pair<1>, center: F64) -> Estimate {
+  [a, b] = pair
+  bend = a.change[0] - b.change[0] * (a.offset / b.offset)
+  error = rounding(center, a.change[0], b.change[0])
+  per_offsets(2.0 * bend, 2.0 * error, a.offset, a.offset - b.offset)
+}
+
+// Most pairs of coordinates don't interact, which one corner shows. If they do, the errors of two
+// opposite corners cancel. Returns none if the function isn't finite at either.
+fn mixed_derivative<k>(
+  point: [F64; k],
+  center: F64,
+  i: Int,
+  along_i: Pair<1>,
+  j: Int,
+  along_j: Pair<1>,
+  f: fn([F64; k]) -> F64,
+) -> Estimate? {
+  require 0 <= j < i < k
+
+  first = twist(point, center, i, along_i[0], j, along_j[0], f)
+  if first?.above_rounding() == 0.0 { return first }
+  second = twist(point, center, i, along_i[1], j, along_j[1], f)
+  if first is some(a) and second is some(b) {
+    return Estimate { value: (a.value + b.value) / 2.0, error: (a.error + b.error) / 2.0 }
+  }
+
+  first else second
 }
 
 // Estimates the mixed derivative from the corner where coordinates i and j have both moved.
@@ -137,7 +237,7 @@ fn twist<k>(
   j: Int,
   along_j: Probe<1>,
   f: fn([F64; k]) -> F64,
-) -> F64? {
+) -> Estimate? {
   require 0 <= j < i < k
 
   var corner = point
@@ -145,18 +245,16 @@ fn twist<k>(
   corner[j] = along_j.moved_to
   excess = f(corner) - center - along_i.change[0] - along_j.change[0]
   if not excess.is_finite() { return none }
-  above_rounding(excess, center, along_i, along_j) / along_i.offset / along_j.offset
+  error = rounding(center, along_i.change[0], along_j.change[0])
+  per_offsets(excess, error, along_i.offset, along_j.offset)
 }
 
-// Returns 0 for a second difference that rounding alone could have made. Otherwise a cost that's
-// linear, such as a price, would seem to curve up or down at random.
-fn above_rounding(difference: F64, center: F64, a: Probe<1>, b: Probe<1>) -> F64 {
-  magnitude = center.abs() + a.change[0].abs() + b.change[0].abs()
-  if difference.abs() <= 8.0 * F64.epsilon() * magnitude { 0.0 } else { difference }
+// Turns a second difference into a derivative.
+fn per_offsets(difference: F64, error: F64, first: F64, second: F64) -> Estimate {
+  Estimate { value: difference / first / second, error: error / first.abs() / second.abs() }
 }
 
-// With no estimate, the term is left out. That can slow the search, but can't move its goal.
-fn mean_of_known(first: F64?, second: F64?) -> F64 {
-  if first is some(a) and second is some(b) { return (a + b) / 2.0 }
-  first else second else 0.0
+// Returns the most that rounding can add to a difference between these changes from the center.
+fn rounding(center: F64, first: F64, second: F64) -> F64 {
+  8.0 * F64.epsilon() * (center.abs() + first.abs() + second.abs())
 }

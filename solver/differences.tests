@@ -62,3 +62,28 @@ test "a coordinate that can't move has no slope" {
   expect found.slope[0] == 0.0 and found.curvature[0] == [0.0, 0.0]
   expect found.slope[1].is_near(1.0.sin(), 1e-7)
 }
+
+test "a large constant doesn't hide the curvature, even at the edge of the region" {
+  region = Region { ..anywhere, low: [0.0, 0.0], high: [1.0, 1.0] }
+  found =
+    quadratic([each(0.0, 0.1, 0.5, 1.0), 0.3], region, ([x, y]) => 1e9 + (x - 2.0 * y).powi(2))
+  for i, row in [[2.0, -4.0], [-4.0, 8.0]] {
+    for j, exact in row { expect found.curvature[i][j].is_near(exact, 1e-4) }
+  }
+}
+
+// The penalty is met by one wide probe, by both, or only at their corner.
+test "a penalty that only wide probes reach is left out" {
+  which = each(0..3)
+  found = quadratic([0.0, 0.0], anywhere, ([x, y]) => {
+    excess = [x - 0.1, x.abs() - 0.1, x + y - 0.4][which]
+    1.0 + max(excess, 0.0).powi(2)
+  })
+
+  expect found.slope == [0.0; 2] and found.curvature == [[0.0; 2]; 2]
+}
+
+test "a slope isn't taken from probes that are too wide for it" {
+  found = quadratic([0.0, 0.0], anywhere, ([x, _]) => 1.0 + x.sin())
+  expect found.slope[0].is_near(1.0, 1e-8)
+}

@@ -232,3 +232,25 @@ test "a runaway that no input can correct is refused once its sensitivity overfl
   expect solve(Runaway {}, fixed, [0.0], List.filled(100, [0.0])).outcome == :converged
   expect solve(Runaway {}, fixed, [0.0], List.filled(400, [0.0])) fails :no_gains
 }
+
+// A store of hot water that's charged in joules, at a fixed price, and should end at 330 K.
+data HeatStore { joules_per_kelvin: F64 }
+
+HeatStore is System<1, 1> {
+  fn step(self, _time: Int, state: [F64; 1], input: [F64; 1]) -> [F64; 1] {
+    [state[0] + input[0] / @joules_per_kelvin - 0.01 * (state[0] - 290.0)]
+  }
+
+  fn cost(self, _time: Int, _state: [F64; 1], input: [F64; 1]) -> F64 {
+    input[0] / @joules_per_kelvin
+  }
+
+  fn final_cost(self, _time: Int, state: [F64; 1]) -> F64 { (state[0] - 330.0).powi(2) }
+}
+
+test "a large store is heated, though one joule makes no difference to it" {
+  store = HeatStore { joules_per_kelvin: each(1.0, 4e9, 1e12) }
+  limits = Limits.new([0.0], [5.0 * store.joules_per_kelvin])
+  plan = solve(store, limits, [290.0], List.filled(24, [0.0]))
+  expect plan.outcome == :converged and plan.path.cost.is_near(41.1936, 1e-3)
+}

@@ -156,6 +156,54 @@ test "a cost that no input can change doesn't change the gains, however large it
   }
 }
 
+// A linear system whose inputs are each multiplied by a unit of their own.
+data InUnits { inner: Linear, units: [F64; 2] }
+
+fn InUnits.plain(self, input: [F64; 2]) -> [F64; 2] { [input[0] / @units[0], input[1] / @units[1]] }
+
+fn InUnits.scaled(self, input: [F64; 2]) -> [F64; 2] {
+  [input[0] * @units[0], input[1] * @units[1]]
+}
+
+InUnits is System<2, 2> {
+  fn step(self, time: Int, state: [F64; 2], input: [F64; 2]) -> [F64; 2] {
+    @inner.step(time, state, @plain(input))
+  }
+
+  fn cost(self, time: Int, state: [F64; 2], input: [F64; 2]) -> F64 {
+    @inner.cost(time, state, @plain(input))
+  }
+
+  fn final_cost(self, time: Int, state: [F64; 2]) -> F64 { @inner.final_cost(time, state) }
+}
+
+type Exponent = Int where -6 <= it <= 18
+
+test "each input can have its own units, and the cost and the corrections stay the same" (
+  system: Linear,
+  exponents: [Exponent; 2],
+  is_limited: Bool,
+  from: [Small; 2],
+  steps: Steps,
+) {
+  (start, guess) = ([F64(from[0]), F64(from[1])], List.filled(steps, [0.0, 0.0]))
+  high = if is_limited { [0.5.sqrt(), 0.3.sqrt()] } else { [F64.infinity(); 2] }
+  low = [-high[1], -high[0]]
+  plain = solve(system, Limits.new(low, high), start, guess)
+
+  other = InUnits { inner: system, units: [10.0.powi(exponents[0]), 10.0.powi(exponents[1])] }
+  plan = solve(other, Limits.new(other.scaled(low), other.scaled(high)), start, guess)
+  expect plan.outcome == :converged
+  expect plan.path.cost.is_near(plain.path.cost, 1e-7 * (1.0 + plain.path.cost))
+  for k, gain in plan.gains {
+    for i in 0..2 {
+      for j in 0..2 {
+        expect (gain[i][j] / other.units[i]).is_near(plain.gains[k][i][j], 1e-3)
+      }
+    }
+  }
+}
+
 // It has jumps, kinks, poles and many minima, and it panics at an input outside its limits, or at a
 // state that isn't finite.
 data Hostile { limits: Limits<2>, shape: [Small; 4] }

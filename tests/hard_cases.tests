@@ -1,6 +1,7 @@
 // Problems that are awkward for derivatives: flat, kinked, badly scaled or undefined nearby.
 
 import ilqr { Limits, System, solve }
+import math { pi }
 import ./plants { Pendulum, expect_local_minimum, expect_rules }
 
 // Buys at a price that changes with time, and sells all that it has at the end for 2.5.
@@ -253,4 +254,12 @@ test "a large store is heated, though one joule makes no difference to it" {
   limits = Limits.new([0.0], [5.0 * store.joules_per_kelvin])
   plan = solve(store, limits, [290.0], List.filled(24, [0.0]))
   expect plan.outcome == :converged and plan.path.cost.is_near(41.1936, 1e-3)
+}
+
+test "a hanging pendulum is swung up, however small its input's units are" {
+  input_unit = each(1.0, 1e9, 1e15)
+  rescaled = Rescaled { inner: Pendulum {}, input_unit, cost_unit: 1.0 }
+  limits = Limits.new([-3.0 * input_unit], [3.0 * input_unit])
+  plan = solve(rescaled, limits, [pi, 0.0], List.filled(120, [0.0]))
+  expect plan.outcome == :converged and plan.path.states[120][0].cos() > 0.999
 }

@@ -4,6 +4,7 @@ part differences
 
 import ./convexity { nearest_convex }
 import ./errors { Error }
+import ./input_scales { input_scale_of, sizes_in_use }
 import ./matrices { Matrix, all_finite, joined, part }
 import ./simulation { Trajectory }
 import ./systems { System, cost_within, step_within }
@@ -34,7 +35,7 @@ pub fn approximate<S: System<n, m>, n, m>(system: S, path: Trajectory<n, m>) -> 
   claim if fails { fails :bad_scale(_) }
   claim if succeeds { result.stages.size == path.inputs.size }
 
-  input_scale = input_scale_of(path)
+  (input_sizes, input_scale) = (sizes_in_use(path), input_scale_of(system, path))
   var stages = List<Stage<n, m>>(), cost_scale = 0.0
   for k, input in path.inputs {
     time = path.start_time + k
@@ -42,7 +43,8 @@ pub fn approximate<S: System<n, m>, n, m>(system: S, path: Trajectory<n, m>) -> 
     region = Region {
       low: joined(states.low, path.limits.low),
       high: joined(states.high, path.limits.high),
-      scale: joined(states.scale, input_scale),
+      scale: joined(states.scale, input_sizes),
+      reach: joined(states.reach, input_scale),
     }
 
     point = joined(path.states[k], input)
@@ -79,20 +81,7 @@ pub fn approximate<S: System<n, m>, n, m>(system: S, path: Trajectory<n, m>) -> 
 
 fn state_region<n>(scale: [F64; n], time: Int) -> Region<n> fails Error {
   if not scale.all(size => size.is_finite() and size > 0.0) { fail :bad_scale(time) }
-  Region { low: [-F64.infinity(); n], high: [F64.infinity(); n], scale }
-}
-
-// Goes by the largest value in use, since wide limits may only stand for having none. Narrow
-// limits do show that an input is small.
-pub fn input_scale_of<n, m>(path: Trajectory<n, m>) -> [F64; m] {
-  var scale = [1.0; m]
-  for i in 0..m {
-    for input in path.inputs { scale[i] = max(scale[i], input[i].abs()) }
-    range = path.limits.high[i] - path.limits.low[i]
-    if range > 0.0 { scale[i] = min(scale[i], range) }
-  }
-
-  scale
+  Region { low: [-F64.infinity(); n], high: [F64.infinity(); n], scale, reach: scale }
 }
 
 fn convex<k>(cost: Quadratic<k>, region: Region<k>) -> Quadratic<k> {

@@ -8,8 +8,9 @@
 
 part of approximation
 
-// Where a function may be tried, and how large a typical change in each coordinate is.
-pub data Region<k> { low: [F64; k], high: [F64; k], scale: [F64; k] }
+// Where a function may be tried, and how large a typical change in each coordinate is. That's its
+// scale, but if its reach is more, the function may not show much until it has moved that far.
+pub data Region<k> { low: [F64; k], high: [F64; k], scale: [F64; k], reach: [F64; k] }
 
 spec fn Region.allows<k>(self, i: Int, x: F64) -> Bool {
   0 <= i < k and x.is_finite() and @low[i] <= x <= @high[i]
@@ -28,7 +29,10 @@ const probe_patterns = [(1.0, -1.0), (1.0, 2.0), (-1.0, -2.0)]
 // Probes are widened, by this factor each time, while rounding blurs a function's curvature. Twice
 // takes them to a quarter of the scale, at which a pair still fits between an input's limits.
 const widening = 50.0
-const max_widenings = 2
+const max_widenings = 16
+
+// They aren't widened again once they're this fraction of the reach.
+const wide_enough = 0.1
 
 // An estimate is clear if it's this many times as large as its error.
 const clear_margin = 1e4
@@ -69,6 +73,13 @@ fn jacobian<k, r>(point: [F64; k], region: Region<k>, f: fn([F64; k]) -> [F64; r
     // A coordinate that can't move, such as an input whose limits are equal, has no effect.
     pair = probe_pair(point, i, region.scale[i], region, center, f) else continue
     for row in 0..r { slopes[row][i] = parabola_slope(pair, center, row).value }
+    if region.reach[i] <= region.scale[i] { continue }
+
+    wide = probe_pair(point, i, region.reach[i], region, center, f) else continue
+    for row in 0..r {
+      wider = parabola_slope(wide, center, row)
+      if parabola_slope(pair, center, row).is_refined_by(wider) { slopes[row][i] = wider.value }
+    }
   }
 
   slopes
@@ -128,7 +139,7 @@ fn probe_axis<k>(
     invariant region.allows_pair(i, wide)
 
     (slope, curvature) = (parabola_slope(wide, [center], 0), parabola_curvature(wide, center))
-    if curvature.is_clear() { break }
+    if curvature.is_clear() or probe_widths[0] * scale >= wide_enough * region.reach[i] { break }
     scale *= widening
     wider = probe_pair(point, i, scale, region, [center], f) else break
     if not slope.is_refined_by(parabola_slope(wider, [center], 0)) { break }

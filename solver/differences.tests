@@ -1,5 +1,11 @@
 const infinity = F64.infinity()
-const anywhere = Region { low: [-infinity; 2], high: [infinity; 2], scale: [1.0; 2] }
+
+const anywhere = Region {
+  low: [-infinity; 2],
+  high: [infinity; 2],
+  scale: [1.0; 2],
+  reach: [1.0; 2],
+}
 
 fn wave(point: [F64; 2]) -> F64 {
   [x, y] = point
@@ -8,7 +14,7 @@ fn wave(point: [F64; 2]) -> F64 {
 
 test "estimates match the true derivatives, in the middle of a region and in its corners" {
   [x, y] = [each(0.5, 1.0, 1.5), each(-1.0, 0.0, 1.0)]
-  region = Region { low: [0.5, -1.0], high: [1.5, 1.0], scale: [1.0; 2] }
+  region = Region { ..anywhere, low: [0.5, -1.0], high: [1.5, 1.0] }
   found = quadratic([x, y], region, point => {
     expect 0.5 <= point[0] <= 1.5 and -1.0 <= point[1] <= 1.0
     wave(point)
@@ -57,7 +63,7 @@ test "a corner that isn't finite gives way to the opposite one" {
 }
 
 test "a coordinate that can't move has no slope" {
-  region = Region { low: [1.0, -9.0], high: [1.0, 9.0], scale: [0.0, 1.0] }
+  region = Region { low: [1.0, -9.0], high: [1.0, 9.0], scale: [0.0, 1.0], reach: [0.0, 1.0] }
   found = quadratic([1.0, 0.0], region, wave)
   expect found.slope[0] == 0.0 and found.curvature[0] == [0.0, 0.0]
   expect found.slope[1].is_near(1.0.sin(), 1e-7)

@@ -1,9 +1,10 @@
 // Looks for a cheaper trajectory. Approximations only propose one, and a simulation decides.
 
 import random
-import ./approximation { Approximation, input_scale_of }
+import ./approximation { Approximation }
 import ./backward { Proposal, are_gains_for, propose }
 import ./errors { Error }
+import ./input_scales { input_scale_of }
 import ./matrices { Matrix, add_scaled }
 import ./simulation { Trajectory, steer }
 import ./systems { System }
@@ -127,7 +128,7 @@ pub fn shaken<S: System<n, m>, n, m>(
 ) -> Trajectory<n, m> fails Error {
   claim if succeeds { result.replays_on(system) and result.is_alternative_to(path) }
 
-  var rng = random.new(1), shakes = List.filled(path.inputs.size, input_scale_of(path))
+  var rng = random.new(1), shakes = List.filled(path.inputs.size, input_scale_of(system, path))
   for edit shake in shakes {
     for edit size in shake { size *= 2.0 * rng.float() - 1.0 }
   }

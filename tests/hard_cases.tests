@@ -263,3 +263,23 @@ test "a hanging pendulum is swung up, however small its input's units are" {
   plan = solve(rescaled, limits, [pi, 0.0], List.filled(120, [0.0]))
   expect plan.outcome == :converged and plan.path.states[120][0].cos() > 0.999
 }
+
+// It moves one unit in the direction that it's given, far from the origin, and should end up three
+// units north. No direction moves it far for its scale, and a wide probe would mean nothing.
+data Walker { origin: F64 }
+
+Walker is System<1, 1> {
+  fn step(self, _time: Int, state: [F64; 1], input: [F64; 1]) -> [F64; 1] {
+    [state[0] + input[0].sin()]
+  }
+
+  fn cost(self, _time: Int, _state: [F64; 1], input: [F64; 1]) -> F64 { 1.0 - input[0].cos() }
+  fn final_cost(self, _time: Int, state: [F64; 1]) -> F64 { (state[0] - @origin - 3.0).powi(2) }
+}
+
+test "an angle isn't mistaken for an input in small units" {
+  (origin, guess) = (each(1e4, 1e6), List.filled(5, [0.0]))
+  near = solve(Walker { origin: 0.0 }, Limits.unlimited(), [0.0], guess)
+  far = solve(Walker { origin }, Limits.unlimited(), [origin], guess)
+  expect far.outcome == :converged and far.path.cost.is_near(near.path.cost, 1e-5)
+}

@@ -283,3 +283,22 @@ test "an angle isn't mistaken for an input in small units" {
   far = solve(Walker { origin }, Limits.unlimited(), [origin], guess)
   expect far.outcome == :converged and far.path.cost.is_near(near.path.cost, 1e-5)
 }
+
+// A dose in moles lowers a reading, and each further nanomole does less good. It should reach 0.
+data Dosing { half_effect: F64 }
+
+Dosing is System<1, 1> {
+  fn step(self, _time: Int, state: [F64; 1], input: [F64; 1]) -> [F64; 1] {
+    [state[0] - input[0] / (@half_effect + input[0])]
+  }
+
+  fn cost(self, _time: Int, _state: [F64; 1], input: [F64; 1]) -> F64 { input[0] / @half_effect }
+  fn final_cost(self, _time: Int, state: [F64; 1]) -> F64 { 10.0 * state[0].powi(2) }
+}
+
+test "a dose is found, though it's a billionth of its limit" {
+  (limits, guess) = (Limits.new([0.0], [each(1.0, F64.infinity())]), List.filled(10, [0.0]))
+  best = solve(Dosing { half_effect: 1.0 }, limits, [3.0], guess)
+  plan = solve(Dosing { half_effect: 1e-9 }, limits, [3.0], guess)
+  expect best.path.cost < 5.0 and plan.path.cost.is_near(best.path.cost, 1e-6)
+}

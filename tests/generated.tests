@@ -156,8 +156,8 @@ test "a cost that no input can change doesn't change the gains, however large it
   }
 }
 
-// A linear system whose inputs are each multiplied by a unit of their own.
-data InUnits { inner: Linear, units: [F64; 2] }
+// Another system, whose inputs are each multiplied by a unit of their own.
+data InUnits<S> { inner: S, units: [F64; 2] }
 
 fn InUnits.plain(self, input: [F64; 2]) -> [F64; 2] { [input[0] / @units[0], input[1] / @units[1]] }
 
@@ -165,7 +165,7 @@ fn InUnits.scaled(self, input: [F64; 2]) -> [F64; 2] {
   [input[0] * @units[0], input[1] * @units[1]]
 }
 
-InUnits is System<2, 2> {
+InUnits<S: System<2, 2>> is System<2, 2> {
   fn step(self, time: Int, state: [F64; 2], input: [F64; 2]) -> [F64; 2] {
     @inner.step(time, state, @plain(input))
   }
@@ -202,6 +202,38 @@ test "each input can have its own units, and the cost and the corrections stay t
       }
     }
   }
+}
+
+// A linear system with a further cost on its inputs. That's convex, so there's still one minimum,
+// but it isn't quadratic, so probes that are too wide get it wrong.
+data Curved { inner: Linear }
+
+Curved is System<2, 2> {
+  fn step(self, time: Int, state: [F64; 2], input: [F64; 2]) -> [F64; 2] {
+    @inner.step(time, state, input)
+  }
+
+  fn cost(self, time: Int, state: [F64; 2], input: [F64; 2]) -> F64 {
+    @inner.cost(time, state, input) + (input[0] - 1.0).hypot(1.0) + (input[1] + 2.0).hypot(1.0)
+  }
+
+  fn final_cost(self, time: Int, state: [F64; 2]) -> F64 { @inner.final_cost(time, state) }
+}
+
+type AnyExponent = Int where -18 <= it <= 18
+
+test "units don't change the cost, even with no limits to show how large an input is" (
+  inner: Linear,
+  exponents: [AnyExponent; 2],
+  from: [Small; 2],
+  steps: Steps,
+) {
+  (start, guess) = ([F64(from[0]), F64(from[1])], List.filled(steps, [0.0, 0.0]))
+  plain = solve(Curved { inner }, Limits.unlimited(), start, guess)
+  units = [10.0.powi(exponents[0]), 10.0.powi(exponents[1])]
+  plan = solve(InUnits { inner: Curved { inner }, units }, Limits.unlimited(), start, guess)
+  expect plan.outcome == :converged
+  expect plan.path.cost.is_near(plain.path.cost, 1e-7 * (1.0 + plain.path.cost))
 }
 
 // It has jumps, kinks, poles and many minima, and it panics at an input outside its limits, or at a

@@ -302,3 +302,24 @@ test "a dose is found, though it's a billionth of its limit" {
   plan = solve(Dosing { half_effect: 1e-9 }, limits, [3.0], guess)
   expect best.path.cost < 5.0 and plan.path.cost.is_near(best.path.cost, 1e-6)
 }
+
+// A pendulum whose angle is kept between -pi and pi, so that it jumps where it hangs.
+data Wrapped {}
+
+Wrapped is System<2, 1> {
+  fn step(self, time: Int, state: [F64; 2], input: [F64; 1]) -> [F64; 2] {
+    [angle, spin] = Pendulum {}.step(time, state, input)
+    [angle.sin().atan2(angle.cos()), spin]
+  }
+
+  fn cost(self, time: Int, state: [F64; 2], input: [F64; 1]) -> F64 {
+    Pendulum {}.cost(time, state, input)
+  }
+
+  fn final_cost(self, time: Int, state: [F64; 2]) -> F64 { Pendulum {}.final_cost(time, state) }
+}
+
+test "a jump in a state isn't mistaken for an input in large units" {
+  plan = solve(Wrapped {}, Limits.new([-3.0], [3.0]), [pi, 0.0], List.filled(120, [0.0]))
+  expect plan.path.states[120][0].cos() > 0.999
+}

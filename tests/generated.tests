@@ -204,6 +204,15 @@ test "each input can have its own units, and the cost and the corrections stay t
   }
 }
 
+test "an input in small units has the right gain on a path that costs nothing" {
+  (unit, response) = (each(1e14, 1e18), each(0, 4))
+  motion: [[Small; 4]; 2] = [[0, 0, 0, response], [0, 0, 0, 0]]
+  inner = Linear { motions: [motion; 3], mix: [0, -3, 0, 1], target: [0, 0], drift: 0 }
+  plan = solve(InUnits { inner, units: [1.0, unit] }, Limits.unlimited(), [0.0, 0.0], [[0.0, 0.0]])
+  exact = 3.0 / F64(33 + response * response)
+  expect (plan.gains[0][1][1] / unit).is_near(exact, 1e-6)
+}
+
 // A linear system with a further cost on its inputs. That's convex, so there's still one minimum,
 // but it isn't quadratic, so probes that are too wide get it wrong.
 data Curved { inner: Linear }

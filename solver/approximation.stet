@@ -4,7 +4,7 @@ part differences
 
 import ./convexity { nearest_convex }
 import ./errors { Error }
-import ./input_scales { assumed_input_scale, input_scale_of }
+import ./input_scales { input_scales_of }
 import ./matrices { Matrix, all_finite, joined, part }
 import ./simulation { Trajectory }
 import ./systems { System, cost_within, step_within }
@@ -35,13 +35,7 @@ pub fn approximate<S: System<n, m>, n, m>(system: S, path: Trajectory<n, m>) -> 
   claim if fails { fails :bad_scale(_) }
   claim if succeeds { result.stages.size == path.inputs.size }
 
-  // Probes start from the smaller of an input's two scales, and may widen to the larger.
-  (assumed, input_scale) = (assumed_input_scale(path), input_scale_of(system, path))
-  var smaller = [0.0; m], larger = [0.0; m]
-  for i in 0..m {
-    (smaller[i], larger[i]) = (min(assumed[i], input_scale[i]), max(assumed[i], input_scale[i]))
-  }
-
+  input_scales = input_scales_of(system, path)
   var stages = List<Stage<n, m>>(), cost_scale = 0.0
   for k, input in path.inputs {
     time = path.start_time + k
@@ -49,8 +43,8 @@ pub fn approximate<S: System<n, m>, n, m>(system: S, path: Trajectory<n, m>) -> 
     region = Region {
       low: joined(states.low, path.limits.low),
       high: joined(states.high, path.limits.high),
-      scale: joined(states.scale, smaller),
-      reach: joined(states.reach, larger),
+      scale: joined(states.scale, input_scales.finest),
+      reach: joined(states.reach, input_scales.widest),
     }
 
     point = joined(path.states[k], input)
@@ -82,7 +76,12 @@ pub fn approximate<S: System<n, m>, n, m>(system: S, path: Trajectory<n, m>) -> 
 
   // A cost that's flat here has no scale, so any will do.
   if cost_scale == 0.0 { cost_scale = 1.0 }
-  Approximation { stages, final_cost: convex(final_cost, region), input_scale, cost_scale }
+  Approximation {
+    stages,
+    final_cost: convex(final_cost, region),
+    input_scale: input_scales.typical,
+    cost_scale,
+  }
 }
 
 fn state_region<n>(scale: [F64; n], time: Int) -> Region<n> fails Error {

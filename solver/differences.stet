@@ -56,7 +56,7 @@ fn Estimate.is_clear(self) -> Bool { @value.abs() >= clear_margin * @error }
 // Wider probes suffer less from rounding, but may reach a bend or a penalty that says nothing about
 // the center. So they're only believed if the narrower ones agree, as far as those can tell.
 fn Estimate.is_refined_by(self, wider: Estimate) -> Bool {
-  wider.error < @error and (wider.value - @value).abs() <= @error
+  wider.error.is_finite() and (wider.value - @value).abs() <= @error + wider.error
 }
 
 // Returns 0 for a value that rounding alone could have made. Otherwise a cost that's linear, such
@@ -139,7 +139,10 @@ fn probe_axis<k>(
     invariant region.allows_pair(i, wide)
 
     (slope, curvature) = (parabola_slope(wide, [center], 0), parabola_curvature(wide, center))
-    if curvature.is_clear() or probe_widths[0] * scale >= wide_enough * region.reach[i] { break }
+
+    // Probes that are tiny for the reach may be clear alone, and yet be lost at a corner.
+    if curvature.is_clear() and scale >= region.reach[i] { break }
+    if probe_widths[0] * scale >= wide_enough * region.reach[i] { break }
     scale *= widening
     wider = probe_pair(point, i, scale, region, [center], f) else break
     if not slope.is_refined_by(parabola_slope(wider, [center], 0)) { break }

@@ -4,7 +4,7 @@ import random
 import ./approximation { Approximation }
 import ./backward { Proposal, are_gains_for, propose }
 import ./errors { Error }
-import ./input_scales { input_scale_of }
+import ./input_scales { input_scales_of }
 import ./matrices { Matrix, add_scaled }
 import ./simulation { Trajectory, steer }
 import ./systems { System }
@@ -128,7 +128,8 @@ pub fn shaken<S: System<n, m>, n, m>(
 ) -> Trajectory<n, m> fails Error {
   claim if succeeds { result.replays_on(system) and result.is_alternative_to(path) }
 
-  var rng = random.new(1), shakes = List.filled(path.inputs.size, input_scale_of(system, path))
+  var rng = random.new(1)
+  var shakes = List.filled(path.inputs.size, input_scales_of(system, path).typical)
   for edit shake in shakes {
     for edit size in shake { size *= 2.0 * rng.float() - 1.0 }
   }

@@ -2,7 +2,7 @@
 
 import ilqr { Limits, System, solve }
 import math { pi }
-import ./plants { Pendulum, expect_local_minimum, expect_rules }
+import ./plants { Cart, Pendulum, expect_local_minimum, expect_rules }
 
 // Buys at a price that changes with time, and sells all that it has at the end for 2.5.
 data Market { prices: List<F64> }
@@ -322,4 +322,29 @@ Wrapped is System<2, 1> {
 test "a jump in a state isn't mistaken for an input in large units" {
   plan = solve(Wrapped {}, Limits.new([-3.0], [3.0]), [pi, 0.0], List.filled(120, [0.0]))
   expect plan.path.states[120][0].cos() > 0.999
+}
+
+// A cart whose goal isn't at 0, and whose final cost is weighted so as to make it get there.
+data Docking { goal: F64, weight: F64 }
+
+Docking is System<2, 1> {
+  fn step(self, time: Int, state: [F64; 2], input: [F64; 1]) -> [F64; 2] {
+    Cart {}.step(time, state, input)
+  }
+
+  fn cost(self, time: Int, state: [F64; 2], input: [F64; 1]) -> F64 {
+    Cart {}.cost(time, [state[0] - @goal, state[1]], input)
+  }
+
+  fn final_cost(self, time: Int, state: [F64; 2]) -> F64 {
+    @weight * Cart {}.final_cost(time, [state[0] - @goal, state[1]])
+  }
+}
+
+test "a steep final cost doesn't end the search early" {
+  (goal, weight) = each((1e3, 1e11), (1e6, 1e5), (1e9, 1.0))
+  (limits, guess) = (Limits.new([-1.0], [1.0]), List.filled(40, [0.0]))
+  best = solve(Docking { goal: 0.0, weight }, limits, [2.0, 0.0], guess)
+  plan = solve(Docking { goal, weight }, limits, [goal + 2.0, 0.0], guess)
+  expect plan.path.cost.is_near(best.path.cost, 1e-4)
 }

@@ -274,6 +274,41 @@ test "an input in small units is used, though a unit of it only tips the cost's 
   expect plan.path.cost.is_near(7.7945855, 1e-6)
 }
 
+// A linear system whose states are measured from somewhere else.
+data Moved { inner: Linear, origin: F64 }
+
+fn Moved.plain(self, state: [F64; 2]) -> [F64; 2] { [state[0] - @origin, state[1] - @origin] }
+fn Moved.moved(self, state: [F64; 2]) -> [F64; 2] { [state[0] + @origin, state[1] + @origin] }
+
+Moved is System<2, 2> {
+  fn step(self, time: Int, state: [F64; 2], input: [F64; 2]) -> [F64; 2] {
+    @moved(@inner.step(time, @plain(state), input))
+  }
+
+  fn cost(self, time: Int, state: [F64; 2], input: [F64; 2]) -> F64 {
+    @inner.cost(time, @plain(state), input)
+  }
+
+  fn final_cost(self, time: Int, state: [F64; 2]) -> F64 { @inner.final_cost(time, @plain(state)) }
+}
+
+test "wherever the origin is, a search only stops short if it says that it ran out" (
+  inner: Linear,
+  digits: Digits,
+  from: [Small; 2],
+  steps: Steps,
+  is_revised: Bool,
+) {
+  (start, guess) = ([F64(from[0]), F64(from[1])], List.filled(steps, [0.0, 0.0]))
+  best = solve(inner, Limits.unlimited(), start, guess).path.cost
+  system = Moved { inner, origin: 10.0.powi(digits + 1) }
+  options = if is_revised { Options {} } else { Options { max_revisions: 0 } }
+  plan = solve(system, Limits.unlimited(), system.moved(start), guess, options: options)
+  if is_revised or plan.outcome != :out_of_revisions {
+    expect plan.path.cost.is_near(best, 1e-6 * (1.0 + best))
+  }
+}
+
 // It has jumps, kinks, poles and many minima, and it panics at an input outside its limits, or at a
 // state that isn't finite.
 data Hostile { limits: Limits<2>, shape: [Small; 4] }

@@ -300,13 +300,15 @@ pub fn optimize<S: System<n, m>, n, m>(
     model = approximate(system, path)
   }
 
+  has_run_out = costs.size > options.max_revisions
+
   // A cost that has no minimum is followed until its derivatives overflow. The plan is still valid,
   // with the gains that led to it.
-  assessment = assess(path, model, options.tolerance)
+  assessment = assess(path, model, options.tolerance, was_tried: not has_run_out)
     else Assessment { gains: last_gains else fail :no_gains, is_minimum: false }
   outcome: Outcome = if assessment.is_minimum {
     :converged
-  } else if costs.size > options.max_revisions {
+  } else if has_run_out {
     :out_of_revisions
   } else {
     :stalled

@@ -27,9 +27,13 @@ const max_halvings = 10
 // A trial that makes this fraction of the expected saving bears the approximation out.
 const enough_of_saving = 0.25
 
-// Derivatives can't show a saving that's less than this fraction of the cost's scale. It ends the
-// search when the best cost is 0, which no relative tolerance would.
-const resolution = 1e-18
+// Rounding the states hides a saving that's less than this fraction of the cost's scale. It ends
+// the search when the best cost is 0, which no relative tolerance would.
+const resolution = 1e-30
+
+// Errors in the derivatives can promise a saving of up to this fraction. One steep term can make
+// that far more than the tolerance, so it's only written off once no trial has borne it out.
+const false_saving = 1e-18
 
 // A shake moves each input by up to this fraction of its scale.
 const shake_size = 0.01
@@ -164,11 +168,13 @@ pub spec fn overflows<n, m>(path: Trajectory<n, m>, model: Approximation<n, m>) 
 }
 
 // Returns the gains of the proposal that has the least damping, which weakens them, and whether it
-// shows the path to be a minimum. Returns none if every proposal overflows.
+// shows the path to be a minimum. Returns none if every proposal overflows. `was_tried` says that
+// `revise` has found nothing cheaper than this path.
 pub fn assess<n, m>(
   path: Trajectory<n, m>,
   model: Approximation<n, m>,
   tolerance: F64,
+  was_tried: Bool,
 ) -> Assessment<n, m>? {
   require model.stages.size == path.inputs.size
 
@@ -179,6 +185,7 @@ pub fn assess<n, m>(
     damping = damping_at(level)
     proposal = propose(path, model, damping) else continue
     is_settled = proposal.saving <= negligible_saving(path.cost, model.cost_scale, tolerance)
+      or (was_tried and proposal.saving <= false_saving * model.cost_scale)
     return Assessment {
       gains: proposal.gains,
       is_minimum: is_settled and damping <= slight_damping,

@@ -124,3 +124,20 @@ test "the search after a shake keeps to the caller's allowance of revisions" {
   brief = solve(Rover {}, limits, [0.0; 3], guess, options: Options { max_revisions: 1 })
   expect brief.outcome == :out_of_revisions and brief.costs.size == 2
 }
+
+// It moves as much air as the square of its speed, and should move a given amount in all.
+data Fan { amount: F64 }
+
+Fan is System<1, 1> {
+  fn step(self, _time: Int, state: [F64; 1], input: [F64; 1]) -> [F64; 1] {
+    [state[0] + input[0].powi(2)]
+  }
+
+  fn cost(self, _time: Int, _state: [F64; 1], input: [F64; 1]) -> F64 { 0.1 * input[0].powi(2) }
+  fn final_cost(self, _time: Int, state: [F64; 1]) -> F64 { (state[0] - @amount).powi(2) }
+}
+
+test "a fan that's off in the guess is turned on for as many steps as it takes" {
+  plan = solve(Fan { amount: 18.0 }, Limits.new([0.0], [1.0]), [0.0], List.filled(20, [0.0]))
+  expect plan.path.states[20][0].is_near(17.95, 1e-3)
+}

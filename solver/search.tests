@@ -27,3 +27,18 @@ test "a path with no slope isn't called a minimum if its cost curves downward" {
   model.stages[0].cost.curvature[1][1] = -6.0
   expect assess(path, model, 1e-9, was_tried: true)?.is_minimum == false
 }
+
+type Steps = Int where 1 <= it <= 20
+type Room = Int where 0 <= it <= 2
+
+test "a shake moves every input that isn't fixed, wherever it is in its range" (
+  below: Room,
+  above: Room,
+  steps: Steps,
+) {
+  limits = Limits.new([-F64(below)], [F64(above)])
+  path = steer(Drift {}, limits, [0.0], 0, steps, (_, _) => [0.0])
+  for [input] in shaken(Drift {}, path, List.filled(steps, [[0.0]])).inputs {
+    expect (input != 0.0) == (below + above > 0) and input.abs() <= 0.01
+  }
+}

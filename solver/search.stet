@@ -134,11 +134,17 @@ pub fn shaken<S: System<n, m>, n, m>(
 
   var rng = random.new(1)
   var shakes = List.filled(path.inputs.size, input_scales_of(system, path).typical)
-  for edit shake in shakes {
-    for edit size in shake { size *= 2.0 * rng.float() - 1.0 }
+  for k, input in path.inputs {
+    for i in 0..m {
+      shake = shakes[k][i] * shake_size * (2.0 * rng.float() - 1.0)
+
+      // A limit would cancel a shake toward it, and leave the input where it was.
+      fits = path.limits.low[i] <= input[i] + shake <= path.limits.high[i]
+      shakes[k][i] = if fits { shake } else { -shake }
+    }
   }
 
-  follow(system, path, gains, shakes, shake_size)
+  follow(system, path, gains, shakes, 1.0)
 }
 
 // Simulates the path again, with a multiple of each nudge added to its input. The gains make up

@@ -99,6 +99,7 @@ fn quadratic<k>(point: [F64; k], region: Region<k>, f: fn([F64; k]) -> F64) -> Q
 
     axes[i] = probe_axis(point, i, region, center, moved => [f(moved)])
     axis = axes[i] else continue
+    prove region.allows_pair(i, axis.narrow) and region.allows_pair(i, axis.wide)
     slope[i] = parabola_slope(axis.wide, [center], 0).value
     curvature[i][i] = parabola_curvature(axis.wide, center).above_rounding()
 
@@ -123,7 +124,7 @@ fn quadratic<k>(point: [F64; k], region: Region<k>, f: fn([F64; k]) -> F64) -> Q
 
 // Probes one coordinate, and then more widely if need be. A cost that's large for other reasons
 // rounds away a small term's second difference.
-fn probe_axis<k>(
+inline fn probe_axis<k>(
   point: [F64; k],
   i: Int,
   region: Region<k>,
@@ -134,6 +135,7 @@ fn probe_axis<k>(
 
   var scale = region.scale[i]
   narrow = try probe_pair(point, i, scale, region, [center], f)
+  prove region.allows_pair(i, narrow)
   var wide = narrow
   for _ in 0..max_widenings {
     invariant region.allows_pair(i, wide)
@@ -145,6 +147,7 @@ fn probe_axis<k>(
     if probe_widths[0] * scale >= wide_enough * region.reach[i] { break }
     scale *= widening
     wider = probe_pair(point, i, scale, region, [center], f) else break
+    prove region.allows_pair(i, wider)
     if not slope.is_refined_by(parabola_slope(wider, [center], 0)) { break }
     if not curvature.is_refined_by(parabola_curvature(wider, center)) { break }
     wide = wider

@@ -52,7 +52,7 @@ pub fn input_scales_of<S: System<n, m>, n, m>(system: S, path: Trajectory<n, m>)
 }
 
 // Shrinks a size if even a probe for a derivative would be noticeable, and otherwise lets it grow.
-fn fitted(size: F64, in_use: F64, range: F64, effect_of: fn(F64) -> F64) -> F64? {
+inline fn fitted(size: F64, in_use: F64, range: F64, effect_of: fn(F64) -> F64) -> F64? {
   if size / factor > in_use and effect_of(1e-4 * size) >= noticeable {
     shrunk(size, in_use, effect_of)
   } else {
@@ -63,7 +63,7 @@ fn fitted(size: F64, in_use: F64, range: F64, effect_of: fn(F64) -> F64) -> F64?
 // Shrinks a size for as long as its effect stays noticeable, but not below the values in use. An
 // effect that never fades, or that drops off a cliff, is a jump, such as where an angle wraps
 // around. That says nothing about the input's scale.
-fn shrunk(first: F64, in_use: F64, effect_of: fn(F64) -> F64) -> F64 {
+inline fn shrunk(first: F64, in_use: F64, effect_of: fn(F64) -> F64) -> F64 {
   var size = first, effect = effect_of(size)
   for _ in 0..max_rounds {
     smaller = size / factor
@@ -81,7 +81,7 @@ fn shrunk(first: F64, in_use: F64, effect_of: fn(F64) -> F64) -> F64 {
 
 // Grows a size until its effect is noticeable or levels off, as an angle's does, or until it fills
 // the range. Returns none if it never has any effect.
-fn grown(first: F64, range: F64, effect_of: fn(F64) -> F64) -> F64? {
+inline fn grown(first: F64, range: F64, effect_of: fn(F64) -> F64) -> F64? {
   var size = first, effect = effect_of(size)
   for _ in 0..max_rounds {
     if effect >= noticeable or size >= range { break }
@@ -102,6 +102,8 @@ fn effect_on_states<S: System<n, m>, n, m>(
   i: Int,
   size: F64,
 ) -> F64 {
+  require 0 <= i < m
+
   var effect = 0.0
   for k in 0..path.inputs.size {
     planned = path.states[k + 1]
@@ -127,6 +129,8 @@ fn effect_on_cost<S: System<n, m>, n, m>(
   i: Int,
   size: F64,
 ) -> F64 {
+  require 0 <= i < m
+
   var effect = 0.0
   for k, planned_input in path.inputs {
     time = path.start_time + k
@@ -160,6 +164,8 @@ fn size_of_cost<S: System<n, m>, n, m>(system: S, path: Trajectory<n, m>) -> F64
 }
 
 fn changed_input<n, m>(path: Trajectory<n, m>, k: Int, i: Int, change: F64) -> [F64; m]? {
+  require 0 <= i < m
+
   var input = path.inputs[k]
   input[i] += change
   path.limits.nearest(input)

@@ -6,6 +6,15 @@ The brief is silent on these, so they were decided as follows.
   range. A state is kept in range by a cost.
 - Must the numbers of states and inputs be chosen at run time? Here they're part of the system's
   type, so mixing them up doesn't compile. The number of steps is chosen at run time.
+- Should every search end with a shake? Here only `solve` shakes, and only a guess that it can't
+  revise at all. So `replanned` leaves a fan off, or a fallen pendulum hanging, and so does `solve`
+  if another input could be revised. Both say `converged`. Always shaking would take a second
+  search on each call, and a replan could jump to another minimum.
+- Should `state_scale` be required? Here it has a default. Without one of its own, a state in
+  nanometers, or a running total of 1e12 joules, can get a poor plan that says `converged`.
+- Should gains be exact for a cost that curves downward in some direction? Here that curvature is
+  dropped, which keeps the search steady. For a cost of level × flow, one gain was -0.57 where
+  -0.04 is best, though following it cost under 0.1% more.
 
 ## Rules that must always hold
 1. My plan has exactly one more state than it has inputs, and a correction rule for each input.
@@ -21,8 +30,11 @@ The brief is silent on these, so they were decided as follows.
 - `simulate` and `solve` move an input that's outside its limits to the nearest limit, and refuse NaN.
 - A trial that stops being finite is dropped like a costlier one. A guess that does is refused.
 - An input that the search presses against a limit has a gain of 0, so corrections don't move it.
-- If `solve` can't revise a guess at all, it shakes the inputs by 1% and searches again, with its
-  own allowance of revisions. A cheaper result counts as one revision. `replanned` doesn't do this.
+- If `solve` can't revise a guess at all, it shakes each input by up to 1% of its scale, away from
+  any limit that's in the way, and searches again with its own allowance of revisions. A cheaper
+  result counts as one revision. `replanned` doesn't do this.
+- To find an input's scale, `step` and `cost` may be given any input within its limits. An unlimited
+  input that has no effect is tried at up to 1e24 times its size.
 - If a search reaches a path whose gains overflow, it ends there, with the gains of its last
   revision. Only a guess whose own gains overflow is refused as `no_gains`.
 - `replanned` starts from the cheaper of the old inputs with and without their corrections.

@@ -64,10 +64,17 @@ if its limits are empty, or if it has no finite path or gains to work from.
 - `outcome` is `converged`, `out_of_revisions`, or `stalled` if no trial was cheaper although the
   derivatives don't show a minimum, as at a kink or where they overflow. The plan is valid in every
   case. Smooth costs converge best.
+- `converged` goes by slopes, so it can also mean a point with no slope that isn't a minimum, such
+  as a hanging pendulum or a fan that's off. `solve` tries to get away from one if the whole guess
+  is stuck, but not if just one of several inputs is. `replanned` never tries. Give another guess.
+- Gains leave out how `step` curves, and any direction in which a cost curves downward, as level ×
+  flow does. Replanning makes up for that.
 - `time` moves on with each shift, so a forecast has to reach that much further. For a fixed
   deadline, solve for the steps that are left, as the demo does.
-- Derivatives are estimated over 1e-4 of each state's size, or of 1 if that's more. If that's too
-  coarse, as for nanometers or map coordinates, give your system a `state_scale`.
+- A typical change in a state is taken to be its size, or 1 if that's more, and derivatives start
+  from 1e-4 of that. If that's far out, give your system a `state_scale`, or a poor plan may be
+  called `converged`. Nanometers need one, as do map coordinates, and a total that starts at 0 and
+  runs into billions. An input's scale is worked out from what it does to the states.
 - A revision's time grows with the number of steps, and with the cube of the states and inputs. It
   took about 1 µs a step for 2 states and 1 input, and 0.2 ms for 40 and 10.
 
@@ -107,6 +114,7 @@ the solver makes no limits of its own.
 - That a plan is a minimum, and that its gains and its outcome are the right ones. Tests compare
   them with hand calculations and with slow descent, for free and held inputs, and for systems that
   change with time. They also solve a pendulum, a car, a reservoir and many awkward cases.
+- That the answer doesn't depend on an input's units, or the gains on a large fixed cost.
 - That a stable system with gentle costs is never refused as `no_gains`, whatever its limits.
 - Which error a refusal of `simulate`, `shifted` or `input_at` gives, and the time in any error.
 - That derivatives are taken at the right time, and that your functions only get finite states. They

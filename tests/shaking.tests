@@ -1,0 +1,37 @@
+// Problems in which an input has no slope, so that only a shake gets it moving.
+
+import ilqr { Limits, Options, Plan, System, solve }
+import ./plants { expect_rules }
+
+// Its state is the air that it has moved and the heat that it has given, which should end at these
+// amounts. Its inputs are a fan and a heater.
+data Room { air: F64, heat: F64 }
+
+Room is System<2, 2> {
+  fn step(self, _time: Int, state: [F64; 2], input: [F64; 2]) -> [F64; 2] {
+    [state[0] + input[0].powi(2), state[1] + input[1]]
+  }
+
+  fn cost(self, _time: Int, _state: [F64; 2], input: [F64; 2]) -> F64 {
+    0.1 * (input[0].powi(2) + input[1].powi(2))
+  }
+
+  fn final_cost(self, _time: Int, state: [F64; 2]) -> F64 {
+    (state[0] - @air).powi(2) + (state[1] - @heat).powi(2)
+  }
+}
+
+const busy = Room { air: 18.0, heat: 10.0 }
+
+fn solve_from_off(room: Room, options: Options = Options {}) -> Plan<2, 2> {
+  limits = Limits.new([0.0, 0.0], [1.0, 1.0])
+  solve(room, limits, [0.0, 0.0], List.filled(20, [0.0, 0.0]), options: options)
+}
+
+test "a fan is turned on, though there's a heater to plan too" {
+  plan = solve_from_off(busy)
+  [air, heat] = plan.path.states[20]
+  expect plan.path.cost.is_near(2.2950, 1e-4)
+  expect plan.outcome == :converged and air.is_near(17.95, 1e-3) and heat.is_near(9.95, 1e-3)
+  expect_rules(busy, plan.path.limits, [0.0, 0.0], plan)
+}

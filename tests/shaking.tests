@@ -35,3 +35,40 @@ test "a fan is turned on, though there's a heater to plan too" {
   expect plan.outcome == :converged and air.is_near(17.95, 1e-3) and heat.is_near(9.95, 1e-3)
   expect_rules(busy, plan.path.limits, [0.0, 0.0], plan)
 }
+
+// The least that a room can cost. Air costs 0.1 a unit however it's spread over the steps, and heat
+// is cheapest when it's spread evenly.
+fn Room.best_cost(self, steps: Int) -> F64 {
+  air = (@air - 0.05).clamp(0.0, F64(steps))
+  heater = (@heat / (F64(steps) + 0.1)).clamp(0.0, 1.0)
+  running = 0.1 * (air + F64(steps) * heater.powi(2))
+  running + (air - @air).powi(2) + (F64(steps) * heater - @heat).powi(2)
+}
+
+type Amount = Int where -3 <= it <= 25
+type Steps = Int where 0 <= it <= 20
+
+// A fan that's off is at the bottom of its range, at the top, or in between.
+table Turning | low: F64 | high: F64 {
+  forward     | 0.0      | 1.0
+  backward    | -1.0     | 0.0
+  either      | -1.0     | 1.0
+}
+
+fn Turning.limits(self) -> Limits<2> { Limits.new([@low, 0.0], [@high, 1.0]) }
+
+test "a room gets its best plan, whichever inputs are off in the guess, and at whichever steps" (
+  air: Amount,
+  heat: Amount,
+  turning: Turning,
+  is_on: [[Bool; 2]; 20],
+  steps: Steps,
+) {
+  (room, limits) = (Room { air: F64(air), heat: F64(heat) }, turning.limits())
+  half_speed = if turning == :backward { -0.5 } else { 0.5 }
+  guess =
+    is_on[..steps].map(on => [if on[0] { half_speed } else { 0.0 }, if on[1] { 0.5 } else { 0.0 }])
+  plan = solve(room, limits, [0.0, 0.0], guess)
+  expect plan.path.cost.is_near(room.best_cost(steps), 1e-4)
+  expect_rules(room, limits, [0.0, 0.0], plan)
+}

@@ -88,5 +88,5 @@ pub fn solve<S: System<n, m>, n, m>(
     plans.may_refuse(system, first, problem)
   }
 
-  plans.optimize_guess(system, simulate(system, limits, start, guess, start_time), options)
+  plans.optimize_with_shake(system, simulate(system, limits, start, guess, start_time), options)
 }

@@ -317,24 +317,31 @@ pub fn optimize<S: System<n, m>, n, m>(
   Plan { path, gains: assessment.gains, outcome, costs }
 }
 
-// Like `optimize`, but for a guess that may be perfectly symmetric, such as no torque on a hanging
-// pendulum. Every slope is then 0, even at the worst plan. So if the guess can't be revised, this
-// searches again from beside it, and counts a cheaper result as one revision.
-pub fn optimize_guess<S: System<n, m>, n, m>(
+// Like `optimize`, but doesn't trust a search that ends by itself. An input can have no slope even
+// where it's at its worst, as a fan that's off does, or the torque on a hanging pendulum. So this
+// searches again from beside the plan, and counts a result that's worth keeping as one revision.
+pub fn optimize_with_shake<S: System<n, m>, n, m>(
   system: S,
-  guess: Trajectory<n, m>,
+  first: Trajectory<n, m>,
   options: Options,
 ) -> Plan<n, m> fails Error {
-  claim if succeeds { result.descends_from(guess) }
+  claim if succeeds { result.descends_from(first) }
   claim if succeeds { result.costs.size <= options.max_revisions + 1 }
-  claim if succeeds and guess.replays_on(system) { result.path.replays_on(system) }
-  claim if fails problem and guess.replays_on(system) { may_refuse(system, guess, problem) }
+  claim if succeeds and first.replays_on(system) { result.path.replays_on(system) }
+  claim if fails problem and first.replays_on(system) { may_refuse(system, first, problem) }
 
-  plan = optimize(system, guess, options)
-  if plan.costs.size > 1 or options.max_revisions == 0 { return plan }
+  plan = optimize(system, first, options)
+  has_revision_to_spare = plan.costs.size <= options.max_revisions
+  if not has_revision_to_spare { return plan }
 
-  // The first plan stands if the system isn't finite beside it.
+  // The first plan stands if the system isn't finite beside it, or has no scale or gains there.
   other = optimize(system, shaken(system, plan.path, plan.gains), options) catch _ { return plan }
-  if not (other.path.cost < plan.path.cost) { return plan }
-  Plan { ..other, costs: [plan.path.cost, other.path.cost] }
+  if not saves_enough(plan.path.cost, other.path.cost, options.tolerance) { return plan }
+  Plan { ..other, costs: plan.costs + [other.path.cost] }
+}
+
+fn saves_enough(before: F64, after: F64, tolerance: Tolerance) -> Bool {
+  claim if result { after < before }
+
+  before - after > tolerance * before.abs()
 }

@@ -72,3 +72,65 @@ test "a room gets its best plan, whichever inputs are off in the guess, and at w
   expect plan.path.cost.is_near(room.best_cost(steps), 1e-4)
   expect_rules(room, limits, [0.0, 0.0], plan)
 }
+
+test "a shake needs a revision to spare, and what it finds counts as one" {
+  unrevised = solve_from_off(busy, Options { max_revisions: 0 })
+  expect unrevised.path.inputs == List.filled(20, [0.0, 0.0]) and unrevised.costs == [424.0]
+
+  // The heater takes two revisions.
+  stuck = solve_from_off(busy, Options { max_revisions: 2 })
+  expect stuck.outcome == :converged and stuck.path.cost.is_near(324.4975, 1e-4)
+  freed = solve_from_off(busy, Options { max_revisions: 3 })
+  expect freed.costs == stuck.costs + [freed.path.cost] and freed.path.cost < 2.3
+}
+
+test "a plan that a shake found has the second search's outcome and gains" {
+  plan = solve_from_off(busy, Options { max_revisions: 3 })
+  unrevised = solve(busy, plan.path.limits, [0.0, 0.0], plan.path.inputs, options: Options {
+    max_revisions: 0,
+  })
+
+  expect plan.outcome == :out_of_revisions and plan.gains == unrevised.gains
+}
+
+// It costs one amount to end on a ledge at 0, and another to end off it. The ledge is too wide for
+// a probe to see past, but not for a shake. If it has a kink, a search stalls there.
+data Ledge { on: F64, off: F64, kink: F64 = 0.0, scale_off: F64 = 1.0 }
+
+fn is_on_ledge(state: [F64; 1]) -> Bool { state[0].abs() < 1e-3 }
+
+Ledge is System<1, 1> {
+  fn step(self, _time: Int, state: [F64; 1], input: [F64; 1]) -> [F64; 1] { [state[0] + input[0]] }
+  fn cost(self, _time: Int, _state: [F64; 1], _input: [F64; 1]) -> F64 { 0.0 }
+
+  fn final_cost(self, _time: Int, state: [F64; 1]) -> F64 {
+    if is_on_ledge(state) { @on + @kink * max(2.0 * state[0], -state[0]) } else { @off }
+  }
+
+  fn state_scale(self, state: [F64; 1]) -> [F64; 1] {
+    [if is_on_ledge(state) { 1.0 } else { @scale_off }]
+  }
+}
+
+fn solve_on(ledge: Ledge, options: Options = Options {}) -> Plan<1, 1> {
+  solve(ledge, Limits.unlimited(), [0.0], [[0.0]], options: options)
+}
+
+test "a shake is kept only if it saves more than the tolerance, whatever the cost's sign" {
+  (on, options) = (each(100.0, -100.0), Options { tolerance: 0.25 })
+  expect solve_on(Ledge { on, off: on - 25.01 }, options).costs == [on, on - 25.01]
+  saving = each(25.0, 1.0, 0.0, -1.0)
+  expect solve_on(Ledge { on, off: on - saving }, options).costs == [on]
+}
+
+test "a search that stalls is shaken too" {
+  expect solve_on(Ledge { on: 100.0, off: 200.0, kink: 1.0 }).outcome == :stalled
+  plan = solve_on(Ledge { on: 100.0, off: 50.0, kink: 1.0 })
+  expect plan.outcome == :converged and plan.costs == [100.0, 50.0]
+}
+
+test "the first plan stands if the shake or the search after it fails" {
+  (off, scale_off) = each((F64.nan(), 1.0), (50.0, 0.0))
+  plan = solve_on(Ledge { on: 100.0, off, scale_off })
+  expect plan.outcome == :converged and plan.costs == [100.0] and plan.path.inputs == [[0.0]]
+}

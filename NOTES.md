@@ -35,6 +35,7 @@ The brief is silent on these, so they were decided as follows.
   without its sign. It then counts as one more revision at the end of `plan.costs`, and brings its
   own gains and outcome. Otherwise, or if the second search fails, the first plan is returned as it
   was.
+- With `shake: false` there's no shake, and no time is spent on one.
 - To find an input's scale, `step` and `cost` may be given any input within its limits. An unlimited
   input that has no effect is tried at up to 1e24 times its size.
 - If a search reaches a path whose gains overflow, it ends there, with the gains of its last

@@ -56,8 +56,8 @@ demo/main.stet heats a tank in the hours when power is cheap.
 | `plan.replanned(system, measured)` | Optimizes again, from the state that was measured at the plan's first step. |
 | `simulate(system, limits, start, inputs)` | Just runs the inputs. |
 
-`Options` has `max_revisions` (500) and `tolerance` (1e-9 of the cost). A call fails with an `Error`
-if its limits are empty, or if it has no finite path or gains to work from.
+`Options` has `max_revisions` (500), `tolerance` (1e-9 of the cost) and `shake` (true). A call fails
+with an `Error` if its limits are empty, or if it has no finite path or gains to work from.
 
 ## Getting a good plan
 - The search is local. If there are several minima, the guess decides which one you get.

@@ -16,6 +16,10 @@ pub data Options {
 
   // It also ends when a revision is expected to save no more than this fraction of the cost.
   tolerance: Tolerance = 1e-9,
+
+  // A search that ends with a revision to spare is followed by a shake and one more search, in case
+  // an input is stuck. Turn this off to save that time, or to stay at the minimum that was found.
+  shake: Bool = true,
 }
 
 // Why the search ended. The plan is valid in every case.
@@ -332,7 +336,7 @@ pub fn optimize_with_shake<S: System<n, m>, n, m>(
 
   plan = optimize(system, first, options)
   has_revision_to_spare = plan.costs.size <= options.max_revisions
-  if not has_revision_to_spare { return plan }
+  if not (options.shake and has_revision_to_spare) { return plan }
 
   // The first plan stands if the system isn't finite beside it, or has no scale or gains there.
   other = optimize(system, shaken(system, plan.path, plan.gains), options) catch _ { return plan }

@@ -75,9 +75,10 @@ test "a linear problem with limits gets the cost that slow descent finds" (
   from: [Small; 2],
   start_time: StartTime,
   steps: Steps,
+  shake: Bool,
 ) {
   (limits, start) = (limits_from(low, width, [0.0, 0.0]), [F64(from[0]), F64(from[1])])
-  plan = solve(system, limits, start, List.filled(steps, [0.0, 0.0]), start_time)
+  plan = solve(system, limits, start, List.filled(steps, [0.0, 0.0]), start_time, Options { shake })
   best_inputs = slow_best_inputs(system, List.filled(steps, limits), start, start_time)
   (_, best) = replay(system, start, best_inputs, start_time)
   expect plan.outcome == :converged and plan.path.cost.is_near(best, 1e-7 * (1.0 + best))
@@ -298,11 +299,12 @@ test "wherever the origin is, a search only stops short if it says that it ran o
   from: [Small; 2],
   steps: Steps,
   is_revised: Bool,
+  shake: Bool,
 ) {
   (start, guess) = ([F64(from[0]), F64(from[1])], List.filled(steps, [0.0, 0.0]))
   best = solve(inner, Limits.unlimited(), start, guess).path.cost
   system = Moved { inner, origin: 10.0.powi(digits + 1) }
-  options = if is_revised { Options {} } else { Options { max_revisions: 0 } }
+  options = if is_revised { Options { shake } } else { Options { max_revisions: 0, shake } }
   plan = solve(system, Limits.unlimited(), system.moved(start), guess, options: options)
   if is_revised or plan.outcome != :out_of_revisions {
     expect plan.path.cost.is_near(best, 1e-6 * (1.0 + best))

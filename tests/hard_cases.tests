@@ -1,6 +1,6 @@
 // Problems that are awkward for derivatives: flat, kinked, badly scaled or undefined nearby.
 
-import ilqr { Limits, System, solve }
+import ilqr { Limits, Options, System, solve }
 import math { pi }
 import ./plants { Cart, Pendulum, expect_local_minimum, expect_rules }
 
@@ -345,6 +345,7 @@ test "a steep final cost doesn't end the search early" {
   (goal, weight) = each((1e3, 1e11), (1e6, 1e5), (1e9, 1.0))
   (limits, guess) = (Limits.new([-1.0], [1.0]), List.filled(40, [0.0]))
   best = solve(Docking { goal: 0.0, weight }, limits, [2.0, 0.0], guess)
-  plan = solve(Docking { goal, weight }, limits, [goal + 2.0, 0.0], guess)
+  options = Options { shake: each(true, false) }
+  plan = solve(Docking { goal, weight }, limits, [goal + 2.0, 0.0], guess, options: options)
   expect plan.path.cost.is_near(best.path.cost, 1e-4)
 }

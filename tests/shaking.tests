@@ -1,7 +1,7 @@
 // Problems in which an input has no slope, so that only a shake gets it moving.
 
 import ilqr { Limits, Options, Plan, System, solve }
-import ./plants { expect_rules }
+import ./plants { Cart, expect_rules }
 
 // Its state is the air that it has moved and the heat that it has given, which should end at these
 // amounts. Its inputs are a fan and a heater.
@@ -133,4 +133,22 @@ test "the first plan stands if the shake or the search after it fails" {
   (off, scale_off) = each((F64.nan(), 1.0), (50.0, 0.0))
   plan = solve_on(Ledge { on: 100.0, off, scale_off })
   expect plan.outcome == :converged and plan.costs == [100.0] and plan.path.inputs == [[0.0]]
+}
+
+test "with the shake off, a fan that's off stays off, even if the whole guess is stuck" {
+  (heat, cost) = each((10.0, 324.4975), (0.0, 324.0))
+  plan = solve_from_off(Room { air: 18.0, heat }, Options { shake: false })
+  expect plan.path.cost.is_near(cost, 1e-4)
+
+  // Rounding in the fan's slope can leave it at 8e-15.
+  expect plan.path.inputs.all(input => input[0] < 1e-13)
+}
+
+test "a plan that a shake can't improve is the same with the shake off" {
+  (limits, guess) = (Limits.new([-1.0], [1.0]), List.filled(40, [0.0]))
+  plan = solve(Cart {}, limits, [2.0, 0.0], guess)
+  plain = solve(Cart {}, limits, [2.0, 0.0], guess, options: Options { shake: false })
+  expect plan.path.cost.is_near(49.9309, 1e-4) and plan.outcome == plain.outcome
+  expect plan.path.inputs == plain.path.inputs and plan.gains == plain.gains
+  expect plan.costs == plain.costs
 }

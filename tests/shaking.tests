@@ -1,6 +1,7 @@
 // Problems in which an input has no slope, so that only a shake gets it moving.
 
 import ilqr { Limits, Options, Plan, System, solve }
+import math { pi }
 import ./plants { Cart, expect_rules }
 
 // Its state is the air that it has moved and the heat that it has given, which should end at these
@@ -151,4 +152,42 @@ test "a plan that a shake can't improve is the same with the shake off" {
   expect plan.path.cost.is_near(49.9309, 1e-4) and plan.outcome == plain.outcome
   expect plan.path.inputs == plain.path.inputs and plan.gains == plain.gains
   expect plan.costs == plain.costs
+}
+
+const idle = Room { air: 0.0, heat: 0.0 }
+
+test "replanning starts a fan, with the heater or without it" {
+  plan = solve_from_off(idle)
+  expect plan.path.inputs == List.filled(20, [0.0, 0.0]) and plan.costs == [0.0]
+
+  (measured, cost) = each(([-18.0, 0.0], 1.7975), ([-18.0, -10.0], 2.2950))
+  again = plan.replanned(idle, measured)
+  expect again.path.cost.is_near(cost, 1e-4)
+  expect_rules(idle, plan.path.limits, measured, again)
+}
+
+// A pendulum whose angle is measured from hanging, so that it has no slope at all there.
+data Hanging {}
+
+Hanging is System<2, 1> {
+  fn step(self, _time: Int, state: [F64; 2], input: [F64; 1]) -> [F64; 2] {
+    spin = state[1] + 0.05 * (input[0] - 10.0 * state[0].sin())
+    [state[0] + 0.05 * spin, spin]
+  }
+
+  fn cost(self, _time: Int, state: [F64; 2], input: [F64; 1]) -> F64 {
+    1.0 + state[0].cos() + 0.01 * input[0].powi(2)
+  }
+
+  fn final_cost(self, _time: Int, state: [F64; 2]) -> F64 {
+    10.0 * (1.0 + state[0].cos()) + state[1].powi(2)
+  }
+}
+
+test "replanning raises a pendulum that has fallen" {
+  limits = Limits.new([-5.0], [5.0])
+  upright = solve(Hanging {}, limits, [pi, 0.0], List.filled(100, [0.0]))
+  plan = upright.replanned(Hanging {}, [0.0, 0.0])
+  expect plan.path.cost < 150.0 and plan.path.states[100][0].cos() < -0.9
+  expect_rules(Hanging {}, limits, [0.0, 0.0], plan)
 }

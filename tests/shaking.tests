@@ -191,3 +191,21 @@ test "replanning raises a pendulum that has fallen" {
   expect plan.path.cost < 150.0 and plan.path.states[100][0].cos() < -0.9
   expect_rules(Hanging {}, limits, [0.0, 0.0], plan)
 }
+
+test "a room is replanned to its best, whatever it was planned for and wherever it's measured" (
+  wanted: [Amount; 2],
+  missing: [Amount; 2],
+  turning: Turning,
+  steps: Steps,
+  is_shifted: Bool,
+) {
+  (room, limits) = (Room { air: F64(wanted[0]), heat: F64(wanted[1]) }, turning.limits())
+  var plan = solve(room, limits, [0.0, 0.0], List.filled(steps, [0.0, 0.0]))
+  if is_shifted { plan = plan.shifted(room, steps / 2) }
+
+  rest = Room { air: F64(missing[0]), heat: F64(missing[1]) }
+  measured = [room.air - rest.air, room.heat - rest.heat]
+  again = plan.replanned(room, measured)
+  expect again.path.cost.is_near(rest.best_cost(steps), 1e-4)
+  expect_rules(room, limits, measured, again)
+}

@@ -6,8 +6,6 @@ The brief is silent on these, so they were decided as follows.
   range. A state is kept in range by a cost.
 - Must the numbers of states and inputs be chosen at run time? Here they're part of the system's
   type, so mixing them up doesn't compile. The number of steps is chosen at run time.
-- Should every search end with a shake? Here only `solve` shakes. So `replanned` leaves a fan off,
-  or a fallen pendulum hanging, and says `converged`.
 - Should `state_scale` be required? Here it has a default. Without one of its own, a state in
   nanometers, or a running total of 1e12 joules, can get a poor plan that says `converged`.
 - Should gains be exact for a cost that curves downward in some direction? Here that curvature is
@@ -28,14 +26,15 @@ The brief is silent on these, so they were decided as follows.
 - `simulate` and `solve` move an input that's outside its limits to the nearest limit, and refuse NaN.
 - A trial that stops being finite is dropped like a costlier one. A guess that does is refused.
 - An input that the search presses against a limit has a gain of 0, so corrections don't move it.
-- In `solve`, a search that ends `converged` or `stalled`, having accepted fewer than
-  `max_revisions`, is followed by one shake and one more search, with its own allowance of revisions.
+- In `solve` and `replanned` alike, a search that ends `converged` or `stalled`, having accepted
+  fewer than `max_revisions`, is followed by one shake and one more search. That has its own
+  allowance of revisions.
 - A shake moves each input by up to 1% of its scale, away from any limit that's in the way.
 - The second result is kept only if it saves more than `tolerance` of the first one's cost, taken
   without its sign. It then counts as one more revision at the end of `plan.costs`, and brings its
   own gains and outcome. Otherwise, or if the second search fails, the first plan is returned as it
   was.
-- With `shake: false` there's no shake, and no time is spent on one.
+- With `shake: false` there's no shake in either call, and no time is spent on one.
 - To find an input's scale, `step` and `cost` may be given any input within its limits. An unlimited
   input that has no effect is tried at up to 1e24 times its size.
 - If a search reaches a path whose gains overflow, it ends there, with the gains of its last

@@ -65,8 +65,8 @@ with an `Error` if its limits are empty, or if it has no finite path or gains to
   derivatives don't show a minimum, as at a kink or where they overflow. The plan is valid in every
   case. Smooth costs converge best.
 - `converged` goes by slopes, so it can also mean a point with no slope that isn't a minimum, such
-  as a hanging pendulum or a fan that's off. `solve` shakes its plan to get away from one.
-  `replanned` never tries.
+  as a hanging pendulum or a fan that's off. `solve` and `replanned` shake their plan to get away
+  from one.
 - Gains leave out how `step` curves, and any direction in which a cost curves downward, as level ×
   flow does. Replanning makes up for that.
 - `time` moves on with each shift, so a forecast has to reach that much further. For a fixed

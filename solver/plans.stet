@@ -191,7 +191,7 @@ pub fn Plan.replanned<n, m, S: System<n, m>>(
     may_refuse(system, first, problem)
   }
 
-  optimize(system, @restarted(system, measured), options)
+  optimize_with_shake(system, @restarted(system, measured), options)
 }
 
 // Returns the cheaper of two ways to carry on. An unstable system needs the corrections, but they
@@ -272,7 +272,7 @@ pub spec fn may_refuse<S: System<n, m>, n, m>(
   }
 }
 
-pub fn optimize<S: System<n, m>, n, m>(
+fn optimize<S: System<n, m>, n, m>(
   system: S,
   take first: Trajectory<n, m>,
   options: Options,

@@ -50,6 +50,9 @@ fn check<n, m>(tanks: Tanks<n, m>, steps: Size) {
     state = tanks.step(time, state, input)
     if state != plan.path.states[time + 1] { panic("the replay differs") }
   }
+
+  again = plan.shifted(tanks).replanned(tanks, [0.5; n], Options { tolerance: 1e-6 })
+  if again.outcome != :converged { panic("it wasn't replanned") }
 }
 
 fn main() {

@@ -209,3 +209,8 @@ test "a room is replanned to its best, whatever it was planned for and wherever 
   expect again.path.cost.is_near(rest.best_cost(steps), 1e-4)
   expect_rules(room, limits, measured, again)
 }
+
+test "with the shake off, or no revision to spare, replanning leaves a fan off" {
+  options = each(Options { shake: false }, Options { max_revisions: 0 })
+  expect solve_from_off(idle).replanned(idle, [-18.0, 0.0], options).costs == [324.0]
+}

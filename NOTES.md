@@ -20,6 +20,10 @@ The brief is silent on these, so they were decided as follows.
    is worse than the one I started from.
 5. I'm never given a NaN or an infinity as an input, a state, a cost or a gain.
 6. My step and cost functions are never called with an input outside its limits.
+7. With the shake on, I never get a costlier plan than the same call gives with it off, and I'm
+   never refused where that call succeeds.
+8. If the shake finds nothing better, I get exactly the plan that I'd get with it off.
+9. `plan.costs` falls at every entry, and lists no more than `max_revisions` revisions.
 
 ## Other rules
 - The same problem always gets the same plan.

@@ -93,6 +93,9 @@ says nothing about a call in which one of your functions panics.
 - Each accepted revision has a lower simulated cost, and `plan.costs` lists no more than
   `max_revisions` of them. `solve` returns your guess, moved within the limits, or something
   cheaper. `replanned` costs no more than carrying on with the old plan.
+- A shake does no harm. You get exactly the plan that the same call gives with `shake: false`, or
+  one that saves more than `tolerance` of its cost and adds one entry to its `costs`. That takes a
+  revision to spare.
 - A shift keeps the remaining inputs and gains as they were.
 - A plan's inputs, states, gains and costs are finite. This is checked on every call, which drops or
   refuses whatever isn't.
@@ -104,6 +107,7 @@ says nothing about a call in which one of your functions panics.
   bad on a path that's at least as cheap, or no damping gives finite gains for the guess itself.
   The same goes for `replanned`, if carrying on stays finite with the corrections or without them.
   That an ordinary system has finite gains is only tested.
+- Neither is refused with the shake on if it succeeds with the shake off.
 
 **Of your functions:** `step` and `cost` are never given an input outside its limits, even while
 derivatives are estimated, or in a call that fails. The proof covers the two functions through which
@@ -114,6 +118,8 @@ the solver makes no limits of its own.
 - That a plan is a minimum, and that its gains and its outcome are the right ones. Tests compare
   them with hand calculations and with slow descent, for free and held inputs, and for systems that
   change with time. They also solve a pendulum, a car, a reservoir and many awkward cases.
+- That a shake is tried when it should be, that it frees a stuck input, and that a plan which it
+  finds is kept, with its own gains and outcome.
 - That the answer doesn't depend on an input's units, or the gains on a large fixed cost.
 - That a stable system with gentle costs is never refused as `no_gains`, whatever its limits.
 - Which error a refusal of `simulate`, `shifted` or `input_at` gives, and the time in any error.

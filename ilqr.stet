@@ -90,3 +90,23 @@ pub fn solve<S: System<n, m>, n, m>(
 
   plans.optimize_with_shake(system, simulate(system, limits, start, guess, start_time), options)
 }
+
+// A shake never makes `solve` fail or cost more, and leaves no trace unless it's kept.
+pub proof fn shake_never_harms_solving<S: System<n, m>, n, m>(
+  system: S,
+  limits: Limits<m>,
+  start: [F64; n],
+  guess: [[F64; m]],
+  start_time: Size,
+  options: Options,
+) {
+  spec unshaken = Options { ..options, shake: false }
+
+  claim not (solve(system, limits, start, guess, start_time, options) fails
+    and solve(system, limits, start, guess, start_time, unshaken) succeeds)
+
+  claim if solve(system, limits, start, guess, start_time, options) returns plan
+      and solve(system, limits, start, guess, start_time, unshaken) returns plain {
+    plan.keeps_or_beats(plain, options)
+  }
+}

@@ -60,6 +60,17 @@ pub spec fn Plan.descends_from<n, m>(self, first: Trajectory<n, m>) -> Bool {
   is_kept_or_cheaper and identical(@costs[0], first.cost) and @path.is_alternative_to(first)
 }
 
+// Says that this is exactly the plan that was found with no shake. Or else a shake was allowed, and
+// it added one revision that saved more than the tolerance.
+pub spec fn Plan.keeps_or_beats<n, m>(self, plain: Plan<n, m>, options: Options) -> Bool {
+  may_shake = options.shake and plain.costs.size <= options.max_revisions
+  is_cheaper = @path.cost < plain.path.cost
+    and plain.path.cost - @path.cost > options.tolerance * plain.path.cost.abs()
+
+  identical(self, plain)
+    or (may_shake and is_cheaper and identical(@costs, plain.costs + [@path.cost]))
+}
+
 // Input i of inputs[k] + gains[k] × (measured - states[k]), kept within its limits.
 pub spec fn Plan.wanted_input<n, m>(self, k: Int, i: Int, measured: [F64; n]) -> F64 {
   opaque
@@ -194,6 +205,24 @@ pub fn Plan.replanned<n, m, S: System<n, m>>(
   optimize_with_shake(system, @restarted(system, measured), options)
 }
 
+// A shake never makes a replan fail or cost more, and leaves no trace unless it's kept.
+pub proof fn shake_never_harms_replanning<S: System<n, m>, n, m>(
+  earlier: Plan<n, m>,
+  system: S,
+  measured: [F64; n],
+  options: Options,
+) {
+  spec unshaken = Options { ..options, shake: false }
+
+  claim not (earlier.replanned(system, measured, options) fails
+    and earlier.replanned(system, measured, unshaken) succeeds)
+
+  claim if earlier.replanned(system, measured, options) returns plan
+      and earlier.replanned(system, measured, unshaken) returns plain {
+    plan.keeps_or_beats(plain, options)
+  }
+}
+
 // Returns the cheaper of two ways to carry on. An unstable system needs the corrections, but they
 // can overreact to a state that's far from the plan.
 fn Plan.restarted<n, m, S: System<n, m>>(self, system: S, measured: [F64; n]) -> Trajectory<n, m>
@@ -275,10 +304,11 @@ pub spec fn may_refuse<S: System<n, m>, n, m>(
 fn optimize<S: System<n, m>, n, m>(
   system: S,
   take first: Trajectory<n, m>,
-  options: Options,
+  max_revisions: Size,
+  tolerance: Tolerance,
 ) -> Plan<n, m> fails Error {
   claim if succeeds { result.descends_from(old first) }
-  claim if succeeds { result.costs.size <= options.max_revisions + 1 }
+  claim if succeeds { result.costs.size <= max_revisions + 1 }
   claim if succeeds and (old first).replays_on(system) { result.path.replays_on(system) }
   claim if fails problem and (old first).replays_on(system) {
     may_refuse(system, old first, problem)
@@ -286,7 +316,7 @@ fn optimize<S: System<n, m>, n, m>(
 
   var path = first, level: Level = 0, last_gains: List<Matrix<m, n>>? = none
   var costs: List<F64> = [path.cost], model = approximate(system, path)
-  for _ in 0..options.max_revisions {
+  for _ in 0..max_revisions {
     invariant path.is_alternative_to(old first) and path.cost <= (old first).cost
     invariant if last_gains is some(gains) {
       are_gains_for(gains, path)
@@ -296,7 +326,7 @@ fn optimize<S: System<n, m>, n, m>(
         and identical(current, model)
     }
 
-    revised = revise(system, path, model, level, options.tolerance) else break
+    revised = revise(system, path, model, level, tolerance) else break
     level = revised.next_level
     path = revised.path
     last_gains = revised.gains
@@ -304,11 +334,11 @@ fn optimize<S: System<n, m>, n, m>(
     model = approximate(system, path)
   }
 
-  has_run_out = costs.size > options.max_revisions
+  has_run_out = costs.size > max_revisions
 
   // A cost that has no minimum is followed until its derivatives overflow. The plan is still valid,
   // with the gains that led to it.
-  assessment = assess(path, model, options.tolerance, was_tried: not has_run_out)
+  assessment = assess(path, model, tolerance, was_tried: not has_run_out)
     else Assessment { gains: last_gains else fail :no_gains, is_minimum: false }
   outcome: Outcome = if assessment.is_minimum {
     :converged
@@ -334,13 +364,22 @@ pub fn optimize_with_shake<S: System<n, m>, n, m>(
   claim if succeeds and first.replays_on(system) { result.path.replays_on(system) }
   claim if fails problem and first.replays_on(system) { may_refuse(system, first, problem) }
 
-  plan = optimize(system, first, options)
-  has_revision_to_spare = plan.costs.size <= options.max_revisions
-  if not (options.shake and has_revision_to_spare) { return plan }
+  // The first search decides whether it succeeds, and the second can only improve on that.
+  claim succeeds == optimize(system, first, options.max_revisions, options.tolerance) succeeds
+  claim if succeeds
+      and optimize(system, first, options.max_revisions, options.tolerance) returns plain {
+    result.keeps_or_beats(plain, options)
+  }
+
+  Options { max_revisions, tolerance, shake } = options
+  plan = optimize(system, first, max_revisions, tolerance)
+  has_revision_to_spare = plan.costs.size <= max_revisions
+  if not (shake and has_revision_to_spare) { return plan }
 
   // The first plan stands if the system isn't finite beside it, or has no scale or gains there.
-  other = optimize(system, shaken(system, plan.path, plan.gains), options) catch _ { return plan }
-  if not saves_enough(plan.path.cost, other.path.cost, options.tolerance) { return plan }
+  beside = shaken(system, plan.path, plan.gains) catch _ { return plan }
+  other = optimize(system, beside, max_revisions, tolerance) catch _ { return plan }
+  if not saves_enough(plan.path.cost, other.path.cost, tolerance) { return plan }
   Plan { ..other, costs: plan.costs + [other.path.cost] }
 }
 

@@ -1,17 +1,5 @@
 # Notes
 
-## Open questions
-The brief is silent on these, so they were decided as follows.
-- Should limits change from step to step, or apply to states too? Here each input has one fixed
-  range. A state is kept in range by a cost.
-- Must the numbers of states and inputs be chosen at run time? Here they're part of the system's
-  type, so mixing them up doesn't compile. The number of steps is chosen at run time.
-- Should `state_scale` be required? Here it has a default. Without one of its own, a state in
-  nanometers, or a running total of 1e12 joules, can get a poor plan that says `converged`.
-- Should gains be exact for a cost that curves downward in some direction? Here that curvature is
-  dropped, which keeps the search steady. For a cost of level × flow, one gain was -0.57 where
-  -0.04 is best, though following it cost under 0.1% more.
-
 ## Rules that must always hold
 1. My plan has exactly one more state than it has inputs, and a correction rule for each input.
 2. If I replay the inputs from the starting state, I get exactly the plan's states and its cost.
@@ -27,6 +15,12 @@ The brief is silent on these, so they were decided as follows.
 
 ## Other rules
 - The same problem always gets the same plan.
+- Each input has one fixed range, for every step. A state has no limits, and is kept in range by a
+  cost.
+- The numbers of states and inputs are part of a system's type. The number of steps is chosen at run
+  time.
+- `state_scale` is optional, and gains leave out a cost's downward curvature. README.md has to warn
+  of what each can cost.
 - `simulate` and `solve` move an input that's outside its limits to the nearest limit, and refuse NaN.
 - A trial that stops being finite is dropped like a costlier one. A guess that does is refused.
 - An input that the search presses against a limit has a gain of 0, so corrections don't move it.

@@ -65,8 +65,7 @@ with an `Error` if its limits are empty, or if it has no finite path or gains to
   derivatives don't show a minimum, as at a kink or where they overflow. The plan is valid in every
   case. Smooth costs converge best.
 - `converged` goes by slopes, so it can also mean a point with no slope that isn't a minimum, such
-  as a hanging pendulum or a fan that's off. `solve` and `replanned` shake their plan to get away
-  from one.
+  as a hanging pendulum or a fan that's off. The shake, below, is there to get away from one.
 - Gains leave out how `step` curves, and any direction in which a cost curves downward, as level ×
   flow does. Replanning makes up for that.
 - `time` moves on with each shift, so a forecast has to reach that much further. For a fixed
@@ -77,6 +76,34 @@ with an `Error` if its limits are empty, or if it has no finite path or gains to
   runs into billions. An input's scale is worked out from what it does to the states.
 - A revision's time grows with the number of steps, and with the cube of the states and inputs. It
   took about 1 µs a step for 2 states and 1 input, and 0.2 ms for 40 and 10.
+
+## The shake
+When a search ends `converged` or `stalled`, `solve` and `replanned` move each input a little and
+search once more. If that saves more than `tolerance` of the cost, you get the second plan, which
+counts as one more revision. Otherwise you get the first, just as it was.
+
+It has limits, so a plan that says `converged` can still be poor. If so, give another guess.
+- It's one small shake, of up to 1% of each input's scale. With a loose `tolerance`, such as 0.1, the
+  second search may stop before it gets anywhere.
+- It needs a revision to spare. A search that used all of its `max_revisions` isn't shaken, even if
+  it says `converged`.
+- The search is still local, so it may not find the best minimum.
+
+The second search has its own `max_revisions`, so a call may make nearly twice that many. It adds
+the most where the first search had little to do. These were measured on one machine:
+
+| Call | Shake off | Shake on |
+|-|-:|-:|
+| Solving the cart above | 0.14 ms | 0.19 ms |
+| Its 60 replans | 1.8 ms | 3.7 ms |
+| Replanning a pendulum that's already upright, 100 steps | 0.06 ms | 0.33 ms |
+| Replanning one that has fallen, which only the shake raises | 0.05 ms | 10 ms |
+| Parking a car, 500 steps | 360 ms | 490 ms |
+| Solving 40 states and 10 inputs, 100 steps | 180 ms | 220 ms |
+| Solving 2 states and 1 input, 50,000 steps | 1.5 s | 1.6 s |
+
+Pass `Options { shake: false }` if you have a fixed time for each step, or don't want a replan to
+jump to another minimum.
 
 ## What's proved
 The proofs are for a system about which nothing is known, at several sizes, and for the systems in

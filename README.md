@@ -120,9 +120,9 @@ says nothing about a call in which one of your functions panics.
 - Each accepted revision has a lower simulated cost, and `plan.costs` lists no more than
   `max_revisions` of them. `solve` returns your guess, moved within the limits, or something
   cheaper. `replanned` costs no more than carrying on with the old plan.
-- A shake does no harm. You get exactly the plan that the same call gives with `shake: false`, or
-  one that saves more than `tolerance` of its cost and adds one entry to its `costs`. That takes a
-  revision to spare.
+- A shake never makes a plan costlier. You get exactly the plan that the same call gives with
+  `shake: false`. Or, if that plan had a revision to spare, you may get one that saves more than
+  `tolerance` of its cost, and adds one entry to its `costs`.
 - A shift keeps the remaining inputs and gains as they were.
 - A plan's inputs, states, gains and costs are finite. This is checked on every call, which drops or
   refuses whatever isn't.

@@ -1,22 +1,45 @@
 # Notes
 
+## Open questions
+- Is it all right that a `match` which lists every `Outcome`, or every `Error`, needs one more arm?
+  The ticket asks for a new outcome and a new refusal, and also that a program with no state limits
+  compiles unchanged. Stet can't do both for such a `match`, so the two cases were added.
+- Should bad state limits at a plan's first time be refused? They don't apply to the first state, so
+  for now they aren't even asked for.
+
 ## Rules that must always hold
 1. My plan has exactly one more state than it has inputs, and a correction rule for each input.
 2. If I replay the inputs from the starting state, I get exactly the plan's states and its cost.
 3. No input that I'm given is outside its limits, even after a correction, a shift or a replan.
-4. A revised plan is only accepted if its simulated cost is lower, so I never get back a plan that
-   is worse than the one I started from.
+4. A revised plan is only accepted if its simulated cost is lower, and its breach is no larger than
+   the repaired guess's.
 5. I'm never given a NaN or an infinity as an input, a state, a cost or a gain.
 6. My step and cost functions are never called with an input outside its limits.
-7. With the shake on, I never get a costlier plan than the same call gives with it off, and I'm
+7. With the shake on, I never get a worse plan than the same call gives with it off, and I'm
    never refused where that call succeeds.
 8. If the shake finds nothing better, I get exactly the plan that I'd get with it off.
 9. `plan.costs` falls at every entry, and lists no more than `max_revisions` revisions.
+10. A path's report is exact. If it's empty, every state after the first is within its limits, and
+    whatever it lists is really outside.
+11. I never get a plan that's worse than my guess, or from a replan, worse than carrying on. So a
+    guess that keeps the state limits gives a plan that keeps them and costs no more.
+
+A path's *breach* is the sum of the distances in its report. One plan is *worse* than another if its
+breach is larger, or is the same and it costs more.
 
 ## Other rules
 - The same problem always gets the same plan.
-- Each input has one fixed range, for every step. A state has no limits, and is kept in range by a
-  cost.
+- Each input has one fixed range, for every step. It comes before any limit on a state.
+- Each part of the state may have a low end, a high end or both, by the same time as the costs. The
+  ends are included, with no allowance for rounding.
+- Any call that makes a path is refused if, at the time of one of its states after the first, a low
+  end isn't below its high end, or either is NaN. The first such time and part are named.
+- A guess with a breach is first repaired, whatever that costs, in up to `max_revisions` revisions
+  of its own. `plan.costs` begins after them.
+- A plan with a breach says `outside_limits` in place of `converged` or `stalled`. Like those,
+  `out_of_revisions` goes by the search for a cheaper plan, and not by the repair.
+- Where a plan presses against a state's limit, its gains steer back to that limit, as far as free
+  inputs can.
 - The numbers of states and inputs are part of a system's type. The number of steps is chosen at run
   time.
 - `state_scale` is optional, and gains leave out a cost's downward curvature. README.md has to warn
@@ -24,18 +47,19 @@
 - `simulate` and `solve` move an input that's outside its limits to the nearest limit, and refuse NaN.
 - A trial that stops being finite is dropped like a costlier one. A guess that does is refused.
 - An input that the search presses against a limit has a gain of 0, so corrections don't move it.
-- In `solve` and `replanned` alike, a search that ends `converged` or `stalled`, having accepted
-  fewer than `max_revisions`, is followed by one shake and one more search. That has its own
-  allowance of revisions.
+- In `solve` and `replanned` alike, a search that ends `converged`, `stalled` or `outside_limits`,
+  having accepted fewer than `max_revisions`, is followed by one shake and one more search. That has
+  its own repair, and its own allowance of revisions.
 - A shake moves each input by up to 1% of its scale, away from any limit that's in the way.
-- The second result is kept only if it saves more than `tolerance` of the first one's cost, taken
-  without its sign. It then counts as one more revision at the end of `plan.costs`, and brings its
-  own gains and outcome. Otherwise, or if the second search fails, the first plan is returned as it
-  was.
+- The second result is kept if it cuts the breach by more than `tolerance` of it, and `plan.costs`
+  then holds just its cost. Or it's kept if it doesn't add to the breach, and saves more than
+  `tolerance` of the first one's cost, taken without its sign. It then counts as one more revision
+  at the end of `plan.costs`. Either way it brings its own gains and outcome. Otherwise, or if the
+  second search fails, the first plan is returned as it was.
 - With `shake: false` there's no shake in either call, and no time is spent on one.
 - To find an input's scale, `step` and `cost` may be given any input within its limits. An unlimited
   input that has no effect is tried at up to 1e24 times its size.
-- If a search reaches a path whose gains overflow, it ends there, with the gains of its last
+- If a search or a repair reaches a path whose gains overflow, the plan has the gains of its last
   revision. Only a guess whose own gains overflow is refused as `no_gains`.
-- `replanned` starts from the cheaper of the old inputs with and without their corrections.
+- `replanned` starts from the better of the old inputs with and without their corrections.
 - A shifted plan's outcome is `shifted`, and its gains are the old ones, until it's replanned.

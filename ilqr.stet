@@ -5,6 +5,7 @@ pub module
 import ./solver/bounds
 import ./solver/errors
 import ./solver/plans
+import ./solver/report
 import ./solver/simulation
 import ./solver/systems
 
@@ -14,8 +15,12 @@ pub trait System<n, m> = systems.System<n, m>
 // The range of each input. Make one with `Limits.new(low, high)` or `Limits.unlimited()`.
 pub type Limits<m> = bounds.Limits<m>
 
-// Inputs, the states that they lead to, and their total cost.
+// The range of each part of the state at one time, which a system's `state_limits` returns.
+pub type StateLimits<n> = systems.StateLimits<n>
+
+// Inputs, the states that they lead to, their total cost, and where they're outside their limits.
 pub type Trajectory<n, m> = simulation.Trajectory<n, m>
+pub type Excursion = report.Excursion
 
 // A trajectory, with feedback gains for each of its steps.
 pub type Plan<n, m> = plans.Plan<n, m>

@@ -9,6 +9,9 @@ pub type Error =
   | bad_scale(Int)         // The system's state_scale wasn't finite and above 0 at this time.
   | no_gains               // The system is so sensitive along the path that its gains overflow.
 
+  // At this time, the low end for this part of the state isn't below its high end, or one is NaN.
+  | bad_state_limits(Int, Int)
+
 Error is Shown {
   fn text(self) -> Text {
     match self {
@@ -18,6 +21,8 @@ Error is Shown {
       :cost_not_finite(time) => "the cost at time {time} isn't finite"
       :bad_scale(time) => "the state's scale at time {time} isn't finite and above 0"
       :no_gains => "the system is so sensitive along the path that its gains overflow"
+      :bad_state_limits(time, part) =>
+        "at time {time}, the low end for part {part} of the state isn't below its high end"
     }
   }
 }

@@ -3,6 +3,7 @@
 import ./bounds { Limits }
 import ./errors { Error }
 import ./matrices { Matrix, dot }
+import ./report { Excursion, excursions, total_distance }
 import ./systems { System, cost_within, step_within }
 
 // inputs[k] is applied to states[k] at the time start_time + k, and leads to states[k + 1].
@@ -13,6 +14,10 @@ pub type Trajectory<n, m> {
   pub readonly spent: List<F64>,  // spent[k] is the cost of the first k steps.
   pub readonly cost: F64,         // The cost of all the steps, and of the last state.
   pub readonly limits: Limits<m>,
+
+  // Each place where a state is outside its limits, in order of time and then part.
+  pub readonly outside: List<Excursion>,
+  pub readonly breach: F64,  // The sum of their distances.
 }
   claim @states.size == @inputs.size + 1 and @spent.size == @states.size
   claim every input in @inputs { @limits.allows(input) }
@@ -140,7 +145,9 @@ pub fn steer<S: System<n, m>, n, m>(
 
   cost = spent[steps] + system.final_cost(start_time + steps, states[steps])
   if not cost.is_finite() { fail :cost_not_finite(start_time + steps) }
-  Trajectory { start_time, states, inputs, spent, cost, limits }
+  outside = excursions<S, n, m>(system, start_time, states)
+  breach = total_distance(outside)
+  Trajectory { start_time, states, inputs, spent, cost, limits, outside, breach }
 }
 
 pub fn check_state<n>(state: [F64; n], time: Int) fails Error {

@@ -2,6 +2,13 @@
 
 import ./bounds { Limits }
 
+// The range that each part of a state should stay in. Both ends are included, and the low one has
+// to be below the high one. An infinite end means no limit.
+pub data StateLimits<n> {
+  low: [F64; n] = [-F64.infinity(); n],
+  high: [F64; n] = [F64.infinity(); n],
+}
+
 // A system whose state is n numbers, and which takes m inputs at each step. `time` counts steps,
 // so that a system can look up a forecast or a moving target.
 pub trait System<n, m> {
@@ -22,6 +29,10 @@ pub trait System<n, m> {
     for i in 0..n { scale[i] = max(state[i].abs(), 1.0) }
     scale
   }
+
+  // Returns the limits on the state at this time. They don't apply to a path's first state. The
+  // other functions may still be given a state that's outside them.
+  state_limits(self, _time: Int) -> StateLimits<n> uses nothing { StateLimits {} }
 }
 
 // The solver only gives a system an input through these two, so that each caller has to prove that

@@ -1,6 +1,6 @@
 // Systems and checks that the tests share.
 
-import ilqr { Limits, Plan, System }
+import ilqr { Excursion, Limits, Plan, System, Trajectory }
 
 // Its state is a position and a speed, and it should stop at 0.
 pub data Cart {}
@@ -59,6 +59,23 @@ pub fn is_within<m>(limits: Limits<m>, input: [F64; m]) -> Bool {
   every i in 0..m { limits.low[i] <= input[i] <= limits.high[i] }
 }
 
+// Works the report out again, without any of the package's code.
+pub fn expect_report_of<S: System<n, m>, n, m>(system: S, path: Trajectory<n, m>) {
+  var outside = List<Excursion>(), breach = 0.0
+  for k, state in path.states[1..] {
+    time = path.start_time + k + 1
+    limits = system.state_limits(time)
+    for part, x in state {
+      expect limits.low[part] < limits.high[part]
+      distance = (x - x.clamp(limits.low[part], limits.high[part])).abs()
+      if distance > 0.0 { outside.push(Excursion { time, part, distance }) }
+      breach += distance
+    }
+  }
+
+  expect path.outside == outside and path.breach == breach
+}
+
 pub fn expect_rules<S: System<n, m>, n, m>(
   system: S,
   limits: Limits<m>,
@@ -70,6 +87,7 @@ pub fn expect_rules<S: System<n, m>, n, m>(
   expect replay(system, start, path.inputs, path.start_time) == (path.states, path.cost)
   expect path.inputs.all(input => is_within(limits, input))
   expect plan.gains.all(gain => gain.all(row => row.all(x => x.is_finite())))
+  expect_report_of(system, path)
   expect plan.costs.last() == path.cost
   for k in 1..plan.costs.size { expect plan.costs[k] < plan.costs[k - 1] }
 }

@@ -1,0 +1,92 @@
+// Where a path is outside the limits on its states.
+
+import ilqr { Error, Excursion, Limits, Options, StateLimits, System, simulate, solve }
+import ./plants { Cart, expect_report_of }
+import ./stores { Tank, expect_report, tank_inputs, zeros }
+
+test "simulating reports where a tank runs dry, and changes no input" {
+  path = simulate(Tank {}, tank_inputs(), [0.0], zeros(3))
+  expect_report(path, [(1, 1.0), (2, 2.0), (3, 4.5)])
+  expect path.breach == 7.5 and path.cost == 0.0 and path.inputs == zeros(3)
+}
+
+test "a system with no state limits has nothing to report" {
+  path = simulate(Cart {}, Limits.unlimited(), [1e100, -1e100], zeros(3))
+  expect path.outside == [] and path.breach == 0.0
+}
+
+test "a deadline stays put when a plan is shifted" {
+  options = Options { max_revisions: 0 }
+  plan = solve(Tank {}, tank_inputs(), [0.0], [[1.0], [1.0], [2.0]], options: options)
+  expect_report(plan.path, [(3, 0.5)])
+  later = plan.shifted(Tank {})
+  expect later.path.inputs == [[1.0], [2.0], [2.0]]
+  expect_report(later.path, [(3, 0.5)])
+}
+
+test "a low end that isn't below its high end is refused, if the plan covers its time" {
+  tank = Tank { deadline_low: each(2.0, 2.5, F64.nan()) }
+  expect simulate(tank, tank_inputs(), [0.0], zeros(3)) fails :bad_state_limits(3, 0)
+  expect solve(tank, tank_inputs(), [0.0], zeros(3)) fails :bad_state_limits(3, 0)
+  expect solve(tank, tank_inputs(), [0.0], zeros(1), start_time: 3) succeeds
+
+  short = solve(tank, tank_inputs(), [0.0], zeros(2))
+  expect short.shifted(tank) fails :bad_state_limits(3, 0)
+  expect solve(Tank {}, tank_inputs(), [0.0], zeros(3))
+    .replanned(tank, [0.0]) fails :bad_state_limits(3, 0)
+}
+
+expect "{Error.bad_state_limits(3, 0)}"
+  == "at time 3, the low end for part 0 of the state isn't below its high end"
+
+// Its state is its last input, and it has limits for each time from 11.
+data Echo { limits: List<StateLimits<2>> }
+
+Echo is System<2, 2> {
+  fn step(self, _time: Int, _state: [F64; 2], input: [F64; 2]) -> [F64; 2] { input }
+  fn cost(self, _time: Int, _state: [F64; 2], _input: [F64; 2]) -> F64 { 0.0 }
+  fn final_cost(self, _time: Int, _state: [F64; 2]) -> F64 { 0.0 }
+  fn state_limits(self, time: Int) -> StateLimits<2> { @limits[time - 11] }
+}
+
+test "the ends are included with no allowance, either may be left out, and the start is a fact" {
+  (floor, ceiling) = (StateLimits { low: [1.0, 1.0] }, StateLimits { high: [1.0, 1.0] })
+  tiny = F64.epsilon()
+  inputs = [[1.0, 1.0 - tiny], [1.0 + tiny, 1.0], [-2.0, 0.5], [-1e300, 1.0]]
+  echo = Echo { limits: [floor, ceiling, floor, ceiling] }
+  path = simulate(echo, Limits.unlimited(), [-9.0, 9.0], inputs, start_time: 10)
+  expect path.outside == [
+    Excursion { time: 11, part: 1, distance: tiny },
+    Excursion { time: 12, part: 0, distance: tiny },
+    Excursion { time: 13, part: 0, distance: 3.0 },
+    Excursion { time: 13, part: 1, distance: 0.5 },
+  ]
+}
+
+test "any floats at all get an exact report, or a refusal that names a bad pair of ends" (
+  ends: [[[F64; 2]; 2]; 2],
+  is_ordered: Bool,
+  states: [[F64; 2]; 2],
+) {
+  echo = Echo {
+    limits: ends.map(([a, b]) => {
+      if is_ordered {
+        StateLimits {
+          low: [min(a[0], b[0]), min(a[1], b[1])],
+          high: [max(a[0], b[0]), max(a[1], b[1])],
+        }
+      } else {
+        StateLimits { low: a, high: b }
+      }
+    }),
+  }
+
+  inputs = states.map(state => if state.all(x => x.is_finite()) { state } else { [0.0, 1.0] })
+  path = simulate(echo, Limits.unlimited(), [0.0, 0.0], inputs, start_time: 10) catch problem {
+    :bad_state_limits(time, part) = problem else panic("nothing else is wrong")
+    expect not (echo.state_limits(time).low[part] < echo.state_limits(time).high[part])
+    return
+  }
+
+  expect_report_of(echo, path)
+}

@@ -83,7 +83,7 @@ pub fn solve<S: System<n, m>, n, m>(
 
   claim if succeeds { result.path.starts_from(start, start_time, limits) }
   claim if succeeds {
-    simulate(system, limits, start, guess, start_time) returns first and result.descends_from(first)
+    simulate(system, limits, start, guess, start_time) returns first and result.comes_from(first)
   }
 
   claim if succeeds { result.costs.size <= options.max_revisions + 1 }
@@ -96,7 +96,7 @@ pub fn solve<S: System<n, m>, n, m>(
   plans.optimize_with_shake(system, simulate(system, limits, start, guess, start_time), options)
 }
 
-// A shake never makes `solve` fail or cost more, and leaves no trace unless it's kept.
+// A shake never makes `solve` fail or get worse, and leaves no trace unless it's kept.
 pub proof fn shake_never_harms_solving<S: System<n, m>, n, m>(
   system: S,
   limits: Limits<m>,

@@ -29,6 +29,9 @@ pub type Outcome =
   | out_of_revisions
   | shifted  // It was moved on from an earlier plan, and hasn't been optimized since.
 
+  // It converged or stalled with a breach. The path's report says where.
+  | outside_limits
+
 pub type Plan<n, m> {
   pub readonly path: Trajectory<n, m>,
 
@@ -49,26 +52,40 @@ pub type Plan<n, m> {
   claim every cost in @costs { cost.is_finite() }
   claim every k in 1..@costs.size { @costs[k] < @costs[k - 1] }
 
-// Says that the search began at this trajectory, and either kept it or found a cheaper one.
+// Says that the search began at this trajectory, and either kept it or found a cheaper one with no
+// more of a breach.
 pub spec fn Plan.descends_from<n, m>(self, first: Trajectory<n, m>) -> Bool {
   is_kept_or_cheaper = if @costs.size == 1 {
     identical(@path, first)
   } else {
-    @path.cost < first.cost
+    @path.cost < first.cost and @path.breach <= first.breach
   }
 
   is_kept_or_cheaper and identical(@costs[0], first.cost) and @path.is_alternative_to(first)
 }
 
+// Says that the plan is no worse than this trajectory. Unless it has less of a breach, it descends
+// from it.
+pub spec fn Plan.comes_from<n, m>(self, first: Trajectory<n, m>) -> Bool {
+  @descends_from(first) or (@path.breach < first.breach and @path.is_alternative_to(first))
+}
+
 // Says that this is exactly the plan that was found with no shake. Or else a shake was allowed, and
-// it added one revision that saved more than the tolerance.
+// either it cut the breach by more than the tolerance and began the costs again, or it added one
+// revision that saved more than the tolerance, with no more of a breach.
 pub spec fn Plan.keeps_or_beats<n, m>(self, plain: Plan<n, m>, options: Options) -> Bool {
   may_shake = options.shake and plain.costs.size <= options.max_revisions
   is_cheaper = @path.cost < plain.path.cost
     and plain.path.cost - @path.cost > options.tolerance * plain.path.cost.abs()
+  is_nearer = @path.breach < plain.path.breach
+    and plain.path.breach - @path.breach > options.tolerance * plain.path.breach.abs()
 
   identical(self, plain)
-    or (may_shake and is_cheaper and identical(@costs, plain.costs + [@path.cost]))
+    or (may_shake and is_nearer and identical(@costs, [@path.cost]))
+    or (may_shake
+      and is_cheaper
+      and @path.breach <= plain.path.breach
+      and identical(@costs, plain.costs + [@path.cost]))
 }
 
 // Input i of inputs[k] + gains[k] × (measured - states[k]), kept within its limits.
@@ -189,15 +206,15 @@ pub fn Plan.replanned<n, m, S: System<n, m>>(
 
   // It's no worse than carrying on, with the corrections or without them.
   claim if succeeds and @followed_from(system, measured, true) returns corrected {
-    result.path.cost <= corrected.cost
+    result.path.is_as_good_as(corrected)
   }
 
   claim if succeeds and @followed_from(system, measured, false) returns bare {
-    result.path.cost <= bare.cost
+    result.path.is_as_good_as(bare)
   }
 
   // If either way to carry on stays finite, it's only refused for a bad scale, or for gains that
-  // overflow on the cheaper way.
+  // overflow on the better way.
   claim if fails problem and @restarted(system, measured) returns first {
     may_refuse(system, first, problem)
   }
@@ -205,7 +222,7 @@ pub fn Plan.replanned<n, m, S: System<n, m>>(
   optimize_with_shake(system, @restarted(system, measured), options)
 }
 
-// A shake never makes a replan fail or cost more, and leaves no trace unless it's kept.
+// A shake never makes a replan fail or get worse, and leaves no trace unless it's kept.
 pub proof fn shake_never_harms_replanning<S: System<n, m>, n, m>(
   earlier: Plan<n, m>,
   system: S,
@@ -223,7 +240,7 @@ pub proof fn shake_never_harms_replanning<S: System<n, m>, n, m>(
   }
 }
 
-// Returns the cheaper of two ways to carry on. An unstable system needs the corrections, but they
+// Returns the better of two ways to carry on. An unstable system needs the corrections, but they
 // can overreact to a state that's far from the plan.
 fn Plan.restarted<n, m, S: System<n, m>>(self, system: S, measured: [F64; n]) -> Trajectory<n, m>
     fails Error {
@@ -236,7 +253,7 @@ fn Plan.restarted<n, m, S: System<n, m>>(self, system: S, measured: [F64; n]) ->
   }
 
   bare = @followed_from(system, measured, is_corrected: false) catch _ { return corrected }
-  if bare.cost < corrected.cost { bare } else { corrected }
+  if corrected.is_worse_than(bare) { bare } else { corrected }
 }
 
 fn Plan.followed_from<n, m, S: System<n, m>>(
@@ -283,7 +300,7 @@ fn Plan.followed_from<n, m, S: System<n, m>>(
 }
 
 // Says that a search from this trajectory may end with this error. Either its own gains overflow,
-// or the system's scale is bad on a trajectory that's at least as cheap.
+// or the system's scale is bad on a trajectory that's at least as good.
 pub spec fn may_refuse<S: System<n, m>, n, m>(
   system: S,
   first: Trajectory<n, m>,
@@ -294,7 +311,7 @@ pub spec fn may_refuse<S: System<n, m>, n, m>(
     :bad_scale(_) => any path: Trajectory<n, m> {
       path.replays_on(system)
         and path.is_alternative_to(first)
-        and path.cost <= first.cost
+        and path.is_as_good_as(first)
         and not has_scales(system, path)
     }
     else => false
@@ -316,8 +333,9 @@ fn optimize<S: System<n, m>, n, m>(
 
   var path = first, level: Level = 0, last_gains: List<Matrix<m, n>>? = none
   var costs: List<F64> = [path.cost], model = approximate(system, path)
+  allowed_breach = path.breach
   for _ in 0..max_revisions {
-    invariant path.is_alternative_to(old first) and path.cost <= (old first).cost
+    invariant path.is_alternative_to(old first) and path.is_as_good_as(old first)
     invariant if last_gains is some(gains) {
       are_gains_for(gains, path)
     } else {
@@ -326,7 +344,7 @@ fn optimize<S: System<n, m>, n, m>(
         and identical(current, model)
     }
 
-    revised = revise(system, path, model, level, tolerance) else break
+    revised = revise(system, path, model, level, tolerance, allowed_breach) else break
     level = revised.next_level
     path = revised.path
     last_gains = revised.gains
@@ -340,10 +358,12 @@ fn optimize<S: System<n, m>, n, m>(
   // with the gains that led to it.
   assessment = assess(path, model, tolerance, was_tried: not has_run_out)
     else Assessment { gains: last_gains else fail :no_gains, is_minimum: false }
-  outcome: Outcome = if assessment.is_minimum {
-    :converged
-  } else if has_run_out {
+  outcome: Outcome = if has_run_out and not assessment.is_minimum {
     :out_of_revisions
+  } else if path.breach > 0.0 {
+    :outside_limits
+  } else if assessment.is_minimum {
+    :converged
   } else {
     :stalled
   }
@@ -359,7 +379,7 @@ pub fn optimize_with_shake<S: System<n, m>, n, m>(
   first: Trajectory<n, m>,
   options: Options,
 ) -> Plan<n, m> fails Error {
-  claim if succeeds { result.descends_from(first) }
+  claim if succeeds { result.comes_from(first) }
   claim if succeeds { result.costs.size <= options.max_revisions + 1 }
   claim if succeeds and first.replays_on(system) { result.path.replays_on(system) }
   claim if fails problem and first.replays_on(system) { may_refuse(system, first, problem) }
@@ -379,6 +399,11 @@ pub fn optimize_with_shake<S: System<n, m>, n, m>(
   // The first plan stands if the system isn't finite beside it, or has no scale or gains there.
   beside = shaken(system, plan.path, plan.gains) catch _ { return plan }
   other = optimize(system, beside, max_revisions, tolerance) catch _ { return plan }
+  if saves_enough(plan.path.breach, other.path.breach, tolerance) {
+    return Plan { ..other, costs: [other.path.cost] }
+  }
+
+  if other.path.breach > plan.path.breach { return plan }
   if not saves_enough(plan.path.cost, other.path.cost, tolerance) { return plan }
   Plan { ..other, costs: plan.costs + [other.path.cost] }
 }

@@ -41,30 +41,41 @@ const shake_size = 0.01
 // `gains` are the ones that the path was simulated with.
 pub data Revision<n, m> { path: Trajectory<n, m>, gains: List<Matrix<m, n>>, next_level: Level }
 
-// Returns a cheaper trajectory, or none if there's no more to gain. `level` is a hint at how much
-// damping that will take.
+// Returns a cheaper trajectory whose breach is at most `allowed_breach`, or none if there's no more
+// to gain. `level` is a hint at how much damping that will take.
 pub fn revise<S: System<n, m>, n, m>(
   system: S,
   path: Trajectory<n, m>,
   model: Approximation<n, m>,
   level: Level,
   tolerance: F64,
+  allowed_breach: F64,
 ) -> Revision<n, m>? {
-  claim if result is some(revised) { improves_on(system, revised.path, path) }
+  claim if result is some(revised) { improves_on(system, revised.path, path, allowed_breach) }
   claim if result is some(revised) { are_gains_for(revised.gains, path) }
 
-  if revise_from_level(system, path, model, level, tolerance) is some(revised) { return revised }
+  if revise_from_level(system, path, model, level, tolerance, allowed_breach) is some(revised) {
+    return revised
+  }
 
   // Damping that an earlier trajectory needed mustn't hide what this one could gain.
-  if level > 0 { revise_from_level(system, path, model, 0, tolerance) } else { none }
+  if level > 0 {
+    revise_from_level(system, path, model, 0, tolerance, allowed_breach)
+  } else {
+    none
+  }
 }
 
 spec fn improves_on<S: System<n, m>, n, m>(
   system: S,
   revised: Trajectory<n, m>,
   path: Trajectory<n, m>,
+  allowed_breach: F64,
 ) -> Bool {
-  revised.cost < path.cost and revised.replays_on(system) and revised.is_alternative_to(path)
+  revised.cost < path.cost
+    and revised.breach <= allowed_breach
+    and revised.replays_on(system)
+    and revised.is_alternative_to(path)
 }
 
 fn revise_from_level<S: System<n, m>, n, m>(
@@ -73,14 +84,15 @@ fn revise_from_level<S: System<n, m>, n, m>(
   model: Approximation<n, m>,
   first_level: Level,
   tolerance: F64,
+  allowed_breach: F64,
 ) -> Revision<n, m>? {
-  claim if result is some(revised) { improves_on(system, revised.path, path) }
+  claim if result is some(revised) { improves_on(system, revised.path, path, allowed_breach) }
   claim if result is some(revised) { are_gains_for(revised.gains, path) }
 
   for level in first_level..=last_level {
     proposal = propose(path, model, damping_at(level)) else continue
     if proposal.saving <= negligible_saving(path.cost, model.cost_scale, tolerance) { break }
-    cheaper = try_shrinking(system, path, proposal) else continue
+    cheaper = try_shrinking(system, path, proposal, allowed_breach) else continue
     return Revision {
       next_level: level_after(level, path.cost - cheaper.cost, proposal.saving),
       path: cheaper,
@@ -106,8 +118,9 @@ fn try_shrinking<S: System<n, m>, n, m>(
   system: S,
   path: Trajectory<n, m>,
   proposal: Proposal<n, m>,
+  allowed_breach: F64,
 ) -> Trajectory<n, m>? {
-  claim if result is some(revised) { improves_on(system, revised, path) }
+  claim if result is some(revised) { improves_on(system, revised, path, allowed_breach) }
 
   var best: Trajectory<n, m>? = none
   for halvings in 0..=max_halvings {
@@ -115,6 +128,7 @@ fn try_shrinking<S: System<n, m>, n, m>(
 
     // A trial that stops being finite went too far, just as one that costs more did.
     trial = follow(system, path, proposal.gains, proposal.nudges, size) catch _ { continue }
+    if not (trial.breach <= allowed_breach) { continue }
     saving = path.cost - trial.cost
     if trial.cost < (best?.cost else path.cost) { best = trial }
     if saving >= enough_of_saving * size * proposal.saving { break }

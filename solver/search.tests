@@ -16,7 +16,8 @@ fn at_rest(start: F64) -> Trajectory<1, 1> {
 
 test "heavy damping from an earlier revision doesn't end the search" {
   path = at_rest(10.0)
-  revised = revise(Drift {}, path, approximate(Drift {}, path), 100, 1e-9) else panic("it can gain")
+  revised =
+    revise(Drift {}, path, approximate(Drift {}, path), 100, 1e-9, 0.0) else panic("it can gain")
   expect revised.path.cost.is_near(50.0, 1e-6)
 }
 

@@ -39,6 +39,16 @@ pub spec fn Trajectory.is_alternative_to<n, m>(self, other: Trajectory<n, m>) ->
     and @starts_from(other.states[0], other.start_time, other.limits)
 }
 
+// Keeping the limits on the states comes before any saving.
+pub fn Trajectory.is_worse_than<n, m>(self, other: Trajectory<n, m>) -> Bool {
+  @breach > other.breach or (@breach == other.breach and @cost > other.cost)
+}
+
+// The claims' own wording of the opposite, which a slip in `is_worse_than` wouldn't change.
+pub spec fn Trajectory.is_as_good_as<n, m>(self, other: Trajectory<n, m>) -> Bool {
+  @breach < other.breach or (@breach == other.breach and @cost <= other.cost)
+}
+
 // Adds up weights[j] × (state[j] - planned[j]), for the first `count` parts of the state.
 pub spec fn weighted_drift<n>(
   weights: [F64; n],

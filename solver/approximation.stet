@@ -3,6 +3,7 @@
 part differences
 
 import ./convexity { nearest_convex }
+import ./corridor { Corridor, corridor_of }
 import ./errors { Error }
 import ./input_scales { input_scales_of }
 import ./matrices { Matrix, all_finite, joined, part }
@@ -20,6 +21,8 @@ pub data Approximation<n, m> {
   // independent of the user's units.
   input_scale: [F64; m],
   cost_scale: F64,
+
+  corridor: Corridor<n>?,  // This is none if the states have no limits.
 }
 
 // Says that the system's scale is finite and above 0 at each of the path's states.
@@ -81,6 +84,7 @@ pub fn approximate<S: System<n, m>, n, m>(system: S, path: Trajectory<n, m>) -> 
     final_cost: convex(final_cost, region),
     input_scale: input_scales.typical,
     cost_scale,
+    corridor: corridor_of(system, path),
   }
 }
 

@@ -29,14 +29,17 @@ const boldness = 0.995
 data Contact { slack: F64, force: F64, depth: F64, spare: F64 }
 
 // `reach` is a typical move. The softness is brought down to `accuracy`, which is about how much
-// each wall then adds to the cost. Returns none if it can't be, or if the numbers overflow.
+// each wall then adds to the cost. Returns none if it can't be, if the numbers overflow, or if
+// there are no walls.
 pub fn minimize_between<n, m>(
   links: [Link<n, m>],
   walls: [Wall],
   reach: F64,
   accuracy: F64,
 ) -> Solution<n, m>? {
-  var softness = accuracy
+  if walls.is_empty() { return none }
+
+  var softness = reach * reach
   for wall in walls {
     if wall.price < solid { softness = max(softness, wall.price * reach) }
   }

@@ -3,6 +3,7 @@
 import random
 import ./approximation { Approximation }
 import ./backward { Proposal, are_gains_for, propose }
+import ./confined { propose_within }
 import ./errors { Error }
 import ./input_scales { input_scales_of }
 import ./matrices { Matrix, add_scaled }
@@ -90,7 +91,7 @@ fn revise_from_level<S: System<n, m>, n, m>(
   claim if result is some(revised) { are_gains_for(revised.gains, path) }
 
   for level in first_level..=last_level {
-    proposal = propose(path, model, damping_at(level)) else continue
+    proposal = best_proposal(path, model, damping_at(level)) else continue
     if proposal.saving <= negligible_saving(path.cost, model.cost_scale, tolerance) { break }
     cheaper = try_shrinking(system, path, proposal, allowed_breach) else continue
     return Revision {
@@ -101,6 +102,23 @@ fn revise_from_level<S: System<n, m>, n, m>(
   }
 
   none
+}
+
+// Heeds the limits on the states if there are any. If that can't be worked out, a proposal that
+// ignores them is still worth a trial, and still has gains.
+fn best_proposal<n, m>(
+  path: Trajectory<n, m>,
+  model: Approximation<n, m>,
+  damping: F64,
+) -> Proposal<n, m>? {
+  require model.stages.size == path.inputs.size
+
+  if model.corridor is some(corridor)
+      and propose_within(path, model, corridor, damping) is some(found) {
+    return found
+  }
+
+  propose(path, model, damping)
 }
 
 // A revision that fell well short shows that the approximation was trusted too far. Lowering the
@@ -184,7 +202,7 @@ pub data Assessment<n, m> { gains: List<Matrix<m, n>>, is_minimum: Bool }
 // Says that no amount of damping gives a proposal.
 pub spec fn overflows<n, m>(path: Trajectory<n, m>, model: Approximation<n, m>) -> Bool {
   model.stages.size == path.inputs.size
-    and every level in 0..=last_level { propose(path, model, damping_at(level)) is none }
+    and every level in 0..=last_level { best_proposal(path, model, damping_at(level)) is none }
 }
 
 // Returns the gains of the proposal that has the least damping, which weakens them, and whether it
@@ -203,7 +221,7 @@ pub fn assess<n, m>(
 
   for level in 0..=last_level {
     damping = damping_at(level)
-    proposal = propose(path, model, damping) else continue
+    proposal = best_proposal(path, model, damping) else continue
     is_settled = proposal.saving <= negligible_saving(path.cost, model.cost_scale, tolerance)
       or (was_tried and proposal.saving <= false_saving * model.cost_scale)
     return Assessment {

@@ -1,0 +1,169 @@
+// Proposes changes that keep the states within their limits, as far as the approximation can tell.
+//
+// A limit on one state bears on every input before it, so unlike a limit on an input, it can't be
+// dealt with a step at a time. The whole problem is solved at once, with each number divided by
+// its scale.
+
+import ./approximation { Approximation, Quadratic }
+import ./backward { Proposal, are_gains_for }
+import ./corridor { Corridor }
+import ./interior { Solution, Wall, minimize_between, solid }
+import ./matrices { all_finite, dot, joined, part }
+import ./regulator { Link }
+import ./simulation { Trajectory }
+import ./squares { Squares }
+
+// A limit allows nothing for rounding, so a state is aimed this fraction of its scale inside it.
+const slight_margin = 1e-9
+
+// A breach is charged this many times what a change of its size usually costs.
+const breach_price = 1e6
+
+// What each limit may add to the cost by pushing from a distance, as a fraction of the cost's
+// scale.
+const accuracy = 1e-13
+
+// Returns the cheapest change that takes no state further outside its limits than it is.
+pub fn propose_within<n, m>(
+  path: Trajectory<n, m>,
+  model: Approximation<n, m>,
+  corridor: Corridor<n>,
+  damping: F64,
+) -> Proposal<n, m>? {
+  claim if result is some(proposal) { proposal.nudges.size == path.inputs.size }
+  claim if result is some(proposal) { are_gains_for(proposal.gains, path) }
+
+  scale = joined(corridor.scale, model.input_scale)
+  var links = scaled_links(model, scale)
+  for k, stage in model.stages {
+    set_cost(edit links[k], stage.cost, scale, model.cost_scale)
+    for i in n..n + m { links[k].curvature.add_spring(i, damping) }
+  }
+
+  set_cost(edit links[model.stages.size], model.final_cost, scale, model.cost_scale)
+
+  // One steep term can make the cost's scale far more than the whole cost.
+  fineness = accuracy * (path.cost.abs() / model.cost_scale).clamp(1e-8, 1.0)
+  walls = walls_of(path, corridor, scale, breach_price, (room, margin) => max(room - margin, 0.0))
+  found = try minimize_between(links, walls, 1.0, fineness)
+
+  var saving = 0.0
+  for k, move in found.moves {
+    saving -= dot(links[k].slope, move) + dot(links[k].curvature.times(move), move) / 2.0
+  }
+
+  proposal_from(path, scale, walls, found, fineness, saving * model.cost_scale)
+}
+
+// Returns a link that costs nothing for each step, and one more to hold the last state.
+fn scaled_links<n, m>(model: Approximation<n, m>, scale: [F64; n + m]) -> List<Link<n, m>> {
+  flat = Squares.of([[0.0; n + m]; n + m])
+  blank = Link<n, m> { motion: [[0.0; n + m]; n], slope: [0.0; n + m], curvature: flat }
+  var links = List.filled(model.stages.size + 1, blank)
+  for k, stage in model.stages {
+    for j in 0..n {
+      for i in 0..n + m {
+        links[k].motion[j][i] = stage.motion[j][i] * scale[i] / scale[j]
+      }
+    }
+  }
+
+  links
+}
+
+fn set_cost<n, m, k>(edit link: Link<n, m>, cost: Quadratic<k>, scale: [F64; n + m], unit: F64) {
+  var curvature = [[0.0; n + m]; n + m]
+  for i in 0..k {
+    link.slope[i] = cost.slope[i] * scale[i] / unit
+    for j in 0..k {
+      curvature[i][j] = cost.curvature[i][j] * scale[i] * scale[j] / unit
+    }
+  }
+
+  link.curvature = Squares.of(curvature)
+}
+
+// Returns a wall for each end that's near enough to matter. `aim` is given the room that a state
+// has and a slight margin, both for its scale, and returns the room that its wall should leave it.
+fn walls_of<n, m>(
+  path: Trajectory<n, m>,
+  corridor: Corridor<n>,
+  scale: [F64; n + m],
+  price: F64,
+  aim: fn(F64, F64) -> F64,
+) -> List<Wall> {
+  var walls = List<Wall>()
+  for k, limits in corridor.limits {
+    for j, x in path.states[k + 1] {
+      (low, high) = (limits.low[j], limits.high[j])
+      margin = max(slight_margin, 16.0 * F64.epsilon() * x.abs() / scale[j])
+      for (sign, distance) in [(1.0, x - low), (-1.0, high - x)] {
+        room = aim(distance / scale[j], min(margin, (high - low) / scale[j] / 4.0))
+        walls.push(Wall {
+          step: k + 1,
+          index: j,
+          sign,
+          room,
+          price: price * scale[j] / corridor.unit,
+        })
+      }
+    }
+
+    for i, x in path.inputs[k] {
+      (low, high) = (path.limits.low[i], path.limits.high[i])
+
+      // An input that can't move has no effect in the approximation, so it stays where it is.
+      if low == high { continue }
+      for (sign, distance) in [(1.0, x - low), (-1.0, high - x)] {
+        walls.push(Wall {
+          step: k,
+          index: n + i,
+          sign,
+          room: distance / scale[n + i],
+          price: solid,
+        })
+      }
+    }
+  }
+
+  walls.retain(wall => wall.room < 1e100)
+  walls
+}
+
+// Puts a solution back in the user's units.
+fn proposal_from<n, m>(
+  path: Trajectory<n, m>,
+  scale: [F64; n + m],
+  walls: [Wall],
+  found: Solution<n, m>,
+  fineness: F64,
+  saving: F64,
+) -> Proposal<n, m>? {
+  claim if result is some(proposal) { proposal.nudges.size == path.inputs.size }
+  claim if result is some(proposal) { are_gains_for(proposal.gains, path) }
+
+  steps = path.inputs.size
+  var nudges = List.filled(steps, [0.0; m]), gains = List.filled(steps, [[0.0; n]; m])
+  for k in 0..steps {
+    move = found.moves[k]
+    for i, row in found.regulator.gain(k) {
+      // The gain will add its own share of the move, once the state has moved.
+      nudges[k][i] = (move[n + i] - dot(row, part<n>(move, 0))) * scale[n + i]
+      for j in 0..n { gains[k][i][j] = row[j] * scale[n + i] / scale[j] }
+    }
+  }
+
+  // A wall only brings an input close to its limit. One that's pressed goes right there, and is
+  // held.
+  for w, wall in walls {
+    if wall.index < n or found.forces[w] < 100.0 * fineness.sqrt() { continue }
+    (k, i) = (wall.step, wall.index - n)
+    limit = if wall.sign > 0.0 { path.limits.low[i] } else { path.limits.high[i] }
+    nudges[k][i] = (limit - path.inputs[k][i]) * (1.0 + 4.0 * F64.epsilon())
+    gains[k][i] = [0.0; n]
+  }
+
+  is_finite =
+    nudges.all(nudge => all_finite(nudge)) and gains.all(gain => gain.all(row => all_finite(row)))
+  if is_finite and saving.is_finite() { Proposal { nudges, gains, saving } } else { none }
+}

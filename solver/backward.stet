@@ -10,7 +10,7 @@ import ./simulation { Trajectory }
 pub data Proposal<n, m> {
   nudges: List<[F64; m]>,
   gains: List<Matrix<m, n>>,
-  saving: F64,  // How much the approximation expects the cost to fall.
+  saving: F64,  // How much the approximation expects the cost to fall, or a repair's breach.
 }
 
 // Says that there's a gain for each of the path's steps, and that they're all finite.

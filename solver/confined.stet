@@ -44,7 +44,14 @@ pub fn propose_within<n, m>(
 
   // One steep term can make the cost's scale far more than the whole cost.
   fineness = accuracy * (path.cost.abs() / model.cost_scale).clamp(1e-8, 1.0)
-  walls = walls_of(path, corridor, scale, breach_price, (room, margin) => max(room - margin, 0.0))
+  walls = walls_of(
+    path,
+    corridor,
+    scale,
+    breach_price,
+    slight_margin,
+    (room, inset) => max(room - inset, 0.0),
+  )
   found = try minimize_between(links, walls, 1.0, fineness)
 
   var saving = 0.0
@@ -53,6 +60,68 @@ pub fn propose_within<n, m>(
   }
 
   proposal_from(path, scale, walls, found, fineness, saving * model.cost_scale)
+}
+
+// Returns a small change that takes `excess` off the breach, or as much of it as it can. Less
+// `eagerness` makes the change smaller and safer.
+pub fn propose_repair<n, m>(
+  path: Trajectory<n, m>,
+  model: Approximation<n, m>,
+  corridor: Corridor<n>,
+  excess: F64,
+  eagerness: F64,
+) -> Proposal<n, m>? {
+  claim if result is some(proposal) { are_gains_for(proposal.gains, path) }
+
+  var furthest = 0.0
+  for excursion in path.outside {
+    furthest = max(furthest, excursion.distance / corridor.scale[excursion.part])
+  }
+
+  reach = min(furthest, excess / corridor.unit)
+
+  // If there's room to spare, aiming well inside allows for how the system curves.
+  roomy = repair_with(path, model, corridor, reach, eagerness, max(0.01 * reach, slight_margin))
+  if (roomy?.saving else 0.0) >= excess { return roomy }
+
+  slight = repair_with(path, model, corridor, reach, eagerness, slight_margin)
+  if (slight?.saving else 0.0) >= excess / 2.0 or reach > 1e4 * slight_margin { return slight }
+
+  // What's left may be the margin's own doing, where a state has to be exactly at its limit.
+  exact = repair_with(path, model, corridor, reach, eagerness, 0.0)
+  if (exact?.saving else 0.0) >= excess / 2.0 { exact } else { slight }
+}
+
+fn repair_with<n, m>(
+  path: Trajectory<n, m>,
+  model: Approximation<n, m>,
+  corridor: Corridor<n>,
+  distance: F64,
+  eagerness: F64,
+  margin: F64,
+) -> Proposal<n, m>? {
+  claim if result is some(proposal) { are_gains_for(proposal.gains, path) }
+
+  scale = joined(corridor.scale, model.input_scale)
+  var links = scaled_links(model, scale)
+  for edit link in links {
+    for i in 0..n + m { link.curvature.add_spring(i, 1.0) }
+  }
+
+  reach = distance + margin
+  fineness = accuracy * reach * reach
+  walls = walls_of(path, corridor, scale, eagerness * reach, margin, (room, inset) => room - inset)
+  found = try minimize_between(links, walls, reach, fineness)
+
+  var left = 0.0
+  for k, limits in corridor.limits {
+    for j, x in path.states[k + 1] {
+      move = found.moves[k + 1][j] * scale[j]
+      left += max(limits.low[j] - x - move, 0.0) + max(x - limits.high[j] + move, 0.0)
+    }
+  }
+
+  proposal_from(path, scale, walls, found, fineness, path.breach - left)
 }
 
 // Returns a link that costs nothing for each step, and one more to hold the last state.
@@ -84,21 +153,26 @@ fn set_cost<n, m, k>(edit link: Link<n, m>, cost: Quadratic<k>, scale: [F64; n +
 }
 
 // Returns a wall for each end that's near enough to matter. `aim` is given the room that a state
-// has and a slight margin, both for its scale, and returns the room that its wall should leave it.
+// has and the margin that suits it, both for its scale, and returns the room that its wall should
+// leave it.
 fn walls_of<n, m>(
   path: Trajectory<n, m>,
   corridor: Corridor<n>,
   scale: [F64; n + m],
   price: F64,
+  margin: F64,
   aim: fn(F64, F64) -> F64,
 ) -> List<Wall> {
   var walls = List<Wall>()
   for k, limits in corridor.limits {
     for j, x in path.states[k + 1] {
       (low, high) = (limits.low[j], limits.high[j])
-      margin = max(slight_margin, 16.0 * F64.epsilon() * x.abs() / scale[j])
+
+      // A margin mustn't be lost to rounding, or fill a narrow range.
+      least = if margin > 0.0 { 16.0 * F64.epsilon() * x.abs() / scale[j] } else { 0.0 }
+      inset = min(max(margin, least), (high - low) / scale[j] / 4.0)
       for (sign, distance) in [(1.0, x - low), (-1.0, high - x)] {
-        room = aim(distance / scale[j], min(margin, (high - low) / scale[j] / 4.0))
+        room = aim(distance / scale[j], inset)
         walls.push(Wall {
           step: k + 1,
           index: j,

@@ -4,6 +4,7 @@ import ./approximation { approximate, has_scales }
 import ./backward { are_gains_for }
 import ./errors { Error }
 import ./matrices { Matrix }
+import ./repair { Repair, repair }
 import ./search { Assessment, Level, assess, overflows, revise, shaken }
 import ./simulation { Trajectory, check_state, steer, weighted_drift }
 import ./systems { System }
@@ -11,7 +12,8 @@ import ./systems { System }
 pub type Tolerance = F64 where 0.0 <= it <= 1.0
 
 pub data Options {
-  // The search ends after this many accepted revisions. With 0, the guess only gets its gains.
+  // The search ends after this many accepted revisions, and so does the repair of a guess that has
+  // a breach. With 0, the guess only gets its gains.
   max_revisions: Size = 500,
 
   // It also ends when a revision is expected to save no more than this fraction of the cost.
@@ -39,7 +41,8 @@ pub type Plan<n, m> {
   pub readonly gains: List<Matrix<m, n>>,
   pub readonly outcome: Outcome,
 
-  // The cost that the search began with, and then the cost after each revision that it accepted.
+  // The cost that the search began with, after any repair, and then the cost after each revision
+  // that it accepted.
   pub readonly costs: List<F64>,
 }
   claim @gains.size == @path.inputs.size
@@ -324,14 +327,15 @@ fn optimize<S: System<n, m>, n, m>(
   max_revisions: Size,
   tolerance: Tolerance,
 ) -> Plan<n, m> fails Error {
-  claim if succeeds { result.descends_from(old first) }
+  claim if succeeds { result.comes_from(old first) }
   claim if succeeds { result.costs.size <= max_revisions + 1 }
   claim if succeeds and (old first).replays_on(system) { result.path.replays_on(system) }
   claim if fails problem and (old first).replays_on(system) {
     may_refuse(system, old first, problem)
   }
 
-  var path = first, level: Level = 0, last_gains: List<Matrix<m, n>>? = none
+  Repair { path: repaired, gains: repair_gains } = repair(system, first, max_revisions)
+  var path = repaired, level: Level = 0, last_gains = repair_gains
   var costs: List<F64> = [path.cost], model = approximate(system, path)
   allowed_breach = path.breach
   for _ in 0..max_revisions {

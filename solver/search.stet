@@ -23,10 +23,10 @@ fn damping_at(level: Level) -> F64 {
 const slight_damping = 1e-6
 
 // A proposal is tried at its full size, and then halved up to this many times.
-const max_halvings = 10
+pub const max_halvings = 10
 
 // A trial that makes this fraction of the expected saving bears the approximation out.
-const enough_of_saving = 0.25
+pub const enough_of_saving = 0.25
 
 // Rounding the states hides a saving that's less than this fraction of the cost's scale. It ends
 // the search when the best cost is 0, which no relative tolerance would.
@@ -123,7 +123,7 @@ fn best_proposal<n, m>(
 
 // A revision that fell well short shows that the approximation was trusted too far. Lowering the
 // damping even then makes the search crawl along a steep penalty.
-fn level_after(level: Level, saving: F64, expected: F64) -> Level {
+pub fn level_after(level: Level, saving: F64, expected: F64) -> Level {
   if saving >= enough_of_saving * expected { max(level - 1, 0) } else { min(level + 1, last_level) }
 }
 
@@ -181,7 +181,7 @@ pub fn shaken<S: System<n, m>, n, m>(
 
 // Simulates the path again, with a multiple of each nudge added to its input. The gains make up
 // for how that moves the later states.
-fn follow<S: System<n, m>, n, m>(
+pub fn follow<S: System<n, m>, n, m>(
   system: S,
   path: Trajectory<n, m>,
   gains: [Matrix<m, n>],

@@ -1,13 +1,103 @@
 // Finding the cheapest plan that keeps the limits on the states.
 
-import ilqr { Limits, Options, StateLimits, System, solve }
+import ilqr { Limits, Options, Plan, StateLimits, System, solve }
 import ./plants { Cart, Pendulum, expect_rules }
-import ./stores { Fenced, Tank, inf, slow_cart, tank_inputs, zeros }
+import ./stores { Fenced, Reservoir, Tank, expect_report, inf, pump, slow_cart, tank_inputs, zeros }
 
 test "a guess that keeps the limits is made as cheap as they allow" {
   plan = solve(Tank {}, tank_inputs(), [0.0], [[2.0], [1.0], [2.0]])
   expect plan.outcome == :converged and plan.path.outside == [] and plan.costs.size == 2
   expect plan.path.cost.is_near(7.5, 1e-6)
+}
+
+fn expect_inputs(plan: Plan<1, 1>, wanted: [F64]) {
+  expect plan.path.inputs.size == wanted.size
+  for k, [input] in plan.path.inputs { expect input.is_near(wanted[k], 1e-6) }
+}
+
+test "a tank is filled as late as its floor allows, and its correction keeps to that floor" {
+  plan =
+    solve(Tank {}, tank_inputs(), [0.0], zeros(3), options: Options { shake: each(true, false) })
+  expect_inputs(plan, [1.0, 1.0, 2.5])
+  expect plan.outcome == :converged
+    and plan.path.cost.is_near(7.5, 1e-6)
+    and plan.path.breach == 0.0
+  expect plan.input_at(1, [-0.2])[0].is_near(1.2, 1e-6)
+  expect_rules(Tank {}, tank_inputs(), [0.0], plan)
+}
+
+test "a repair isn't a revision, and has an allowance of its own" {
+  plan = solve(Tank {}, tank_inputs(), [0.0], zeros(3), options: Options { max_revisions: 1 })
+  expect plan.costs.size == 2 and plan.costs[0] > 7.5 and plan.path.outside == []
+}
+
+test "a shifted tank overflows, until it's replanned" {
+  later = solve(Tank {}, tank_inputs(), [0.0], zeros(3)).shifted(Tank {})
+  expect_inputs(later, [1.0, 2.5, 2.5])
+  expect_report(later.path, [(4, 1.0)])
+
+  plan = later.replanned(Tank {}, [0.0])
+  expect_inputs(plan, [1.0, 2.5, 0.0])
+  expect plan.path.cost.is_near(4.5, 1e-6) and plan.path.outside == []
+}
+
+test "a tank that can't be brought within its limits is filled flat out, and says so" {
+  plan = solve(Tank {}, tank_inputs(), [-5.0], zeros(3))
+  expect plan.path.inputs == [[3.0], [3.0], [3.0]] and plan.path.cost == 18.0
+  expect plan.outcome == :outside_limits
+  expect_report(plan.path, [(1, 3.0), (2, 1.0), (3, 0.5)])
+}
+
+test "a reservoir is kept within its limits for a week, in the cheapest hours" {
+  (low_after_a_week, cost) = each((1.0, 91.771), (1.2, 94.882))
+  plan = solve(Reservoir { low_after_a_week }, pump(), [1.2], zeros(168))
+  expect plan.outcome == :converged and plan.path.outside == []
+  expect plan.path.cost.is_near(cost, 1e-3)
+  expect_rules(Reservoir { low_after_a_week }, pump(), [1.2], plan)
+}
+
+test "a reservoir that starts too low is pumped flat out, and then as cheaply as it can be" {
+  plan = solve(Reservoir {}, pump(), [0.7], zeros(168))
+  expect plan.path.inputs[..3] == [[0.1], [0.1], [0.1]] and plan.path.cost.is_near(96.522, 1e-3)
+  expect plan.outcome == :outside_limits
+  expect_report(plan.path, [(1, 0.223), (2, 0.143), (3, 0.063)])
+  expect_rules(Reservoir {}, pump(), [0.7], plan)
+}
+
+test "a reservoir is replanned each hour, though the demand is above the forecast" {
+  var level = [1.2], plan = solve(Reservoir {}, pump(), [1.2], zeros(24))
+  for hour in 0..72 {
+    level = Reservoir { demand: 1.1 }.step(hour, level, plan.input_at(0, level))
+    plan = plan.shifted(Reservoir {}).replanned(Reservoir {}, level)
+    expect plan.path.outside == [] and level[0] >= 0.993
+    expect_rules(Reservoir {}, pump(), level, plan)
+  }
+}
+
+// It moves as much air as the square of its speed, and has to move 18 by time 20.
+data Fan {}
+
+Fan is System<1, 1> {
+  fn step(self, _time: Int, state: [F64; 1], input: [F64; 1]) -> [F64; 1] {
+    [state[0] + input[0].powi(2)]
+  }
+
+  fn cost(self, _time: Int, _state: [F64; 1], input: [F64; 1]) -> F64 { 0.1 * input[0].powi(2) }
+  fn final_cost(self, _time: Int, _state: [F64; 1]) -> F64 { 0.0 }
+
+  fn state_limits(self, time: Int) -> StateLimits<1> {
+    if time == 20 { StateLimits { low: [18.0] } } else { StateLimits {} }
+  }
+}
+
+test "a fan that's off is started by the shake, to keep a limit" {
+  limits = Limits.new([0.0], [1.0])
+  plan = solve(Fan {}, limits, [0.0], zeros(20))
+  expect plan.outcome == :converged and plan.path.outside == []
+  expect plan.costs.size == 1 and plan.path.cost.is_near(1.8, 1e-6)
+
+  stuck = solve(Fan {}, limits, [0.0], zeros(20), options: Options { shake: false })
+  expect stuck.outcome == :outside_limits and stuck.path.breach == 18.0
 }
 
 test "a cart keeps to its speed limit, in its first plan and as it's replanned" {

@@ -21,14 +21,22 @@ const breach_price = 1e6
 
 // What each limit may add to the cost by pushing from a distance, as a fraction of the cost's
 // scale.
-const accuracy = 1e-13
+const accuracy = 1e-15
 
-// Returns the cheapest change that takes no state further outside its limits than it is.
+// Rounding can put a move out by this fraction of its scale, and what that would save isn't real.
+const blur = 1e-14
+
+// How a change treats the places that are outside their limits. Either none of them may get further
+// out, or one may if that brings others in by as much.
+pub type Outside = held | traded
+
+// Returns the cheapest change that doesn't add to the breach.
 pub fn propose_within<n, m>(
   path: Trajectory<n, m>,
   model: Approximation<n, m>,
   corridor: Corridor<n>,
   damping: F64,
+  outside: Outside,
 ) -> Proposal<n, m>? {
   claim if result is some(proposal) { proposal.nudges.size == path.inputs.size }
   claim if result is some(proposal) { are_gains_for(proposal.gains, path) }
@@ -44,19 +52,17 @@ pub fn propose_within<n, m>(
 
   // One steep term can make the cost's scale far more than the whole cost.
   fineness = accuracy * (path.cost.abs() / model.cost_scale).clamp(1e-8, 1.0)
-  walls = walls_of(
-    path,
-    corridor,
-    scale,
-    breach_price,
-    slight_margin,
-    (room, inset) => max(room - inset, 0.0),
-  )
+  walls = walls_of(path, corridor, scale, breach_price, slight_margin, (room, inset) => {
+    // A state that's already within the margin may stay there, or the breach could grow elsewhere.
+    if room < 0.0 and outside == :traded { room } else { max(room - inset, 0.0) }
+  })
+
   found = try minimize_between(links, walls, 1.0, fineness)
 
   var saving = 0.0
   for k, move in found.moves {
     saving -= dot(links[k].slope, move) + dot(links[k].curvature.times(move), move) / 2.0
+    for slope in links[k].slope { saving -= blur * slope.abs() }
   }
 
   proposal_from(path, scale, walls, found, fineness, saving * model.cost_scale)
@@ -230,7 +236,7 @@ fn proposal_from<n, m>(
   // A wall only brings an input close to its limit. One that's pressed goes right there, and is
   // held.
   for w, wall in walls {
-    if wall.index < n or found.forces[w] < 100.0 * fineness.sqrt() { continue }
+    if wall.index < n or found.forces[w] < 1e3 * fineness.sqrt() { continue }
     (k, i) = (wall.step, wall.index - n)
     limit = if wall.sign > 0.0 { path.limits.low[i] } else { path.limits.high[i] }
     nudges[k][i] = (limit - path.inputs[k][i]) * (1.0 + 4.0 * F64.epsilon())

@@ -66,10 +66,11 @@ pub fn minimize_between<n, m>(
     // A trial with no softness shows how much of it can go, and how the products will bend.
     aims = List.filled(walls.size, (0.0, 0.0))
     trial = newton_step(links, regulator, slopes, walls, contacts, mismatches, aims)
-    left = softness_after(contacts, trial.changes, room_for(contacts, trial.changes)) / softness
+    share = room_for(contacts, trial.changes)
+    left = softness_after(contacts, trial.changes, share) / softness
     target = max(softness * left.powi(3), accuracy)
     bent_aims = trial.changes.map(change => {
-      (target - change.slack * change.force, target - change.depth * change.spare)
+      (target - share * change.slack * change.force, target - share * change.depth * change.spare)
     })
 
     step = newton_step(links, regulator, slopes, walls, contacts, mismatches, bent_aims)

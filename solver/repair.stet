@@ -5,9 +5,10 @@ import ./approximation { Approximation, approximate }
 import ./backward { Proposal, are_gains_for }
 import ./confined { propose_repair }
 import ./errors { Error }
+import ./input_scales { input_scales_of }
 import ./matrices { Matrix }
-import ./search { Level, Revision, enough_of_saving, follow, level_after, max_halvings }
-import ./simulation { Trajectory }
+import ./search { Level, Revision, assess, enough_of_saving, follow, level_after, max_halvings }
+import ./simulation { Trajectory, steer }
 import ./systems { System }
 
 // At level 0, a repair makes almost any change that cuts the breach. Each later level is a hundred
@@ -19,13 +20,20 @@ fn eagerness_at(level: Level) -> F64 { 100.0.powi(4 - level) }
 // A cut of less than this fraction of the breach may only be rounding.
 const negligible_cut = 1e-10
 
+// A repair that leaves a breach rounds its inputs to a power of two near this fraction of their
+// scale.
+const roundness = 1e-13
+
+// Each step back toward the limits about doubles the digits that are right, so a few are enough.
+const max_restorations = 5
+
 // `gains` are those of the last revision, if there was one.
 pub data Repair<n, m> { path: Trajectory<n, m>, gains: List<Matrix<m, n>>? }
 
 // Revises the guess until it has no breach, or no more of that can be cut.
 pub fn repair<S: System<n, m>, n, m>(
   system: S,
-  take guess: Trajectory<n, m>,
+  guess: Trajectory<n, m>,
   max_revisions: Size,
 ) -> Repair<n, m> fails Error {
   var path = guess, level: Level = 0, gains: List<Matrix<m, n>>? = none
@@ -40,7 +48,61 @@ pub fn repair<S: System<n, m>, n, m>(
     (path, gains, level) = (revised.path, revised.gains, min(revised.next_level, last_level))
   }
 
-  Repair { path, gains }
+  if path.breach == 0.0 or max_revisions == 0 { return Repair { path, gains } }
+
+  tidy = rounded(system, path) catch _ { return Repair { path, gains } }
+  is_worth_it = tidy.breach <= (1.0 + negligible_cut) * path.breach
+    and guess.breach - tidy.breach > negligible_cut * guess.breach
+  if not is_worth_it { return Repair { path, gains } }
+
+  // Gains that served the path will serve one that's so near it.
+  if gains is none {
+    gains = assess(path, approximate(system, path), 0.0, was_tried: false)?.gains
+  }
+
+  Repair { path: if gains is none { path } else { tidy }, gains }
+}
+
+// Simulates the path with the last few digits of its free inputs dropped. If a system's own numbers
+// are round, its sums are then exact. So a state can rest right on its limit, and the breach isn't
+// a lucky one that no cheaper plan could match.
+fn rounded<S: System<n, m>, n, m>(system: S, path: Trajectory<n, m>) -> Trajectory<n, m>
+    fails Error {
+  claim if succeeds { result.replays_on(system) and result.is_alternative_to(path) }
+
+  var inputs = copy path.inputs
+  for i, scale in input_scales_of(system, path).typical {
+    grain = 2.0.pow((roundness * scale).log2().floor())
+    for edit input in inputs {
+      if path.limits.low[i] < input[i] < path.limits.high[i] {
+        input[i] = (input[i] / grain).round() * grain
+      }
+    }
+  }
+
+  steer(system, path.limits, path.states[0], path.start_time, inputs.size, (k, _) => inputs[k])
+}
+
+// Returns the trial if its breach is allowed, or else one beside it whose breach is. A system that
+// curves takes a trial a little outside any limit that it was meant to run along.
+pub fn restored<S: System<n, m>, n, m>(
+  system: S,
+  take trial: Trajectory<n, m>,
+  allowed_breach: F64,
+) -> Trajectory<n, m>? {
+  var path = trial
+  for _ in 0..max_restorations {
+    if path.breach <= allowed_breach { break }
+    excess = path.breach - allowed_breach
+    model = approximate(system, path) catch _ { return none }
+    proposal = try propose_repair(path, model, try model.corridor, excess, eagerness_at(0))
+    path = follow(system, path, proposal.gains, proposal.nudges, 1.0) catch _ { return none }
+
+    // It's too far out to be worth the work, and a smaller trial will do better.
+    if path.breach - allowed_breach > excess / 2.0 { return none }
+  }
+
+  if path.breach <= allowed_breach { path } else { none }
 }
 
 fn mend_from_level<S: System<n, m>, n, m>(

@@ -7,6 +7,7 @@ import ./confined { propose_within }
 import ./errors { Error }
 import ./input_scales { input_scales_of }
 import ./matrices { Matrix, add_scaled }
+import ./repair { restored }
 import ./simulation { Trajectory, steer }
 import ./systems { System }
 
@@ -35,6 +36,9 @@ const resolution = 1e-30
 // Errors in the derivatives can promise a saving of up to this fraction. One steep term can make
 // that far more than the tolerance, so it's only written off once no trial has borne it out.
 const false_saving = 1e-18
+
+// The same goes for what could only be saved by giving up the margin inside a state's limits.
+const margin_saving = 1e-7
 
 // A shake moves each input by up to this fraction of its scale.
 const shake_size = 0.01
@@ -90,9 +94,14 @@ fn revise_from_level<S: System<n, m>, n, m>(
   claim if result is some(revised) { improves_on(system, revised.path, path, allowed_breach) }
   claim if result is some(revised) { are_gains_for(revised.gains, path) }
 
+  negligible = negligible_saving(path.cost, model.cost_scale, tolerance)
   for level in first_level..=last_level {
-    proposal = best_proposal(path, model, damping_at(level)) else continue
-    if proposal.saving <= negligible_saving(path.cost, model.cost_scale, tolerance) { break }
+    var proposal = best_proposal(path, model, damping_at(level)) else continue
+    if proposal.saving <= negligible {
+      proposal = best_trade(path, model, damping_at(level)) else break
+      if proposal.saving <= negligible { break }
+    }
+
     cheaper = try_shrinking(system, path, proposal, allowed_breach) else continue
     return Revision {
       next_level: level_after(level, path.cost - cheaper.cost, proposal.saving),
@@ -114,11 +123,22 @@ fn best_proposal<n, m>(
   require model.stages.size == path.inputs.size
 
   if model.corridor is some(corridor)
-      and propose_within(path, model, corridor, damping) is some(found) {
+      and propose_within(path, model, corridor, damping, :held) is some(found) {
     return found
   }
 
   propose(path, model, damping)
+}
+
+// The same breach may be cheaper if it's spread over other places. Rounding can make it a little
+// larger then, so this is only tried once there's nothing else to save.
+fn best_trade<n, m>(
+  path: Trajectory<n, m>,
+  model: Approximation<n, m>,
+  damping: F64,
+) -> Proposal<n, m>? {
+  if path.breach == 0.0 { return none }
+  propose_within(path, model, try model.corridor, damping, :traded)
 }
 
 // A revision that fell well short shows that the approximation was trusted too far. Lowering the
@@ -145,8 +165,12 @@ fn try_shrinking<S: System<n, m>, n, m>(
     size = 0.5.powi(halvings)
 
     // A trial that stops being finite went too far, just as one that costs more did.
-    trial = follow(system, path, proposal.gains, proposal.nudges, size) catch _ { continue }
-    if not (trial.breach <= allowed_breach) { continue }
+    var trial = follow(system, path, proposal.gains, proposal.nudges, size) catch _ { continue }
+    if trial.breach > allowed_breach {
+      if trial.cost >= (best?.cost else path.cost) { continue }
+      trial = restored(system, trial, allowed_breach) else continue
+    }
+
     saving = path.cost - trial.cost
     if trial.cost < (best?.cost else path.cost) { best = trial }
     if saving >= enough_of_saving * size * proposal.saving { break }
@@ -219,11 +243,12 @@ pub fn assess<n, m>(
   claim (result is none) == overflows(path, model)
   claim if result is some(assessment) { are_gains_for(assessment.gains, path) }
 
+  unreal = if model.corridor is none { false_saving } else { margin_saving }
   for level in 0..=last_level {
     damping = damping_at(level)
     proposal = best_proposal(path, model, damping) else continue
     is_settled = proposal.saving <= negligible_saving(path.cost, model.cost_scale, tolerance)
-      or (was_tried and proposal.saving <= false_saving * model.cost_scale)
+      or (was_tried and proposal.saving <= unreal * model.cost_scale)
     return Assessment {
       gains: proposal.gains,
       is_minimum: is_settled and damping <= slight_damping,

@@ -144,3 +144,13 @@ test "limits that are never reached change neither the cost nor the gains" {
     for j in 0..2 { expect gain[j].is_near(free.gains[k][0][j], 1e-2) }
   }
 }
+
+test "a pendulum is swung up with a limit on its spin, though that curves away from each trial" {
+  spin = StateLimits { low: [-inf, -2.0], high: [inf, 2.0] }
+  (fenced, limits) = (Fenced { inner: Pendulum {}, limits: spin }, Limits.new([-8.0], [8.0]))
+  plan = solve(fenced, limits, [3.0, 0.0], zeros(100))
+  expect plan.outcome == :converged and plan.path.outside == []
+  expect plan.path.states[100][0].cos() > 0.999
+  expect plan.path.states.any(state => state[1].abs().is_near(2.0, 1e-6))
+  expect_rules(fenced, limits, [3.0, 0.0], plan)
+}

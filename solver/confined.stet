@@ -26,9 +26,11 @@ const accuracy = 1e-15
 // Rounding can put a move out by this fraction of its scale, and what that would save isn't real.
 const blur = 1e-14
 
-// How a change treats the places that are outside their limits. Either none of them may get further
-// out, or one may if that brings others in by as much.
-pub type Outside = held | traded
+// How a change treats the places that are outside their limits.
+pub type Outside =
+  | held       // None of them may get further out.
+  | traded     // One may, if that brings others in by as much.
+  | untouched  // Only the inputs after the last of them may change.
 
 // Returns the cheapest change that doesn't add to the breach.
 pub fn propose_within<n, m>(
@@ -52,11 +54,19 @@ pub fn propose_within<n, m>(
 
   // One steep term can make the cost's scale far more than the whole cost.
   fineness = accuracy * (path.cost.abs() / model.cost_scale).clamp(1e-8, 1.0)
-  walls = walls_of(path, corridor, scale, breach_price, slight_margin, (room, inset) => {
+  var walls = walls_of(path, corridor, scale, breach_price, slight_margin, (room, inset) => {
     // A state that's already within the margin may stay there, or the breach could grow elsewhere.
     if room < 0.0 and outside == :traded { room } else { max(room - inset, 0.0) }
   })
 
+  var fixed_steps = 0
+  if outside == :untouched and path.outside.last() is some(last) {
+    fixed_steps = last.time - path.start_time
+  }
+
+  // With nothing to gain or to reach, these steps' moves come to exactly 0.
+  for k in 0..fixed_steps { links[k] = Link.blank() }
+  walls.retain(wall => wall.step > fixed_steps or (wall.step == fixed_steps and wall.index >= n))
   found = try minimize_between(links, walls, 1.0, fineness)
 
   var saving = 0.0
@@ -132,9 +142,7 @@ fn repair_with<n, m>(
 
 // Returns a link that costs nothing for each step, and one more to hold the last state.
 fn scaled_links<n, m>(model: Approximation<n, m>, scale: [F64; n + m]) -> List<Link<n, m>> {
-  flat = Squares.of([[0.0; n + m]; n + m])
-  blank = Link<n, m> { motion: [[0.0; n + m]; n], slope: [0.0; n + m], curvature: flat }
-  var links = List.filled(model.stages.size + 1, blank)
+  var links = List.filled(model.stages.size + 1, Link<n, m>.blank())
   for k, stage in model.stages {
     for j in 0..n {
       for i in 0..n + m {

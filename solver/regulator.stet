@@ -7,6 +7,12 @@ import ./squares { Squares }
 // One step. Its coordinates are the n of the state, and then the m of the input.
 pub data Link<n, m> { motion: Matrix<n, n + m>, slope: [F64; n + m], curvature: Squares<n + m> }
 
+// It costs nothing, and leads nowhere.
+pub fn Link.blank<n, m>() -> Link<n, m> {
+  flat = Squares.of([[0.0; n + m]; n + m])
+  Link { motion: [[0.0; n + m]; n], slope: [0.0; n + m], curvature: flat }
+}
+
 // Each step's curvature, with that of all the later steps. The rows for its inputs say how each
 // follows the coordinates before it, and the rows for its state are what's left once they do.
 pub type Regulator<n, m> { to_go: List<Squares<n + m>> }

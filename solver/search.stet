@@ -40,6 +40,9 @@ const false_saving = 1e-18
 // The same goes for what could only be saved by giving up the margin inside a state's limits.
 const margin_saving = 1e-7
 
+// Changes too small to show in a breach can go on saving this fraction of the cost for ever.
+const crawl = 1e-6
+
 // A shake moves each input by up to this fraction of its scale.
 const shake_size = 0.01
 
@@ -102,15 +105,55 @@ fn revise_from_level<S: System<n, m>, n, m>(
       if proposal.saving <= negligible { break }
     }
 
-    cheaper = try_shrinking(system, path, proposal, allowed_breach) else continue
-    return Revision {
-      next_level: level_after(level, path.cost - cheaper.cost, proposal.saving),
-      path: cheaper,
-      gains: proposal.gains,
+    var found = try_proposal(system, path, proposal, level, allowed_breach)
+    if path.breach > 0.0 and (found?.next_level else last_level) > level {
+      found = revise_after_breach(system, path, model, level, allowed_breach, found)
     }
+
+    if found is not none { return found }
   }
 
   none
+}
+
+fn try_proposal<S: System<n, m>, n, m>(
+  system: S,
+  path: Trajectory<n, m>,
+  proposal: Proposal<n, m>,
+  level: Level,
+  allowed_breach: F64,
+) -> Revision<n, m>? {
+  claim if result is some(revised) { improves_on(system, revised.path, path, allowed_breach) }
+
+  cheaper = try try_shrinking(system, path, proposal, allowed_breach)
+  Revision {
+    next_level: level_after(level, path.cost - cheaper.cost, proposal.saving),
+    path: cheaper,
+    gains: proposal.gains,
+  }
+}
+
+// A breach can be at the bottom of a curve, as a car's is that heads straight for its lane. It has
+// no slope there, and yet any change adds to it. So when a revision falls `short`, this leaves the
+// breach alone and revises the steps after it, and returns whichever does better.
+fn revise_after_breach<S: System<n, m>, n, m>(
+  system: S,
+  path: Trajectory<n, m>,
+  model: Approximation<n, m>,
+  level: Level,
+  allowed_breach: F64,
+  take short: Revision<n, m>?,
+) -> Revision<n, m>? {
+  var best = short
+  if model.corridor is some(corridor)
+      and propose_within(path, model, corridor, damping_at(level), :untouched) is some(proposal)
+      and proposal.saving > path.cost - (best?.path.cost else path.cost)
+      and try_proposal(system, path, proposal, level, allowed_breach) is some(other)
+      and other.path.cost < (best?.path.cost else path.cost) {
+    best = other
+  }
+
+  if path.cost - (best?.path.cost else path.cost) > crawl * path.cost.abs() { best } else { none }
 }
 
 // Heeds the limits on the states if there are any. If that can't be worked out, a proposal that

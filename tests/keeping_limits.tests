@@ -154,3 +154,26 @@ test "a pendulum is swung up with a limit on its spin, though that curves away f
   expect plan.path.states.any(state => state[1].abs().is_near(2.0, 1e-6))
   expect_rules(fenced, limits, [3.0, 0.0], plan)
 }
+
+// Its pump does the most at a rate of 2, and less on either side. It leaks 0.3 at each step.
+data Churn {}
+
+Churn is System<1, 1> {
+  fn step(self, _time: Int, state: [F64; 1], input: [F64; 1]) -> [F64; 1] {
+    [state[0] + input[0] - 0.25 * input[0].powi(2) - 0.3]
+  }
+
+  fn cost(self, _time: Int, _state: [F64; 1], input: [F64; 1]) -> F64 { input[0] }
+  fn final_cost(self, _time: Int, _state: [F64; 1]) -> F64 { 0.0 }
+  fn state_limits(self, _time: Int) -> StateLimits<1> { StateLimits { low: [0.0] } }
+}
+
+test "a breach that any change would add to doesn't keep the later steps from being made cheap" {
+  (limits, options) = (Limits.new([0.0], [4.0]), Options { shake: false })
+  plan = solve(Churn {}, limits, [-2.0], List.filled(10, [each(2.0, 0.0)]), options: options)
+  expect_report(plan.path, [(1, 1.3), (2, 0.6)])
+
+  // It pumps its most twice, then 0.9 to reach the floor, and then just what leaks.
+  best = 2.0 * 2.0 + (2.0 - 2.0 * 0.1.sqrt()) + 7.0 * (2.0 - 2.0 * 0.7.sqrt())
+  expect plan.outcome == :outside_limits and plan.path.cost.is_near(best, 1e-4)
+}

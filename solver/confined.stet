@@ -26,6 +26,9 @@ const accuracy = 1e-15
 // Rounding can put a move out by this fraction of its scale, and what that would save isn't real.
 const blur = 1e-14
 
+// An input that moves no state by this fraction of its scale may have no real effect at all.
+const least_effect = 1e-6
+
 // How a change treats the places that are outside their limits.
 pub type Outside =
   | held       // None of them may get further out.
@@ -96,9 +99,11 @@ pub fn propose_repair<n, m>(
 
   reach = min(furthest, excess / corridor.unit)
 
-  // If there's room to spare, aiming well inside allows for how the system curves.
-  roomy = repair_with(path, model, corridor, reach, eagerness, max(0.01 * reach, slight_margin))
-  if (roomy?.saving else 0.0) >= excess { return roomy }
+  // If the whole breach can go, aiming well inside allows for how the system curves.
+  if excess == path.breach {
+    roomy = repair_with(path, model, corridor, reach, eagerness, max(0.01 * reach, slight_margin))
+    if (roomy?.saving else 0.0) >= excess { return roomy }
+  }
 
   slight = repair_with(path, model, corridor, reach, eagerness, slight_margin)
   if (slight?.saving else 0.0) >= excess / 2.0 or reach > 1e4 * slight_margin { return slight }
@@ -118,7 +123,7 @@ fn repair_with<n, m>(
 ) -> Proposal<n, m>? {
   claim if result is some(proposal) { are_gains_for(proposal.gains, path) }
 
-  scale = joined(corridor.scale, model.input_scale)
+  scale = joined(corridor.scale, effective_scale(model, corridor))
   var links = scaled_links(model, scale)
   for edit link in links {
     for i in 0..n + m { link.curvature.add_spring(i, 1.0) }
@@ -138,6 +143,24 @@ fn repair_with<n, m>(
   }
 
   proposal_from(path, scale, walls, found, fineness, path.breach - left)
+}
+
+// Stretches each input's scale until it would move some state by that state's own. Otherwise a
+// weak input would seem too dear to use, and a repair would crawl.
+fn effective_scale<n, m>(model: Approximation<n, m>, corridor: Corridor<n>) -> [F64; m] {
+  var scale = model.input_scale
+  for i in 0..m {
+    var effect = least_effect
+    for stage in model.stages {
+      for j in 0..n {
+        effect = max(effect, stage.motion[j][n + i].abs() * scale[i] / corridor.scale[j])
+      }
+    }
+
+    scale[i] /= min(effect, 1.0)
+  }
+
+  scale
 }
 
 // Returns a link that costs nothing for each step, and one more to hold the last state.

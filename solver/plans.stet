@@ -337,7 +337,7 @@ fn optimize<S: System<n, m>, n, m>(
   Repair { path: repaired, gains: repair_gains } = repair(system, first, max_revisions)
   var path = repaired, level: Level = 0, last_gains = repair_gains
   var costs: List<F64> = [path.cost], model = approximate(system, path)
-  allowed_breach = path.breach
+  var allowed_breach = path.breach
   for _ in 0..max_revisions {
     invariant path.is_alternative_to(old first) and path.is_as_good_as(old first)
     invariant if last_gains is some(gains) {
@@ -352,6 +352,9 @@ fn optimize<S: System<n, m>, n, m>(
     level = revised.next_level
     path = revised.path
     last_gains = revised.gains
+
+    // If a revision happens to cut the breach, later ones only get enough of it back for rounding.
+    allowed_breach = min(allowed_breach, path.breach * (1.0 + 1e-6))
     costs.push(path.cost)
     model = approximate(system, path)
   }

@@ -95,7 +95,7 @@ pub fn restored<S: System<n, m>, n, m>(
     if path.breach <= allowed_breach { break }
     excess = path.breach - allowed_breach
     model = approximate(system, path) catch _ { return none }
-    proposal = try propose_repair(path, model, try model.corridor, excess, eagerness_at(0))
+    proposal = try propose_repair(path, model, try model.corridor, excess, eagerness_at(1))
     path = follow(system, path, proposal.gains, proposal.nudges, 1.0) catch _ { return none }
 
     // It's too far out to be worth the work, and a smaller trial will do better.

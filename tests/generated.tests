@@ -1,6 +1,6 @@
 // Tries the whole solver on generated problems.
 
-import ilqr { Limits, Options, System, solve }
+import ilqr { Limits, Options, StateLimits, System, Trajectory, simulate, solve }
 import ./plants { expect_rules, is_within, replay }
 
 type Small = Int where -4 <= it <= 4
@@ -419,4 +419,128 @@ test "a calm system is never refused, whatever its limits and its guess" (
 test "a calm system isn't refused for an input whose range is tiny" {
   limits = Limits.new([-1.0, 0.0], [1.0, each(1e-100, 1e-200, 1e-320)])
   expect_no_refusal(Calm { shape: [1, 2, 3, 4] }, limits, [1.0, 0.0], [[0.0, 0.0], [0.0, 0.0]])
+}
+
+// Another system, whose limits on its state take turns.
+data Bounded<S> { inner: S, turns: [StateLimits<2>; 2] }
+
+Bounded<S: System<2, 2>> is System<2, 2> {
+  fn step(self, time: Int, state: [F64; 2], input: [F64; 2]) -> [F64; 2] {
+    @inner.step(time, state, input)
+  }
+
+  fn cost(self, time: Int, state: [F64; 2], input: [F64; 2]) -> F64 {
+    @inner.cost(time, state, input)
+  }
+
+  fn final_cost(self, time: Int, state: [F64; 2]) -> F64 { @inner.final_cost(time, state) }
+  fn state_limits(self, time: Int) -> StateLimits<2> { @turns[time % 2] }
+}
+
+// The ends are unrelated to the systems' numbers, so that a limit never leaves just no room.
+data Band { low: Small?, width: Width? }
+
+fn limits_of(bands: [Band; 2]) -> StateLimits<2> {
+  var limits = StateLimits<2> {}
+  for j, band in bands {
+    base = F64(band.low else 0) / 2.0 - [0.5, 0.3][j].sqrt()
+    if band.low is not none { limits.low[j] = base }
+    if band.width is some(width) { limits.high[j] = base + F64(width) + 0.2.sqrt() }
+  }
+
+  limits
+}
+
+// Moves one input a little at a time, and takes a change that's clearly better as a fault.
+fn expect_none_better_nearby<S: System<2, 2>>(system: S, path: Trajectory<2, 2>) {
+  for k in 0..path.inputs.size {
+    for change in [[1e-2, 0.0], [-1e-2, 0.0], [0.0, 1e-2], [0.0, -1e-2]] {
+      var inputs = copy path.inputs
+      inputs[k] = [inputs[k][0] + change[0], inputs[k][1] + change[1]]
+      other = simulate(system, path.limits, path.states[0], inputs, path.start_time)
+      expect other.breach >= path.breach - 1e-6
+      if other.breach <= path.breach { expect other.cost >= path.cost - 1e-5 * (1.0 + path.cost) }
+    }
+  }
+}
+
+// Its cost and its breach are both convex, so it has just one best plan.
+test "a linear problem with limits on its states gets the same best plan from any guess" (
+  inner: Linear,
+  bands: [[Band; 2]; 2],
+  from: [Small; 2],
+  guess: [[Small; 2]; 5],
+  start_time: StartTime,
+  steps: Steps,
+) {
+  system = Bounded { inner, turns: [limits_of(bands[0]), limits_of(bands[1])] }
+  (limits, start) = (Limits.new([-2.0, -1.0], [1.0, 3.0]), [F64(from[0]), F64(from[1])])
+  plan = solve(system, limits, start, List.filled(steps, [0.0, 0.0]), start_time)
+  other = solve(system, limits, start, guess[..steps].map(([a, b]) => [F64(a), F64(b)]), start_time)
+  expect other.path.breach.is_near(plan.path.breach, 1e-6 * plan.path.breach)
+  expect other.path.cost.is_near(plan.path.cost, 1e-4 * (1.0 + plan.path.cost))
+  expect plan.outcome == if plan.path.breach > 0.0 { :outside_limits } else { :converged }
+  expect_none_better_nearby(system, plan.path)
+  expect_rules(system, limits, start, plan)
+}
+
+fn expect_no_worse(path: Trajectory<2, 2>, before: Trajectory<2, 2>) {
+  expect path.breach < before.breach or (path.breach == before.breach and path.cost <= before.cost)
+}
+
+// Solves, shifts and replans, and checks that the rules hold and that nothing gets worse.
+fn exercise_bounded<S: System<2, 2>>(
+  system: Bounded<S>,
+  limits: Limits<2>,
+  start: [F64; 2],
+  guess: [[F64; 2]],
+) {
+  options = Options { max_revisions: 3 }
+  plan = solve(system, limits, start, guess, options: options)
+  plain = solve(system, limits, start, guess, options: Options { ..options, shake: false })
+  expect_rules(system, limits, start, plan)
+  expect_no_worse(plan.path, plain.path)
+  expect_no_worse(plain.path, simulate(system, limits, start, guess))
+
+  later = plan.shifted(system)
+  expect_rules(system, limits, plan.path.states[1], later)
+  again = later.replanned(system, start, options)
+  expect_rules(system, limits, start, again)
+  bare = simulate(system, limits, start, later.path.inputs, start_time: 1)
+  expect_no_worse(again.path, bare)
+}
+
+test "the rules hold on a hostile system with limits on its states" (
+  shape: [Small; 4],
+  bands: [[Band; 2]; 2],
+  width: [Width; 2],
+  from: Small,
+) {
+  set_time_limit(120s)
+  limits = Limits.new([-0.3, 0.1], [F64(width[0]) / 3.0 - 0.3, 0.1 + F64(width[1]) * 1e-7])
+  turns = [limits_of(bands[0]), limits_of(bands[1])]
+  system = Bounded { inner: Hostile { limits, shape }, turns }
+  exercise_bounded(system, limits, [F64(from), 0.5], List.filled(3, [-0.3, 0.1]))
+}
+
+// Puts any floats in order, and leaves out the limit if they have none.
+fn ordered(ends: [[F64; 2]; 2]) -> StateLimits<2> {
+  var limits = StateLimits<2> {}
+  for j, [a, b] in ends {
+    if a < b or b < a { (limits.low[j], limits.high[j]) = (min(a, b), max(a, b)) }
+  }
+
+  limits
+}
+
+test "a calm system is never refused, whatever the limits on its states" (
+  inner: Calm,
+  ends: [[[F64; 2]; 2]; 2],
+  input_ends: [[F64; 2]; 2],
+  from: [Small; 2],
+) {
+  set_time_limit(120s)
+  system = Bounded { inner, turns: [ordered(ends[0]), ordered(ends[1])] }
+  limits = Limits.new(ordered(input_ends).low, ordered(input_ends).high)
+  exercise_bounded(system, limits, [F64(from[0]), F64(from[1])], List.filled(2, [0.0, 0.0]))
 }

@@ -3,11 +3,11 @@
 
 import ./approximation { Approximation, approximate }
 import ./backward { Proposal, are_gains_for }
-import ./confined { propose_repair }
+import ./confined { propose_repair, propose_within }
 import ./errors { Error }
 import ./input_scales { input_scales_of }
 import ./matrices { Matrix }
-import ./search { Level, Revision, assess, enough_of_saving, follow, level_after, max_halvings }
+import ./search { Level, Revision, enough_of_saving, follow, level_after, max_halvings }
 import ./simulation { Trajectory, steer }
 import ./systems { System }
 
@@ -44,23 +44,36 @@ pub fn repair<S: System<n, m>, n, m>(
     // Reluctance that an earlier trajectory needed mustn't hide what this one could gain.
     var found = mend_from_level(system, path, model, level)
     if found is none and level > 0 { found = mend_from_level(system, path, model, 0) }
-    revised = found else break
+    revised = found
+      else return settled(system, path, model, guess.breach) else Repair { path, gains }
     (path, gains, level) = (revised.path, revised.gains, min(revised.next_level, last_level))
   }
 
-  if path.breach == 0.0 or max_revisions == 0 { return Repair { path, gains } }
+  Repair { path, gains }
+}
 
-  tidy = rounded(system, path) catch _ { return Repair { path, gains } }
-  is_worth_it = tidy.breach <= (1.0 + negligible_cut) * path.breach
-    and guess.breach - tidy.breach > negligible_cut * guess.breach
-  if not is_worth_it { return Repair { path, gains } }
+// The last revision of a repair that leaves a breach. Many plans may have that breach, apart from
+// rounding, and the search after this may not add even that much. So this picks a cheap one.
+fn settled<S: System<n, m>, n, m>(
+  system: S,
+  path: Trajectory<n, m>,
+  model: Approximation<n, m>,
+  first_breach: F64,
+) -> Repair<n, m>? {
+  trade = try propose_within(path, model, try model.corridor, 0.0, :traded)
+  var best = follow(system, path, trade.gains, trade.nudges, 1.0) catch _ { path }
+  if best.cost >= path.cost or not is_about_as_near(best, path) { best = path }
 
-  // Gains that served the path will serve one that's so near it.
-  if gains is none {
-    gains = assess(path, approximate(system, path), 0.0, was_tried: false)?.gains
-  }
+  tidy = rounded(system, best) catch _ { best }
+  if is_about_as_near(tidy, best) { best = tidy }
 
-  Repair { path: if gains is none { path } else { tidy }, gains }
+  is_repaired =
+    best.breach < first_breach and first_breach - best.breach > negligible_cut * first_breach
+  if is_repaired { Repair { path: best, gains: trade.gains } } else { none }
+}
+
+fn is_about_as_near<n, m>(path: Trajectory<n, m>, other: Trajectory<n, m>) -> Bool {
+  path.breach <= (1.0 + negligible_cut) * other.breach
 }
 
 // Simulates the path with the last few digits of its free inputs dropped. If a system's own numbers

@@ -43,6 +43,10 @@ const margin_saving = 1e-7
 // Changes too small to show in a breach can go on saving this fraction of the cost for ever.
 const crawl = 1e-6
 
+// A trial whose breach is too large by no more than this fraction gets this many more tries.
+const rounding = 1e-14
+const max_tries = 30
+
 // A shake moves each input by up to this fraction of its scale.
 const shake_size = 0.01
 
@@ -211,7 +215,12 @@ fn try_shrinking<S: System<n, m>, n, m>(
     var trial = follow(system, path, proposal.gains, proposal.nudges, size) catch _ { continue }
     if trial.breach > allowed_breach {
       if trial.cost >= (best?.cost else path.cost) { continue }
-      trial = restored(system, trial, allowed_breach) else continue
+      trial = if trial.breach <= (1.0 + rounding) * allowed_breach
+          and luckier_trial(system, path, proposal, size, allowed_breach) is some(lucky) {
+        lucky
+      } else {
+        restored(system, trial, allowed_breach) else continue
+      }
     }
 
     saving = path.cost - trial.cost
@@ -220,6 +229,24 @@ fn try_shrinking<S: System<n, m>, n, m>(
   }
 
   best
+}
+
+// A breach that's only moved from place to place still rounds up or down. If the guess's own total
+// rounded down, it can take several tries, each a little smaller, to match it.
+fn luckier_trial<S: System<n, m>, n, m>(
+  system: S,
+  path: Trajectory<n, m>,
+  proposal: Proposal<n, m>,
+  size: F64,
+  allowed_breach: F64,
+) -> Trajectory<n, m>? {
+  for tries in 1..=max_tries {
+    smaller = size * 0.9999.powi(tries)
+    trial = follow(system, path, proposal.gains, proposal.nudges, smaller) catch _ { continue }
+    if trial.breach <= allowed_breach { return trial }
+  }
+
+  none
 }
 
 // Returns a trajectory beside the path, with no pattern in how its inputs differ. The seed is

@@ -477,7 +477,10 @@ test "a linear problem with limits on its states gets the same best plan from an
   (limits, start) = (Limits.new([-2.0, -1.0], [1.0, 3.0]), [F64(from[0]), F64(from[1])])
   plan = solve(system, limits, start, List.filled(steps, [0.0, 0.0]), start_time)
   other = solve(system, limits, start, guess[..steps].map(([a, b]) => [F64(a), F64(b)]), start_time)
-  expect other.path.breach.is_near(plan.path.breach, 1e-6 * plan.path.breach)
+
+  // The margin inside one limit can add about as much to the breach of another.
+  expect (other.path.breach == 0.0) == (plan.path.breach == 0.0)
+  expect other.path.breach.is_near(plan.path.breach, 1e-8 + 1e-6 * plan.path.breach)
   expect other.path.cost.is_near(plan.path.cost, 1e-4 * (1.0 + plan.path.cost))
   expect plan.outcome == if plan.path.breach > 0.0 { :outside_limits } else { :converged }
   expect_none_better_nearby(system, plan.path)
@@ -543,4 +546,46 @@ test "a calm system is never refused, whatever the limits on its states" (
   system = Bounded { inner, turns: [ordered(ends[0]), ordered(ends[1])] }
   limits = Limits.new(ordered(input_ends).low, ordered(input_ends).high)
   exercise_bounded(system, limits, [F64(from[0]), F64(from[1])], List.filled(2, [0.0, 0.0]))
+}
+
+test "a breach that two parts share is spread where it's cheapest" {
+  motions: [[[Small; 4]; 2]; 3] = [
+    [[1, 0, 4, 4]; 2],
+    [[3, 3, 4, 0]; 2],
+    [[0, 0, 0, 2], [0, 0, 0, -1]],
+  ]
+  inner = Linear { motions, mix: [0, 0, -3, 0], target: [0, 0], drift: 1 }
+  odd = limits_of([Band { low: 3, width: none }, Band { low: none, width: 0 }])
+  guess = [[0.0, 0.0], [0.0, each(0.0, 1.0)], [0.0, 0.0]]
+  system = Bounded { inner, turns: [StateLimits {}, odd] }
+  plan = solve(system, Limits.new([-2.0, -1.0], [1.0, 3.0]), [0.0, 0.0], guess, start_time: 2)
+  expect plan.path.cost.is_near(48.45, 1e-3)
+}
+
+test "a breach that two parts share isn't left at a lucky total that no cheaper plan matches" {
+  motions: [[[Small; 4]; 2]; 3] = [
+    [[3, 0, 3, 4], [2, 0, 3, 4]],
+    [[1, 3, 0, 0], [0, 3, 0, 0]],
+    [[0, 0, 0, 0], [0, 0, 0, 2]],
+  ]
+  inner = Linear { motions, mix: [1, 1, 0, 0], target: [0, 0], drift: 0 }
+  even = limits_of([Band { low: 1, width: none }, Band { low: -4, width: 2 }])
+  guess = [[0.0, each(0.0, 1.0)], [0.0, 0.0], [0.0, 0.0]]
+  system = Bounded { inner, turns: [even, StateLimits {}] }
+  plan = solve(system, Limits.new([-2.0, -1.0], [1.0, 3.0]), [-4.0, 0.0], guess, start_time: 3)
+  expect plan.path.cost.is_near(62.5208, 1e-3)
+}
+
+test "a guess that has the least breach already is made cheap for that breach" {
+  motions: [[[Small; 4]; 2]; 3] = [
+    [[0, 0, 3, 0], [0, 0, 1, 1]],
+    [[0; 4]; 2],
+    [[3, 1, 1, 0], [-2, -3, 1, 0]],
+  ]
+  inner = Linear { motions, mix: [1, 1, 1, 0], target: [0, 0], drift: 0 }
+  odd = limits_of([Band { low: 3, width: none }, Band { low: none, width: 2 }])
+  guess = [[0.0, 0.0], [0.0, each(0.0, -1.0)]]
+  system = Bounded { inner, turns: [StateLimits {}, odd] }
+  plan = solve(system, Limits.new([-2.0, -1.0], [1.0, 3.0]), [-3.0, -4.0], guess, start_time: 2)
+  expect plan.path.cost.is_near(19.5729, 1e-3)
 }

@@ -75,7 +75,10 @@ pub fn minimize_between<n, m>(
 
     step = newton_step(links, regulator, slopes, walls, contacts, mismatches, bent_aims)
     if not step.moves.all(move => all_finite(move)) { return none }
-    size = min(boldness * room_for(contacts, step.changes), 1.0)
+    var size = min(boldness * room_for(contacts, step.changes), 1.0)
+
+    // A step that adds softness overshoots, and taking all of it can make the rounds go in circles.
+    if softness_after(contacts, step.changes, size) > softness { size /= 2.0 }
     softness = softness_after(contacts, step.changes, size)
     for k, move in step.moves { add_scaled(edit moves[k], size, move) }
     for w, change in step.changes {

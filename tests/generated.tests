@@ -589,3 +589,18 @@ test "a guess that has the least breach already is made cheap for that breach" {
   plan = solve(system, Limits.new([-2.0, -1.0], [1.0, 3.0]), [-3.0, -4.0], guess, start_time: 2)
   expect plan.path.cost.is_near(19.5729, 1e-3)
 }
+
+test "a linear problem converges, though a plain interior point method would go round in circles" {
+  motions: [[[Small; 4]; 2]; 3] = [
+    [[0; 4]; 2],
+    [[0, 0, 0, 2], [0, 0, 4, 3]],
+    [[-1, -2, -2, -2], [-2, -2, -2, -2]],
+  ]
+  inner = Linear { motions, mix: [0, 3, 0, 3], target: [2, -4], drift: 3 }
+  even = limits_of([Band { low: none, width: none }, Band { low: 4, width: none }])
+  odd = limits_of([Band { low: 0, width: none }, Band { low: 2, width: none }])
+  limits = Limits.new([-2.0, -1.0], [1.0, 3.0])
+  plan =
+    solve(Bounded { inner, turns: [even, odd] }, limits, [0.0, 0.0], [[0.0; 2]; 2], start_time: 1)
+  expect plan.outcome == :converged
+}

@@ -475,13 +475,21 @@ test "a linear problem with limits on its states gets the same best plan from an
 ) {
   system = Bounded { inner, turns: [limits_of(bands[0]), limits_of(bands[1])] }
   (limits, start) = (Limits.new([-2.0, -1.0], [1.0, 3.0]), [F64(from[0]), F64(from[1])])
-  plan = solve(system, limits, start, List.filled(steps, [0.0, 0.0]), start_time)
-  other = solve(system, limits, start, guess[..steps].map(([a, b]) => [F64(a), F64(b)]), start_time)
+  zeros = List.filled(steps, [0.0, 0.0])
+  plan = solve(system, limits, start, zeros, start_time)
+  inputs = guess[..steps].map(([a, b]) => [F64(a), F64(b)])
+  other = solve(system, limits, start, inputs, start_time)
 
   // The margin inside one limit can add about as much to the breach of another.
   expect (other.path.breach == 0.0) == (plan.path.breach == 0.0)
   expect other.path.breach.is_near(plan.path.breach, 1e-8 + 1e-6 * plan.path.breach)
-  expect other.path.cost.is_near(plan.path.cost, 1e-4 * (1.0 + plan.path.cost))
+
+  // A guess whose own breach is lower, if only by rounding, mustn't be given up for the other plan.
+  slack = 1e-4 * (1.0 + plan.path.cost)
+  expect other.path.cost <= plan.path.cost + slack
+    or simulate(system, limits, start, inputs, start_time).breach < plan.path.breach
+  expect plan.path.cost <= other.path.cost + slack
+    or simulate(system, limits, start, zeros, start_time).breach < other.path.breach
   expect plan.outcome == if plan.path.breach > 0.0 { :outside_limits } else { :converged }
   expect_none_better_nearby(system, plan.path)
   expect_rules(system, limits, start, plan)

@@ -47,12 +47,16 @@ pub fn simulate<S: System<n, m>, n, m>(
     result.replays_on(system) and result.inputs.size == inputs.size
   }
 
-  claim if succeeds { result.starts_from(start, start_time, limits) }
+  claim if succeeds {
+    result.reports_on(system) and result.starts_from(start, start_time, limits)
+  }
+
   claim if succeeds {
     every k, input in inputs { identical(some(result.inputs[k]), limits.nearest(input)) }
   }
 
-  // It succeeds whenever the inputs lead to finite states and costs, as a Trajectory's are.
+  // It succeeds whenever the inputs lead to finite states and costs, as a Trajectory's are, and the
+  // limits on those states are sound.
   claim every path: Trajectory<n, m> {
     if path.inputs.size == inputs.size
         and path.starts_from(start, start_time, limits)
@@ -86,6 +90,11 @@ pub fn solve<S: System<n, m>, n, m>(
     simulate(system, limits, start, guess, start_time) returns first and result.comes_from(first)
   }
 
+  claim if succeeds and simulate(system, limits, start, guess, start_time) returns first {
+    result.path.is_as_good_as(first)
+      and (options.max_revisions > 0 or identical(result.path, first))
+  }
+
   claim if succeeds { result.costs.size <= options.max_revisions + 1 }
 
   // A guess that can be simulated is only refused for a bad scale, or if its own gains overflow.
@@ -94,6 +103,23 @@ pub fn solve<S: System<n, m>, n, m>(
   }
 
   plans.optimize_with_shake(system, simulate(system, limits, start, guess, start_time), options)
+}
+
+// Whatever the reports say, a guess that keeps the limits on the states gives a plan that keeps
+// them and costs no more.
+pub proof fn kept_limits_stay_kept<S: System<n, m>, n, m>(
+  system: S,
+  limits: Limits<m>,
+  start: [F64; n],
+  guess: [[F64; m]],
+  start_time: Size,
+  options: Options,
+) {
+  claim if simulate(system, limits, start, guess, start_time) returns first
+      and solve(system, limits, start, guess, start_time, options) returns plan
+      and first.keeps_limits_of(system) {
+    plan.path.keeps_limits_of(system) and plan.path.cost <= first.cost
+  }
 }
 
 // A shake never makes `solve` fail or get worse, and leaves no trace unless it's kept.

@@ -55,6 +55,11 @@ pub type Plan<n, m> {
   claim every cost in @costs { cost.is_finite() }
   claim every k in 1..@costs.size { @costs[k] < @costs[k - 1] }
 
+  // A plan with a breach is never passed off as finished, and one without is never said to have
+  // one.
+  claim if @outcome is :converged | :stalled { @path.outside.is_empty() }
+  claim if @outcome is :outside_limits { not @path.outside.is_empty() }
+
 // Says that the search began at this trajectory, and either kept it or found a cheaper one with no
 // more of a breach.
 pub spec fn Plan.descends_from<n, m>(self, first: Trajectory<n, m>) -> Bool {
@@ -321,6 +326,7 @@ pub spec fn may_refuse<S: System<n, m>, n, m>(
   }
 }
 
+// Repairs the trajectory if it has a breach, and then makes it cheaper.
 fn optimize<S: System<n, m>, n, m>(
   system: S,
   take first: Trajectory<n, m>,
@@ -334,16 +340,42 @@ fn optimize<S: System<n, m>, n, m>(
     may_refuse(system, old first, problem)
   }
 
-  Repair { path: repaired, gains: repair_gains } = repair(system, first, max_revisions)
-  var path = repaired, level: Level = 0, last_gains = repair_gains
+  claim if succeeds and max_revisions == 0 { identical(result.path, old first) }
+
+  Repair { path, gains } = repair(system, first, max_revisions)
+  descend(system, path, gains, max_revisions, tolerance)
+}
+
+// `first_gains` are the ones that led to this trajectory, if it was repaired.
+fn descend<S: System<n, m>, n, m>(
+  system: S,
+  take first: Trajectory<n, m>,
+  take first_gains: List<Matrix<m, n>>?,
+  max_revisions: Size,
+  tolerance: Tolerance,
+) -> Plan<n, m> fails Error {
+  proved require if first_gains is some(gains) { are_gains_for(gains, first) }
+
+  claim if succeeds { result.descends_from(old first) }
+  claim if succeeds { result.costs.size <= max_revisions + 1 }
+  claim if succeeds and (old first).replays_on(system) { result.path.replays_on(system) }
+  claim if fails problem and (old first).replays_on(system) {
+    may_refuse(system, old first, problem)
+  }
+
+  claim if fails :no_gains { old first_gains is none }
+
+  var path = first, level: Level = 0, last_gains = first_gains
   var costs: List<F64> = [path.cost], model = approximate(system, path)
   var allowed_breach = path.breach
   for _ in 0..max_revisions {
-    invariant path.is_alternative_to(old first) and path.is_as_good_as(old first)
+    invariant path.is_alternative_to(old first) and path.cost <= (old first).cost
+    invariant path.breach <= (old first).breach and allowed_breach <= (old first).breach
     invariant if last_gains is some(gains) {
       are_gains_for(gains, path)
     } else {
       identical(path, old first)
+        and old first_gains is none
         and approximate(system, old first) returns current
         and identical(current, model)
     }
@@ -387,6 +419,7 @@ pub fn optimize_with_shake<S: System<n, m>, n, m>(
   options: Options,
 ) -> Plan<n, m> fails Error {
   claim if succeeds { result.comes_from(first) }
+  claim if succeeds and options.max_revisions == 0 { identical(result.path, first) }
   claim if succeeds { result.costs.size <= options.max_revisions + 1 }
   claim if succeeds and first.replays_on(system) { result.path.replays_on(system) }
   claim if fails problem and first.replays_on(system) { may_refuse(system, first, problem) }

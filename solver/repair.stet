@@ -1,7 +1,7 @@
 // Looks for a trajectory with less of a breach, whatever it costs. As in the search for a cheaper
 // one, approximations only propose it, and a simulation decides.
 
-import ./approximation { Approximation, approximate }
+import ./approximation { Approximation, approximate, has_scales }
 import ./backward { Proposal, are_gains_for }
 import ./confined { propose_repair, propose_within }
 import ./errors { Error }
@@ -30,14 +30,46 @@ const max_restorations = 5
 // `gains` are those of the last revision, if there was one.
 pub data Repair<n, m> { path: Trajectory<n, m>, gains: List<Matrix<m, n>>? }
 
+// Says that the path answers the same question, with less of a breach.
+pub spec fn is_nearer<S: System<n, m>, n, m>(
+  system: S,
+  path: Trajectory<n, m>,
+  before: Trajectory<n, m>,
+) -> Bool {
+  path.breach < before.breach and path.replays_on(system) and path.is_alternative_to(before)
+}
+
 // Revises the guess until it has no breach, or no more of that can be cut.
 pub fn repair<S: System<n, m>, n, m>(
   system: S,
-  guess: Trajectory<n, m>,
+  take guess: Trajectory<n, m>,
   max_revisions: Size,
 ) -> Repair<n, m> fails Error {
+  claim if succeeds {
+    if result.gains is some(gains) {
+      is_nearer(system, result.path, old guess) and are_gains_for(gains, result.path)
+    } else {
+      identical(result.path, old guess)
+    }
+  }
+
+  claim if succeeds and max_revisions == 0 { identical(result.path, old guess) }
+  claim if fails {
+    fails :bad_scale(_) and any path: Trajectory<n, m> {
+      (identical(path, old guess) or is_nearer(system, path, old guess))
+        and not has_scales(system, path)
+    }
+  }
+
+  first_breach = guess.breach
   var path = guess, level: Level = 0, gains: List<Matrix<m, n>>? = none
   for _ in 0..max_revisions {
+    invariant if gains is some(last) {
+      is_nearer(system, path, old guess) and are_gains_for(last, path)
+    } else {
+      identical(path, old guess)
+    }
+
     if path.breach == 0.0 { break }
     model = approximate(system, path)
 
@@ -45,7 +77,7 @@ pub fn repair<S: System<n, m>, n, m>(
     var found = mend_from_level(system, path, model, level)
     if found is none and level > 0 { found = mend_from_level(system, path, model, 0) }
     revised = found
-      else return settled(system, path, model, guess.breach) else Repair { path, gains }
+      else return settled(system, path, model, first_breach) else Repair { path, gains }
     (path, gains, level) = (revised.path, revised.gains, min(revised.next_level, last_level))
   }
 
@@ -60,6 +92,14 @@ fn settled<S: System<n, m>, n, m>(
   model: Approximation<n, m>,
   first_breach: F64,
 ) -> Repair<n, m>? {
+  claim if result is some(found) {
+    found.path.breach < first_breach
+      and (found.path.replays_on(system) or identical(found.path, path))
+      and found.path.is_alternative_to(path)
+      and found.gains is some(gains)
+      and are_gains_for(gains, found.path)
+  }
+
   trade = try propose_within(path, model, try model.corridor, 0.0, :traded)
   var best = follow(system, path, trade.gains, trade.nudges, 1.0) catch _ { path }
   if best.cost >= path.cost or not is_about_as_near(best, path) { best = path }
@@ -103,6 +143,10 @@ pub fn restored<S: System<n, m>, n, m>(
   take trial: Trajectory<n, m>,
   allowed_breach: F64,
 ) -> Trajectory<n, m>? {
+  claim if result is some(path) and (old trial).replays_on(system) {
+    path.breach <= allowed_breach and path.replays_on(system) and path.is_alternative_to(old trial)
+  }
+
   var path = trial
   for _ in 0..max_restorations {
     if path.breach <= allowed_breach { break }
@@ -124,6 +168,9 @@ fn mend_from_level<S: System<n, m>, n, m>(
   model: Approximation<n, m>,
   first_level: Level,
 ) -> Revision<n, m>? {
+  claim if result is some(revised) { is_nearer(system, revised.path, path) }
+  claim if result is some(revised) { are_gains_for(revised.gains, path) }
+
   corridor = try model.corridor
   for level in first_level..=last_level {
     proposal = propose_repair(path, model, corridor, path.breach, eagerness_at(level)) else continue
@@ -145,6 +192,8 @@ fn try_mending<S: System<n, m>, n, m>(
   path: Trajectory<n, m>,
   proposal: Proposal<n, m>,
 ) -> Trajectory<n, m>? {
+  claim if result is some(nearer) { is_nearer(system, nearer, path) }
+
   var best: Trajectory<n, m>? = none
   for halvings in 0..=max_halvings {
     size = 0.5.powi(halvings)

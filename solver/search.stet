@@ -128,6 +128,7 @@ fn try_proposal<S: System<n, m>, n, m>(
   allowed_breach: F64,
 ) -> Revision<n, m>? {
   claim if result is some(revised) { improves_on(system, revised.path, path, allowed_breach) }
+  claim if result is some(revised) { identical(revised.gains, proposal.gains) }
 
   cheaper = try try_shrinking(system, path, proposal, allowed_breach)
   Revision {
@@ -148,6 +149,13 @@ fn revise_after_breach<S: System<n, m>, n, m>(
   allowed_breach: F64,
   take short: Revision<n, m>?,
 ) -> Revision<n, m>? {
+  proved require if short is some(revised) {
+    improves_on(system, revised.path, path, allowed_breach) and are_gains_for(revised.gains, path)
+  }
+
+  claim if result is some(revised) { improves_on(system, revised.path, path, allowed_breach) }
+  claim if result is some(revised) { are_gains_for(revised.gains, path) }
+
   var best = short
   if model.corridor is some(corridor)
       and propose_within(path, model, corridor, damping_at(level), :untouched) is some(proposal)
@@ -213,7 +221,7 @@ fn try_shrinking<S: System<n, m>, n, m>(
 
     // A trial that stops being finite went too far, just as one that costs more did.
     var trial = follow(system, path, proposal.gains, proposal.nudges, size) catch _ { continue }
-    if trial.breach > allowed_breach {
+    if not (trial.breach <= allowed_breach) {
       if trial.cost >= (best?.cost else path.cost) { continue }
       trial = if trial.breach <= (1.0 + rounding) * allowed_breach
           and luckier_trial(system, path, proposal, size, allowed_breach) is some(lucky) {
@@ -240,6 +248,10 @@ fn luckier_trial<S: System<n, m>, n, m>(
   size: F64,
   allowed_breach: F64,
 ) -> Trajectory<n, m>? {
+  claim if result is some(trial) {
+    trial.breach <= allowed_breach and trial.replays_on(system) and trial.is_alternative_to(path)
+  }
+
   for tries in 1..=max_tries {
     smaller = size * 0.9999.powi(tries)
     trial = follow(system, path, proposal.gains, proposal.nudges, smaller) catch _ { continue }

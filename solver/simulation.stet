@@ -3,7 +3,10 @@
 import ./bounds { Limits }
 import ./errors { Error }
 import ./matrices { Matrix, dot }
-import ./report { Excursion, excursions, total_distance }
+import ./report {
+  Excursion, excursions, has_limits, is_in_order, is_inside, is_report_of, sum_of_distances,
+  total_distance,
+}
 import ./systems { System, cost_within, step_within }
 
 // inputs[k] is applied to states[k] at the time start_time + k, and leads to states[k + 1].
@@ -23,6 +26,8 @@ pub type Trajectory<n, m> {
   claim every input in @inputs { @limits.allows(input) }
   claim every state in @states { state.all(x => x.is_finite()) }
   claim @cost.is_finite() and every cost in @spent { cost.is_finite() }
+  claim is_in_order(@outside) and identical(@breach, sum_of_distances(@outside))
+  claim @breach >= 0.0 and (@breach == 0.0) == @outside.is_empty()
 
 pub spec fn Trajectory.starts_from<n, m>(
   self,
@@ -86,15 +91,43 @@ pub fn Trajectory.corrected<n, m>(self, k: Size, gain: Matrix<m, n>, state: [F64
   input
 }
 
-// Says that replaying the inputs on this system gives the same states and cost, bit for bit.
+// Says that the system's limits are sound at the path's times, and that the report is exact.
+pub spec fn Trajectory.reports_on<n, m, S: System<n, m>>(self, system: S) -> Bool {
+  opaque
+
+  claim if result { @outside.is_empty() == @keeps_limits_of(system) }
+
+  is_exact = is_report_of<S, n, m>(system, @start_time, @states, @outside)
+  prove if is_exact and not @outside.is_empty() {
+    k = @outside[0].time - @start_time
+    not is_inside(system.state_limits(@start_time + k), @states[k], @outside[0].part)
+  }
+
+  is_exact and has_limits<S, n, m>(system, @start_time, @inputs.size)
+}
+
+// Says that every state after the first is within its limits, without looking at the report.
+pub spec fn Trajectory.keeps_limits_of<n, m, S: System<n, m>>(self, system: S) -> Bool {
+  every k in 1..@states.size {
+    every j in 0..n {
+      is_inside(system.state_limits(@start_time + k), @states[k], j)
+    }
+  }
+}
+
+// Says that replaying the inputs on this system gives the same states, cost and report, bit for
+// bit.
 pub spec fn Trajectory.replays_on<n, m, S: System<n, m>>(self, system: S) -> Bool {
   steps = @inputs.size
   total = @spent[steps] + system.final_cost(@start_time + steps, @states[steps])
-  identical(@cost, total) and identical(@spent[0], 0.0) and every k in 0..steps {
-    time = @start_time + k
-    identical(@states[k + 1], system.step(time, @states[k], @inputs[k]))
-      and identical(@spent[k + 1], @spent[k] + system.cost(time, @states[k], @inputs[k]))
-  }
+  @reports_on(system)
+    and identical(@cost, total)
+    and identical(@spent[0], 0.0)
+    and every k in 0..steps {
+      time = @start_time + k
+      identical(@states[k + 1], system.step(time, @states[k], @inputs[k]))
+        and identical(@spent[k + 1], @spent[k] + system.cost(time, @states[k], @inputs[k]))
+    }
 }
 
 // Asks for each input, given the step's position and the state that it's in, and applies the

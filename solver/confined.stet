@@ -94,7 +94,8 @@ pub fn propose_repair<n, m>(
 
   var furthest = 0.0
   for excursion in path.outside {
-    furthest = max(furthest, excursion.distance / corridor.scale[excursion.part])
+    scale = corridor.scale.get(excursion.part) else panic("an excursion is in a part of the state")
+    furthest = max(furthest, excursion.distance / scale)
   }
 
   reach = min(furthest, excess / corridor.unit)
@@ -250,6 +251,8 @@ fn proposal_from<n, m>(
   fineness: F64,
   saving: F64,
 ) -> Proposal<n, m>? {
+  require every wall in walls { 0 <= wall.index < n + m }
+
   claim if result is some(proposal) { proposal.nudges.size == path.inputs.size }
   claim if result is some(proposal) { are_gains_for(proposal.gains, path) }
 

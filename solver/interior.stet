@@ -37,6 +37,8 @@ pub fn minimize_between<n, m>(
   reach: F64,
   accuracy: F64,
 ) -> Solution<n, m>? {
+  require every wall in walls { 0 <= wall.index < n + m }
+
   if walls.is_empty() { return none }
 
   var softness = reach * reach
@@ -122,6 +124,8 @@ fn newton_step<n, m>(
   mismatches: [F64],
   aims: [(F64, F64)],
 ) -> Step<n, m> {
+  require every wall in walls { 0 <= wall.index < n + m }
+
   // First, how each contact would change if its force stayed the same, and then if nothing moved.
   var changes = List<Contact>(), slopes = copy cost_slopes
   changes.reserve(walls.size)

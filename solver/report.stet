@@ -91,6 +91,9 @@ pub fn excursions<S: System<n, m>, n, m>(
       }
 
       (low, x, high) = (limits.low[part], states[k][part], limits.high[part])
+
+      // This lets the compiler drop the whole loop for a system that has no limits.
+      if low == -F64.infinity() and high == F64.infinity() { continue }
       if not (low < high) { fail :bad_state_limits(time, part) }
       if x < low {
         found.push(Excursion { time, part, distance: low - x })

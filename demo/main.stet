@@ -1,7 +1,7 @@
 // Heats a water tank in time for the morning, in the hours when power is cheap. It makes a plan,
 // and then runs the night three ways on a tank that loses more heat than the plan expects.
 
-import ilqr { Limits, Plan, System }
+import ilqr { Limits, Plan, StateLimits, System }
 
 const hours = 12
 const start = [30.0]
@@ -23,7 +23,12 @@ Tank is System<1, 1> {
     prices[hour] * input[0] + 3.0 * input[0].powi(2)
   }
 
-  fn final_cost(self, _hour: Int, state: [F64; 1]) -> F64 { 20.0 * (state[0] - target).powi(2) }
+  fn final_cost(self, _hour: Int, _state: [F64; 1]) -> F64 { 0.0 }
+
+  // It has to be hot by morning, and can be anything until then.
+  fn state_limits(self, hour: Int) -> StateLimits<1> {
+    if hour == hours { StateLimits { low: [target] } } else { StateLimits {} }
+  }
 }
 
 const expected = Tank { heat_loss: 0.008 }
@@ -54,6 +59,9 @@ fn main() {
   limits = Limits.new([0.0], [2.0])
   plan = ilqr.solve(expected, limits, start, List.filled(hours, [0.0]))
   print_plan(plan)
+  for excursion in plan.path.outside {
+    Console.print("That's {excursion.distance.to_fixed(1)}° short of the target.")
+  }
 
   bare = morning_temperature((hour, _) => plan.path.inputs[hour])
   corrected = morning_temperature((hour, state) => plan.input_at(hour, state))
@@ -67,4 +75,5 @@ fn main() {
   Console.print("  {bare.to_fixed(1)}° with the planned inputs")
   Console.print("  {corrected.to_fixed(1)}° with their corrections")
   Console.print("  {replanned.to_fixed(1)}° with a new plan each hour")
+  Console.print("A limit is kept by the plan, so a tank that may drift needs a margin.")
 }

@@ -1,9 +1,10 @@
-// Solves one problem with many steps and one with many states, and checks the plans.
+// Solves one problem with many steps and one with many states, without a ceiling on the levels
+// and with one, and checks the plans.
 
-import ilqr { Limits, Options, System }
+import ilqr { Limits, Options, StateLimits, System }
 
 // A row of n tanks that leak into each other. m of them have a pump, and the target level drifts.
-data Tanks<n, m> {}
+data Tanks<n, m> { ceiling: F64 }
 
 Tanks<n, m> is System<n, m> {
   fn step(self, _time: Int, state: [F64; n], input: [F64; m]) -> [F64; n] {
@@ -27,6 +28,7 @@ Tanks<n, m> is System<n, m> {
   }
 
   fn final_cost(self, _time: Int, _state: [F64; n]) -> F64 { 0.0 }
+  fn state_limits(self, _time: Int) -> StateLimits<n> { StateLimits { high: [@ceiling; n] } }
 }
 
 fn check<n, m>(tanks: Tanks<n, m>, steps: Size) {
@@ -37,7 +39,7 @@ fn check<n, m>(tanks: Tanks<n, m>, steps: Size) {
   })
 
   Console.print(
-    "{n} states, {m} inputs, {steps} steps: {plan.costs.size - 1} revisions in {Clock.monotonic() - began}"
+    "{n} states, {m} inputs, {steps} steps, up to {tanks.ceiling}: {plan.costs.size - 1} revisions in {Clock.monotonic() - began}"
   )
 
   if plan.outcome != :converged or plan.path.cost > plan.costs[0] / 2.0 {
@@ -49,6 +51,7 @@ fn check<n, m>(tanks: Tanks<n, m>, steps: Size) {
     if not input.all(rate => -0.05 <= rate <= 0.2) { panic("an input is outside its limits") }
     state = tanks.step(time, state, input)
     if state != plan.path.states[time + 1] { panic("the replay differs") }
+    if state.any(level => level > tanks.ceiling) { panic("a level is above its ceiling") }
   }
 
   again = plan.shifted(tanks).replanned(tanks, [0.5; n], Options { tolerance: 1e-6 })
@@ -56,6 +59,8 @@ fn check<n, m>(tanks: Tanks<n, m>, steps: Size) {
 }
 
 fn main() {
-  check(Tanks<2, 1> {}, 50_000)
-  check(Tanks<40, 10> {}, 100)
+  for ceiling in [F64.infinity(), 2.5] {
+    check(Tanks<2, 1> { ceiling }, 50_000)
+    check(Tanks<40, 10> { ceiling }, 100)
+  }
 }

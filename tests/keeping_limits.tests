@@ -204,3 +204,36 @@ test "limits are kept whatever the units, even if an input hardly moves a state 
   plan = solve(Rescaled { level, pump: rate, cost }, limits, [0.2 * level], zeros(168))
   expect plan.path.outside == [] and (plan.path.cost / cost).is_near(91.771, 0.09)
 }
+
+test "a reservoir's gains make up all of a drift wherever a free pump holds it at a limit" {
+  plan = solve(Reservoir {}, pump(), [1.2], zeros(168))
+  var pressed = 0
+  for k, [rate] in plan.path.inputs {
+    [[gain]] = plan.gains[k]
+    [level] = plan.path.states[k + 1]
+    if rate == 0.0 or rate == 0.1 {
+      expect gain == 0.0
+    } else if min(level - 1.0, 1.3 - level) < 1e-7 {
+      expect gain.is_near(-1.0, 1e-6)
+      pressed += 1
+    }
+  }
+
+  expect pressed > 0
+}
+
+test "three revisions at each step keep a pendulum that's being jostled within its limits" {
+  set_time_limit(120s)
+  spin = StateLimits { low: [-inf, -2.0], high: [inf, 2.0] }
+  (fenced, limits) = (Fenced { inner: Pendulum {}, limits: spin }, Limits.new([-8.0], [8.0]))
+  var state = [3.0, 0.0], plan = solve(fenced, limits, [3.0, 0.0], zeros(100))
+  for time in 0..100 {
+    state = fenced.step(time, state, plan.input_at(0, state))
+    expect state[1].abs() <= 2.0
+    state[1] += 0.01 * F64(time).sin()
+    plan = plan.shifted(fenced).replanned(fenced, state, Options { max_revisions: 3 })
+    expect plan.path.outside == []
+  }
+
+  expect state[0].cos() > 0.999
+}

@@ -3,7 +3,8 @@
 ## Open questions
 - Is it all right that a `match` which lists every `Outcome`, or every `Error`, needs one more arm?
   The ticket asks for a new outcome and a new refusal, and also that a program with no state limits
-  compiles unchanged. Stet can't do both for such a `match`, so the two cases were added.
+  compiles unchanged. Stet can't do both for such a `match`, so the two cases were added. A system
+  that has a method of its own called `state_limits` would have to rename it, too.
 - Should bad state limits at a plan's first time be refused? They don't apply to the first state, so
   for now they aren't even asked for.
 
@@ -38,13 +39,19 @@ breach is larger, or is the same and it costs more.
   of its own. `plan.costs` begins after them.
 - A plan with a breach says `outside_limits` in place of `converged` or `stalled`. Like those,
   `out_of_revisions` goes by the search for a cheaper plan, and not by the repair.
+- A plan aims 1e-9 of a state's scale inside a limit, so its inputs and cost may be off by about as
+  much. README.md has to warn that limits with no room to spare may be missed by rounding.
+- A guess's breach is compared to the last digit. If rounding makes it lower than that of every
+  cheaper plan, none of those is accepted.
+- A distance or a breach that's too large for a float is reported as infinite.
 - Where a plan presses against a state's limit, its gains steer back to that limit, as far as free
   inputs can.
 - The numbers of states and inputs are part of a system's type. The number of steps is chosen at run
   time.
 - `state_scale` is optional, and gains leave out a cost's downward curvature. README.md has to warn
   of what each can cost.
-- `simulate` and `solve` move an input that's outside its limits to the nearest limit, and refuse NaN.
+- `simulate` and `solve` move an input that's outside its limits to the nearest limit, and refuse
+  NaN.
 - A trial that stops being finite is dropped like a costlier one. A guess that does is refused.
 - An input that the search presses against a limit has a gain of 0, so corrections don't move it.
 - In `solve` and `replanned` alike, a search that ends `converged`, `stalled` or `outside_limits`,

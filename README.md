@@ -1,7 +1,8 @@
 # ilqr
 Finds a cheap sequence of bounded inputs for any stepped system, such as a cart, a heated tank or a
 reservoir, by iterative LQR. You supply a step function and costs, with no derivatives. You get the
-inputs, the states that they lead to, and feedback gains for correcting drift.
+inputs, the states that they lead to, and feedback gains for correcting drift. The states can have
+limits too.
 
 Add it with `stet add PATH/TO/THIS/FOLDER control/ilqr`.
 
@@ -42,13 +43,14 @@ fn main() {
 }
 ```
 
-demo/main.stet heats a tank in the hours when power is cheap.
+demo/main.stet heats a tank in the hours when power is cheap, so that it's hot by morning.
 
 | Call | What it does |
 |-|-|
 | `Limits.new(low, high)` | Gives each input a range. An end may be infinite, and `Limits.unlimited()` has none. |
 | `solve(system, limits, start, guess)` | Improves a guess at the inputs, and returns a plan with as many steps. It also takes a `start_time` and `options`. |
 | `plan.path` | Has the `inputs`, the `states`, the `cost`, and what's `spent` before each step. |
+| `plan.path.outside`, `plan.path.breach` | List where a state is outside its limits, and add up those distances. |
 | `plan.gains` | Has a matrix for each step, with a row for each input and a column for each state. |
 | `plan.outcome`, `plan.costs` | Say why the search ended, and what the plan cost after each revision. |
 | `plan.input_at(k, measured)` | Returns `inputs[k] + gains[k] × (measured − states[k])`, kept within the limits. |
@@ -59,11 +61,85 @@ demo/main.stet heats a tank in the hours when power is cheap.
 `Options` has `max_revisions` (500), `tolerance` (1e-9 of the cost) and `shake` (true). A call fails
 with an `Error` if its limits are empty, or if it has no finite path or gains to work from.
 
+## Limits on the states
+Give your system a `state_limits`, and you get the cheapest plan that the search finds within them.
+
+```stet
+import control/ilqr { Limits, StateLimits, System }
+
+// It loses one unit at each step, and is filled at a price.
+data Tank { prices: List<F64> }
+
+Tank is System<1, 1> {
+  fn step(self, _time: Int, state: [F64; 1], input: [F64; 1]) -> [F64; 1] {
+    [state[0] + input[0] - 1.0]
+  }
+
+  fn cost(self, time: Int, _state: [F64; 1], input: [F64; 1]) -> F64 { @prices[time] * input[0] }
+  fn final_cost(self, _time: Int, _state: [F64; 1]) -> F64 { 0.0 }
+
+  // It mustn't run dry or overflow, and has to be nearly full at time 3.
+  fn state_limits(self, time: Int) -> StateLimits<1> {
+    StateLimits { low: [if time == 3 { 1.5 } else { 0.0 }], high: [2.0] }
+  }
+}
+
+fn main() {
+  tank = Tank { prices: [3.0, 2.0, 1.0] }
+  plan = ilqr.solve(tank, Limits.new([0.0], [3.0]), [0.0], List.filled(3, [0.0]))
+  Console.print("{plan.outcome}, at a cost of {plan.path.cost.to_fixed(1)}")  // 7.5
+
+  // Limits that can't be kept aren't a refusal, so look at the report.
+  for place in plan.path.outside {
+    Console.print("part {place.part} is {place.distance} outside at time {place.time}")
+  }
+}
+```
+
+- Leave out `low` or `high`, or make an end infinite, for no limit. The ends are included, with no
+  allowance for rounding. A low end that isn't below its high end, or a NaN, is refused as
+  `bad_state_limits(time, part)`.
+- The limits go by the same `time` as the costs, so a deadline stays put when a plan is shifted.
+  They apply to every state but the first. Input limits always come first, and your functions may
+  still be given a state that's outside its limits.
+- Every path has a report, `outside`, in order of time and then part. Its `breach` is the sum of the
+  distances, each in its own part's units. One plan is *worse* than another if its breach is larger,
+  or is the same and it costs more. The cost is your own, with no penalty in it.
+- `simulate` and `shifted` only report. `solve` and `replanned` first repair a breach, whatever that
+  costs, in up to `max_revisions` revisions that `plan.costs` doesn't list. Then they look for a
+  cheaper plan with no more of a breach. If one is left, the outcome is `outside_limits`, unless
+  it's `out_of_revisions`.
+- **The search is local, so a breach doesn't prove that no plan exists.** A pendulum that falls in
+  your guess may still fall in the plan. Try a guess that's nearer to keeping the limits.
+- **A real system that drifts needs a margin.** The cheapest plan runs right along a limit. Its
+  gains steer back there, as far as free inputs can, but only after the drift. So tighten each limit
+  by as much as the system may drift before it can be corrected.
+- A plan aims 1e-9 of a state's scale inside a limit. Limits that can only be kept with no room at
+  all to spare may be missed by a rounding error, which is then reported.
+- A breach that can't be avoided may leave little freedom before it. If rounding or the system's
+  curves make every change there add to it, only the later steps are made cheaper.
+
+A revision typically takes 5 to 15 times as long with state limits, but a linear system with a
+convex quadratic cost usually needs just one. A system without them pays nothing for this. These
+were measured on one machine:
+
+| Call | Shake off | Shake on |
+|-|-:|-:|
+| Solving the cart above, with its speed limited to 0.5 | 0.34 ms | 0.78 ms |
+| Its 60 replans | 18 ms | 38 ms |
+| Keeping a reservoir between two levels, 168 steps | 1.8 ms | 3.5 ms |
+| The same, starting too low | 3.5 ms | 7.3 ms |
+| The same for a year, 8,760 steps | 110 ms | 210 ms |
+| Parking a car inside a box, 500 steps | 1.3 s | 1.9 s |
+| The same, starting outside it, 200 steps | 3.9 s | 5.8 s |
+| Solving 40 states and 10 inputs, 100 steps | 380 ms | 700 ms |
+
 ## Getting a good plan
 - The search is local. If there are several minima, the guess decides which one you get.
 - `outcome` is `converged`, `out_of_revisions`, or `stalled` if no trial was cheaper although the
-  derivatives don't show a minimum, as at a kink or where they overflow. The plan is valid in every
-  case. Smooth costs converge best.
+  derivatives don't show a minimum, as at a kink or where they overflow. A plan with a breach says
+  `outside_limits` in place of `converged` or `stalled`. The plan is valid in every case. Smooth
+  costs converge best.
 - `converged` goes by slopes, so it can also mean a point with no slope that isn't a minimum, such
   as a hanging pendulum or a fan that's off. The shake, below, is there to get away from one.
 - Gains leave out how `step` curves, and any direction in which a cost curves downward, as level ×
@@ -78,19 +154,22 @@ with an `Error` if its limits are empty, or if it has no finite path or gains to
   took about 1 µs a step for 2 states and 1 input, and 0.2 ms for 40 and 10.
 
 ## The shake
-When a search ends `converged` or `stalled`, `solve` and `replanned` move each input a little and
-search once more. If that saves more than `tolerance` of the cost, you get the second plan, which
-counts as one more revision. Otherwise you get the first, just as it was.
+When a search ends `converged`, `stalled` or `outside_limits`, `solve` and `replanned` move each
+input a little and search once more. If that cuts the breach by more than `tolerance` of it, you get
+the second plan whatever it costs, and `plan.costs` starts again there. If it adds nothing to the
+breach and saves more than `tolerance` of the cost, you also get the second plan, which counts as
+one more revision. Otherwise you get the first, just as it was.
 
 It has limits, so a plan that says `converged` can still be poor. If so, give another guess.
-- It's one small shake, of up to 1% of each input's scale. With a loose `tolerance`, such as 0.1, the
-  second search may stop before it gets anywhere.
+- It's one small shake, of up to 1% of each input's scale. With a loose `tolerance`, such as 0.1,
+  the second search may stop before it gets anywhere.
 - It needs a revision to spare. A search that used all of its `max_revisions` isn't shaken, even if
   it says `converged`.
 - The search is still local, so it may not find the best minimum.
 
-The second search has its own `max_revisions`, so a call may make nearly twice that many. It adds
-the most where the first search had little to do. These were measured on one machine:
+The second search has its own `max_revisions`, so a call may make nearly twice that many, and each
+search may have a repair before it. It adds the most where the first search had little to do. These
+were measured on one machine, with no state limits:
 
 | Call | Shake off | Shake on |
 |-|-:|-:|
@@ -117,23 +196,34 @@ says nothing about a call in which one of your functions panics.
 - Every planned or corrected input is within the limits that you gave.
 - `input_at` returns the formula in the table above. So a system that's on course gets the planned
   input, and an input whose gains are 0 is never moved.
-- Each accepted revision has a lower simulated cost, and `plan.costs` lists no more than
-  `max_revisions` of them. `solve` returns your guess, moved within the limits, or something
-  cheaper. `replanned` costs no more than carrying on with the old plan.
-- A shake never makes a plan costlier. You get exactly the plan that the same call gives with
-  `shake: false`. Or, if that plan had a revision to spare, you may get one that saves more than
-  `tolerance` of its cost, and adds one entry to its `costs`.
+- Every path's report is exact. It lists each place after the first state that's outside its limits,
+  with the distance, in order, and nothing else. The breach is their sum, and is 0 only if there are
+  none. Each low end was below its high end at those times.
+- A plan with a breach never says `converged` or `stalled`, and only such a plan says
+  `outside_limits`.
+- Each accepted revision has a lower simulated cost, and no more of a breach than the repaired
+  guess. `plan.costs` lists no more than `max_revisions` of them.
+- `solve` returns your guess, moved within the input limits, or something better, and with no
+  revisions allowed it's the guess. So a guess that keeps the state limits gives a plan that keeps
+  them and costs no more. `replanned` is no worse than carrying on with the old plan, with its
+  corrections or without them.
+- A shake never makes a plan worse. You get exactly the plan that the same call gives with
+  `shake: false`. Or, if that plan had a revision to spare, you may get one that cuts its breach by
+  more than `tolerance` and has just its own cost in `costs`. Or you may get one with no more of a
+  breach that saves more than `tolerance` of its cost, and adds one entry to its `costs`.
 - A shift keeps the remaining inputs and gains as they were.
 - A plan's inputs, states, gains and costs are finite. This is checked on every call, which drops or
   refuses whatever isn't.
 
 **Of when a call succeeds:**
-- `simulate` and `shifted` succeed whenever their inputs lead to finite states and costs.
+- `simulate` and `shifted` succeed whenever their inputs lead to finite states and costs, and each
+  low end is below its high end.
 - `input_at` succeeds exactly when the measurement and the formula's answer are finite.
 - `solve` succeeds whenever its guess can be simulated, with two exceptions: your `state_scale` is
-  bad on a path that's at least as cheap, or no damping gives finite gains for the guess itself.
-  The same goes for `replanned`, if carrying on stays finite with the corrections or without them.
-  That an ordinary system has finite gains is only tested.
+  bad on a path that's at least as good, or no damping gives finite gains for the guess itself. So
+  limits that can't be kept are no reason to refuse. The same goes for `replanned`, if carrying on
+  stays finite with the corrections or without them. That an ordinary system has finite gains is
+  only tested.
 - Neither is refused with the shake on if it succeeds with the shake off.
 
 **Of your functions:** `step` and `cost` are never given an input outside its limits, even while
@@ -145,11 +235,15 @@ the solver makes no limits of its own.
 - That a plan is a minimum, and that its gains and its outcome are the right ones. Tests compare
   them with hand calculations and with slow descent, for free and held inputs, and for systems that
   change with time. They also solve a pendulum, a car, a reservoir and many awkward cases.
+- That a breach is repaired, that what's left is the least, that the plan is the cheapest for it,
+  and that its gains steer back to a limit. Generated stores are compared with their best plans,
+  found by trying every whole input, and generated linear problems are solved from two guesses.
 - That a shake is tried when it should be, that it frees a stuck input, and that a plan which it
   finds is kept, with its own gains and outcome.
 - That the answer doesn't depend on an input's units, or the gains on a large fixed cost.
 - That a stable system with gentle costs is never refused as `no_gains`, whatever its limits.
-- Which error a refusal of `simulate`, `shifted` or `input_at` gives, and the time in any error.
+- Which error a refusal of `simulate`, `shifted` or `input_at` gives, and the time or part in any
+  error.
 - That derivatives are taken at the right time, and that your functions only get finite states. They
   may get any finite state, and should return NaN for one that makes no sense, rather than panic.
 

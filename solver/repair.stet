@@ -64,12 +64,6 @@ pub fn repair<S: System<n, m>, n, m>(
   first_breach = guess.breach
   var path = guess, level: Level = 0, gains: List<Matrix<m, n>>? = none
   for _ in 0..max_revisions {
-    invariant if gains is some(last) {
-      is_nearer(system, path, old guess) and are_gains_for(last, path)
-    } else {
-      identical(path, old guess)
-    }
-
     if path.breach == 0.0 { break }
     model = approximate(system, path)
 

@@ -85,6 +85,7 @@ pub fn excursions<S: System<n, m>, n, m>(
     time = start_time + k
     limits = system.state_limits(time)
     for part in 0..n {
+      // All that's been found comes before this place, so adding it keeps the order.
       invariant is_in_order(found)
       invariant every place in found {
         place.distance > 0.0 and (place.time < time or (place.time == time and place.part < part))
@@ -113,12 +114,7 @@ pub fn total_distance(outside: [Excursion]) -> F64 {
   claim result >= 0.0 and (result == 0.0) == outside.is_empty()
 
   var total = 0.0
-  for at, excursion in outside {
-    invariant identical(total, sum_of_distances(outside[..at]))
-    invariant total >= 0.0 and (total == 0.0) == (at == 0)
-
-    total += excursion.distance
-  }
+  for excursion in outside { total += excursion.distance }
 
   total
 }

@@ -1,17 +1,19 @@
 # Notes
 
 ## Open questions
-- Is it all right that a `match` which lists every `Outcome`, or every `Error`, needs one more arm?
-  The ticket asks for a new outcome and a new refusal, and also that a program with no state limits
-  compiles unchanged. Stet can't do both for such a `match`, so the two cases were added. A system
-  that has a method of its own called `state_limits` would have to rename it, too.
-- Should bad state limits at a plan's first time be refused? They don't apply to the first state, so
-  for now they aren't even asked for.
+- What should rounding give when the nearest multiple of a notch is outside the input's limits, as
+  1.2 is for a notch of 0.6 and a limit of 1? The ticket asks for the nearest multiple, and rule 3
+  forbids it. For now I get the nearest one that's within the limits, 0.6, since a machine can be
+  set to that.
+- Should rounding be refused if an input's limits hold no multiple of its notch at all? The ticket
+  lists no such refusal, so for now I get a limit, which isn't one of the machine's settings.
 
 ## Rules that must always hold
 1. My plan has exactly one more state than it has inputs, and a correction rule for each input.
 2. If I replay the inputs from the starting state, I get exactly the plan's states and its cost.
-3. No input that I'm given is outside its limits, even after a correction, a shift or a replan.
+   That and rule 10 hold for a rounded plan too, by its own inputs.
+3. No input that I'm given is outside its limits, even after a correction, a shift, a replan or
+   rounding.
 4. A revised plan is only accepted if its simulated cost is lower, and its breach is no larger than
    the repaired guess's.
 5. I'm never given a NaN or an infinity as an input, a state, a cost or a gain.
@@ -22,8 +24,10 @@
 9. `plan.costs` falls at every entry, and lists no more than `max_revisions` revisions.
 10. A path's report is exact. If it's empty, every state after the first is within its limits, and
     whatever it lists is really outside.
-11. I never get a plan that's worse than my guess, or from a replan, worse than carrying on. So a
-    guess that keeps the state limits gives a plan that keeps them and costs no more.
+11. `solve` never gives me a plan that's worse than my guess, nor a replan one that's worse than
+    carrying on. So a guess that keeps the state limits gives a plan that keeps them and costs no
+    more.
+12. Only `rounded` rounds. If I never call it, notches have no effect on my plans.
 
 A path's *breach* is the sum of the distances in its report. One plan is *worse* than another if its
 breach is larger, or is the same and it costs more.
@@ -34,7 +38,8 @@ breach is larger, or is the same and it costs more.
 - Each part of the state may have a low end, a high end or both, by the same time as the costs. The
   ends are included, with no allowance for rounding.
 - Any call that makes a path is refused if, at the time of one of its states after the first, a low
-  end isn't below its high end, or either is NaN. The first such time and part are named.
+  end isn't below its high end, or either is NaN. The first such time and part are named. The limits
+  at a path's first time aren't checked.
 - A guess with a breach is first repaired, whatever that costs, in up to `max_revisions` revisions
   of its own. `plan.costs` begins after them.
 - A plan with a breach says `outside_limits` in place of `converged` or `stalled`. Like those,
@@ -70,3 +75,18 @@ breach is larger, or is the same and it costs more.
   revision. Only a guess whose own gains overflow is refused as `no_gains`.
 - `replanned` starts from the better of the old inputs with and without their corrections.
 - A shifted plan's outcome is `shifted`, and its gains are the old ones, until it's replanned.
+- `rounded` goes through the steps in order. It takes the corrected input for the state that the
+  rounded inputs have reached, and rounds each part to the nearest multiple of its notch. Halfway
+  goes away from 0, and the result is never −0. An input whose notch is 0, or −0, is only corrected.
+- A multiple is the float `count × notch`, and halfway goes by the float `input / notch`. A notch
+  that's too fine for floats to show leaves the input as it is.
+- If the nearest multiple is outside the input's limits, I get the nearest one that's within them.
+  If there's none, I get the limit on its side. A multiple that only misses a limit by float error,
+  as 3 × 0.1 misses 0.3, counts as within it, and I get that limit.
+- A notch that's negative, infinite or NaN is refused before anything else, even for a plan of no
+  steps, and the first such input is named. A rounded path is refused as a simulated one is.
+- A rounded plan keeps the first state, the start time, the number of steps and the gains. Its
+  outcome is `rounded`, even with a breach, and `plan.costs` holds just its own cost. There's no
+  search, so it may be worse than the plan that it came from. README.md has to warn that limits on
+  the states need a margin for it.
+- A new outcome or refusal may be added, though a `match` that lists them all then needs a new arm.

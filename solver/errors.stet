@@ -11,6 +11,7 @@ pub type Error =
 
   // At this time, the low end for this part of the state isn't below its high end, or one is NaN.
   | bad_state_limits(Int, Int)
+  | bad_notch(Int)  // The notch of the input at this position is negative, infinite or NaN.
 
 Error is Shown {
   fn text(self) -> Text {
@@ -23,6 +24,7 @@ Error is Shown {
       :no_gains => "the system is so sensitive along the path that its gains overflow"
       :bad_state_limits(time, part) =>
         "at time {time}, the low end for part {part} of the state isn't below its high end"
+      :bad_notch(input) => "the notch of input {input} is negative, infinite or NaN"
     }
   }
 }

@@ -4,6 +4,7 @@ import ./approximation { approximate, has_scales }
 import ./backward { are_gains_for }
 import ./errors { Error }
 import ./matrices { Matrix }
+import ./notches { check_notches, nearest_setting }
 import ./repair { Repair, repair }
 import ./search { Assessment, Level, assess, overflows, revise, shaken }
 import ./simulation { Trajectory, check_state, steer, weighted_drift }
@@ -33,6 +34,9 @@ pub type Outcome =
 
   // It converged or stalled with a breach. The path's report says where.
   | outside_limits
+
+  // It was rounded from another plan, with no search. Only its report says if it has a breach.
+  | rounded
 
 pub type Plan<n, m> {
   pub readonly path: Trajectory<n, m>,
@@ -193,6 +197,25 @@ pub fn Plan.shifted<n, m, S: System<n, m>>(self, system: S, steps: Size = 1) -> 
 
 fn shifted_items<T: Plain>(items: [T], steps: Size) -> List<T> {
   List.filled_by(items.size, k => items[min(k + steps, items.size - 1)])
+}
+
+// Returns the plan with each input rounded to a multiple of its notch, or not rounded if that's 0.
+// Each step is first corrected for the drift that rounding has caused so far, so that the errors
+// don't add up. There's no search, so the result may cost more or have a larger breach.
+pub fn Plan.rounded<n, m, S: System<n, m>>(self, system: S, notches: [F64; m]) -> Plan<n, m>
+    fails Error {
+  check_notches(notches)
+  limits = @path.limits
+  path = steer(system, limits, @path.states[0], @path.start_time, @path.inputs.size, (k, state) => {
+    var input = @path.corrected(k, @gains[k], state)
+    for i in 0..m {
+      input[i] = nearest_setting(input[i].clamp(limits.low[i], limits.high[i]), notches[i])
+    }
+
+    input
+  })
+
+  Plan { path, gains: @gains, outcome: :rounded, costs: [path.cost] }
 }
 
 // Optimizes the plan again, from the state that was measured at its first step.

@@ -1,0 +1,146 @@
+// Rounding a plan to the settings that a machine has.
+
+import ilqr { Limits, Options, Plan, System, simulate, solve }
+import ./plants { expect_rules }
+import ./stores { Reservoir, Tank, expect_report, inf, pump, tank_inputs, zeros }
+
+fn tank_plan() -> Plan<1, 1> { solve(Tank {}, tank_inputs(), [0.0], zeros(3)) }
+
+test "a plan that's near its settings already gets exactly those" {
+  plan = tank_plan().rounded(Tank {}, [0.5])
+  expect plan.path.inputs == [[1.0], [1.0], [2.5]] and plan.path.cost == 7.5
+  expect plan.path.outside == [] and plan.path.breach == 0.0
+}
+
+test "each step makes up for the rounding before it, and the report shows what that leaves" {
+  plan = tank_plan().rounded(Tank {}, [0.75])
+  expect plan.path.inputs == [[0.75], [1.5], [2.25]]
+  expect plan.path.states == [[0.0], [-0.25], [0.25], [1.5]]
+  expect plan.outcome == :rounded and plan.costs == [7.5] and plan.gains == tank_plan().gains
+  expect_report(plan.path, [(1, 0.25)])
+  expect_rules(Tank {}, tank_inputs(), [0.0], plan)
+}
+
+test "a rounded plan is corrected, shifted and replanned, with no more rounding" {
+  plan = tank_plan().rounded(Tank {}, [0.75])
+  expect plan.input_at(1, [-0.35])[0].is_near(1.6, 1e-3)
+
+  later = plan.shifted(Tank {})
+  expect later.path.inputs == [[1.5], [2.25], [2.25]] and later.outcome == :shifted
+
+  again = later.replanned(Tank {}, [-0.25])
+  for k, wanted in [1.25, 2.5, 0.0] { expect again.path.inputs[k][0].is_near(wanted, 1e-3) }
+  expect again.path.cost.is_near(5.0, 1e-3)
+}
+
+test "a plan is rounded from its own first state and start time" {
+  plan = solve(Tank {}, tank_inputs(), [0.3], zeros(2), start_time: 1).rounded(Tank {}, [0.5])
+  expect plan.path.start_time == 1 and plan.path.inputs == [[0.5], [2.5]]
+  expect_report(plan.path, [(2, 0.2), (3, 0.2)])
+  expect_rules(Tank {}, tank_inputs(), [0.3], plan)
+}
+
+// Its inputs are all added to its state. It pays for their squares, and for ending away from 3.
+data Adder<m> { final_weight: F64 }
+
+Adder<m> is System<1, m> {
+  fn step(self, _time: Int, state: [F64; 1], input: [F64; m]) -> [F64; 1] {
+    var next = state
+    for x in input { next[0] += x }
+    next
+  }
+
+  fn cost(self, _time: Int, _state: [F64; 1], input: [F64; m]) -> F64 {
+    var total = 0.0
+    for x in input { total += x * x }
+    total
+  }
+
+  fn final_cost(self, _time: Int, state: [F64; 1]) -> F64 {
+    @final_weight * (state[0] - 3.0).powi(2)
+  }
+}
+
+const aimless = Adder<1> { final_weight: 0.0 }
+
+// Returns a plan that has just these inputs, and gains of 0.
+fn plan_of(inputs: [[F64; 1]], limits: Limits<1>) -> Plan<1, 1> {
+  solve(aimless, limits, [0.0], inputs, options: Options { max_revisions: 0 })
+}
+
+test "halfway goes away from 0, and no input becomes -0" {
+  guess = [[0.25], [-0.25], [0.75], [-0.1]]
+  plan = plan_of(guess, Limits.new([-1.0], [1.0])).rounded(aimless, [0.5])
+  expect plan.path.inputs == [[0.5], [-0.5], [1.0], [0.0]] and plan.path.inputs[3][0].bits() == 0
+  expect plan.path.cost == 1.5
+}
+
+const pair = Adder<2> { final_weight: 10.0 }
+
+fn pair_plan() -> Plan<1, 2> {
+  solve(pair, Limits.new([0.0, 0.0], [2.0, 2.0]), [0.0], [[0.0, 0.0], [0.0, 0.0]])
+}
+
+test "an input whose notch is 0 is corrected, but isn't rounded" {
+  expect pair_plan().path.inputs.all(input => input.all(x => x.is_near(0.732, 1e-3)))
+  plan = pair_plan().rounded(pair, [1.0, 0.0])
+  for k, free in [0.732, 0.604] {
+    expect plan.path.inputs[k][0] == 1.0 and plan.path.inputs[k][1].is_near(free, 1e-3)
+  }
+
+  expect plan.path.cost.is_near(4.027, 1e-3)
+}
+
+test "a bad notch is refused, naming the first input that has one" {
+  expect pair_plan().rounded(pair, [1.0, each(-0.5, F64.nan(), inf)]) fails :bad_notch(1)
+  expect pair_plan().rounded(pair, [-1.0, -1.0]) fails :bad_notch(0)
+}
+
+test "a plan of no steps rounds to one of no steps, if its notch is sound" {
+  empty = solve(Tank {}, tank_inputs(), [0.0], zeros(0))
+  plan = empty.rounded(Tank {}, [0.5])
+  expect plan.path.inputs == [] and plan.path.states == [[0.0]] and plan.outcome == :rounded
+  expect empty.rounded(Tank {}, [-0.5]) fails :bad_notch(0)
+}
+
+// Left alone, its state is multiplied by `growth` at each step.
+data Unstable { growth: F64 = 1.2 }
+
+Unstable is System<1, 1> {
+  fn step(self, _time: Int, state: [F64; 1], input: [F64; 1]) -> [F64; 1] {
+    [@growth * state[0] + input[0]]
+  }
+
+  fn cost(self, _time: Int, state: [F64; 1], input: [F64; 1]) -> F64 {
+    state[0].powi(2) + input[0].powi(2)
+  }
+
+  fn final_cost(self, _time: Int, state: [F64; 1]) -> F64 { state[0].powi(2) }
+}
+
+test "an unstable system stays near its plan" {
+  smooth = solve(Unstable {}, Limits.new([-1.0], [1.0]), [1.0], zeros(100))
+  path = smooth.rounded(Unstable {}, [0.25]).path
+  expect path.inputs[..7] == [[-0.75], [-0.25], [-0.25], [0.0], [0.0], [0.0], [-0.25]]
+  expect path.states.size == 101 and path.states[3..].all(state => state[0].abs() <= 0.2)
+}
+
+test "a rounded path is refused as its simulation would be" {
+  // The notch is so coarse that every input is 0, and the state runs away.
+  (system, limits) = (Unstable { growth: 10.0 }, Limits<1>.unlimited())
+  plan = solve(system, limits, [0.0], zeros(200)).replanned(system, [1.0])
+  expect plan.rounded(system, [1e300]) fails :cost_not_finite(155)
+  expect simulate(system, limits, [1.0], zeros(200)) fails :cost_not_finite(155)
+
+  expect plan.rounded(Unstable { growth: inf }, [0.5]) fails :state_not_finite(1)
+  expect plan.rounded(Unstable { growth: 1e308 }, [0.5]) fails :input_not_finite(1)
+  expect tank_plan().rounded(Tank { deadline_low: 2.0 }, [0.5]) fails :bad_state_limits(3, 0)
+}
+
+test "a reservoir's rounding errors don't add up over a week" {
+  plan = solve(Reservoir {}, pump(), [1.2], zeros(168)).rounded(Reservoir {}, [0.025])
+  settings = List.filled_by(5, count => [F64(count) * 0.025])
+  expect plan.path.inputs.size == 168 and plan.path.inputs.all(input => settings.has(input))
+  expect plan.path.states.all(level => 0.98 <= level[0] <= 1.32)
+  expect_rules(Reservoir {}, pump(), [1.2], plan)
+}

@@ -8,24 +8,51 @@ test "the first notch that's negative, infinite or NaN is refused" {
 expect check_notches([0.0, -0.0, 5e-324, F64.max_value()]) succeeds
 expect "{Error.bad_notch(1)}" == "the notch of input 1 is negative, infinite or NaN"
 
+fn unlimited_setting(input: F64, notch: F64) -> F64 {
+  nearest_setting(input, notch, -infinity, infinity)
+}
+
 test "an input goes to the nearest multiple, and from halfway to the one further from 0" {
   sign = each(1.0, -1.0)
   (input, setting) = each((0.5, 0.5), (0.7, 0.5), (0.8, 1.0), (0.25, 0.5), (1.25, 1.5))
-  expect nearest_setting(sign * input, 0.5) == sign * setting
+  expect unlimited_setting(sign * input, 0.5) == sign * setting
 }
 
 test "an input that's short of the first halfway goes to 0, and never to -0" {
   input = each(-0.1, -0.0, -5e-324, 0.25.nextafter(0.0), -(0.25.nextafter(0.0)))
-  expect nearest_setting(input, each(0.5, 1e300)).bits() == 0
+  expect unlimited_setting(input, each(0.5, 1e300)).bits() == 0
 }
 
 test "a notch of 0, or one that's too fine for floats, leaves an input alone" {
   input = each(0.0776, -3.0, F64.max_value())
-  expect nearest_setting(input, each(0.0, -0.0, 3e-20, 5e-324)) == input
+  expect unlimited_setting(input, each(0.0, -0.0, 3e-20, 5e-324)) == input
 }
 
 test "rounding doesn't hide an input that isn't finite" {
   notch = each(0.0, 0.5)
-  expect nearest_setting(F64.nan(), notch).is_nan()
-  expect nearest_setting(-infinity, notch) == -infinity
+  expect unlimited_setting(F64.nan(), notch).is_nan()
+  expect unlimited_setting(-infinity, notch) == -infinity
+}
+
+test "a multiple that's beyond a limit gives way to the nearest one within" {
+  expect nearest_setting(each(0.95, 1.0, 7.0, infinity), 0.6, 0.0, 1.0) == 0.6
+  expect nearest_setting(each(-0.95, -1.0, -7.0, -infinity), 0.6, -1.0, 0.0) == -0.6
+  expect nearest_setting(0.1, 0.5, 0.1, 2.0) == 0.5
+  expect nearest_setting(-0.3, 0.5, -0.3, each(-0.0, 2.0)).bits() == 0
+}
+
+test "a limit that's a multiple but for float error is a setting" {
+  expect 3.0 * 0.1 > 0.3 and nearest_setting(0.29, 0.1, 0.0, 0.3) == 0.3
+  expect 3.0 * 0.3 < 0.9 and nearest_setting(0.91, 0.3, 0.9, 2.0) == 0.9
+  expect nearest_setting(0.34, 0.1, 0.0, 0.3 - 1e-12) == 0.2
+}
+
+test "limits that hold no multiple give the end that's toward the nearest one" {
+  expect nearest_setting(0.2, 0.5, 0.1, 0.4) == 0.1 and nearest_setting(0.3, 0.5, 0.1, 0.4) == 0.4
+  expect nearest_setting(each(-1.0, 0.3, 1.0), 0.25, 0.3, 0.3) == 0.3
+}
+
+test "a multiple that overflows is only replaced if there's a limit" {
+  expect nearest_setting(1.6e308, 1e308, 0.0, F64.max_value()) == 1e308
+  expect unlimited_setting(1.6e308, 1e308) == infinity
 }

@@ -199,9 +199,9 @@ fn shifted_items<T: Plain>(items: [T], steps: Size) -> List<T> {
   List.filled_by(items.size, k => items[min(k + steps, items.size - 1)])
 }
 
-// Returns the plan with each input rounded to a multiple of its notch, or not rounded if that's 0.
-// Each step is first corrected for the drift that rounding has caused so far, so that the errors
-// don't add up. There's no search, so the result may cost more or have a larger breach.
+// Returns the plan with each input rounded to a multiple of its notch, within its limits. A notch
+// of 0 means no rounding. Each step is first corrected for the drift that rounding has caused so
+// far. There's no search, so the result may cost more or have a larger breach.
 pub fn Plan.rounded<n, m, S: System<n, m>>(self, system: S, notches: [F64; m]) -> Plan<n, m>
     fails Error {
   check_notches(notches)
@@ -209,7 +209,7 @@ pub fn Plan.rounded<n, m, S: System<n, m>>(self, system: S, notches: [F64; m]) -
   path = steer(system, limits, @path.states[0], @path.start_time, @path.inputs.size, (k, state) => {
     var input = @path.corrected(k, @gains[k], state)
     for i in 0..m {
-      input[i] = nearest_setting(input[i].clamp(limits.low[i], limits.high[i]), notches[i])
+      input[i] = nearest_setting(input[i], notches[i], limits.low[i], limits.high[i])
     }
 
     input

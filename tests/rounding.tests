@@ -75,6 +75,21 @@ test "halfway goes away from 0, and no input becomes -0" {
   expect plan.path.cost == 1.5
 }
 
+test "an input at a limit that isn't a multiple gets the last setting before it" {
+  plan = plan_of([[1.0], [-1.0], [0.4]], Limits.new([-1.0], [1.0])).rounded(aimless, [0.6])
+  expect plan.path.inputs == [[0.6], [-0.6], [0.6]]
+}
+
+test "an input at a limit that's a multiple stays there, though floats put that just beyond it" {
+  plan = plan_of([[0.3], [-0.3], [0.22]], Limits.new([-0.3], [0.3])).rounded(aimless, [0.1])
+  expect plan.path.inputs == [[0.3], [-0.3], [0.2]]
+}
+
+test "an input whose limits hold no multiple still keeps them" {
+  plan = plan_of([[0.2], [0.3]], Limits.new([0.1], [0.4])).rounded(aimless, [0.5])
+  expect plan.path.inputs == [[0.1], [0.4]]
+}
+
 const pair = Adder<2> { final_weight: 10.0 }
 
 fn pair_plan() -> Plan<1, 2> {

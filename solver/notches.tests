@@ -56,3 +56,42 @@ test "a multiple that overflows is only replaced if there's a limit" {
   expect nearest_setting(1.6e308, 1e308, 0.0, F64.max_value()) == 1e308
   expect unlimited_setting(1.6e308, 1e308) == infinity
 }
+
+type Units = Int where -40 <= it <= 40
+type Positive = Int where 1 <= it <= 40
+
+// Tries every multiple from low to high, in whole numbers.
+fn slow_setting(wanted: Int, notch: Int, low: Int, high: Int) -> Int? {
+  var settings = List<Int>()
+  for x in low..=high {
+    if x % notch == 0 { settings.push(x) }
+  }
+
+  settings.min_by(x => ((x - wanted).abs(), -x.abs()))
+}
+
+test "the setting is the nearest of all the multiples within the limits" (
+  wanted: Units,
+  notch: Positive,
+  ends: [Units; 2],
+) {
+  (low, high) = (min(ends[0], ends[1]), max(ends[0], ends[1]))
+  unit = each(0.125, 2.0.powi(1000), 5e-324)
+  setting =
+    nearest_setting(F64(wanted) * unit, F64(notch) * unit, F64(low) * unit, F64(high) * unit)
+  if slow_setting(wanted, notch, low, high) is some(best) {
+    expect setting.bits() == (F64(best) * unit).bits()
+  } else {
+    expect setting == F64(low) * unit or setting == F64(high) * unit
+  }
+}
+
+test "no top or bottom setting is lost, for any notch in thousandths" {
+  for thousandths in 1..=1000 {
+    for count in 1..=100 {
+      (notch, end) = (F64(thousandths) / 1000.0, F64(count * thousandths) / 1000.0)
+      expect nearest_setting(end, notch, 0.0, end).is_near(end, 1e-13)
+      expect nearest_setting(end, notch, end, infinity).is_near(end, 1e-13)
+    }
+  }
+}

@@ -1,7 +1,7 @@
 // Solves one problem with many steps and one with many states, without a ceiling on the levels
-// and with one, and checks the plans.
+// and with one. It checks the plans, and rounds them.
 
-import ilqr { Limits, Options, StateLimits, System }
+import ilqr { Limits, Options, Plan, StateLimits, System }
 
 // A row of n tanks that leak into each other. m of them have a pump, and the target level drifts.
 data Tanks<n, m> { ceiling: F64 }
@@ -54,8 +54,24 @@ fn check<n, m>(tanks: Tanks<n, m>, steps: Size) {
     if state.any(level => level > tanks.ceiling) { panic("a level is above its ceiling") }
   }
 
+  check_rounding(tanks, plan)
   again = plan.shifted(tanks).replanned(tanks, [0.5; n], Options { tolerance: 1e-6 })
   if again.outcome != :converged { panic("it wasn't replanned") }
+}
+
+fn check_rounding<n, m>(tanks: Tanks<n, m>, plan: Plan<n, m>) {
+  began = Clock.monotonic()
+  path = plan.rounded(tanks, [0.025; m]).path
+  Console.print("  rounded in {Clock.monotonic() - began}")
+
+  settings = List.filled_by(11, count => F64(count - 2) * 0.025)
+  for time, input in path.inputs {
+    if not input.all(rate => settings.has(rate)) { panic("an input isn't a setting") }
+    next = tanks.step(time, path.states[time], input)
+    if next != path.states[time + 1] { panic("the rounded replay differs") }
+  }
+
+  if not path.cost.is_near(plan.path.cost, 0.01 * plan.path.cost) { panic("rounding went astray") }
 }
 
 fn main() {

@@ -1,5 +1,6 @@
 // Tries the whole solver on generated problems.
 
+import arrays
 import ilqr { Limits, Options, StateLimits, System, Trajectory, simulate, solve }
 import ./plants { expect_rules, is_within, replay }
 
@@ -611,4 +612,61 @@ test "a linear problem converges, though a plain interior point method would go 
   plan =
     solve(Bounded { inner, turns: [even, odd] }, limits, [0.0, 0.0], [[0.0; 2]; 2], start_time: 1)
   expect plan.outcome == :converged
+}
+
+// Tries each multiple of the notch within the limits, and keeps the nearest.
+fn slow_setting(corrected: F64, notch: F64, low: F64, high: F64) -> F64 {
+  if notch == 0.0 { return corrected }
+  List
+      .filled_by(61, count => F64(count - 30) * notch)
+      .filter(x => low <= x <= high)
+      .min_by(x => ((x - corrected).abs(), -x.abs()))
+    else panic("0 is within the limits")
+}
+
+test "a rounded plan has the inputs that correcting and rounding by hand would give" (
+  inner: Linear,
+  bands: [[Band; 2]; 2],
+  eighths: [Width; 2],
+  from: [Small; 2],
+  start_time: StartTime,
+  steps: Steps,
+) {
+  system = Bounded { inner, turns: [limits_of(bands[0]), limits_of(bands[1])] }
+  (limits, start) = (Limits.new([-2.0, -0.7], [0.95, 3.0]), [F64(from[0]), F64(from[1])])
+  smooth = solve(system, limits, start, List.filled(steps, [0.0, 0.0]), start_time)
+  notches = [F64(eighths[0]) / 8.0, F64(eighths[1]) / 8.0]
+  var state = start, inputs = List<[F64; 2]>()
+  for k in 0..steps {
+    var input = smooth.input_at(k, state)
+    for i in 0..2 {
+      input[i] = slow_setting(input[i], notches[i], limits.low[i], limits.high[i])
+    }
+
+    inputs.push(input)
+    state = system.step(start_time + k, state, input)
+  }
+
+  plan = smooth.rounded(system, notches)
+  expect plan.path.inputs == inputs and plan.path.start_time == start_time
+  expect plan.gains == smooth.gains and plan.outcome == :rounded and plan.costs.size == 1
+  expect_rules(system, limits, start, plan)
+  expect plan.rounded(system, notches).path.inputs == inputs
+}
+
+test "a calm system is rounded within its limits by any floats, unless a notch is bad" (
+  system: Calm,
+  ends: [[F64; 2]; 2],
+  notches: [F64; 2],
+  from: [Small; 2],
+) {
+  limits = Limits.new(ordered(ends).low, ordered(ends).high)
+  start = [F64(from[0]), F64(from[1])]
+  smooth = solve(system, limits, start, [[0.0; 2]; 3], options: Options { max_revisions: 3 })
+  if notches.find_where(notch => notch < 0.0 or not notch.is_finite()) is some(i) {
+    expect smooth.rounded(system, notches) fails :bad_notch(named) and named == i
+  }
+
+  sound = arrays.map(notches, notch => if notch.is_finite() { notch.abs() } else { 0.0 })
+  expect_rules(system, limits, start, smooth.rounded(system, sound))
 }

@@ -1,20 +1,62 @@
 // Rounds an input to the settings that a machine has, which are the whole multiples of a notch.
 
+import ./bounds { Limits }
 import ./errors { Error }
 
 // From here on, neighboring multiples are closer together than neighboring floats.
 const most_notches = 9_007_199_254_740_992.0  // 2^53
 
+pub spec fn is_notch(notch: F64) -> Bool { 0.0 <= notch < F64.infinity() }
+
+// Says that this is the position of the first notch that's negative, infinite or NaN.
+pub spec fn is_first_bad<m>(notches: [F64; m], at: Int) -> Bool {
+  0 <= at < m and not is_notch(notches[at]) and every i in 0..at { is_notch(notches[i]) }
+}
+
 pub fn check_notches<m>(notches: [F64; m]) fails Error {
+  claim succeeds == every i in 0..m { is_notch(notches[i]) }
+  claim if fails problem { problem is :bad_notch(at) and is_first_bad(notches, at) }
+
   for i, notch in notches {
     if not (notch.is_finite() and notch >= 0.0) { fail :bad_notch(i) }
   }
+}
+
+pub fn nearest_settings<m>(wanted: [F64; m], notches: [F64; m], limits: Limits<m>) -> [F64; m] {
+  claim every i in 0..m {
+    identical(result[i], nearest_setting(wanted[i], notches[i], limits.low[i], limits.high[i]))
+  }
+
+  var input = wanted
+  for i in 0..m {
+    input[i] = nearest_setting(wanted[i], notches[i], limits.low[i], limits.high[i])
+  }
+
+  input
 }
 
 // Returns the multiple of the notch that's nearest to the wanted input, of those from low to high.
 // If there are none, it returns one of those ends. With a notch of 0, any input is a setting. A
 // NaN, or an infinity that has no limit, is returned as it is.
 pub fn nearest_setting(wanted: F64, notch: F64, low: F64, high: F64) -> F64 {
+  claim if low <= high and not result.is_nan() { low <= result <= high }
+  claim if notch == 0.0 { result == wanted.clamp(low, high) or wanted.is_nan() }
+  claim if notch > 0.0 { not identical(result, -0.0) }
+
+  // The limits only have a say if the nearest multiple is outside them.
+  spec notches_from_zero = (wanted.clamp(low, high) / notch).round()
+
+  claim if notch > 0.0
+      and notches_from_zero.abs() < 1e15
+      and low <= notches_from_zero * notch <= high {
+    result == notches_from_zero * notch
+  }
+
+  // Whatever the limits are, rounding never moves an input by more than a notch.
+  tested claim if 0.0 < notch <= 1e300 and low <= wanted <= high and wanted.abs() <= 1e300 {
+    (result - wanted).abs() <= notch + 1e-14 * (notch + wanted.abs())
+  }
+
   input = wanted.clamp(low, high)
   if notch == 0.0 { return input }
   count = (input / notch).round()

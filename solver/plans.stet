@@ -4,7 +4,7 @@ import ./approximation { approximate, has_scales }
 import ./backward { are_gains_for }
 import ./errors { Error }
 import ./matrices { Matrix }
-import ./notches { check_notches, nearest_setting }
+import ./notches { check_notches, is_first_bad, is_notch, nearest_setting, nearest_settings }
 import ./repair { Repair, repair }
 import ./search { Assessment, Level, assess, overflows, revise, shaken }
 import ./simulation { Trajectory, check_state, steer, weighted_drift }
@@ -199,20 +199,55 @@ fn shifted_items<T: Plain>(items: [T], steps: Size) -> List<T> {
   List.filled_by(items.size, k => items[min(k + steps, items.size - 1)])
 }
 
+// Says that each of the path's inputs is the setting that's nearest to this plan's corrected input,
+// for the state that the path itself has reached.
+pub spec fn Plan.rounds_to<n, m>(self, path: Trajectory<n, m>, notches: [F64; m]) -> Bool {
+  path.inputs.size == @path.inputs.size and every k in 0..path.inputs.size {
+    every i in 0..m {
+      corrected =
+        @path.inputs[k][i] + weighted_drift(@gains[k][i], path.states[k], @path.states[k], n)
+      identical(
+        path.inputs[k][i],
+        nearest_setting(corrected, notches[i], @path.limits.low[i], @path.limits.high[i]),
+      )
+    }
+  }
+}
+
 // Returns the plan with each input rounded to a multiple of its notch, within its limits. A notch
 // of 0 means no rounding. Each step is first corrected for the drift that rounding has caused so
 // far. There's no search, so the result may cost more or have a larger breach.
 pub fn Plan.rounded<n, m, S: System<n, m>>(self, system: S, notches: [F64; m]) -> Plan<n, m>
     fails Error {
+  claim if succeeds {
+    result.path.replays_on(system) and result.path.is_alternative_to(@path)
+  }
+
+  claim if succeeds {
+    identical(result.gains, @gains) and result.outcome is :rounded and result.costs.size == 1
+  }
+
+  claim if succeeds { @rounds_to(result.path, notches) }
+
+  // A bad notch is always refused, and the first one is named.
+  claim every at in 0..m {
+    if is_first_bad(notches, at) { fails :bad_notch(named) and named == at }
+  }
+
+  // Otherwise it succeeds whenever the rounded inputs lead to finite states and costs.
+  claim every other: Trajectory<n, m> {
+    if every i in 0..m { is_notch(notches[i]) }
+        and other.is_alternative_to(@path)
+        and other.replays_on(system)
+        and @rounds_to(other, notches) {
+      succeeds
+    }
+  }
+
   check_notches(notches)
   limits = @path.limits
   path = steer(system, limits, @path.states[0], @path.start_time, @path.inputs.size, (k, state) => {
-    var input = @path.corrected(k, @gains[k], state)
-    for i in 0..m {
-      input[i] = nearest_setting(input[i], notches[i], limits.low[i], limits.high[i])
-    }
-
-    input
+    nearest_settings(@path.corrected(k, @gains[k], state), notches, limits)
   })
 
   Plan { path, gains: @gains, outcome: :rounded, costs: [path.cost] }

@@ -27,7 +27,7 @@
 11. `solve` never gives me a plan that's worse than my guess, nor a replan one that's worse than
     carrying on. So a guess that keeps the state limits gives a plan that keeps them and costs no
     more.
-12. Only `rounded` rounds. If I never call it, notches have no effect on my plans.
+12. If I never call `plan.rounded`, I get exactly the plans that I'd get without it in the package.
 
 A path's *breach* is the sum of the distances in its report. One plan is *worse* than another if its
 breach is larger, or is the same and it costs more.
@@ -89,4 +89,5 @@ breach is larger, or is the same and it costs more.
   outcome is `rounded`, even with a breach, and `plan.costs` holds just its own cost. There's no
   search, so it may be worse than the plan that it came from. README.md has to warn that limits on
   the states need a margin for it.
+- Correcting, shifting and replanning a rounded plan don't round.
 - A new outcome or refusal may be added, though a `match` that lists them all then needs a new arm.

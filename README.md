@@ -2,7 +2,7 @@
 Finds a cheap sequence of bounded inputs for any stepped system, such as a cart, a heated tank or a
 reservoir, by iterative LQR. You supply a step function and costs, with no derivatives. You get the
 inputs, the states that they lead to, and feedback gains for correcting drift. The states can have
-limits too.
+limits too, and a plan can be rounded to the settings that a machine has.
 
 Add it with `stet add PATH/TO/THIS/FOLDER control/ilqr`.
 
@@ -56,6 +56,7 @@ demo/main.stet heats a tank in the hours when power is cheap, so that it's hot b
 | `plan.input_at(k, measured)` | Returns `inputs[k] + gains[k] × (measured − states[k])`, kept within the limits. |
 | `plan.shifted(system, steps = 1)` | Drops the first steps, and keeps the plan's length by repeating its last input. |
 | `plan.replanned(system, measured)` | Optimizes again, from the state that was measured at the plan's first step. |
+| `plan.rounded(system, notches)` | Rounds each input to a multiple of its notch, correcting for that as it goes. |
 | `simulate(system, limits, start, inputs)` | Just runs the inputs. |
 
 `Options` has `max_revisions` (500), `tolerance` (1e-9 of the cost) and `shake` (true). A call fails
@@ -134,6 +135,36 @@ were measured on one machine:
 | The same, starting outside it, 200 steps | 3.9 s | 5.8 s |
 | Solving 40 states and 10 inputs, 100 steps | 380 ms | 700 ms |
 
+## Rounding to a machine's settings
+A pump that's set in notches can't take just any input, and if you round each one by hand, the
+errors add up. `rounded` takes a notch for each input. With the tank and the plan above:
+
+```stet
+notched = plan.rounded(tank, [0.75])
+Console.print("{notched.path.inputs}")  // [[0.75], [1.5], [2.25]], from 1, 1 and 2.5
+Console.print("{notched.path.breach}")  // 0.25, as the level dips below 0 at time 1
+```
+
+- At each step, it takes the plan's corrected input for the state that the rounded inputs have
+  reached, and rounds each part to the nearest multiple of its notch. Halfway goes away from 0, and
+  rounding never gives −0. An input whose notch is 0 is corrected, but isn't rounded.
+- You get a plan with the same first state, start time, number of steps and gains. Its outcome is
+  `rounded`, even if it has a breach, and `costs` holds just its own cost. `input_at`, `shifted` and
+  `replanned` work on it as on any plan, and don't round.
+- **Limits on the states need a margin for rounding.** There's no new search, so the plan may cost
+  more or have a larger breach, which its report shows. The gains only make up for an error after
+  it's made, and not at all while they're 0, so half a notch may not be margin enough. A reservoir
+  that's planned to stay above 1 sinks to 0.98 in a week, with a notch of 0.025. Solve with tighter
+  limits, round with a system that has the real ones, and look at the report.
+- Input limits still come first. If the nearest multiple is outside them, you get the nearest one
+  that's within, so a pump from 0 to 1 with a notch of 0.6 never runs above 0.6. A limit that's a
+  multiple but for float error, as 0.3 is of 0.1, counts as one. **If an input's limits hold no
+  multiple at all, you get one of those limits,** though it isn't a setting.
+- A notch that's negative, infinite or NaN is refused as `bad_notch(input)`, naming the first. A
+  path that stops being finite is refused, as it is by `simulate`.
+
+Rounding is one pass over the steps. It took 17 ms for 500,000 steps of the reservoir.
+
 ## Getting a good plan
 - The search is local. If there are several minima, the guess decides which one you get.
 - `outcome` is `converged`, `out_of_revisions`, or `stalled` if no trial was cheaper although the
@@ -192,8 +223,8 @@ says nothing about a call in which one of your functions panics.
 **Of every call that succeeds:**
 - A plan has exactly one more state than it has inputs, and a gain for each input.
 - It begins at the state that you gave, and replaying its inputs gives its states and its cost,
-  bit for bit. That includes a plan that was shifted or replanned.
-- Every planned or corrected input is within the limits that you gave.
+  bit for bit. That includes a plan that was shifted, replanned or rounded.
+- Every planned, corrected or rounded input is within the limits that you gave.
 - `input_at` returns the formula in the table above. So a system that's on course gets the planned
   input, and an input whose gains are 0 is never moved.
 - Every path's report is exact. It lists each place after the first state that's outside its limits,
@@ -212,12 +243,18 @@ says nothing about a call in which one of your functions panics.
   more than `tolerance` and has just its own cost in `costs`. Or you may get one with no more of a
   breach that saves more than `tolerance` of its cost, and adds one entry to its `costs`.
 - A shift keeps the remaining inputs and gains as they were.
+- Rounding keeps the first state, the start time, the number of steps and the gains, says `rounded`,
+  and lists just its own cost. Each input is rounded from the corrected one, for the state that the
+  rounded path has reached. With a notch of 0 it's just corrected. Otherwise it's never −0, and it's
+  `round(corrected / notch) × notch` if that's within its limits and under 1e15 notches from 0.
 - A plan's inputs, states, gains and costs are finite. This is checked on every call, which drops or
   refuses whatever isn't.
 
 **Of when a call succeeds:**
 - `simulate` and `shifted` succeed whenever their inputs lead to finite states and costs, and each
   low end is below its high end.
+- `rounded` refuses a bad notch, and names the first. Otherwise it succeeds whenever its rounded
+  inputs lead to finite states and costs, and each low end is below its high end.
 - `input_at` succeeds exactly when the measurement and the formula's answer are finite.
 - `solve` succeeds whenever its guess can be simulated, with two exceptions: your `state_scale` is
   bad on a path that's at least as good, or no damping gives finite gains for the guess itself. So
@@ -240,10 +277,13 @@ the solver makes no limits of its own.
   found by trying every whole input, and generated linear problems are solved from two guesses.
 - That a shake is tried when it should be, that it frees a stuck input, and that a plan which it
   finds is kept, with its own gains and outcome.
+- Which setting an input gets if the nearest multiple is outside its limits, or is 1e15 notches or
+  more from 0, and that rounding never moves an input by more than a notch. Tests compare it with
+  trying every multiple. That a rounded plan stays near its original is tested on a few examples.
 - That the answer doesn't depend on an input's units, or the gains on a large fixed cost.
 - That a stable system with gentle costs is never refused as `no_gains`, whatever its limits.
-- Which error a refusal of `simulate`, `shifted` or `input_at` gives, and the time or part in any
-  error.
+- Which error a refusal of `simulate`, `shifted`, `input_at` or a rounded path gives, and the time
+  or part in any error.
 - That derivatives are taken at the right time, and that your functions only get finite states. They
   may get any finite state, and should return NaN for one that makes no sense, rather than panic.
 

@@ -1,6 +1,5 @@
 // Tries the whole solver on generated problems.
 
-import arrays
 import ilqr { Limits, Options, StateLimits, System, Trajectory, simulate, solve }
 import ./plants { expect_rules, is_within, replay }
 
@@ -667,6 +666,10 @@ test "a calm system is rounded within its limits by any floats, unless a notch i
     expect smooth.rounded(system, notches) fails :bad_notch(named) and named == i
   }
 
-  sound = arrays.map(notches, notch => if notch.is_finite() { notch.abs() } else { 0.0 })
+  var sound = notches
+  for i, notch in notches {
+    sound[i] = if notch.is_finite() { notch.abs() } else { 0.0 }
+  }
+
   expect_rules(system, limits, start, smooth.rounded(system, sound))
 }

@@ -217,8 +217,9 @@ jump to another minimum.
 
 ## What's proved
 The proofs are for a system about which nothing is known, at several sizes, and for the systems in
-demo/ and test/. Other sizes run the same code, but aren't proved one by one. A claim about a result
-says nothing about a call in which one of your functions panics.
+demo/ and test/. Other sizes run the same code, but aren't proved one by one. The rules are about
+calls that return or are refused. It isn't proved that a call never panics, in your functions or in
+the solver, or how long it takes.
 
 **Of every call that succeeds:**
 - A plan has exactly one more state than it has inputs, and a gain for each input.
@@ -231,17 +232,18 @@ says nothing about a call in which one of your functions panics.
   with the distance, in order, and nothing else. The breach is their sum, and is 0 only if there are
   none. Each low end was below its high end at those times.
 - A plan with a breach never says `converged` or `stalled`, and only such a plan says
-  `outside_limits`.
+  `outside_limits`. Any other outcome may come with a breach, so look at the report.
 - Each accepted revision has a lower simulated cost, and no more of a breach than the repaired
   guess. `plan.costs` lists no more than `max_revisions` of them.
 - `solve` returns your guess, moved within the input limits, or something better, and with no
   revisions allowed it's the guess. So a guess that keeps the state limits gives a plan that keeps
   them and costs no more. `replanned` is no worse than carrying on with the old plan, with its
   corrections or without them.
-- A shake never makes a plan worse. You get exactly the plan that the same call gives with
-  `shake: false`. Or, if that plan had a revision to spare, you may get one that cuts its breach by
-  more than `tolerance` and has just its own cost in `costs`. Or you may get one with no more of a
-  breach that saves more than `tolerance` of its cost, and adds one entry to its `costs`.
+- A shake never makes a plan worse. You get exactly the plan that `shake: false` gives, unless that
+  plan had a revision to spare and the shake beat it in one of two ways:
+  - It cut the breach by more than `tolerance` of it. `costs` then holds just the new cost.
+  - It saved more than `tolerance` of the cost, with no more of a breach. `costs` gets one more
+    entry.
 - A shift keeps the remaining inputs and gains as they were.
 - Rounding keeps the first state, the start time, the number of steps and the gains, says `rounded`,
   and lists just its own cost. Each input is rounded from the corrected one, for the state that the
@@ -256,11 +258,11 @@ says nothing about a call in which one of your functions panics.
 - `rounded` refuses a bad notch, and names the first. Otherwise it succeeds whenever its rounded
   inputs lead to finite states and costs, and each low end is below its high end.
 - `input_at` succeeds exactly when the measurement and the formula's answer are finite.
-- `solve` succeeds whenever its guess can be simulated, with two exceptions: your `state_scale` is
-  bad on a path that's at least as good, or no damping gives finite gains for the guess itself. So
-  limits that can't be kept are no reason to refuse. The same goes for `replanned`, if carrying on
-  stays finite with the corrections or without them. That an ordinary system has finite gains is
-  only tested.
+- If its guess can be simulated, `solve` is only refused for one of two reasons. It's `bad_scale` if
+  your `state_scale` isn't finite and above 0 on some path that's as good as the guess. It's
+  `no_gains` if the solver finds no gains for the guess itself, and when that happens is only
+  tested. The same goes for `replanned`, whose guess is the better way of carrying on, with the
+  corrections or without them.
 - Neither is refused with the shake on if it succeeds with the shake off.
 
 **Of your functions:** `step` and `cost` are never given an input outside its limits, even while
@@ -272,6 +274,9 @@ the solver makes no limits of its own.
 - That a plan is a minimum, and that its gains and its outcome are the right ones. Tests compare
   them with hand calculations and with slow descent, for free and held inputs, and for systems that
   change with time. They also solve a pendulum, a car, a reservoir and many awkward cases.
+- That corrected or rounded inputs keep a system near its plan. That's tested on a few examples, and
+  **it can fail for an unstable system whose plan runs along a state limit,** even with a margin.
+  REVIEWS.md has an example.
 - That a breach is repaired, that what's left is the least, that the plan is the cheapest for it,
   and that its gains steer back to a limit. Generated stores are compared with their best plans,
   found by trying every whole input, and generated linear problems are solved from two guesses.
@@ -279,9 +284,10 @@ the solver makes no limits of its own.
   finds is kept, with its own gains and outcome.
 - Which setting an input gets if the nearest multiple is outside its limits, or is 1e15 notches or
   more from 0, and that rounding never moves an input by more than a notch. Tests compare it with
-  trying every multiple. That a rounded plan stays near its original is tested on a few examples.
+  trying every multiple.
 - That the answer doesn't depend on an input's units, or the gains on a large fixed cost.
-- That a stable system with gentle costs is never refused as `no_gains`, whatever its limits.
+- That a stable system with gentle costs is never refused as `no_gains`, whatever its limits. So
+  it's only tested that state limits which can't be kept give a plan, and not a refusal.
 - Which error a refusal of `simulate`, `shifted`, `input_at` or a rounded path gives, and the time
   or part in any error.
 - That derivatives are taken at the right time, and that your functions only get finite states. They

@@ -58,3 +58,66 @@ revisions. README.md gives 0.2 s for a year without the drain.
 - Without a `state_scale`, the reservoir of case 6 costs 120 in place of 91.8 if its amounts are
   multiplied by 1e-9, and 93.2 if 5,000,000 is added to its levels. Each takes seconds in place of
   6 ms, and says `stalled`.
+
+## 2027-01-09, a second review, at bb3f5ab
+I looked where the review above didn't, with callers that aren't committed. I found one new bug, and
+found that its bug 1 reaches further than README.md says. The code hasn't changed since that review.
+
+These gave the right answers, by a formula or by agreeing from several guesses: least-effort moves
+into a final box, of up to 3,000 steps; discounted savings with a log cost; an epidemic with a cap;
+a lander; a house that's too cold or too hot, or meets a cold snap; final weights up to 1e14; state
+limits up to 1e308; and 200 replans of a car in its lane, with noise. Batteries and carts with kinks
+agreed to within 1%. Systems of 0 to 300 states converged. I also solved 1,500 random linear
+problems from two guesses, with flat, linear and discounted costs, fixed inputs, and inputs that
+only work at times. All but three agreed, and in those the dearer plan didn't say `converged`.
+
+### Bugs, worst first
+**1. If two inputs do the same job, a state limit that's never reached ruins the gains.** A cart has
+two motors, u and w, each from −1 to 1, and its force is a = u + 0.5w. Its state is [x, v], from
+[2, 0], and it should stop at 0.
+- A step is x′ = x + 0.1v + 0.005a and v′ = v + 0.1a. It costs x² + 0.1a², and the final cost is
+  10 × (x² + v²). The guess is 60 steps of zeros.
+- I solved it with no state limits, and with v from −100 to 100. Both plans say `converged`, cost
+  41.521 and end at x = 0.002. The speed stays under 1.5, so the limit should change nothing.
+
+| | With no limit, which is right | With the limit |
+|-|-|-|
+| The largest gain | 9.9 | 56,133 |
+| Following `input_at`, with 0.001 added to v before step 10 | Costs 41.522, and ends at 0.002 | Costs 377, and ends at −3.67 |
+| `rounded`, with notches of 0.001 | Costs 41.521, and ends at 0.002 | Costs 358, and ends at −3.56 |
+
+With no corrections at all, that drift only takes the cart to 0.007. So the gains that SPEC.md
+promises for correcting drift make it 500 times worse, and there's no refusal and no breach to warn
+of it. For 86 of the lengths from 30 to 129, rounding adds over 10% to the cost, and for none
+without the limit. It also happens with a = u + 0.7w, and less badly with a = u + w. It goes away if
+each motor has a cost of its own, even 1e-6 × (u² + w²). Unlike bug 1 above, the plan is nowhere
+near a limit.
+
+**2. The runaway along a state limit also hits stable systems.** This may be the same fault as bug 1
+above, but README.md only warns of it for an unstable system. An oven's element heats its air, which
+heats a dish. Its state is [e, a, d], from all 20s, and its input u is from 0 to 200.
+- A step does this ten times, each from the values before it: e′ = e + 0.05 × (u − e),
+  a′ = a + 0.05 × (e − a) and d′ = d + 0.05 × (a − d).
+- It costs (d − 100)² + 0.1u², there's no final cost, and d must be at most 60. From 100 zeros,
+  `solve` says `converged`, with no breach.
+
+| What I did with that plan | The hottest that d gets | Without the gains |
+|-|-|-|
+| Followed `input_at`, and took 0.001 off a before step 85 | 68.2 | 60.0000 |
+| `rounded`, with a notch of 0.01 | 62.7 | 60.0002, rounding each input by hand |
+
+The oven forgets a drift by itself, so a correction should never do worse than that by degrees. The
+rounded inputs swing through 36, 144, 0, 0 and 147 where the plan has about 60. A margin of 5 isn't
+enough: solved with a limit of 55, the rounded plan reaches 61.2. Rounding takes d past 61 for 71 of
+the lengths from 30 to 129. The rounded plan reports its breach, but `input_at` gives no warning.
+
+### A known gap, for the owner to decide
+README.md says that an unavoidable breach may leave only the later steps to be made cheaper. If the
+breach is at the end, that can spoil inputs which have nothing to do with it.
+- A car has a heater. The state is [x, y, h, T], from [0, 0, 0.5, 0]. The speed s is from 0 to 1,
+  the turn r from −1 to 1, and the heat q from 0 to 2. A step adds 0.1s cos h, 0.1s sin h and 0.1r
+  to x, y and h, and takes T to 0.9T + q. It costs 0.1 × (s² + r²) + (T − 5)² + q², with no final
+  cost. At time 50, x must be at least 6, which is out of reach.
+- From 50 steps of zeros, the plan costs 219.4, takes 2.3 s and says `out_of_revisions`. With a goal
+  of 4 it converges in 0.05 s. Putting that plan's heat into the first gives exactly the same breach,
+  1.027, for a cost of 62.1.

@@ -1,0 +1,121 @@
+// Following the corrections of a plan that has limits on its states, after a drift or with a notch.
+
+import ilqr { Limits, Plan, StateLimits, System, solve }
+import ./stores { inf, zeros }
+
+// Applies each corrected input, and adds the drift before step `at`. Returns the states and the
+// cost.
+fn followed<S: System<n, m>, n, m>(
+  system: S,
+  plan: Plan<n, m>,
+  at: Int,
+  drift: [F64; n],
+) -> (List<[F64; n]>, F64) {
+  var states: List<[F64; n]> = [plan.path.states[0]], cost = 0.0
+  for k in 0..plan.gains.size {
+    if k == at {
+      for j in 0..n { states[k][j] += drift[j] }
+    }
+
+    input = plan.input_at(k, states[k])
+    cost += system.cost(k, states[k], input)
+    states.push(system.step(k, states[k], input))
+  }
+
+  cost += system.final_cost(plan.gains.size, states[plan.gains.size])
+  (states, cost)
+}
+
+// A cart that balances a pole, and should move to 3. Its state is the cart's position and speed,
+// and the pole's tilt and spin. A cart that's held to a limit can't catch the pole.
+data Pole { furthest: F64 = inf, fastest: F64 = inf }
+
+Pole is System<4, 1> {
+  fn step(self, _time: Int, state: [F64; 4], input: [F64; 1]) -> [F64; 4] {
+    tilt = state[2]
+    speed = state[1] + 0.05 * input[0]
+    spin = state[3] + 0.05 * (9.8 * tilt.sin() - input[0] * tilt.cos())
+    [state[0] + 0.05 * speed, speed, tilt + 0.05 * spin, spin]
+  }
+
+  fn cost(self, _time: Int, state: [F64; 4], input: [F64; 1]) -> F64 {
+    (state[0] - 3.0).powi(2) + 10.0 * state[2].powi(2) + 0.1 * input[0].powi(2)
+  }
+
+  fn final_cost(self, _time: Int, state: [F64; 4]) -> F64 {
+    10.0 * (state[1].powi(2) + state[2].powi(2) + state[3].powi(2))
+  }
+
+  fn state_limits(self, _time: Int) -> StateLimits<4> {
+    StateLimits { low: [-@furthest, -@fastest, -inf, -inf], high: [@furthest, @fastest, inf, inf] }
+  }
+}
+
+fn Pole.plan(self) -> Plan<4, 1> {
+  solve(self, Limits.new([-10.0], [10.0]), [0.0; 4], zeros(200))
+}
+
+test "a pole stays up along a speed limit, after a tiny tilt or with a fine notch" {
+  set_time_limit(120s)
+  pole = Pole { fastest: 0.5 }
+  plan = pole.plan()
+  expect plan.path.cost.is_near(466.46, 0.01) and plan.path.breach == 0.0
+
+  rounded = plan.rounded(pole, [0.001]).path
+  for (states, cost) in [
+    followed(pole, plan, 40, [0.0, 0.0, 0.0001, 0.0]),
+    followed(pole, plan, 40, [0.0, 0.0, -0.0001, 0.0]),
+    (rounded.states, rounded.cost),
+  ] {
+    expect states.all(state => state[1].abs() <= 0.51)
+    expect states[200][0].is_near(3.0, 0.01) and cost < 467.0
+  }
+}
+
+test "a pole stays up against a wall, with a fine notch" {
+  pole = Pole { furthest: 2.0 }
+  plan = pole.plan()
+  expect plan.path.cost.is_near(432.01, 0.01)
+  rounded = plan.rounded(pole, [0.01]).path
+  expect rounded.cost < 433.0 and rounded.states.all(state => state[0] < 2.01)
+}
+
+// Its element heats its air, which heats a dish that mustn't pass 60.
+data Oven {}
+
+Oven is System<3, 1> {
+  fn step(self, _time: Int, state: [F64; 3], input: [F64; 1]) -> [F64; 3] {
+    var next = state
+    for _ in 0..10 {
+      [element, air, dish] = next
+      next = [
+        element + 0.05 * (input[0] - element),
+        air + 0.05 * (element - air),
+        dish + 0.05 * (air - dish),
+      ]
+    }
+
+    next
+  }
+
+  fn cost(self, _time: Int, state: [F64; 3], input: [F64; 1]) -> F64 {
+    (state[2] - 100.0).powi(2) + 0.1 * input[0].powi(2)
+  }
+
+  fn final_cost(self, _time: Int, _state: [F64; 3]) -> F64 { 0.0 }
+  fn state_limits(self, _time: Int) -> StateLimits<3> { StateLimits { high: [inf, inf, 60.0] } }
+}
+
+fn oven_plan(steps: Size) -> Plan<3, 1> {
+  solve(Oven {}, Limits.new([0.0], [200.0]), [20.0; 3], zeros(steps))
+}
+
+test "an oven's corrections don't overheat it after a tiny drift" {
+  (states, _) = followed(Oven {}, oven_plan(100), 85, [0.0, -0.001, 0.0])
+  expect states.all(state => state[2] < 60.01)
+}
+
+test "a fine notch doesn't overheat an oven, however long its plan is" {
+  rounded = oven_plan(each(30..=129)).rounded(Oven {}, [0.01])
+  expect rounded.path.states.all(state => state[2] < 60.05)
+}

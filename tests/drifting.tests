@@ -119,3 +119,72 @@ test "a fine notch doesn't overheat an oven, however long its plan is" {
   rounded = oven_plan(each(30..=129)).rounded(Oven {}, [0.01])
   expect rounded.path.states.all(state => state[2] < 60.05)
 }
+
+// Expects that a small drift in any part, at any step, never grows by more than this factor.
+fn expect_steady<S: System<n, m>, n, m>(system: S, plan: Plan<n, m>, factor: F64) {
+  for at in 0..plan.gains.size by 3 {
+    for part in 0..n {
+      var drift = [0.0; n]
+      drift[part] = if at % 2 == 0 { 1e-5 } else { -1e-5 }
+      for k, state in followed(system, plan, at, drift).0 {
+        for j in 0..n {
+          expect state[j].is_near(plan.path.states[k][j], factor * 1e-5)
+        }
+      }
+    }
+  }
+}
+
+type Small = Int where -4 <= it <= 4
+type Part = Int where 0 <= it <= 2
+
+// A linear system that forgets any drift by itself. One part is drawn toward 2, and has a ceiling.
+data Settling { motion: [[Small; 3]; 3], response: [Small; 3], part: Part }
+data Capped { inner: Settling, ceiling: F64 }
+
+Capped is System<3, 1> {
+  fn step(self, _time: Int, state: [F64; 3], input: [F64; 1]) -> [F64; 3] {
+    var next = [0.0; 3]
+    for j, row in @inner.motion {
+      next[j] = F64(@inner.response[j]) / 4.0 * input[0]
+      for i in 0..3 { next[j] += F64(row[i]) / 13.0 * state[i] }
+    }
+
+    next
+  }
+
+  fn cost(self, time: Int, state: [F64; 3], input: [F64; 1]) -> F64 {
+    @final_cost(time, state) + 0.1 * input[0].powi(2)
+  }
+
+  fn final_cost(self, _time: Int, state: [F64; 3]) -> F64 { (state[@inner.part] - 2.0).powi(2) }
+
+  fn state_limits(self, _time: Int) -> StateLimits<3> {
+    var limits = StateLimits<3> {}
+    limits.high[@inner.part] = @ceiling
+    limits
+  }
+}
+
+type Percent = Int where 10 <= it <= 110
+
+test "a stable linear system stays near its plan, wherever its limit is" (
+  inner: Settling,
+  share: Percent,
+) {
+  set_time_limit(120s)
+  limits = Limits.new([-9.0], [9.0])
+  free = solve(Capped { inner, ceiling: inf }, limits, [0.0; 3], zeros(40))
+  system = Capped { inner, ceiling: F64(share) / 100.0 * free.path.states[20][inner.part] }
+  expect_steady(system, solve(system, limits, [0.0; 3], zeros(40)), 100.0)
+}
+
+test "a pole stays near its plan, wherever its limits are" (furthest: Percent?, fastest: Percent?) {
+  set_time_limit(120s)
+  pole = Pole {
+    furthest: furthest.map(share => 0.03 * F64(share)) else inf,
+    fastest: fastest.map(share => 0.3 + 0.015 * F64(share)) else inf,
+  }
+
+  expect_steady(pole, solve(pole, Limits.new([-10.0], [10.0]), [0.0; 4], zeros(80)), 200.0)
+}

@@ -49,8 +49,11 @@ breach is larger, or is the same and it costs more.
 - A guess's breach is compared to the last digit. If rounding makes it lower than that of every
   cheaper plan, none of those is accepted.
 - A distance or a breach that's too large for a float is reported as infinite.
-- Where a plan presses against a state's limit, its gains steer back to that limit, as far as free
-  inputs can.
+- A small drift or a fine notch leaves the system near its plan, and that comes before steering back
+  to a limit. Where a plan presses against one, its gains steer straight back to it, as far as free
+  inputs can, unless that would move some part of the state over 15 times as far as gentler gains
+  do. That's decided for each part of the state, and for the whole plan. README.md has to say where
+  corrections can still fail.
 - The numbers of states and inputs are part of a system's type. The number of steps is chosen at run
   time.
 - `state_scale` is optional, and gains leave out a cost's downward curvature. README.md has to warn

@@ -115,6 +115,10 @@ fn main() {
 - **A real system that drifts needs a margin.** The cheapest plan runs right along a limit. Its
   gains steer back there, as far as free inputs can, but only after the drift. So tighten each limit
   by as much as the system may drift before it can be corrected.
+- Staying near the plan comes before steering straight back. A tank can do both, but a cart that's
+  held to its speed limit drops the pole that it's balancing. So if steering straight back would
+  move some part of the state over 15 times as far as gentler gains do, you get gentle ones, and the
+  state may be outside its limit for longer. That's decided for each part, and for the whole plan.
 - A plan aims 1e-9 of a state's scale inside a limit. Limits that can only be kept with no room at
   all to spare may be missed by a rounding error, which is then reported.
 - A breach that can't be avoided may leave little freedom before it. If rounding or the system's
@@ -164,6 +168,16 @@ Console.print("{notched.path.breach}")  // 0.25, as the level dips below 0 at ti
   path that stops being finite is refused, as it is by `simulate`.
 
 Rounding is one pass over the steps. It took 17 ms for 500,000 steps of the reservoir.
+
+## Where corrections can fail
+The gains are worked out for a small drift from the plan. If any of these apply, replan as you go.
+- An input that the plan presses against its limit isn't corrected. If that leaves none to correct
+  an unstable system, a drift grows until one is free again.
+- A large drift or a coarse notch can ask for more than an input's limits allow, or take the system
+  where it behaves differently. An unstable one may then run away.
+- The gains serve your costs, and the limits that the plan presses against. A part of the state that
+  neither depends on may be left to drift, even past a limit that the plan stays clear of.
+- A cost that's very steep gives very large gains, and so does an input that costs nothing.
 
 ## Getting a good plan
 - The search is local. If there are several minima, the guess decides which one you get.
@@ -274,9 +288,8 @@ the solver makes no limits of its own.
 - That a plan is a minimum, and that its gains and its outcome are the right ones. Tests compare
   them with hand calculations and with slow descent, for free and held inputs, and for systems that
   change with time. They also solve a pendulum, a car, a reservoir and many awkward cases.
-- That corrected or rounded inputs keep a system near its plan. That's tested on a few examples, and
-  **it can fail for an unstable system whose plan runs along a state limit,** even with a margin.
-  REVIEWS.md has an example.
+- That corrected or rounded inputs keep a system near its plan. Tests follow generated stable
+  linear systems and poles along their limits, and round a few examples.
 - That a breach is repaired, that what's left is the least, that the plan is the cheapest for it,
   and that its gains steer back to a limit. Generated stores are compared with their best plans,
   found by trying every whole input, and generated linear problems are solved from two guesses.

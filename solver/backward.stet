@@ -11,6 +11,9 @@ pub data Proposal<n, m> {
   nudges: List<[F64; m]>,
   gains: List<Matrix<m, n>>,
   saving: F64,  // How much the approximation expects the cost to fall, or a repair's breach.
+
+  // If it heeds limits on the states, how firmly each step's state and input are held in place.
+  springs: List<[F64; n + m]>? = none,
 }
 
 // Says that there's a gain for each of the path's steps, and that they're all finite.

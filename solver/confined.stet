@@ -47,13 +47,7 @@ pub fn propose_within<n, m>(
   claim if result is some(proposal) { are_gains_for(proposal.gains, path) }
 
   scale = joined(corridor.scale, model.input_scale)
-  var links = scaled_links(model, scale)
-  for k, stage in model.stages {
-    set_cost(edit links[k], stage.cost, scale, model.cost_scale)
-    for i in n..n + m { links[k].curvature.add_spring(i, damping) }
-  }
-
-  set_cost(edit links[model.stages.size], model.final_cost, scale, model.cost_scale)
+  var links = links_with_costs(model, scale, damping)
 
   // One steep term can make the cost's scale far more than the whole cost.
   fineness = accuracy * (path.cost.abs() / model.cost_scale).clamp(1e-8, 1.0)
@@ -178,6 +172,22 @@ fn scaled_links<n, m>(model: Approximation<n, m>, scale: [F64; n + m]) -> List<L
   links
 }
 
+// Like `scaled_links`, with the model's costs and the damping.
+pub fn links_with_costs<n, m>(
+  model: Approximation<n, m>,
+  scale: [F64; n + m],
+  damping: F64,
+) -> List<Link<n, m>> {
+  var links = scaled_links(model, scale)
+  for k, stage in model.stages {
+    set_cost(edit links[k], stage.cost, scale, model.cost_scale)
+    for i in n..n + m { links[k].curvature.add_spring(i, damping) }
+  }
+
+  set_cost(edit links[model.stages.size], model.final_cost, scale, model.cost_scale)
+  links
+}
+
 fn set_cost<n, m, k>(edit link: Link<n, m>, cost: Quadratic<k>, scale: [F64; n + m], unit: F64) {
   var curvature = [[0.0; n + m]; n + m]
   for i in 0..k {
@@ -269,15 +279,17 @@ fn proposal_from<n, m>(
 
   // A wall only brings an input close to its limit. One that's pressed goes right there, and is
   // held.
+  var springs = copy found.springs
   for w, wall in walls {
     if wall.index < n or found.forces[w] < 1e3 * fineness.sqrt() { continue }
     (k, i) = (wall.step, wall.index - n)
     limit = if wall.sign > 0.0 { path.limits.low[i] } else { path.limits.high[i] }
     nudges[k][i] = (limit - path.inputs[k][i]) * (1.0 + 4.0 * F64.epsilon())
     gains[k][i] = [0.0; n]
+    springs[k][n + i] = solid
   }
 
   is_finite =
     nudges.all(nudge => all_finite(nudge)) and gains.all(gain => gain.all(row => all_finite(row)))
-  if is_finite and saving.is_finite() { Proposal { nudges, gains, saving } } else { none }
+  if is_finite and saving.is_finite() { Proposal { nudges, gains, saving, springs } } else { none }
 }

@@ -15,8 +15,14 @@ pub data Wall { step: Int, index: Int, sign: F64, room: F64, price: F64 }
 // The price of a wall that always has to be kept.
 pub const solid = 1e100
 
-// `forces` say how hard each wall pushes, and the regulator has a stiff spring for each that does.
-pub data Solution<n, m> { moves: List<[F64; n + m]>, forces: List<F64>, regulator: Regulator<n, m> }
+// `forces` say how hard each wall pushes, and each that does has a stiff spring. The regulator was
+// made with those springs.
+pub data Solution<n, m> {
+  moves: List<[F64; n + m]>,
+  forces: List<F64>,
+  springs: List<[F64; n + m]>,
+  regulator: Regulator<n, m>,
+}
 
 // It takes 10 to 40 rounds. The count only stops rounding from making it go on for ever.
 const max_rounds = 200
@@ -57,7 +63,7 @@ pub fn minimize_between<n, m>(
     for w, wall in walls { springs[wall.step][wall.index] += contacts[w].stiffness() }
     regulator = Regulator.new(links, springs)
     if round > 0 and softness <= 2.0 * accuracy {
-      return Solution { moves, forces: contacts.map(contact => contact.force), regulator }
+      return Solution { moves, forces: contacts.map(contact => contact.force), springs, regulator }
     }
 
     var slopes = links.map(link => link.slope)

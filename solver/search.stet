@@ -5,6 +5,7 @@ import ./approximation { Approximation }
 import ./backward { Proposal, are_gains_for, propose }
 import ./confined { propose_within }
 import ./errors { Error }
+import ./feedback { steady_gains }
 import ./input_scales { input_scales_of }
 import ./matrices { Matrix, add_scaled }
 import ./repair { restored }
@@ -311,7 +312,7 @@ pub spec fn overflows<n, m>(path: Trajectory<n, m>, model: Approximation<n, m>) 
     and every level in 0..=last_level { best_proposal(path, model, damping_at(level)) is none }
 }
 
-// Returns the gains of the proposal that has the least damping, which weakens them, and whether it
+// Returns gains from the proposal that has the least damping, which weakens them, and whether it
 // shows the path to be a minimum. Returns none if every proposal overflows. `was_tried` says that
 // `revise` has found nothing cheaper than this path.
 pub fn assess<n, m>(
@@ -332,7 +333,7 @@ pub fn assess<n, m>(
     is_settled = proposal.saving <= negligible_saving(path.cost, model.cost_scale, tolerance)
       or (was_tried and proposal.saving <= unreal * model.cost_scale)
     return Assessment {
-      gains: proposal.gains,
+      gains: steady_gains(path, model, proposal, damping) else proposal.gains,
       is_minimum: is_settled and damping <= slight_damping,
     }
   }

@@ -1,7 +1,7 @@
 // Following the corrections of a plan that has limits on its states, after a drift or with a notch.
 
 import ilqr { Limits, Plan, StateLimits, System, solve }
-import ./stores { inf, zeros }
+import ./stores { inf, slow_cart, zeros }
 
 // Applies each corrected input, and adds the drift before step `at`. Returns the states and the
 // cost.
@@ -187,4 +187,43 @@ test "a pole stays near its plan, wherever its limits are" (furthest: Percent?, 
   }
 
   expect_steady(pole, solve(pole, Limits.new([-10.0], [10.0]), [0.0; 4], zeros(80)), 200.0)
+}
+
+// The pole and a cart with a speed limit, which have nothing to do with each other.
+data PoleAndCart { pole: Pole }
+
+fn pole_of(state: [F64; 6]) -> [F64; 4] { [state[0], state[1], state[2], state[3]] }
+
+PoleAndCart is System<6, 2> {
+  fn step(self, time: Int, state: [F64; 6], input: [F64; 2]) -> [F64; 6] {
+    [x, v, tilt, spin] = @pole.step(time, pole_of(state), [input[0]])
+    [position, speed] = slow_cart.step(time, [state[4], state[5]], [input[1]])
+    [x, v, tilt, spin, position, speed]
+  }
+
+  fn cost(self, time: Int, state: [F64; 6], input: [F64; 2]) -> F64 {
+    @pole.cost(time, pole_of(state), [input[0]])
+      + slow_cart.cost(time, [state[4], state[5]], [input[1]])
+  }
+
+  fn final_cost(self, time: Int, state: [F64; 6]) -> F64 {
+    @pole.final_cost(time, pole_of(state)) + slow_cart.final_cost(time, [state[4], state[5]])
+  }
+
+  fn state_limits(self, _time: Int) -> StateLimits<6> {
+    StateLimits {
+      low: [-inf, -inf, -inf, -inf, -inf, -0.5],
+      high: [@pole.furthest, inf, inf, inf, inf, 0.5],
+    }
+  }
+}
+
+test "a cart steers straight back to its limit, though the pole beside it can't" {
+  set_time_limit(120s)
+  both = PoleAndCart { pole: Pole { furthest: 2.0 } }
+  limits = Limits.new([-10.0, -1.0], [10.0, 1.0])
+  plan = solve(both, limits, [0.0, 0.0, 0.0, 0.0, 2.0, 0.0], List.filled(120, [0.0, 0.0]))
+  expect_steady(both, plan, 50.0)
+  (states, _) = followed(both, plan, 15, [0.0, 0.0, 0.0, 0.0, 0.0, 0.03])
+  expect states[16][5].is_near(-0.5, 1e-7)
 }

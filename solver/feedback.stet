@@ -1,0 +1,160 @@
+// Works out the gains that a plan is returned with, if its states have limits.
+//
+// A proposal holds a state to its limit with a stiff spring, so its gains steer straight back there
+// whatever that does to the rest of the system. That suits a tank. But a cart that's held to its
+// speed can't catch its pole, and an oven's element has to swing further at each step. So this
+// works out how far drift would spread, and weakens the springs where that's too far.
+
+import ./approximation { Approximation }
+import ./backward { Proposal, are_gains_for }
+import ./confined { links_with_costs }
+import ./interior { solid }
+import ./matrices { Matrix, add_scaled, all_finite, dot, joined, part, plus_transposed }
+import ./regulator { Link, Regulator }
+import ./simulation { Trajectory }
+
+// Steering straight back to a limit may move a state this many times as far as the calmest gains
+// do. A cart has to change its speed briskly to be back at a wall in two steps.
+const straight_allowance = 15.0
+
+// Gains that can't steer straight back anyway are allowed less.
+const gentle_allowance = 3.0
+
+// Returns none if the proposal didn't heed limits on the states, or if the numbers overflow.
+pub fn steady_gains<n, m>(
+  path: Trajectory<n, m>,
+  model: Approximation<n, m>,
+  proposal: Proposal<n, m>,
+  damping: F64,
+) -> List<Matrix<m, n>>? {
+  claim if result is some(gains) { are_gains_for(gains, path) }
+
+  scale = joined((try model.corridor).scale, model.input_scale)
+  links = links_with_costs(model, scale, damping)
+  scaled = stiffest_steady(links, try proposal.springs).gains
+
+  var gains = List.filled(path.inputs.size, [[0.0; n]; m])
+  for k in 0..path.inputs.size {
+    for i in 0..m {
+      for j in 0..n { gains[k][i][j] = scaled[k][i][j] * scale[n + i] / scale[j] }
+    }
+  }
+
+  if gains.all(gain => gain.all(row => all_finite(row))) { gains } else { none }
+}
+
+// Gains, and the variance of each part of the state after each step, if every part drifts by its
+// scale at every step. So no variance is below 1.
+data Feedback<n, m> { gains: List<Matrix<m, n>>, variances: List<[F64; n]> }
+
+fn stiffest_steady<n, m>(links: [Link<n, m>], springs: [[F64; n + m]]) -> Feedback<n, m> {
+  stiff = Feedback.new(links, springs, [solid; n])
+  if stiff.variances.all(parts => parts.all(x => x <= straight_allowance.powi(2))) { return stiff }
+
+  // The calmest cap is the one that keeps the system nearest to its plan, all told.
+  caps = caps_for<n, m>(springs)
+  calm_cap = caps.min_by(cap => Feedback.new(links, springs, [cap; n]).total()) else return stiff
+  calmest = Feedback.new(links, springs, [calm_cap; n])
+  if stiff.is_within(straight_allowance, calmest) { return stiff }
+
+  gentle_cap = caps.last_where(
+    cap => Feedback.new(links, springs, [cap; n]).is_within(gentle_allowance, calmest)
+  )
+  var part_caps = [gentle_cap else calm_cap; n]
+
+  // One part's trouble needn't keep another from steering straight back.
+  for j in 0..n {
+    if springs.all(spring => spring[j] <= part_caps[j]) { continue }
+    var stiffer = part_caps
+    stiffer[j] = solid
+    if Feedback.new(links, springs, stiffer).is_within(straight_allowance, calmest) {
+      part_caps = stiffer
+    }
+  }
+
+  Feedback.new(links, springs, part_caps)
+}
+
+// Returns the powers of 100 from the weakest of the states' springs to the stiffest, in order.
+fn caps_for<n, m>(springs: [[F64; n + m]]) -> List<F64> {
+  var weakest = solid, stiffest = 0.0
+  for spring in springs {
+    for j in 0..n {
+      (weakest, stiffest) = (min(weakest, spring[j]), max(stiffest, spring[j]))
+    }
+  }
+
+  List.filled_by(31, rung => 100.0.powi(rung - 15)).filter(cap => weakest <= cap < stiffest)
+}
+
+// No spring on part j of the state is stiffer than caps[j].
+fn Feedback.new<n, m>(
+  links: [Link<n, m>],
+  springs: [[F64; n + m]],
+  caps: [F64; n],
+) -> Feedback<n, m> {
+  var capped = copy springs
+  for edit spring in capped {
+    for j in 0..n { spring[j] = min(spring[j], caps[j]) }
+  }
+
+  regulator = Regulator.new(links, capped)
+  var gains = List.filled_by(links.size - 1, k => regulator.gain(k))
+  for k, spring in springs[..gains.size] {
+    for i in 0..m {
+      if spring[n + i] >= solid { gains[k][i] = [0.0; n] }
+    }
+  }
+
+  variances = variances_under(links, gains)
+  Feedback { gains, variances }
+}
+
+fn Feedback.total<n, m>(self) -> F64 { @variances.sum(parts => parts.sum()) }
+
+// Says that no part, at any step, strays more than this many times as far as with the other gains.
+fn Feedback.is_within<n, m>(self, factor: F64, other: Feedback<n, m>) -> Bool {
+  for k, parts in @variances {
+    for j in 0..n {
+      if parts[j] > factor * factor * other.variances[k][j] { return false }
+    }
+  }
+
+  true
+}
+
+fn variances_under<n, m>(links: [Link<n, m>], gains: [Matrix<m, n>]) -> List<[F64; n]> {
+  zero = [[0.0; n]; n]
+  var covariance = copy zero, variances = List.filled(gains.size, [0.0; n])
+  for j in 0..n { covariance[j][j] = 1.0 }
+  for k, gain in gains {
+    // Row j is where a drift in part j leads, once it's corrected.
+    var carried = copy zero
+    for i, motion in links[k].motion {
+      var row = part<n>(motion, 0)
+      for input in 0..m { add_scaled(edit row, motion[n + input], gain[input]) }
+      for j in 0..n { carried[j][i] = row[j] }
+    }
+
+    // Each correction counts as a drift too, since it's one as soon as a limit cuts it short. That
+    // shows two inputs that pull hard against each other.
+    for input, row in gain {
+      var variance = 0.0
+      for j in 0..n { variance += row[j] * dot(covariance[j], row) }
+      for j in 0..n {
+        variances[k][j] += links[k].motion[j][n + input].powi(2) * variance
+      }
+    }
+
+    covariance = plus_transposed(zero, carried, plus_transposed(zero, covariance, carried))
+    for j in 0..n {
+      covariance[j][j] += 1.0
+      variances[k][j] += covariance[j][j]
+
+      // Only a runaway leaves so few digits that it's negative or NaN.
+      if not (variances[k][j] > 0.0) { variances[k][j] = F64.infinity() }
+    }
+  }
+
+  variances
+}

@@ -227,3 +227,43 @@ test "a cart steers straight back to its limit, though the pole beside it can't"
   (states, _) = followed(both, plan, 15, [0.0, 0.0, 0.0, 0.0, 0.0, 0.03])
   expect states[16][5].is_near(-0.5, 1e-7)
 }
+
+// A cart that should stop at 0. Its two motors do the same job, and only their force has a cost.
+data TwoMotors { share: F64, fastest: F64 }
+
+fn TwoMotors.force(self, input: [F64; 2]) -> F64 { input[0] + @share * input[1] }
+
+TwoMotors is System<2, 2> {
+  fn step(self, _time: Int, state: [F64; 2], input: [F64; 2]) -> [F64; 2] {
+    [position, speed] = state
+    [position + 0.1 * speed + 0.005 * @force(input), speed + 0.1 * @force(input)]
+  }
+
+  fn cost(self, _time: Int, state: [F64; 2], input: [F64; 2]) -> F64 {
+    state[0].powi(2) + 0.1 * @force(input).powi(2)
+  }
+
+  fn final_cost(self, _time: Int, state: [F64; 2]) -> F64 {
+    10.0 * (state[0].powi(2) + state[1].powi(2))
+  }
+
+  fn state_limits(self, _time: Int) -> StateLimits<2> {
+    StateLimits { low: [-inf, -@fastest], high: [inf, @fastest] }
+  }
+}
+
+fn TwoMotors.plan(self) -> Plan<2, 2> {
+  solve(self, Limits.new([-1.0; 2], [1.0; 2]), [2.0, 0.0], List.filled(60, [0.0; 2]))
+}
+
+test "a speed limit that's never reached doesn't spoil the corrections of two motors" {
+  (share, best) = each((0.5, 41.52), (0.7, 39.98), (1.0, 38.26))
+  cart = TwoMotors { share, fastest: 100.0 }
+  plan = cart.plan()
+  expect plan.path.cost.is_near(best, 0.01)
+
+  rounded = plan.rounded(cart, [0.001, 0.001]).path
+  for (states, cost) in [followed(cart, plan, 10, [0.0, 0.001]), (rounded.states, rounded.cost)] {
+    expect cost.is_near(best, 0.01) and states[60][0].abs() <= 0.01
+  }
+}

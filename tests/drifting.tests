@@ -267,3 +267,57 @@ test "a speed limit that's never reached doesn't spoil the corrections of two mo
     expect cost.is_near(best, 0.01) and states[60][0].abs() <= 0.01
   }
 }
+
+// A stable linear system whose three inputs only act through two forces, and only cost by those.
+// Either force may do nothing, or cost nothing.
+data Geared { motion: [[Small; 4]; 2], gears: [[Small; 3]; 2], efforts: [Part; 2] }
+data Roomy { inner: Geared, room: F64 }
+
+fn Roomy.force(self, which: Int, input: [F64; 3]) -> F64 {
+  var total = 0.0
+  for i, gear in @inner.gears[which] { total += F64(gear) / 7.0 * input[i] }
+  total
+}
+
+Roomy is System<2, 3> {
+  fn step(self, _time: Int, state: [F64; 2], input: [F64; 3]) -> [F64; 2] {
+    var next = [0.0; 2]
+    for i, x in [state[0], state[1], @force(0, input), @force(1, input)] {
+      for j in 0..2 { next[j] += F64(@inner.motion[j][i]) / 9.0 * x }
+    }
+
+    next
+  }
+
+  fn cost(self, time: Int, state: [F64; 2], input: [F64; 3]) -> F64 {
+    var total = @final_cost(time, state)
+    for which, effort in @inner.efforts { total += F64(effort) * @force(which, input).powi(2) }
+    total
+  }
+
+  fn final_cost(self, _time: Int, state: [F64; 2]) -> F64 {
+    (state[0] - 0.3).powi(2) + state[1].powi(2)
+  }
+
+  fn state_limits(self, _time: Int) -> StateLimits<2> {
+    StateLimits { low: [-@room; 2], high: [@room; 2] }
+  }
+}
+
+type Digits = Int where 2 <= it <= 12
+
+test "a drift costs no more with limits that are never reached, however the inputs overlap" (
+  inner: Geared,
+  digits: Digits,
+) {
+  set_time_limit(120s)
+  (limits, guess) = (Limits.new([-5.0; 3], [5.0; 3]), List.filled(8, [0.0; 3]))
+  (free, fenced) = (Roomy { inner, room: inf }, Roomy { inner, room: 10.0.powi(digits) })
+  plain = solve(free, limits, [1.0, -1.0], guess)
+  plan = solve(fenced, limits, [1.0, -1.0], guess)
+  for at in 0..8 {
+    for drift in [[1e-3, 0.0], [0.0, -1e-3]] {
+      expect followed(fenced, plan, at, drift).1 <= followed(free, plain, at, drift).1 + 1e-4
+    }
+  }
+}

@@ -54,6 +54,8 @@ breach is larger, or is the same and it costs more.
   inputs can, unless that would move some part of the state over 15 times as far as gentler gains
   do. That's decided for each part of the state, and for the whole plan. README.md has to say where
   corrections can still fail.
+- Limits on the states that a plan never comes near don't make its corrections worse, even if two
+  inputs do the same job.
 - The numbers of states and inputs are part of a system's type. The number of steps is chosen at run
   time.
 - `state_scale` is optional, and gains leave out a cost's downward curvature. README.md has to warn

@@ -290,6 +290,8 @@ the solver makes no limits of its own.
   change with time. They also solve a pendulum, a car, a reservoir and many awkward cases.
 - That corrected or rounded inputs keep a system near its plan. Tests follow generated stable
   linear systems and poles along their limits, and round a few examples.
+- That limits which a plan never comes near don't make its corrections worse. Tests compare
+  generated systems whose inputs overlap, with such limits and without.
 - That a breach is repaired, that what's left is the least, that the plan is the cheapest for it,
   and that its gains steer back to a limit. Generated stores are compared with their best plans,
   found by trying every whole input, and generated linear problems are solved from two guesses.

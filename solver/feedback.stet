@@ -20,6 +20,9 @@ const straight_allowance = 15.0
 // Gains that can't steer straight back anyway are allowed less.
 const gentle_allowance = 3.0
 
+// Errors in the derivatives stay well below this fraction of an input's curvature.
+const doubt = 1e-5
+
 // Returns none if the proposal didn't heed limits on the states, or if the numbers overflow.
 pub fn steady_gains<n, m>(
   path: Trajectory<n, m>,
@@ -31,7 +34,8 @@ pub fn steady_gains<n, m>(
 
   scale = joined((try model.corridor).scale, model.input_scale)
   links = links_with_costs(model, scale, damping)
-  scaled = stiffest_steady(links, try proposal.springs).gains
+  springs = with_doubt(path, model, links, try proposal.springs)
+  scaled = stiffest_steady(links, springs).gains
 
   var gains = List.filled(path.inputs.size, [[0.0; n]; m])
   for k in 0..path.inputs.size {
@@ -41,6 +45,36 @@ pub fn steady_gains<n, m>(
   }
 
   if gains.all(gain => gain.all(row => all_finite(row))) { gains } else { none }
+}
+
+// Two inputs that do the same job can pull against each other for nothing, and the errors in their
+// derivatives make that seem to do some good. So each gets a spring that outweighs those errors.
+// It's stiffer for an input that's near its limit, which leaves the job to one that has room.
+fn with_doubt<n, m>(
+  path: Trajectory<n, m>,
+  model: Approximation<n, m>,
+  links: [Link<n, m>],
+  take springs: List<[F64; n + m]>,
+) -> List<[F64; n + m]> {
+  loose = Regulator.new(links, capped(springs, [0.0; n]))
+  for k, input in path.inputs {
+    for i, x in input {
+      room = min(x - path.limits.low[i], path.limits.high[i] - x) / model.input_scale[i]
+      springs[k][n + i] += doubt * loose.curvature(k, n + i) / room.clamp(0.01, 1.0)
+    }
+  }
+
+  springs
+}
+
+// Weakens each spring on part j of the state to caps[j], if it's stiffer.
+fn capped<n, k>(springs: [[F64; k]], caps: [F64; n]) -> List<[F64; k]> {
+  var weakened = copy springs
+  for edit spring in weakened {
+    for j in 0..n { spring[j] = min(spring[j], caps[j]) }
+  }
+
+  weakened
 }
 
 // Gains, and the variance of each part of the state after each step, if every part drifts by its
@@ -87,18 +121,12 @@ fn caps_for<n, m>(springs: [[F64; n + m]]) -> List<F64> {
   List.filled_by(31, rung => 100.0.powi(rung - 15)).filter(cap => weakest <= cap < stiffest)
 }
 
-// No spring on part j of the state is stiffer than caps[j].
 fn Feedback.new<n, m>(
   links: [Link<n, m>],
   springs: [[F64; n + m]],
   caps: [F64; n],
 ) -> Feedback<n, m> {
-  var capped = copy springs
-  for edit spring in capped {
-    for j in 0..n { spring[j] = min(spring[j], caps[j]) }
-  }
-
-  regulator = Regulator.new(links, capped)
+  regulator = Regulator.new(links, capped(springs, caps))
   var gains = List.filled_by(links.size - 1, k => regulator.gain(k))
   for k, spring in springs[..gains.size] {
     for i in 0..m {

@@ -80,6 +80,13 @@ pub fn Regulator.gain<n, m>(self, k: Int) -> Matrix<m, n> {
   gain
 }
 
+// Returns how the cost from step k on curves with coordinate i, if that step's others stay put.
+pub fn Regulator.curvature<n, m>(self, k: Int, i: Int) -> F64 {
+  var total = 0.0
+  for which, row in @to_go[k].rows { total += @to_go[k].weights[which] * row[i] * row[i] }
+  total
+}
+
 // Returns the state's move and the input's, given what each input would do if nothing else moved.
 fn Regulator.respond<n, m>(self, k: Int, state: [F64; n], alone: [F64; m]) -> [F64; n + m] {
   var move = [0.0; n + m]

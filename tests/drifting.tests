@@ -304,15 +304,9 @@ Roomy is System<2, 3> {
   }
 }
 
-type Digits = Int where 2 <= it <= 12
-
-test "a drift costs no more with limits that are never reached, however the inputs overlap" (
-  inner: Geared,
-  digits: Digits,
-) {
-  set_time_limit(120s)
+fn expect_no_dearer_with_room(inner: Geared, room: F64) {
   (limits, guess) = (Limits.new([-5.0; 3], [5.0; 3]), List.filled(8, [0.0; 3]))
-  (free, fenced) = (Roomy { inner, room: inf }, Roomy { inner, room: 10.0.powi(digits) })
+  (free, fenced) = (Roomy { inner, room: inf }, Roomy { inner, room })
   plain = solve(free, limits, [1.0, -1.0], guess)
   plan = solve(fenced, limits, [1.0, -1.0], guess)
   for at in 0..8 {
@@ -320,4 +314,22 @@ test "a drift costs no more with limits that are never reached, however the inpu
       expect followed(fenced, plan, at, drift).1 <= followed(free, plain, at, drift).1 + 1e-4
     }
   }
+}
+
+type Digits = Int where 2 <= it <= 12
+
+test "a drift costs no more with limits that are never reached, however the inputs overlap" (
+  inner: Geared,
+  digits: Digits,
+) {
+  set_time_limit(120s)
+  expect_no_dearer_with_room(inner, 10.0.powi(digits))
+}
+
+test "an input that happens to be beside its limit leaves a correction to the others" {
+  motion: [[Small; 4]; 2] = [[3, 3, 2, 2], [0, 0, 3, 2]]
+  expect_no_dearer_with_room(
+    Geared { motion, gears: [[3, 1, 2], [1, 1, 1]], efforts: [2, 0] },
+    100.0,
+  )
 }

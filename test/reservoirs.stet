@@ -1,6 +1,7 @@
-// Plans a year for reservoirs that have an outlet. Each plan has to be good, and take seconds.
+// Plans up to a year for reservoirs that have an outlet. Each plan has to be good, and take
+// seconds.
 
-import ilqr { Limits, Plan, StateLimits, System }
+import ilqr { Limits, StateLimits, System, Trajectory }
 import math { tau }
 
 // How the outlet goes by the level. Both roots are infinitely steep at 0.
@@ -36,21 +37,41 @@ Reservoir is System<1, 1> {
   fn state_limits(self, _time: Int) -> StateLimits<1> { StateLimits { low: [1.0], high: [1.3] } }
 }
 
-fn plan_a_year(reservoir: Reservoir, guess: F64) -> Plan<1, 1> {
+fn timed_path(
+  reservoir: Reservoir,
+  guess: F64,
+  steps: Size,
+  allowed: Duration,
+) -> Trajectory<1, 1> {
   began = Clock.monotonic()
-  plan = ilqr.solve(reservoir, Limits.new([0.0], [0.1]), [1.2], List.filled(8760, [guess]))
+  path = ilqr.solve(reservoir, Limits.new([0.0], [0.1]), [1.2], List.filled(steps, [guess])).path
   took = Clock.monotonic() - began
-  Console.print(
-    "{reservoir.outlet} × {reservoir.rate}, from {guess}: {plan.path.cost} with a breach of {plan.path.breach} in {took}"
-  )
-  if took >= 10s { panic("it took too long") }
-  plan
+  Console.print("{reservoir}, {steps} × {guess}: {path.cost}, outside by {path.breach}, in {took}")
+  if took >= allowed { panic("it took too long") }
+  path
+}
+
+// Whether the guess drains it or floods it, the plan is quick, and about the same.
+fn check_any_guess(reservoir: Reservoir) {
+  paths = [0.0, 0.06, 0.1].map(guess => timed_path(reservoir, guess, 1000, 5s))
+  for path in paths {
+    is_alike = path.cost.is_near(paths[0].cost, 0.002 * path.cost)
+      and path.breach.is_near(paths[0].breach, 0.001 * path.breach)
+    if not is_alike { panic("the plan depends on the guess") }
+  }
 }
 
 fn main() {
-  calm = plan_a_year(Reservoir { outlet: :root_of_size, rate: 0.04 }, 0.0).path
+  for outlet in Outlet.all {
+    for rate in [0.01, 0.02, 0.04] {
+      check_any_guess(Reservoir { outlet, rate })
+      check_any_guess(Reservoir { outlet, rate, surge: 48 })
+    }
+  }
+
+  calm = timed_path(Reservoir { outlet: :root_of_size, rate: 0.04 }, 0.0, 8760, 10s)
   if calm.breach > 0.0 or not calm.cost.is_near(11_601.91, 0.01) { panic("it isn't the best plan") }
 
-  drained = plan_a_year(Reservoir { outlet: :root_of_depth, rate: 0.02, surge: 48 }, 0.06).path
+  drained = timed_path(Reservoir { outlet: :root_of_depth, rate: 0.02, surge: 48 }, 0.06, 8760, 10s)
   if drained.breach > 26.11 or drained.cost > 7956.0 { panic("it isn't a good plan") }
 }

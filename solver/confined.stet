@@ -243,6 +243,7 @@ fn walls_of<n, m>(
           sign,
           room: distance / scale[n + i],
           price: solid,
+          gap: (high - low) / scale[n + i],
         })
       }
     }

@@ -9,8 +9,9 @@ import ./matrices { add_scaled, all_finite }
 import ./regulator { Link, Regulator }
 
 // Coordinate `index` of step `step` should keep room + sign × move at 0 or more. It may go through,
-// at `price` for each unit, so there's an answer even if the walls can't all be kept.
-pub data Wall { step: Int, index: Int, sign: F64, room: F64, price: F64 }
+// at `price` for each unit, so there's an answer even if the walls can't all be kept. `gap` is how
+// far it is from a solid wall on the other side.
+pub data Wall { step: Int, index: Int, sign: F64, room: F64, price: F64, gap: F64 = F64.infinity() }
 
 // The price of a wall that always has to be kept.
 pub const solid = 1e100
@@ -99,7 +100,10 @@ pub fn minimize_between<n, m>(
 }
 
 fn first_contact(wall: Wall, reach: F64, softness: F64) -> Contact {
-  lesser = min(softness / max(wall.room.abs(), reach), wall.price / 2.0)
+  // With far more slack than there's room for, the first rounds would count on moves that can't be
+  // made, and give up the softness that the later ones need.
+  slack = max(wall.room.abs(), min(reach, wall.gap))
+  lesser = min(softness / slack, wall.price / 2.0)
   greater = wall.price - lesser
   is_through = wall.room < 0.0 and wall.price < solid
   (force, spare) = if is_through { (greater, lesser) } else { (lesser, greater) }

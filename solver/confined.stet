@@ -75,14 +75,21 @@ pub fn propose_within<n, m>(
   proposal_from(path, scale, walls, found, fineness, saving * model.cost_scale)
 }
 
-// Returns a small change that takes `excess` off the breach, or as much of it as it can. Less
-// `eagerness` makes the change smaller and safer.
+// What's asked of a repair.
+pub data Request {
+  excess: F64,     // How much to take off the breach.
+  eagerness: F64,  // Less of it makes the change smaller and safer.
+
+  // These places only have to get no further out. Each is a time and a part.
+  spared: Set<(Int, Int)> = Set(),
+}
+
+// Returns a small change that takes the excess off the breach, or as much of it as it can.
 pub fn propose_repair<n, m>(
   path: Trajectory<n, m>,
   model: Approximation<n, m>,
   corridor: Corridor<n>,
-  excess: F64,
-  eagerness: F64,
+  request: Request,
 ) -> Proposal<n, m>? {
   claim if result is some(proposal) { are_gains_for(proposal.gains, path) }
 
@@ -92,19 +99,20 @@ pub fn propose_repair<n, m>(
     furthest = max(furthest, excursion.distance / scale)
   }
 
+  excess = request.excess
   reach = min(furthest, excess / corridor.unit)
 
   // If the whole breach can go, aiming well inside allows for how the system curves.
   if excess == path.breach {
-    roomy = repair_with(path, model, corridor, reach, eagerness, max(0.01 * reach, slight_margin))
+    roomy = repair_with(path, model, corridor, request, reach, max(0.01 * reach, slight_margin))
     if (roomy?.saving else 0.0) >= excess { return roomy }
   }
 
-  slight = repair_with(path, model, corridor, reach, eagerness, slight_margin)
+  slight = repair_with(path, model, corridor, request, reach, slight_margin)
   if (slight?.saving else 0.0) >= excess / 2.0 or reach > 1e4 * slight_margin { return slight }
 
   // What's left may be the margin's own doing, where a state has to be exactly at its limit.
-  exact = repair_with(path, model, corridor, reach, eagerness, 0.0)
+  exact = repair_with(path, model, corridor, request, reach, 0.0)
   if (exact?.saving else 0.0) >= excess / 2.0 { exact } else { slight }
 }
 
@@ -112,8 +120,8 @@ fn repair_with<n, m>(
   path: Trajectory<n, m>,
   model: Approximation<n, m>,
   corridor: Corridor<n>,
+  request: Request,
   distance: F64,
-  eagerness: F64,
   margin: F64,
 ) -> Proposal<n, m>? {
   claim if result is some(proposal) { are_gains_for(proposal.gains, path) }
@@ -126,7 +134,14 @@ fn repair_with<n, m>(
 
   reach = distance + margin
   fineness = accuracy * reach * reach
-  walls = walls_of(path, corridor, scale, eagerness * reach, margin, (room, inset) => room - inset)
+  price = request.eagerness * reach
+  var walls = walls_of(path, corridor, scale, price, margin, (room, inset) => room - inset)
+  for edit wall in walls {
+    if wall.room < 0.0 and request.spared.has((path.start_time + wall.step, wall.index)) {
+      wall.room = 0.0
+    }
+  }
+
   found = try minimize_between(links, walls, reach, fineness)
 
   var left = 0.0

@@ -3,10 +3,11 @@
 
 import ./approximation { Approximation, approximate, has_scales }
 import ./backward { Proposal, are_gains_for }
-import ./confined { propose_repair, propose_within }
+import ./confined { Request, propose_repair, propose_within }
 import ./errors { Error }
 import ./input_scales { input_scales_of }
 import ./matrices { Matrix }
+import ./report { Excursion }
 import ./search { Level, Revision, enough_of_saving, follow, level_after, max_halvings }
 import ./simulation { Trajectory, steer }
 import ./systems { System }
@@ -131,10 +132,12 @@ fn rounded<S: System<n, m>, n, m>(system: S, path: Trajectory<n, m>) -> Trajecto
 }
 
 // Returns the trial if its breach is allowed, or else one beside it whose breach is. A system that
-// curves takes a trial a little outside any limit that it was meant to run along.
+// curves takes a trial a little outside any limit that it was meant to run along. `earlier` is
+// the report of the path that the trial came from.
 pub fn restored<S: System<n, m>, n, m>(
   system: S,
   take trial: Trajectory<n, m>,
+  earlier: [Excursion],
   allowed_breach: F64,
 ) -> Trajectory<n, m>? {
   claim if result is some(path) and (old trial).replays_on(system) {
@@ -146,7 +149,7 @@ pub fn restored<S: System<n, m>, n, m>(
     if path.breach <= allowed_breach { break }
     excess = path.breach - allowed_breach
     model = approximate(system, path) catch _ { return none }
-    proposal = try propose_repair(path, model, try model.corridor, excess, eagerness_at(1))
+    proposal = try propose_restoring(path, model, earlier, allowed_breach)
     path = follow(system, path, proposal.gains, proposal.nudges, 1.0) catch _ { return none }
 
     // It's too far out to be worth the work, and a smaller trial will do better.
@@ -154,6 +157,29 @@ pub fn restored<S: System<n, m>, n, m>(
   }
 
   if path.breach <= allowed_breach { path } else { none }
+}
+
+// A repair has already cut the earlier breach as far as it could. If that ended at a kink, the
+// approximation still promises more there, and chasing that would spoil the trial. So this leaves
+// those places alone, if mending the others will do.
+fn propose_restoring<n, m>(
+  path: Trajectory<n, m>,
+  model: Approximation<n, m>,
+  earlier: [Excursion],
+  allowed_breach: F64,
+) -> Proposal<n, m>? {
+  corridor = try model.corridor
+  request = Request { excess: path.breach - allowed_breach, eagerness: eagerness_at(1) }
+  spared = Set.of(earlier.map(place => (place.time, place.part)))
+  left =
+    path.outside.filter(place => spared.has((place.time, place.part))).sum(place => place.distance)
+  if 0.0 < left <= allowed_breach
+      and propose_repair(path, model, corridor, Request { ..request, spared }) is some(sparing)
+      and sparing.saving >= request.excess / 2.0 {
+    return sparing
+  }
+
+  propose_repair(path, model, corridor, request)
 }
 
 fn mend_from_level<S: System<n, m>, n, m>(
@@ -167,7 +193,8 @@ fn mend_from_level<S: System<n, m>, n, m>(
 
   corridor = try model.corridor
   for level in first_level..=last_level {
-    proposal = propose_repair(path, model, corridor, path.breach, eagerness_at(level)) else continue
+    request = Request { excess: path.breach, eagerness: eagerness_at(level) }
+    proposal = propose_repair(path, model, corridor, request) else continue
     if proposal.saving <= negligible_cut * path.breach { break }
     nearer = try_mending(system, path, proposal) else continue
     return Revision {

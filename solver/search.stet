@@ -228,7 +228,7 @@ fn try_shrinking<S: System<n, m>, n, m>(
           and luckier_trial(system, path, proposal, size, allowed_breach) is some(lucky) {
         lucky
       } else {
-        restored(system, trial, allowed_breach) else continue
+        restored(system, trial, path.outside, allowed_breach) else continue
       }
     }
 

@@ -14,6 +14,9 @@ pub data Proposal<n, m> {
 
   // If it heeds limits on the states, how firmly each step's state and input are held in place.
   springs: List<[F64; n + m]>? = none,
+
+  // Damping up to this much is known to leave nearly all of the saving.
+  idle_damping: F64 = 0.0,
 }
 
 // Says that there's a gain for each of the path's steps, and that they're all finite.

@@ -29,6 +29,9 @@ const blur = 1e-14
 // An input that moves no state by this fraction of its scale may have no real effect at all.
 const least_effect = 1e-6
 
+// Damping that takes less than this fraction off a saving hardly changes the proposal.
+const idle_share = 0.1
+
 // How a change treats the places that are outside their limits.
 pub type Outside =
   | held       // None of them may get further out.
@@ -66,19 +69,22 @@ pub fn propose_within<n, m>(
   walls.retain(wall => wall.step > fixed_steps or (wall.step == fixed_steps and wall.index >= n))
   found = try minimize_between(links, walls, 1.0, fineness)
 
-  var saving = 0.0
+  var saving = 0.0, cost_of_damping = 0.0
   for k, move in found.moves {
     saving -= dot(links[k].slope, move) + dot(links[k].curvature.times(move), move) / 2.0
     for slope in links[k].slope { saving -= blur * slope.abs() }
+    for i in n..n + m { cost_of_damping += move[i] * move[i] / 2.0 }
   }
 
-  proposal_from(path, scale, walls, found, fineness, saving * model.cost_scale)
+  proposal = try proposal_from(path, scale, walls, found, fineness, saving * model.cost_scale)
+  Proposal { ..proposal, idle_damping: idle_share * saving / cost_of_damping }
 }
 
 // What's asked of a repair.
 pub data Request {
-  excess: F64,     // How much to take off the breach.
-  eagerness: F64,  // Less of it makes the change smaller and safer.
+  excess: F64,      // How much to take off the breach.
+  eagerness: F64,   // Less of it makes the change smaller and safer.
+  may_clear: Bool,  // Says that the whole breach might go in this one change.
 
   // These places only have to get no further out. Each is a time and a part.
   spared: Set<(Int, Int)> = Set(),
@@ -103,7 +109,7 @@ pub fn propose_repair<n, m>(
   reach = min(furthest, excess / corridor.unit)
 
   // If the whole breach can go, aiming well inside allows for how the system curves.
-  if excess == path.breach {
+  if request.may_clear {
     roomy = repair_with(path, model, corridor, request, reach, max(0.01 * reach, slight_margin))
     if (roomy?.saving else 0.0) >= excess { return roomy }
   }

@@ -69,8 +69,8 @@ pub fn repair<S: System<n, m>, n, m>(
     model = approximate(system, path)
 
     // Reluctance that an earlier trajectory needed mustn't hide what this one could gain.
-    var found = mend_from_level(system, path, model, level)
-    if found is none and level > 0 { found = mend_from_level(system, path, model, 0) }
+    var found = mend_at_levels(system, path, model, level, last_level)
+    if found is none and level > 0 { found = mend_at_levels(system, path, model, 0, level - 1) }
     revised = found
       else return settled(system, path, model, first_breach) else Repair { path, gains }
     (path, gains, level) = (revised.path, revised.gains, min(revised.next_level, last_level))
@@ -169,31 +169,33 @@ fn propose_restoring<n, m>(
   allowed_breach: F64,
 ) -> Proposal<n, m>? {
   corridor = try model.corridor
-  request = Request { excess: path.breach - allowed_breach, eagerness: eagerness_at(1) }
+  excess = path.breach - allowed_breach
+  request = Request { excess, eagerness: eagerness_at(1), may_clear: excess == path.breach }
   spared = Set.of(earlier.map(place => (place.time, place.part)))
   left =
     path.outside.filter(place => spared.has((place.time, place.part))).sum(place => place.distance)
   if 0.0 < left <= allowed_breach
       and propose_repair(path, model, corridor, Request { ..request, spared }) is some(sparing)
-      and sparing.saving >= request.excess / 2.0 {
+      and sparing.saving >= excess / 2.0 {
     return sparing
   }
 
   propose_repair(path, model, corridor, request)
 }
 
-fn mend_from_level<S: System<n, m>, n, m>(
+fn mend_at_levels<S: System<n, m>, n, m>(
   system: S,
   path: Trajectory<n, m>,
   model: Approximation<n, m>,
   first_level: Level,
+  final_level: Level,
 ) -> Revision<n, m>? {
   claim if result is some(revised) { is_nearer(system, revised.path, path) }
   claim if result is some(revised) { are_gains_for(revised.gains, path) }
 
   corridor = try model.corridor
-  for level in first_level..=last_level {
-    request = Request { excess: path.breach, eagerness: eagerness_at(level) }
+  for level in first_level..=final_level {
+    request = Request { excess: path.breach, eagerness: eagerness_at(level), may_clear: level == 0 }
     proposal = propose_repair(path, model, corridor, request) else continue
     if proposal.saving <= negligible_cut * path.breach { break }
     nearer = try_mending(system, path, proposal) else continue

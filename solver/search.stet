@@ -48,6 +48,10 @@ const crawl = 1e-6
 const rounding = 1e-14
 const max_tries = 30
 
+// Once a trial can't be brought back within its limits, a smaller one is only worth that work if,
+// for its size, it's out by less than this fraction as much. A smooth curve gives a half.
+const nearer_enough = 0.6
+
 // A shake moves each input by up to this fraction of its scale.
 const shake_size = 0.01
 
@@ -103,19 +107,29 @@ fn revise_from_level<S: System<n, m>, n, m>(
   claim if result is some(revised) { are_gains_for(revised.gains, path) }
 
   negligible = negligible_saving(path.cost, model.cost_scale, tolerance)
+  var idle_damping = 0.0
   for level in first_level..=last_level {
+    // Much the same proposal would fail again, and one that heeds state limits is slow to try.
+    if damping_at(min(level + 1, last_level)) < idle_damping { continue }
+
     var proposal = best_proposal(path, model, damping_at(level)) else continue
-    if proposal.saving <= negligible {
+    is_trade = proposal.saving <= negligible
+    if is_trade {
       proposal = best_trade(path, model, damping_at(level)) else break
       if proposal.saving <= negligible { break }
     }
+
+    is_crawl = path.breach > 0.0 and proposal.saving <= crawl * path.cost.abs()
+    if is_crawl and level > first_level { break }
 
     var found = try_proposal(system, path, proposal, level, allowed_breach)
     if path.breach > 0.0 and (found?.next_level else last_level) > level {
       found = revise_after_breach(system, path, model, level, allowed_breach, found)
     }
 
-    if found is not none { return found }
+    // A trade that fails at every size is up against the system's curves, and damping won't help.
+    if found is not none or is_trade { return found }
+    idle_damping = proposal.idle_damping
   }
 
   none
@@ -216,7 +230,7 @@ fn try_shrinking<S: System<n, m>, n, m>(
 ) -> Trajectory<n, m>? {
   claim if result is some(revised) { improves_on(system, revised, path, allowed_breach) }
 
-  var best: Trajectory<n, m>? = none
+  var best: Trajectory<n, m>? = none, hopeless_excess = F64.infinity()
   for halvings in 0..=max_halvings {
     size = 0.5.powi(halvings)
 
@@ -228,7 +242,12 @@ fn try_shrinking<S: System<n, m>, n, m>(
           and luckier_trial(system, path, proposal, size, allowed_breach) is some(lucky) {
         lucky
       } else {
-        restored(system, trial, path.outside, allowed_breach) else continue
+        excess = (trial.breach - allowed_breach) / size
+        if excess > hopeless_excess { continue }
+        restored(system, trial, path.outside, allowed_breach) else {
+          hopeless_excess = nearer_enough * excess
+          continue
+        }
       }
     }
 

@@ -1,8 +1,8 @@
 // Long plans for unstable linear systems, from a guess that lets them run away.
 
-import ilqr { Limits, System, solve }
+import ilqr { Limits, StateLimits, System, solve }
 import ./plants { expect_rules }
-import ./stores { zeros }
+import ./stores { inf, zeros }
 
 data Growing {}
 
@@ -50,4 +50,61 @@ test "a balancer gets its one minimum, over thousands of steps" {
   set_time_limit(120s)
   plan = solve(Balancer {}, Limits.new([-10.0], [10.0]), [0.1, 0.0], zeros(each(1500, 3000, 4000)))
   expect plan.path.cost.is_near(9.494, 0.01) and plan.outcome == :converged
+}
+
+type Small = Int where -4 <= it <= 4
+type Length = Int where 2 <= it <= 300
+type Spare = Int where 1 <= it <= 8
+type Fence = nowhere | below | all_round
+
+// A linear system that's often unstable, with a load that comes and goes. Its cost is convex, so it
+// has just one minimum.
+data Lagged { weights: [Small; 2], load: Small, goal: Small, fence: Fence }
+
+// Where the second part would go with no input.
+fn Lagged.pull(self, time: Int, state: [F64; 2]) -> F64 {
+  (F64(@weights[0]) * state[0] + F64(@weights[1]) * state[1] + F64(@load * (time % 3))) / 2.0
+}
+
+Lagged is System<2, 1> {
+  fn step(self, time: Int, state: [F64; 2], input: [F64; 1]) -> [F64; 2] {
+    [state[1], @pull(time, state) + input[0]]
+  }
+
+  fn cost(self, time: Int, state: [F64; 2], input: [F64; 1]) -> F64 {
+    @final_cost(time, state) + input[0].powi(2)
+  }
+
+  fn final_cost(self, _time: Int, state: [F64; 2]) -> F64 { (state[0] - F64(@goal) / 16.0).powi(2) }
+
+  fn state_limits(self, _time: Int) -> StateLimits<2> {
+    match @fence {
+      :nowhere => StateLimits {}
+      :below => StateLimits { low: [-inf, -0.1] }
+      :all_round => StateLimits { low: [-100.0; 2], high: [100.0; 2] }
+    }
+  }
+}
+
+test "a linear system gets the same plan from a guess that runs away as from one that holds it" (
+  system: Lagged,
+  from: [Small; 2],
+  steps: Length,
+  spare: Spare,
+  is_idle: Bool,
+) {
+  set_time_limit(120s)
+  start = [F64(from[0]), F64(from[1])]
+  var state = start, holding = List<[F64; 1]>(), most = 1.0
+  for time in 0..steps {
+    holding.push([-system.pull(time, state)])
+    most = max(most, holding[time][0].abs() * (1.0 + F64(spare) / 8.0))
+    state = system.step(time, state, holding[time])
+  }
+
+  limits = Limits.new([-most], [most])
+  best = solve(system, limits, start, holding).path
+  plan = solve(system, limits, start, List.filled(steps, [if is_idle { 0.0 } else { most }]))
+  expect plan.path.breach == 0.0 and plan.path.cost.is_near(best.cost, 1e-5 * (1.0 + best.cost))
+  expect_rules(system, limits, start, plan)
 }

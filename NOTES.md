@@ -62,6 +62,9 @@ breach is larger, or is the same and it costs more.
   of what each can cost.
 - `simulate` and `solve` move an input that's outside its limits to the nearest limit, and refuse
   NaN.
+- A guess has run away if a state gets a million times its first scale from where it began. The
+  first revision of a repair or a search then starts afresh from the first state, and is kept like
+  any other if it's better. README.md has to give the limits that remain for unstable systems.
 - A trial that stops being finite is dropped like a costlier one. A guess that does is refused.
 - An input that the search presses against a limit has a gain of 0, so corrections don't move it.
 - In `solve` and `replanned` alike, a search that ends `converged`, `stalled` or `outside_limits`,

@@ -186,6 +186,14 @@ The gains are worked out for a small drift from the plan. If any of these apply,
 
 ## Getting a good plan
 - The search is local. If there are several minima, the guess decides which one you get.
+- An unstable system may run away under your guess, as it does under zeros. If a state gets a
+  million times its scale from where it began, the search starts afresh from the first state, so
+  the guess then has little say. A linear system with a convex cost gets its minimum, except that:
+  - The guess still has to stay finite, and so does its cost. With a growth of 1.2 a step and a
+    squared cost, zeros do for about 1,900 steps. For more, give a guess that holds the system.
+  - If the guess or the best plan lingers for 100 steps or so at the very edge of what the inputs
+    can hold, the search may end `stalled` or `out_of_revisions`, and the plan may be dear.
+  - A tiny state needs a `state_scale`, or its runaway may go unnoticed.
 - `outcome` is `converged`, `out_of_revisions`, or `stalled` if no trial was cheaper although the
   derivatives don't show a minimum, as at a kink or where they overflow. A plan with a breach says
   `outside_limits` in place of `converged` or `stalled`. The plan is valid in every case. Smooth
@@ -292,7 +300,8 @@ the solver makes no limits of its own.
 ## What's only tested
 - That a plan is a minimum, and that its gains and its outcome are the right ones. Tests compare
   them with hand calculations and with slow descent, for free and held inputs, and for systems that
-  change with time. They also solve a pendulum, a car, a reservoir and many awkward cases.
+  change with time. They also solve a pendulum, a car, a reservoir and many awkward cases, and
+  generated unstable systems from a guess that runs away.
 - That corrected or rounded inputs keep a system near its plan. Tests follow generated stable
   linear systems and poles along their limits, and round a few examples.
 - That limits which a plan never comes near don't make its corrections worse. Tests compare

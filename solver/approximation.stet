@@ -38,11 +38,29 @@ pub fn approximate<S: System<n, m>, n, m>(system: S, path: Trajectory<n, m>) -> 
   claim if fails { fails :bad_scale(_) }
   claim if succeeds { result.stages.size == path.inputs.size }
 
+  approximate_about(system, path, path.states)
+}
+
+// Takes the path's inputs and times, but other states, which needn't follow from each other.
+pub fn approximate_about<S: System<n, m>, n, m>(
+  system: S,
+  path: Trajectory<n, m>,
+  about: [[F64; n]],
+) -> Approximation<n, m> fails Error {
+  require about.size == path.states.size
+
+  claim succeeds == every state in about {
+    every size in system.state_scale(state) { 0.0 < size < F64.infinity() }
+  }
+
+  claim if fails { fails :bad_scale(_) }
+  claim if succeeds { result.stages.size == path.inputs.size }
+
   input_scales = input_scales_of(system, path)
   var stages = List<Stage<n, m>>(), cost_scale = 0.0
   for k, input in path.inputs {
     time = path.start_time + k
-    states = state_region(system.state_scale(path.states[k]), time)
+    states = state_region(system.state_scale(about[k]), time)
     region = Region {
       low: joined(states.low, path.limits.low),
       high: joined(states.high, path.limits.high),
@@ -50,7 +68,7 @@ pub fn approximate<S: System<n, m>, n, m>(system: S, path: Trajectory<n, m>) -> 
       reach: joined(states.reach, input_scales.widest),
     }
 
-    point = joined(path.states[k], input)
+    point = joined(about[k], input)
     prove every i in 0..m { region.allows(n + i, point[n + i]) }
     prove every i in 0..m {
       identical(region.low[n + i], path.limits.low[i])
@@ -72,7 +90,7 @@ pub fn approximate<S: System<n, m>, n, m>(system: S, path: Trajectory<n, m>) -> 
   }
 
   end_time = path.start_time + path.inputs.size
-  end = path.states[path.inputs.size]
+  end = about[path.inputs.size]
   region = state_region(system.state_scale(end), end_time)
   final_cost = quadratic(end, region, state => system.final_cost(end_time, state))
   cost_scale = max(cost_scale, typical_change(final_cost, region))
@@ -84,7 +102,7 @@ pub fn approximate<S: System<n, m>, n, m>(system: S, path: Trajectory<n, m>) -> 
     final_cost: convex(final_cost, region),
     input_scale: input_scales.typical,
     cost_scale,
-    corridor: corridor_of(system, path),
+    corridor: corridor_of<S, n, m>(system, path.start_time, about),
   }
 }
 

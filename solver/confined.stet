@@ -14,14 +14,14 @@ import ./simulation { Trajectory }
 import ./squares { Squares }
 
 // A limit allows nothing for rounding, so a state is aimed this fraction of its scale inside it.
-const slight_margin = 1e-9
+pub const slight_margin = 1e-9
 
 // A breach is charged this many times what a change of its size usually costs.
-const breach_price = 1e6
+pub const breach_price = 1e6
 
 // What each limit may add to the cost by pushing from a distance, as a fraction of the cost's
 // scale.
-const accuracy = 1e-15
+pub const accuracy = 1e-15
 
 // Rounding can put a move out by this fraction of its scale, and what that would save isn't real.
 const blur = 1e-14
@@ -54,10 +54,19 @@ pub fn propose_within<n, m>(
 
   // One steep term can make the cost's scale far more than the whole cost.
   fineness = accuracy * (path.cost.abs() / model.cost_scale).clamp(1e-8, 1.0)
-  var walls = walls_of(path, corridor, scale, breach_price, slight_margin, (room, inset) => {
-    // A state that's already within the margin may stay there, or the breach could grow elsewhere.
-    if room < 0.0 and outside == :traded { room } else { max(room - inset, 0.0) }
-  })
+  var walls = walls_of(
+    path,
+    path.states,
+    corridor,
+    scale,
+    breach_price,
+    slight_margin,
+    (room, inset) => {
+      // A state that's already within the margin may stay there, or the breach could grow
+      // elsewhere.
+      if room < 0.0 and outside == :traded { room } else { max(room - inset, 0.0) }
+    },
+  )
 
   var fixed_steps = 0
   if outside == :untouched and path.outside.last() is some(last) {
@@ -141,7 +150,8 @@ fn repair_with<n, m>(
   reach = distance + margin
   fineness = accuracy * reach * reach
   price = request.eagerness * reach
-  var walls = walls_of(path, corridor, scale, price, margin, (room, inset) => room - inset)
+  var walls =
+    walls_of(path, path.states, corridor, scale, price, margin, (room, inset) => room - inset)
   for edit wall in walls {
     if wall.room < 0.0 and request.spared.has((path.start_time + wall.step, wall.index)) {
       wall.room = 0.0
@@ -224,8 +234,9 @@ fn set_cost<n, m, k>(edit link: Link<n, m>, cost: Quadratic<k>, scale: [F64; n +
 // Returns a wall for each end that's near enough to matter. `aim` is given the room that a state
 // has and the margin that suits it, both for its scale, and returns the room that its wall should
 // leave it.
-fn walls_of<n, m>(
+pub fn walls_of<n, m>(
   path: Trajectory<n, m>,
+  states: [[F64; n]],
   corridor: Corridor<n>,
   scale: [F64; n + m],
   price: F64,
@@ -234,7 +245,7 @@ fn walls_of<n, m>(
 ) -> List<Wall> {
   var walls = List<Wall>()
   for k, limits in corridor.limits {
-    for j, x in path.states[k + 1] {
+    for j, x in states[k + 1] {
       (low, high) = (limits.low[j], limits.high[j])
 
       // A margin mustn't be lost to rounding, or fill a narrow range.
@@ -275,7 +286,7 @@ fn walls_of<n, m>(
 }
 
 // Puts a solution back in the user's units.
-fn proposal_from<n, m>(
+pub fn proposal_from<n, m>(
   path: Trajectory<n, m>,
   scale: [F64; n + m],
   walls: [Wall],

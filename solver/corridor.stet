@@ -1,6 +1,5 @@
 // The limits on the states along one trajectory.
 
-import ./simulation { Trajectory }
 import ./systems { StateLimits, System }
 
 pub data Corridor<n> {
@@ -12,11 +11,15 @@ pub data Corridor<n> {
   unit: F64,
 }
 
-// Returns none if the system has no limits at the path's times.
-pub fn corridor_of<S: System<n, m>, n, m>(system: S, path: Trajectory<n, m>) -> Corridor<n>? {
+// Returns none if the system has no limits at the times of these states.
+pub fn corridor_of<S: System<n, m>, n, m>(
+  system: S,
+  start_time: Size,
+  states: [[F64; n]],
+) -> Corridor<n>? {
   var is_limited = [false; n]
-  for k in 1..path.states.size {
-    limits = system.state_limits(path.start_time + k)
+  for k in 1..states.size {
+    limits = system.state_limits(start_time + k)
     for j in 0..n {
       if limits.low[j].is_finite() or limits.high[j].is_finite() { is_limited[j] = true }
     }
@@ -25,7 +28,7 @@ pub fn corridor_of<S: System<n, m>, n, m>(system: S, path: Trajectory<n, m>) -> 
   if not is_limited.has(true) { return none }
 
   var scale = [0.0; n], unit = F64.infinity()
-  for state in path.states {
+  for state in states {
     for j, size in system.state_scale(state) { scale[j] = max(scale[j], size) }
   }
 
@@ -33,6 +36,6 @@ pub fn corridor_of<S: System<n, m>, n, m>(system: S, path: Trajectory<n, m>) -> 
     if is_limited[j] { unit = min(unit, scale[j]) }
   }
 
-  limits = List.filled_by(path.inputs.size, k => system.state_limits(path.start_time + k + 1))
+  limits = List.filled_by(states.size - 1, k => system.state_limits(start_time + k + 1))
   Corridor { limits, scale, unit }
 }

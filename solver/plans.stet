@@ -6,6 +6,7 @@ import ./errors { Error }
 import ./matrices { Matrix }
 import ./notches { check_notches, is_first_bad, is_notch, nearest_setting, nearest_settings }
 import ./repair { Repair, repair }
+import ./runaway { revise_afresh }
 import ./search { Assessment, Level, assess, overflows, revise, shaken }
 import ./simulation { Trajectory, check_state, steer, weighted_drift }
 import ./systems { System }
@@ -438,7 +439,15 @@ fn descend<S: System<n, m>, n, m>(
         and identical(current, model)
     }
 
-    revised = revise(system, path, model, level, tolerance, allowed_breach) else break
+    revised = if costs.size == 1
+        and revise_afresh(system, path) is some(afresh)
+        and afresh.path.cost < path.cost
+        and afresh.path.breach <= allowed_breach {
+      afresh
+    } else {
+      revise(system, path, model, level, tolerance, allowed_breach) else break
+    }
+
     level = revised.next_level
     path = revised.path
     last_gains = revised.gains

@@ -8,6 +8,7 @@ import ./errors { Error }
 import ./input_scales { input_scales_of }
 import ./matrices { Matrix }
 import ./report { Excursion }
+import ./runaway { revise_afresh }
 import ./search { Level, Revision, enough_of_saving, follow, level_after, max_halvings }
 import ./simulation { Trajectory, steer }
 import ./systems { System }
@@ -66,6 +67,13 @@ pub fn repair<S: System<n, m>, n, m>(
   var path = guess, level: Level = 0, gains: List<Matrix<m, n>>? = none
   for _ in 0..max_revisions {
     if path.breach == 0.0 { break }
+    if gains is none
+        and revise_afresh(system, path) is some(afresh)
+        and afresh.path.breach < path.breach {
+      (path, gains) = (afresh.path, afresh.gains)
+      continue
+    }
+
     model = approximate(system, path)
 
     // Reluctance that an earlier trajectory needed mustn't hide what this one could gain.

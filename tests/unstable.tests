@@ -1,6 +1,6 @@
 // Long plans for unstable linear systems, from a guess that lets them run away.
 
-import ilqr { Limits, StateLimits, System, solve }
+import ilqr { Limits, Options, StateLimits, System, solve }
 import ./plants { expect_rules }
 import ./stores { inf, zeros }
 
@@ -107,4 +107,22 @@ test "a linear system gets the same plan from a guess that runs away as from one
   plan = solve(system, limits, start, List.filled(steps, [if is_idle { 0.0 } else { most }]))
   expect plan.path.breach == 0.0 and plan.path.cost.is_near(best.cost, 1e-5 * (1.0 + best.cost))
   expect_rules(system, limits, start, plan)
+}
+
+test "a guess that runs far outside the limits on its states is repaired in one revision" {
+  system = Lagged { weights: [2, 3], load: 1, goal: 0, fence: :all_round }
+  options = Options { max_revisions: 1 }
+  plan = solve(system, Limits.new([-9.0], [9.0]), [1.0, 1.0], zeros(300), options: options)
+  expect plan.path.breach == 0.0 and plan.outcome == :converged
+}
+
+test "a system that can't be held still gets a valid plan" {
+  limits = Limits.new([-1.0], [1.0])
+  plan = solve(Growing {}, limits, [6.0], zeros(200))
+  expect plan.path.inputs[..100].all(input => input[0].is_near(-1.0, 1e-6))
+  expect_rules(Growing {}, limits, [6.0], plan)
+}
+
+test "a guess that runs away until it isn't finite is still refused" {
+  expect solve(Growing {}, Limits.new([-1.0], [1.0]), [1.0], zeros(2000)) fails :cost_not_finite(_)
 }

@@ -85,9 +85,9 @@ test "an input at a limit that's a multiple stays there, though floats put that 
   expect plan.path.inputs == [[0.3], [-0.3], [0.2]]
 }
 
-test "an input whose limits hold no multiple still keeps them" {
-  plan = plan_of([[0.2], [0.3]], Limits.new([0.1], [0.4])).rounded(aimless, [0.5])
-  expect plan.path.inputs == [[0.1], [0.4]]
+test "an input whose limits hold no multiple isn't passed off as rounded" {
+  (low, notch) = each((0.1, 0.5), (0.3, 1.0))
+  expect plan_of([[0.3], [0.39]], Limits.new([low], [0.4])).rounded(aimless, [notch]) fails _
 }
 
 const pair = Adder<2> { final_weight: 10.0 }

@@ -13,6 +13,12 @@ pub spec fn is_first_bad<m>(notches: [F64; m], at: Int) -> Bool {
   0 <= at < m and not is_notch(notches[at]) and every i in 0..at { is_notch(notches[i]) }
 }
 
+// Says that the input is a whole multiple of the notch, but for float error.
+pub spec fn is_multiple(input: F64, notch: F64) -> Bool {
+  count = input / notch
+  count.abs() >= 1e15 or (count.round() * notch - input).abs() <= 1e-14 * input.abs()
+}
+
 pub fn check_notches<m>(notches: [F64; m]) fails Error {
   claim succeeds == every i in 0..m { is_notch(notches[i]) }
   claim if fails problem { problem is :bad_notch(at) and is_first_bad(notches, at) }

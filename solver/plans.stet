@@ -4,7 +4,7 @@ import ./approximation { approximate, has_scales }
 import ./backward { are_gains_for }
 import ./errors { Error }
 import ./matrices { Matrix }
-import ./notches { check_notches, is_first_bad, is_notch, nearest_setting, nearest_settings }
+import ./notches { check_notches, is_first_bad, is_multiple, is_notch, nearest_setting, nearest_settings }
 import ./repair { Repair, repair }
 import ./runaway { revise_afresh }
 import ./search { Assessment, Level, assess, overflows, revise, shaken }
@@ -229,6 +229,13 @@ pub fn Plan.rounded<n, m, S: System<n, m>>(self, system: S, notches: [F64; m]) -
   }
 
   claim if succeeds { @rounds_to(result.path, notches) }
+
+  // The machine can take every input that it's given.
+  tested claim if succeeds {
+    every input in result.path.inputs {
+      every i in 0..m { notches[i] == 0.0 or is_multiple(input[i], notches[i]) }
+    }
+  }
 
   // A bad notch is always refused, and the first one is named.
   claim every at in 0..m {

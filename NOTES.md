@@ -1,12 +1,7 @@
 # Notes
 
 ## Open questions
-- What should rounding give when the nearest multiple of a notch is outside the input's limits, as
-  1.2 is for a notch of 0.6 and a limit of 1? The ticket asks for the nearest multiple, and rule 3
-  forbids it. For now I get the nearest one that's within the limits, 0.6, since a machine can be
-  set to that.
-- Should rounding be refused if an input's limits hold no multiple of its notch at all? The ticket
-  lists no such refusal, so for now I get a limit, which isn't one of the machine's settings.
+None.
 
 ## Rules that must always hold
 1. My plan has exactly one more state than it has inputs, and a correction rule for each input.
@@ -28,6 +23,7 @@
     carrying on. So a guess that keeps the state limits gives a plan that keeps them and costs no
     more.
 12. If I never call `plan.rounded`, I get exactly the plans that I'd get without it in the package.
+13. Every rounded input whose notch is above 0 is a multiple of that notch, but for float error.
 
 A path's *breach* is the sum of the distances in its report. One plan is *worse* than another if its
 breach is larger, or is the same and it costs more.
@@ -89,10 +85,12 @@ breach is larger, or is the same and it costs more.
 - A multiple is the float `count × notch`, and halfway goes by the float `input / notch`. A notch
   that's too fine for floats to show leaves the input as it is.
 - If the nearest multiple is outside the input's limits, I get the nearest one that's within them.
-  If there's none, I get the limit on its side. A multiple that only misses a limit by float error,
-  as 3 × 0.1 misses 0.3, counts as within it, and I get that limit.
+  A multiple that only misses a limit by float error, as 3 × 0.1 misses 0.3, counts as within it,
+  and I get that limit.
 - A notch that's negative, infinite or NaN is refused before anything else, even for a plan of no
-  steps, and the first such input is named. A rounded path is refused as a simulated one is.
+  steps, and the first such input is named. Next, so is an input whose notch is above 0 and whose
+  limits hold no finite multiple of it, as `no_setting`. A rounded path is refused as a simulated
+  one is.
 - A rounded plan keeps the first state, the start time, the number of steps and the gains. Its
   outcome is `rounded`, even with a breach, and `plan.costs` holds just its own cost. There's no
   search, so it may be worse than the plan that it came from. README.md has to warn that limits on

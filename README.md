@@ -167,10 +167,11 @@ Console.print("{notched.path.breach}")  // 0.25, as the level dips below 0 at ti
   limits, round with a system that has the real ones, and look at the report.
 - Input limits still come first. If the nearest multiple is outside them, you get the nearest one
   that's within, so a pump from 0 to 1 with a notch of 0.6 never runs above 0.6. A limit that's a
-  multiple but for float error, as 0.3 is of 0.1, counts as one. **If an input's limits hold no
-  multiple at all, you get one of those limits,** though it isn't a setting.
-- A notch that's negative, infinite or NaN is refused as `bad_notch(input)`, naming the first. A
-  path that stops being finite is refused, as it is by `simulate`.
+  multiple but for float error, as 0.3 is of 0.1, counts as one.
+- A notch that's negative, infinite or NaN is refused as `bad_notch(input)`, naming the first. If
+  there's none, the first input whose limits hold no multiple of its notch is refused as
+  `no_setting(input)`. Both go for a plan of no steps too. A path that stops being finite is
+  refused, as it is by `simulate`.
 
 Rounding is one pass over the steps. It took 17 ms for 500,000 steps of the reservoir.
 
@@ -282,8 +283,10 @@ the solver, or how long it takes.
 **Of when a call succeeds:**
 - `simulate` and `shifted` succeed whenever their inputs lead to finite states and costs, and each
   low end is below its high end.
-- `rounded` refuses a bad notch, and names the first. Otherwise it succeeds whenever its rounded
-  inputs lead to finite states and costs, and each low end is below its high end.
+- `rounded` refuses a bad notch, and names the first. Next it refuses the first input for which it
+  finds no setting, which is never one with a notch of 0. Whether it finds one is only tested.
+  Otherwise it succeeds whenever its rounded inputs lead to finite states and costs, and each low
+  end is below its high end.
 - `input_at` succeeds exactly when the measurement and the formula's answer are finite.
 - If its guess can be simulated, `solve` is only refused for one of two reasons. It's `bad_scale` if
   your `state_scale` isn't finite and above 0 on some path that's as good as the guess. It's
@@ -312,9 +315,10 @@ the solver makes no limits of its own.
 - That a year of a reservoir with an outlet is planned in under 10 s. A script times that.
 - That a shake is tried when it should be, that it frees a stuck input, and that a plan which it
   finds is kept, with its own gains and outcome.
-- Which setting an input gets if the nearest multiple is outside its limits, or is 1e15 notches or
-  more from 0, and that rounding never moves an input by more than a notch. Tests compare it with
-  trying every multiple.
+- That every rounded input is a multiple of its notch, and that `no_setting` is only given when
+  there's none within its limits. Also which setting an input gets if the nearest multiple is
+  outside its limits, or is 1e15 notches or more from 0, and that rounding never moves an input by
+  more than a notch. Tests compare it with trying every multiple.
 - That the answer doesn't depend on an input's units, or the gains on a large fixed cost.
 - That a stable system with gentle costs is never refused as `no_gains`, whatever its limits. So
   it's only tested that state limits which can't be kept give a plan, and not a refusal.

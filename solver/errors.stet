@@ -11,7 +11,8 @@ pub type Error =
 
   // At this time, the low end for this part of the state isn't below its high end, or one is NaN.
   | bad_state_limits(Int, Int)
-  | bad_notch(Int)  // The notch of the input at this position is negative, infinite or NaN.
+  | bad_notch(Int)   // The notch of the input at this position is negative, infinite or NaN.
+  | no_setting(Int)  // The limits of the input at this position hold no multiple of its notch.
 
 Error is Shown {
   fn text(self) -> Text {
@@ -25,6 +26,7 @@ Error is Shown {
       :bad_state_limits(time, part) =>
         "at time {time}, the low end for part {part} of the state isn't below its high end"
       :bad_notch(input) => "the notch of input {input} is negative, infinite or NaN"
+      :no_setting(input) => "the limits of input {input} hold no multiple of its notch"
     }
   }
 }

@@ -28,6 +28,38 @@ pub fn check_notches<m>(notches: [F64; m]) fails Error {
   }
 }
 
+// Says that this is the position of the first input whose limits hold no multiple of its notch.
+pub spec fn is_first_unset<m>(notches: [F64; m], limits: Limits<m>, at: Int) -> Bool {
+  0 <= at < m
+    and not has_setting(notches[at], limits.low[at], limits.high[at])
+    and every i in 0..at { has_setting(notches[i], limits.low[i], limits.high[i]) }
+}
+
+pub fn check_settings<m>(notches: [F64; m], limits: Limits<m>) fails Error {
+  claim succeeds == every i in 0..m { has_setting(notches[i], limits.low[i], limits.high[i]) }
+  claim if fails problem {
+    problem is :no_setting(at) and is_first_unset(notches, limits, at)
+  }
+
+  for i, notch in notches {
+    if not has_setting(notch, limits.low[i], limits.high[i]) { fail :no_setting(i) }
+  }
+}
+
+// Says that some finite multiple of the notch is from low to high, or that the notch is 0.
+pub fn has_setting(notch: F64, low: F64, high: F64) -> Bool {
+  claim if notch == 0.0 { result }
+
+  if notch == 0.0 { return true }
+
+  // If any multiple fits, so does one that's beside the allowed input nearest to 0.
+  count = (0.0.clamp(low, high) / notch).round()
+  if count.abs() >= most_notches { return true }
+  [count - 1.0, count, count + 1.0].any(
+    near => (near * notch).is_finite() and fits(near * notch, low, high)
+  )
+}
+
 pub fn nearest_settings<m>(wanted: [F64; m], notches: [F64; m], limits: Limits<m>) -> [F64; m] {
   claim every i in 0..m {
     identical(result[i], nearest_setting(wanted[i], notches[i], limits.low[i], limits.high[i]))
@@ -42,8 +74,8 @@ pub fn nearest_settings<m>(wanted: [F64; m], notches: [F64; m], limits: Limits<m
 }
 
 // Returns the multiple of the notch that's nearest to the wanted input, of those from low to high.
-// If there are none, it returns one of those ends. With a notch of 0, any input is a setting. A
-// NaN, or an infinity that has no limit, is returned as it is.
+// `has_setting` says if there are any. With a notch of 0, any input is a setting. A NaN, or an
+// infinity that has no limit, is returned as it is.
 pub fn nearest_setting(wanted: F64, notch: F64, low: F64, high: F64) -> F64 {
   claim if low <= high and not result.is_nan() { low <= result <= high }
   claim if notch == 0.0 { result == wanted.clamp(low, high) or wanted.is_nan() }
@@ -70,7 +102,7 @@ pub fn nearest_setting(wanted: F64, notch: F64, low: F64, high: F64) -> F64 {
 
   nearest = count * notch
   inward = (if nearest > high { count - 1.0 } else { count + 1.0 }) * notch
-  setting = if fits(nearest, low, high) or not fits(inward, low, high) { nearest } else { inward }
+  setting = if fits(nearest, low, high) { nearest } else { inward }
   setting.clamp(low, high) + 0.0  // Adding 0 turns -0 into 0.
 }
 

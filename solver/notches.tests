@@ -47,10 +47,20 @@ test "a limit that's a multiple but for float error is a setting" {
   expect nearest_setting(0.34, 0.1, 0.0, 0.3 - 1e-12) == 0.2
 }
 
-test "limits that hold no multiple give the end that's toward the nearest one" {
-  expect nearest_setting(0.2, 0.5, 0.1, 0.4) == 0.1 and nearest_setting(0.3, 0.5, 0.1, 0.4) == 0.4
-  expect nearest_setting(each(-1.0, 0.3, 1.0), 0.25, 0.3, 0.3) == 0.3
+test has_setting {
+  0.5, 0.1, 0.4              => false
+  0.25, 0.3, 0.3             => false
+  0.1, 0.3, 0.3              => true
+  0.1, -0.3, -0.3            => true
+  0.1, 0.25, 0.3 - 1e-12     => false
+  0.0, 0.3, 0.3              => true
+  5e-324, 0.3, 0.3           => true
+  1e308, -infinity, infinity => true
+  1e308, 1e-300, 1.0         => false
+  1e308, 1.6e308, infinity   => false
 }
+
+expect "{Error.no_setting(1)}" == "the limits of input 1 hold no multiple of its notch"
 
 test "a multiple that overflows is only replaced if there's a limit" {
   expect nearest_setting(1.6e308, 1e308, 0.0, F64.max_value()) == 1e308
@@ -79,17 +89,16 @@ test "the setting is the nearest of all the multiples within the limits" (
   unit = each(0.125, 2.0.powi(1000), 5e-324)
   setting =
     nearest_setting(F64(wanted) * unit, F64(notch) * unit, F64(low) * unit, F64(high) * unit)
-  if slow_setting(wanted, notch, low, high) is some(best) {
-    expect setting.bits() == (F64(best) * unit).bits()
-  } else {
-    expect setting == F64(low) * unit or setting == F64(high) * unit
-  }
+  best = slow_setting(wanted, notch, low, high)
+  expect has_setting(F64(notch) * unit, F64(low) * unit, F64(high) * unit) == (best is not none)
+  if best is some(whole) { expect setting.bits() == (F64(whole) * unit).bits() }
 }
 
 test "no top or bottom setting is lost, for any notch in thousandths" {
   for thousandths in 1..=1000 {
     for count in 1..=100 {
       (notch, end) = (F64(thousandths) / 1000.0, F64(count * thousandths) / 1000.0)
+      expect has_setting(notch, end, end)
       expect nearest_setting(end, notch, 0.0, end).is_near(end, 1e-13)
       expect nearest_setting(end, notch, end, infinity).is_near(end, 1e-13)
     }

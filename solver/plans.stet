@@ -4,7 +4,10 @@ import ./approximation { approximate, has_scales }
 import ./backward { are_gains_for }
 import ./errors { Error }
 import ./matrices { Matrix }
-import ./notches { check_notches, is_first_bad, is_multiple, is_notch, nearest_setting, nearest_settings }
+import ./notches {
+  check_notches, check_settings, has_setting, is_first_bad, is_first_unset, is_multiple, is_notch,
+  nearest_setting, nearest_settings,
+}
 import ./repair { Repair, repair }
 import ./runaway { revise_afresh }
 import ./search { Assessment, Level, assess, overflows, revise, shaken }
@@ -242,9 +245,21 @@ pub fn Plan.rounded<n, m, S: System<n, m>>(self, system: S, notches: [F64; m]) -
     if is_first_bad(notches, at) { fails :bad_notch(named) and named == at }
   }
 
+  // Then so is an input whose limits hold no multiple of its notch, however few steps there are.
+  spec are_notches = every i in 0..m { is_notch(notches[i]) }
+
+  claim every at in 0..m {
+    if are_notches and is_first_unset(notches, @path.limits, at) {
+      fails :no_setting(named) and named == at
+    }
+  }
+
   // Otherwise it succeeds whenever the rounded inputs lead to finite states and costs.
   claim every other: Trajectory<n, m> {
-    if every i in 0..m { is_notch(notches[i]) }
+    if are_notches
+        and every i in 0..m {
+          has_setting(notches[i], @path.limits.low[i], @path.limits.high[i])
+        }
         and other.is_alternative_to(@path)
         and other.replays_on(system)
         and @rounds_to(other, notches) {
@@ -254,6 +269,7 @@ pub fn Plan.rounded<n, m, S: System<n, m>>(self, system: S, notches: [F64; m]) -
 
   check_notches(notches)
   limits = @path.limits
+  check_settings(notches, limits)
   path = steer(system, limits, @path.states[0], @path.start_time, @path.inputs.size, (k, state) => {
     nearest_settings(@path.corrected(k, @gains[k], state), notches, limits)
   })

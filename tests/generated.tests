@@ -653,7 +653,7 @@ test "a rounded plan has the inputs that correcting and rounding by hand would g
   expect plan.rounded(system, notches).path.inputs == inputs
 }
 
-test "a calm system is rounded within its limits by any floats, unless a notch is bad" (
+test "a calm system is rounded within its limits by any floats, unless an input has no setting" (
   system: Calm,
   ends: [[F64; 2]; 2],
   notches: [F64; 2],
@@ -669,6 +669,22 @@ test "a calm system is rounded within its limits by any floats, unless a notch i
   var sound = notches
   for i, notch in notches {
     sound[i] = if notch.is_finite() { notch.abs() } else { 0.0 }
+  }
+
+  // Each input that's refused must hold no multiple, and is then left unrounded.
+  for _ in 0..2 {
+    _ = smooth.rounded(system, sound) catch :no_setting(i) {
+      (low, high) = (limits.low[i], limits.high[i])
+      expect sound[i] > 0.0 and not (low <= 0.0 <= high)
+      for end in [low, high] {
+        for count in [(end / sound[i]).floor(), (end / sound[i]).ceil()] {
+          multiple = count * sound[i]
+          expect not (multiple.is_finite() and low <= multiple <= high)
+        }
+      }
+
+      sound[i] = 0.0
+    }
   }
 
   expect_rules(system, limits, start, smooth.rounded(system, sound))

@@ -87,7 +87,21 @@ test "an input at a limit that's a multiple stays there, though floats put that 
 
 test "an input whose limits hold no multiple isn't passed off as rounded" {
   (low, notch) = each((0.1, 0.5), (0.3, 1.0))
-  expect plan_of([[0.3], [0.39]], Limits.new([low], [0.4])).rounded(aimless, [notch]) fails _
+  expect plan_of([[0.3], [0.39]], Limits.new([low], [0.4]))
+    .rounded(aimless, [notch]) fails :no_setting(0)
+}
+
+test "the first input that has no setting is named, after any bad notch" {
+  trio = Adder<3> { final_weight: 10.0 }
+  limits = Limits.new([0.0, 0.1, 0.3], [1.0, 0.4, 0.3])
+  steps = each(0, 1, 4)
+  plan = solve(trio, limits, [0.0], List.filled(steps, [0.0; 3]))
+  expect plan.rounded(trio, [0.5, 0.5, 0.5]) fails :no_setting(1)
+  expect plan.rounded(trio, [0.5, 0.0, 0.5]) fails :no_setting(2)
+  expect plan.rounded(trio, [0.5, 0.5, -1.0]) fails :bad_notch(2)
+
+  // An input of exactly 1 is halfway to 2, which is outside its limits.
+  expect plan.rounded(trio, [2.0, 0.25, 0.1]).path.inputs == List.filled(steps, [0.0, 0.25, 0.3])
 }
 
 const pair = Adder<2> { final_weight: 10.0 }

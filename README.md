@@ -124,8 +124,9 @@ fn main() {
 - A breach that can't be avoided may leave little freedom before it. If rounding or the system's
   curves make every change there add to it, only the later steps are made cheaper.
 - Such a breach is slower to plan for if it takes the system to a kink in `step`, as at an outlet
-  that goes by the root of a level that has fallen to 0. A year of that takes seconds if it only
-  touches the kink, and can take minutes if it crosses back and forth.
+  that goes by the root of a level that has fallen to 0. A year of that usually takes seconds. It
+  can take minutes if the breach comes late in the year and runs through a kink that's steep on both
+  sides.
 
 A revision typically takes 5 to 15 times as long with state limits, but a linear system with a
 convex quadratic cost usually needs just one. A system without them pays nothing for this. These
@@ -138,11 +139,12 @@ were measured on one machine:
 | Keeping a reservoir between two levels, 168 steps | 1.8 ms | 3.5 ms |
 | The same, starting too low | 3.5 ms | 7.3 ms |
 | The same for a year, 8,760 steps | 110 ms | 210 ms |
-| A year with an outlet, from a guess that drains it | 0.4 s | 0.6 s |
-| The same with a surge that empties it | 1.8 s | 3.6 s |
 | Parking a car inside a box, 500 steps | 1.3 s | 1.9 s |
 | The same, starting outside it, 200 steps | 3.9 s | 5.8 s |
 | Solving 40 states and 10 inputs, 100 steps | 380 ms | 700 ms |
+
+With an outlet that goes by the root of its level, the reservoir's year takes about twice as long,
+even from a guess that drains it. With a surge that empties it too, it takes about ten times.
 
 ## Rounding to a machine's settings
 A pump that's set in notches can't take just any input, and if you round each one by hand, the
@@ -312,7 +314,8 @@ the solver makes no limits of its own.
 - That a breach is repaired, that what's left is the least, that the plan is the cheapest for it,
   and that its gains steer back to a limit. Generated stores are compared with their best plans,
   found by trying every whole input, and generated linear problems are solved from two guesses.
-- That a year of a reservoir with an outlet is planned in under 10 s. A script times that.
+- That a reservoir with an outlet is planned in seconds. A script times it for a year, and for 1,000
+  steps with several outlets and guesses.
 - That a shake is tried when it should be, that it frees a stuck input, and that a plan which it
   finds is kept, with its own gains and outcome.
 - That every rounded input is a multiple of its notch, and that `no_setting` is only given when

@@ -10,7 +10,7 @@ import ./notches {
 }
 import ./repair { Repair, repair }
 import ./runaway { revise_afresh }
-import ./search { Assessment, Level, assess, overflows, revise, shaken }
+import ./search { Assessment, DampingLevel, assess, overflows, revise, shaken }
 import ./simulation { Trajectory, check_state, steer, weighted_drift }
 import ./systems { System }
 
@@ -447,7 +447,7 @@ fn descend<S: System<n, m>, n, m>(
 
   claim if fails :no_gains { old first_gains is none }
 
-  var path = first, level: Level = 0, last_gains = first_gains
+  var path = first, level: DampingLevel = 0, last_gains = first_gains
   var costs: List<F64> = [path.cost], model = approximate(system, path)
   var allowed_breach = path.breach
   for _ in 0..max_revisions {
@@ -468,10 +468,11 @@ fn descend<S: System<n, m>, n, m>(
         and afresh.path.breach <= allowed_breach {
       afresh
     } else {
-      revise(system, path, model, level, tolerance, allowed_breach) else break
+      cheaper = revise(system, path, model, level, tolerance, allowed_breach) else break
+      level = cheaper.next_level
+      cheaper.revision
     }
 
-    level = revised.next_level
     path = revised.path
     last_gains = revised.gains
 

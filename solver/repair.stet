@@ -9,28 +9,32 @@ import ./input_scales { input_scales_of }
 import ./matrices { Matrix }
 import ./report { Excursion }
 import ./runaway { revise_afresh }
-import ./search { Level, Revision, enough_of_saving, follow, level_after, max_halvings }
 import ./simulation { Trajectory, steer }
 import ./systems { System }
+import ./trials { Revision, bears_out, follow, level_after, max_halvings }
 
 // At level 0, a repair makes almost any change that cuts the breach. Each later level is a hundred
 // times as reluctant, and the last hardly moves.
-const last_level = 9
+const last_reluctance_level = 9
+type ReluctanceLevel = Int where 0 <= it <= last_reluctance_level
 
-fn eagerness_at(level: Level) -> F64 { 100.0.powi(4 - level) }
+fn eagerness_at(level: ReluctanceLevel) -> F64 { 100.0.powi(4 - level) }
 
 // A cut of less than this fraction of the breach may only be rounding.
 const negligible_cut = 1e-10
 
-// A repair that leaves a breach rounds its inputs to a power of two near this fraction of their
-// scale.
-const roundness = 1e-13
+// A repair that leaves a breach trims each input to a multiple of a power of two, which is near
+// this fraction of the input's scale.
+const last_digit = 1e-13
 
 // Each step back toward the limits about doubles the digits that are right, so a few are enough.
 const max_restorations = 5
 
 // `gains` are those of the last revision, if there was one.
 pub data Repair<n, m> { path: Trajectory<n, m>, gains: List<Matrix<m, n>>? }
+
+// A path with less of a breach, and the reluctance that the next revision should start with.
+data Nearer<n, m> { revision: Revision<n, m>, next_level: ReluctanceLevel }
 
 // Says that the path answers the same question, with less of a breach.
 pub spec fn is_nearer<S: System<n, m>, n, m>(
@@ -64,7 +68,7 @@ pub fn repair<S: System<n, m>, n, m>(
   }
 
   first_breach = guess.breach
-  var path = guess, level: Level = 0, gains: List<Matrix<m, n>>? = none
+  var path = guess, level: ReluctanceLevel = 0, gains: List<Matrix<m, n>>? = none
   for _ in 0..max_revisions {
     if path.breach == 0.0 { break }
     if gains is none
@@ -77,11 +81,11 @@ pub fn repair<S: System<n, m>, n, m>(
     model = approximate(system, path)
 
     // Reluctance that an earlier trajectory needed mustn't hide what this one could gain.
-    var found = mend_at_levels(system, path, model, level, last_level)
+    var found = mend_at_levels(system, path, model, level, last_reluctance_level)
     if found is none and level > 0 { found = mend_at_levels(system, path, model, 0, level - 1) }
-    revised = found
+    nearer = found
       else return settled(system, path, model, first_breach) else Repair { path, gains }
-    (path, gains, level) = (revised.path, revised.gains, min(revised.next_level, last_level))
+    (path, gains, level) = (nearer.revision.path, nearer.revision.gains, nearer.next_level)
   }
 
   Repair { path, gains }
@@ -107,8 +111,8 @@ fn settled<S: System<n, m>, n, m>(
   var best = follow(system, path, trade.gains, trade.nudges, 1.0) catch _ { path }
   if best.cost >= path.cost or not is_about_as_near(best, path) { best = path }
 
-  tidy = rounded(system, best) catch _ { best }
-  if is_about_as_near(tidy, best) { best = tidy }
+  trimmed = with_digits_trimmed(system, best) catch _ { best }
+  if is_about_as_near(trimmed, best) { best = trimmed }
 
   is_repaired =
     best.breach < first_breach and first_breach - best.breach > negligible_cut * first_breach
@@ -122,13 +126,13 @@ fn is_about_as_near<n, m>(path: Trajectory<n, m>, other: Trajectory<n, m>) -> Bo
 // Simulates the path with the last few digits of its free inputs dropped. If a system's own numbers
 // are round, its sums are then exact. So a state can rest right on its limit, and the breach isn't
 // a lucky one that no cheaper plan could match.
-fn rounded<S: System<n, m>, n, m>(system: S, path: Trajectory<n, m>) -> Trajectory<n, m>
+fn with_digits_trimmed<S: System<n, m>, n, m>(system: S, path: Trajectory<n, m>) -> Trajectory<n, m>
     fails Error {
   claim if succeeds { result.replays_on(system) and result.is_alternative_to(path) }
 
   var inputs = copy path.inputs
   for i, scale in input_scales_of(system, path).typical {
-    grain = 2.0.pow((roundness * scale).log2().floor())
+    grain = 2.0.pow((last_digit * scale).log2().floor())
     for edit input in inputs {
       if path.limits.low[i] < input[i] < path.limits.high[i] {
         input[i] = (input[i] / grain).round() * grain
@@ -195,11 +199,11 @@ fn mend_at_levels<S: System<n, m>, n, m>(
   system: S,
   path: Trajectory<n, m>,
   model: Approximation<n, m>,
-  first_level: Level,
-  final_level: Level,
-) -> Revision<n, m>? {
-  claim if result is some(revised) { is_nearer(system, revised.path, path) }
-  claim if result is some(revised) { are_gains_for(revised.gains, path) }
+  first_level: ReluctanceLevel,
+  final_level: ReluctanceLevel,
+) -> Nearer<n, m>? {
+  claim if result is some(found) { is_nearer(system, found.revision.path, path) }
+  claim if result is some(found) { are_gains_for(found.revision.gains, path) }
 
   corridor = try model.corridor
   for level in first_level..=final_level {
@@ -207,10 +211,10 @@ fn mend_at_levels<S: System<n, m>, n, m>(
     proposal = propose_repair(path, model, corridor, request) else continue
     if proposal.saving <= negligible_cut * path.breach { break }
     nearer = try_mending(system, path, proposal) else continue
-    return Revision {
-      next_level: level_after(level, path.breach - nearer.breach, proposal.saving),
-      path: nearer,
-      gains: proposal.gains,
+    fell_short = not bears_out(path.breach - nearer.breach, proposal.saving)
+    return Nearer {
+      revision: Revision { path: nearer, gains: proposal.gains },
+      next_level: level_after(level, last_reluctance_level, fell_short),
     }
   }
 
@@ -232,7 +236,7 @@ fn try_mending<S: System<n, m>, n, m>(
     cut = path.breach - trial.breach
     if cut <= negligible_cut * path.breach { continue }
     if trial.breach < (best?.breach else path.breach) { best = trial }
-    if cut >= enough_of_saving * size * proposal.saving { break }
+    if bears_out(cut, proposal.saving, size) { break }
   }
 
   best

@@ -13,9 +13,9 @@ import ./corridor { Corridor }
 import ./interior { Solution, Wall, minimize_between }
 import ./matrices { add_scaled, dot, joined, part }
 import ./regulator { Link, Regulator }
-import ./search { Revision }
 import ./simulation { Trajectory, steer }
 import ./systems { StateLimits, System, step_within }
+import ./trials { Revision }
 
 // A path has run away once a state is this many times its scale from where it began. An ordinary
 // revision copes with some thousands of times as much.
@@ -46,7 +46,7 @@ pub fn revise_afresh<S: System<n, m>, n, m>(system: S, path: Trajectory<n, m>) -
     return none
   }
 
-  Revision { path: trial, gains: proposal.gains, next_level: 0 }
+  Revision { path: trial, gains: proposal.gains }
 }
 
 fn is_near<n>(state: [F64; n], start: [F64; n], scale: [F64; n]) -> Bool {

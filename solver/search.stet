@@ -7,28 +7,23 @@ import ./confined { propose_within }
 import ./errors { Error }
 import ./feedback { steady_gains }
 import ./input_scales { input_scales_of }
-import ./matrices { Matrix, add_scaled }
+import ./matrices { Matrix }
 import ./repair { restored }
-import ./simulation { Trajectory, steer }
+import ./simulation { Trajectory }
 import ./systems { System }
+import ./trials { Revision, bears_out, follow, level_after, max_halvings }
 
 // Level 0 is no damping, and each later level has ten times as much as the one before. The last is
 // about as much as a float can hold.
-const last_level = 320
-pub type Level = Int where 0 <= it <= last_level
+const last_damping_level = 320
+pub type DampingLevel = Int where 0 <= it <= last_damping_level
 
-fn damping_at(level: Level) -> F64 {
+fn damping_at(level: DampingLevel) -> F64 {
   if level == 0 { 0.0 } else { 10.0.powi(level - 15) }
 }
 
 // Up to this much damping only makes up for a flat cost, or for errors in the derivatives.
 const slight_damping = 1e-6
-
-// A proposal is tried at its full size, and then halved up to this many times.
-pub const max_halvings = 10
-
-// A trial that makes this fraction of the expected saving bears the approximation out.
-pub const enough_of_saving = 0.25
 
 // Rounding the states hides a saving that's less than this fraction of the cost's scale. It ends
 // the search when the best cost is 0, which no relative tolerance would.
@@ -55,8 +50,8 @@ const nearer_enough = 0.6
 // A shake moves each input by up to this fraction of its scale.
 const shake_size = 0.01
 
-// `gains` are the ones that the path was simulated with.
-pub data Revision<n, m> { path: Trajectory<n, m>, gains: List<Matrix<m, n>>, next_level: Level }
+// A cheaper path, and the damping that the next revision should start with.
+pub data Cheaper<n, m> { revision: Revision<n, m>, next_level: DampingLevel }
 
 // Returns a cheaper trajectory whose breach is at most `allowed_breach`, or none if there's no more
 // to gain. `level` is a hint at how much damping that will take.
@@ -64,12 +59,15 @@ pub fn revise<S: System<n, m>, n, m>(
   system: S,
   path: Trajectory<n, m>,
   model: Approximation<n, m>,
-  level: Level,
+  level: DampingLevel,
   tolerance: F64,
   allowed_breach: F64,
-) -> Revision<n, m>? {
-  claim if result is some(revised) { improves_on(system, revised.path, path, allowed_breach) }
-  claim if result is some(revised) { are_gains_for(revised.gains, path) }
+) -> Cheaper<n, m>? {
+  claim if result is some(found) {
+    improves_on(system, found.revision.path, path, allowed_breach)
+  }
+
+  claim if result is some(found) { are_gains_for(found.revision.gains, path) }
 
   if revise_from_level(system, path, model, level, tolerance, allowed_breach) is some(revised) {
     return revised
@@ -99,18 +97,21 @@ fn revise_from_level<S: System<n, m>, n, m>(
   system: S,
   path: Trajectory<n, m>,
   model: Approximation<n, m>,
-  first_level: Level,
+  first_level: DampingLevel,
   tolerance: F64,
   allowed_breach: F64,
-) -> Revision<n, m>? {
-  claim if result is some(revised) { improves_on(system, revised.path, path, allowed_breach) }
-  claim if result is some(revised) { are_gains_for(revised.gains, path) }
+) -> Cheaper<n, m>? {
+  claim if result is some(found) {
+    improves_on(system, found.revision.path, path, allowed_breach)
+  }
+
+  claim if result is some(found) { are_gains_for(found.revision.gains, path) }
 
   negligible = negligible_saving(path.cost, model.cost_scale, tolerance)
   var idle_damping = 0.0
-  for level in first_level..=last_level {
+  for level in first_level..=last_damping_level {
     // Much the same proposal would fail again, and one that heeds state limits is slow to try.
-    if damping_at(min(level + 1, last_level)) < idle_damping { continue }
+    if damping_at(min(level + 1, last_damping_level)) < idle_damping { continue }
 
     var proposal = best_proposal(path, model, damping_at(level)) else continue
     is_trade = proposal.saving <= negligible
@@ -123,7 +124,7 @@ fn revise_from_level<S: System<n, m>, n, m>(
     if is_crawl and level > first_level { break }
 
     var found = try_proposal(system, path, proposal, level, allowed_breach)
-    if path.breach > 0.0 and (found?.next_level else last_level) > level {
+    if path.breach > 0.0 and (found?.next_level else last_damping_level) > level {
       found = revise_after_breach(system, path, model, level, allowed_breach, found)
     }
 
@@ -139,17 +140,20 @@ fn try_proposal<S: System<n, m>, n, m>(
   system: S,
   path: Trajectory<n, m>,
   proposal: Proposal<n, m>,
-  level: Level,
+  level: DampingLevel,
   allowed_breach: F64,
-) -> Revision<n, m>? {
-  claim if result is some(revised) { improves_on(system, revised.path, path, allowed_breach) }
-  claim if result is some(revised) { identical(revised.gains, proposal.gains) }
+) -> Cheaper<n, m>? {
+  claim if result is some(found) {
+    improves_on(system, found.revision.path, path, allowed_breach)
+  }
+
+  claim if result is some(found) { identical(found.revision.gains, proposal.gains) }
 
   cheaper = try try_shrinking(system, path, proposal, allowed_breach)
-  Revision {
-    next_level: level_after(level, path.cost - cheaper.cost, proposal.saving),
-    path: cheaper,
-    gains: proposal.gains,
+  fell_short = not bears_out(path.cost - cheaper.cost, proposal.saving)
+  Cheaper {
+    revision: Revision { path: cheaper, gains: proposal.gains },
+    next_level: level_after(level, last_damping_level, fell_short),
   }
 }
 
@@ -160,27 +164,35 @@ fn revise_after_breach<S: System<n, m>, n, m>(
   system: S,
   path: Trajectory<n, m>,
   model: Approximation<n, m>,
-  level: Level,
+  level: DampingLevel,
   allowed_breach: F64,
-  take short: Revision<n, m>?,
-) -> Revision<n, m>? {
-  proved require if short is some(revised) {
-    improves_on(system, revised.path, path, allowed_breach) and are_gains_for(revised.gains, path)
+  take short: Cheaper<n, m>?,
+) -> Cheaper<n, m>? {
+  proved require if short is some(found) {
+    improves_on(system, found.revision.path, path, allowed_breach)
+      and are_gains_for(found.revision.gains, path)
   }
 
-  claim if result is some(revised) { improves_on(system, revised.path, path, allowed_breach) }
-  claim if result is some(revised) { are_gains_for(revised.gains, path) }
+  claim if result is some(found) {
+    improves_on(system, found.revision.path, path, allowed_breach)
+  }
+
+  claim if result is some(found) { are_gains_for(found.revision.gains, path) }
 
   var best = short
   if model.corridor is some(corridor)
       and propose_within(path, model, corridor, damping_at(level), :untouched) is some(proposal)
-      and proposal.saving > path.cost - (best?.path.cost else path.cost)
+      and proposal.saving > path.cost - (best?.revision.path.cost else path.cost)
       and try_proposal(system, path, proposal, level, allowed_breach) is some(other)
-      and other.path.cost < (best?.path.cost else path.cost) {
+      and other.revision.path.cost < (best?.revision.path.cost else path.cost) {
     best = other
   }
 
-  if path.cost - (best?.path.cost else path.cost) > crawl * path.cost.abs() { best } else { none }
+  if path.cost - (best?.revision.path.cost else path.cost) > crawl * path.cost.abs() {
+    best
+  } else {
+    none
+  }
 }
 
 // Heeds the limits on the states if there are any. If that can't be worked out, a proposal that
@@ -209,12 +221,6 @@ fn best_trade<n, m>(
 ) -> Proposal<n, m>? {
   if path.breach == 0.0 { return none }
   propose_within(path, model, try model.corridor, damping, :traded)
-}
-
-// A revision that fell well short shows that the approximation was trusted too far. Lowering the
-// damping even then makes the search crawl along a steep penalty.
-pub fn level_after(level: Level, saving: F64, expected: F64) -> Level {
-  if saving >= enough_of_saving * expected { max(level - 1, 0) } else { min(level + 1, last_level) }
 }
 
 fn negligible_saving(cost: F64, cost_scale: F64, tolerance: F64) -> F64 {
@@ -253,7 +259,7 @@ fn try_shrinking<S: System<n, m>, n, m>(
 
     saving = path.cost - trial.cost
     if trial.cost < (best?.cost else path.cost) { best = trial }
-    if saving >= enough_of_saving * size * proposal.saving { break }
+    if bears_out(saving, proposal.saving, size) { break }
   }
 
   best
@@ -305,30 +311,13 @@ pub fn shaken<S: System<n, m>, n, m>(
   follow(system, path, gains, shakes, 1.0)
 }
 
-// Simulates the path again, with a multiple of each nudge added to its input. The gains make up
-// for how that moves the later states.
-pub fn follow<S: System<n, m>, n, m>(
-  system: S,
-  path: Trajectory<n, m>,
-  gains: [Matrix<m, n>],
-  nudges: [[F64; m]],
-  size: F64,
-) -> Trajectory<n, m> fails Error {
-  claim if succeeds { result.replays_on(system) and result.is_alternative_to(path) }
-
-  steer(system, path.limits, path.states[0], path.start_time, path.inputs.size, (k, state) => {
-    var input = path.corrected(k, gains[k], state)
-    add_scaled(edit input, size, nudges[k])
-    input
-  })
-}
-
 pub data Assessment<n, m> { gains: List<Matrix<m, n>>, is_minimum: Bool }
 
 // Says that no amount of damping gives a proposal.
 pub spec fn overflows<n, m>(path: Trajectory<n, m>, model: Approximation<n, m>) -> Bool {
-  model.stages.size == path.inputs.size
-    and every level in 0..=last_level { best_proposal(path, model, damping_at(level)) is none }
+  model.stages.size == path.inputs.size and every level in 0..=last_damping_level {
+    best_proposal(path, model, damping_at(level)) is none
+  }
 }
 
 // Returns gains from the proposal that has the least damping, which weakens them, and whether it
@@ -346,7 +335,7 @@ pub fn assess<n, m>(
   claim if result is some(assessment) { are_gains_for(assessment.gains, path) }
 
   unreal = if model.corridor is none { false_saving } else { margin_saving }
-  for level in 0..=last_level {
+  for level in 0..=last_damping_level {
     damping = damping_at(level)
     proposal = best_proposal(path, model, damping) else continue
     is_settled = proposal.saving <= negligible_saving(path.cost, model.cost_scale, tolerance)

@@ -1,5 +1,6 @@
 import ./approximation { approximate }
 import ./bounds { Limits }
+import ./simulation { steer }
 
 // Its best input is the one that takes it halfway to 0.
 data Drift {}
@@ -18,7 +19,7 @@ test "heavy damping from an earlier revision doesn't end the search" {
   path = at_rest(10.0)
   revised =
     revise(Drift {}, path, approximate(Drift {}, path), 100, 1e-9, 0.0) else panic("it can gain")
-  expect revised.path.cost.is_near(50.0, 1e-6)
+  expect revised.revision.path.cost.is_near(50.0, 1e-6)
 }
 
 test "a path with no slope isn't called a minimum if its cost curves downward" {

@@ -1,6 +1,7 @@
 // Makes plans, by revising a trajectory until there's no more to gain, and moves them on in time.
 
 import ./approximation { approximate, has_scales }
+import ./assessment { Assessment, assess, overflows }
 import ./backward { are_gains_for }
 import ./errors { Error }
 import ./matrices { Matrix }
@@ -8,9 +9,10 @@ import ./notches {
   check_notches, check_settings, has_setting, is_first_bad, is_first_unset, is_multiple, is_notch,
   nearest_setting, nearest_settings,
 }
+import ./proposals { DampingLevel }
 import ./repair { Repair, repair }
+import ./revisions { revise, shaken }
 import ./runaway { revise_afresh }
-import ./search { Assessment, DampingLevel, assess, overflows, revise, shaken }
 import ./simulation { Trajectory, check_state, steer, weighted_drift }
 import ./systems { System }
 

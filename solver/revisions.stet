@@ -1,40 +1,20 @@
-// Looks for a cheaper trajectory. Approximations only propose one, and a simulation decides.
+// Makes one revision that lowers the cost. Approximations only propose it, and a simulation
+// decides.
 
 import random
 import ./approximation { Approximation }
-import ./backward { Proposal, are_gains_for, propose }
+import ./backward { Proposal, are_gains_for }
 import ./confined { propose_within }
 import ./errors { Error }
-import ./feedback { steady_gains }
 import ./input_scales { input_scales_of }
 import ./matrices { Matrix }
+import ./proposals {
+  DampingLevel, best_proposal, damping_at, last_damping_level, negligible_saving,
+}
 import ./repair { restored }
 import ./simulation { Trajectory }
 import ./systems { System }
 import ./trials { Revision, bears_out, follow, level_after, max_halvings }
-
-// Level 0 is no damping, and each later level has ten times as much as the one before. The last is
-// about as much as a float can hold.
-const last_damping_level = 320
-pub type DampingLevel = Int where 0 <= it <= last_damping_level
-
-fn damping_at(level: DampingLevel) -> F64 {
-  if level == 0 { 0.0 } else { 10.0.powi(level - 15) }
-}
-
-// Up to this much damping only makes up for a flat cost, or for errors in the derivatives.
-const slight_damping = 1e-6
-
-// Rounding the states hides a saving that's less than this fraction of the cost's scale. It ends
-// the search when the best cost is 0, which no relative tolerance would.
-const resolution = 1e-30
-
-// Errors in the derivatives can promise a saving of up to this fraction. One steep term can make
-// that far more than the tolerance, so it's only written off once no trial has borne it out.
-const false_saving = 1e-18
-
-// The same goes for what could only be saved by giving up the margin inside a state's limits.
-const margin_saving = 1e-7
 
 // Changes too small to show in a breach can go on saving this fraction of the cost for ever.
 const crawl = 1e-6
@@ -195,23 +175,6 @@ fn revise_after_breach<S: System<n, m>, n, m>(
   }
 }
 
-// Heeds the limits on the states if there are any. If that can't be worked out, a proposal that
-// ignores them is still worth a trial, and still has gains.
-fn best_proposal<n, m>(
-  path: Trajectory<n, m>,
-  model: Approximation<n, m>,
-  damping: F64,
-) -> Proposal<n, m>? {
-  require model.stages.size == path.inputs.size
-
-  if model.corridor is some(corridor)
-      and propose_within(path, model, corridor, damping, :held) is some(found) {
-    return found
-  }
-
-  propose(path, model, damping)
-}
-
 // The same breach may be cheaper if it's spread over other places. Rounding can make it a little
 // larger then, so this is only tried once there's nothing else to save.
 fn best_trade<n, m>(
@@ -221,10 +184,6 @@ fn best_trade<n, m>(
 ) -> Proposal<n, m>? {
   if path.breach == 0.0 { return none }
   propose_within(path, model, try model.corridor, damping, :traded)
-}
-
-fn negligible_saving(cost: F64, cost_scale: F64, tolerance: F64) -> F64 {
-  max(tolerance * cost.abs(), resolution * cost_scale)
 }
 
 // Simulates the proposal at shrinking sizes, and returns the cheapest trial that beats the path.
@@ -309,42 +268,4 @@ pub fn shaken<S: System<n, m>, n, m>(
   }
 
   follow(system, path, gains, shakes, 1.0)
-}
-
-pub data Assessment<n, m> { gains: List<Matrix<m, n>>, is_minimum: Bool }
-
-// Says that no amount of damping gives a proposal.
-pub spec fn overflows<n, m>(path: Trajectory<n, m>, model: Approximation<n, m>) -> Bool {
-  model.stages.size == path.inputs.size and every level in 0..=last_damping_level {
-    best_proposal(path, model, damping_at(level)) is none
-  }
-}
-
-// Returns gains from the proposal that has the least damping, which weakens them, and whether it
-// shows the path to be a minimum. Returns none if every proposal overflows. `was_tried` says that
-// `revise` has found nothing cheaper than this path.
-pub fn assess<n, m>(
-  path: Trajectory<n, m>,
-  model: Approximation<n, m>,
-  tolerance: F64,
-  was_tried: Bool,
-) -> Assessment<n, m>? {
-  require model.stages.size == path.inputs.size
-
-  claim (result is none) == overflows(path, model)
-  claim if result is some(assessment) { are_gains_for(assessment.gains, path) }
-
-  unreal = if model.corridor is none { false_saving } else { margin_saving }
-  for level in 0..=last_damping_level {
-    damping = damping_at(level)
-    proposal = best_proposal(path, model, damping) else continue
-    is_settled = proposal.saving <= negligible_saving(path.cost, model.cost_scale, tolerance)
-      or (was_tried and proposal.saving <= unreal * model.cost_scale)
-    return Assessment {
-      gains: steady_gains(path, model, proposal, damping) else proposal.gains,
-      is_minimum: is_settled and damping <= slight_damping,
-    }
-  }
-
-  none
 }

@@ -1,9 +1,13 @@
-// Makes plans, by revising a trajectory until there's no more to gain, and moves them on in time.
+// A plan, and how it's corrected, shifted, rounded and replanned. search.stet finds one.
 
+part search, shake
+
+import random
 import ./approximation { approximate, has_scales }
 import ./assessment { Assessment, assess, overflows }
 import ./backward { are_gains_for }
 import ./errors { Error }
+import ./input_scales { input_scales_of }
 import ./matrices { Matrix }
 import ./notches {
   check_notches, check_settings, has_setting, is_first_bad, is_first_unset, is_multiple, is_notch,
@@ -11,25 +15,11 @@ import ./notches {
 }
 import ./proposals { DampingLevel }
 import ./repair { Repair, repair }
-import ./revisions { revise, shaken }
+import ./revisions { revise }
 import ./runaway { revise_afresh }
 import ./simulation { Trajectory, check_state, steer, weighted_drift }
 import ./systems { System }
-
-pub type Tolerance = F64 where 0.0 <= it <= 1.0
-
-pub data Options {
-  // The search ends after this many accepted revisions, and so does the repair of a guess that has
-  // a breach. With 0, the guess only gets its gains.
-  max_revisions: Size = 500,
-
-  // It also ends when a revision is expected to save no more than this fraction of the cost.
-  tolerance: Tolerance = 1e-9,
-
-  // A search that ends with a revision to spare is followed by a shake and one more search, in case
-  // an input is stuck. Turn this off to save that time, or to stay at the minimum that was found.
-  shake: Bool = true,
-}
+import ./trials { follow }
 
 // Why the search ended. The plan is valid in every case.
 pub type Outcome =
@@ -69,42 +59,6 @@ pub type Plan<n, m> {
   // one.
   claim if @outcome is :converged | :stalled { @path.outside.is_empty() }
   claim if @outcome is :outside_limits { not @path.outside.is_empty() }
-
-// Says that the search began at this trajectory, and either kept it or found a cheaper one with no
-// more of a breach.
-pub spec fn Plan.descends_from<n, m>(self, first: Trajectory<n, m>) -> Bool {
-  is_kept_or_cheaper = if @costs.size == 1 {
-    identical(@path, first)
-  } else {
-    @path.cost < first.cost and @path.breach <= first.breach
-  }
-
-  is_kept_or_cheaper and identical(@costs[0], first.cost) and @path.is_alternative_to(first)
-}
-
-// Says that the plan is no worse than this trajectory. Unless it has less of a breach, it descends
-// from it.
-pub spec fn Plan.comes_from<n, m>(self, first: Trajectory<n, m>) -> Bool {
-  @descends_from(first) or (@path.breach < first.breach and @path.is_alternative_to(first))
-}
-
-// Says that this is exactly the plan that was found with no shake. Or else a shake was allowed, and
-// either it cut the breach by more than the tolerance and began the costs again, or it added one
-// revision that saved more than the tolerance, with no more of a breach.
-pub spec fn Plan.keeps_or_beats<n, m>(self, plain: Plan<n, m>, options: Options) -> Bool {
-  may_shake = options.shake and plain.costs.size <= options.max_revisions
-  is_cheaper = @path.cost < plain.path.cost
-    and plain.path.cost - @path.cost > options.tolerance * plain.path.cost.abs()
-  is_nearer = @path.breach < plain.path.breach
-    and plain.path.breach - @path.breach > options.tolerance * plain.path.breach.abs()
-
-  identical(self, plain)
-    or (may_shake and is_nearer and identical(@costs, [@path.cost]))
-    or (may_shake
-      and is_cheaper
-      and @path.breach <= plain.path.breach
-      and identical(@costs, plain.costs + [@path.cost]))
-}
 
 // Input i of inputs[k] + gains[k] × (measured - states[k]), kept within its limits.
 pub spec fn Plan.wanted_input<n, m>(self, k: Int, i: Int, measured: [F64; n]) -> F64 {
@@ -389,160 +343,4 @@ fn Plan.followed_from<n, m, S: System<n, m>>(
   steer(system, @path.limits, start, @path.start_time, @path.inputs.size, (k, state) => {
     if is_corrected { @path.corrected(k, @gains[k], state) } else { @path.inputs[k] }
   })
-}
-
-// Says that a search from this trajectory may end with this error. Either its own gains overflow,
-// or the system's scale is bad on a trajectory that's at least as good.
-pub spec fn may_refuse<S: System<n, m>, n, m>(
-  system: S,
-  first: Trajectory<n, m>,
-  problem: Error,
-) -> Bool {
-  match problem {
-    :no_gains => approximate(system, first) returns model and overflows(first, model)
-    :bad_scale(_) => any path: Trajectory<n, m> {
-      path.replays_on(system)
-        and path.is_alternative_to(first)
-        and path.is_as_good_as(first)
-        and not has_scales(system, path)
-    }
-    else => false
-  }
-}
-
-// Repairs the trajectory if it has a breach, and then makes it cheaper.
-fn optimize<S: System<n, m>, n, m>(
-  system: S,
-  take first: Trajectory<n, m>,
-  max_revisions: Size,
-  tolerance: Tolerance,
-) -> Plan<n, m> fails Error {
-  claim if succeeds { result.comes_from(old first) }
-  claim if succeeds { result.costs.size <= max_revisions + 1 }
-  claim if succeeds and (old first).replays_on(system) { result.path.replays_on(system) }
-  claim if fails problem and (old first).replays_on(system) {
-    may_refuse(system, old first, problem)
-  }
-
-  claim if succeeds and max_revisions == 0 { identical(result.path, old first) }
-
-  Repair { path, gains } = repair(system, first, max_revisions)
-  descend(system, path, gains, max_revisions, tolerance)
-}
-
-// `first_gains` are the ones that led to this trajectory, if it was repaired.
-fn descend<S: System<n, m>, n, m>(
-  system: S,
-  take first: Trajectory<n, m>,
-  take first_gains: List<Matrix<m, n>>?,
-  max_revisions: Size,
-  tolerance: Tolerance,
-) -> Plan<n, m> fails Error {
-  proved require if first_gains is some(gains) { are_gains_for(gains, first) }
-
-  claim if succeeds { result.descends_from(old first) }
-  claim if succeeds { result.costs.size <= max_revisions + 1 }
-  claim if succeeds and (old first).replays_on(system) { result.path.replays_on(system) }
-  claim if fails problem and (old first).replays_on(system) {
-    may_refuse(system, old first, problem)
-  }
-
-  claim if fails :no_gains { old first_gains is none }
-
-  var path = first, level: DampingLevel = 0, last_gains = first_gains
-  var costs: List<F64> = [path.cost], model = approximate(system, path)
-  var allowed_breach = path.breach
-  for _ in 0..max_revisions {
-    invariant path.is_alternative_to(old first) and path.cost <= (old first).cost
-    invariant path.breach <= (old first).breach and allowed_breach <= (old first).breach
-    invariant if last_gains is some(gains) {
-      are_gains_for(gains, path)
-    } else {
-      identical(path, old first)
-        and old first_gains is none
-        and approximate(system, old first) returns current
-        and identical(current, model)
-    }
-
-    revised = if costs.size == 1
-        and revise_afresh(system, path) is some(afresh)
-        and afresh.path.cost < path.cost
-        and afresh.path.breach <= allowed_breach {
-      afresh
-    } else {
-      cheaper = revise(system, path, model, level, tolerance, allowed_breach) else break
-      level = cheaper.next_level
-      cheaper.revision
-    }
-
-    path = revised.path
-    last_gains = revised.gains
-
-    // If a revision happens to cut the breach, later ones only get enough of it back for rounding.
-    allowed_breach = min(allowed_breach, path.breach * (1.0 + 1e-6))
-    costs.push(path.cost)
-    model = approximate(system, path)
-  }
-
-  has_run_out = costs.size > max_revisions
-
-  // A cost that has no minimum is followed until its derivatives overflow. The plan is still valid,
-  // with the gains that led to it.
-  assessment = assess(path, model, tolerance, was_tried: not has_run_out)
-    else Assessment { gains: last_gains else fail :no_gains, is_minimum: false }
-  outcome: Outcome = if has_run_out and not assessment.is_minimum {
-    :out_of_revisions
-  } else if path.breach > 0.0 {
-    :outside_limits
-  } else if assessment.is_minimum {
-    :converged
-  } else {
-    :stalled
-  }
-
-  Plan { path, gains: assessment.gains, outcome, costs }
-}
-
-// Like `optimize`, but doesn't trust a search that ends by itself. An input can have no slope even
-// where it's at its worst, as a fan that's off does, or the torque on a hanging pendulum. So this
-// searches again from beside the plan, and counts a result that's worth keeping as one revision.
-pub fn optimize_with_shake<S: System<n, m>, n, m>(
-  system: S,
-  first: Trajectory<n, m>,
-  options: Options,
-) -> Plan<n, m> fails Error {
-  claim if succeeds { result.comes_from(first) }
-  claim if succeeds and options.max_revisions == 0 { identical(result.path, first) }
-  claim if succeeds { result.costs.size <= options.max_revisions + 1 }
-  claim if succeeds and first.replays_on(system) { result.path.replays_on(system) }
-  claim if fails problem and first.replays_on(system) { may_refuse(system, first, problem) }
-
-  // The first search decides whether it succeeds, and the second can only improve on that.
-  claim succeeds == optimize(system, first, options.max_revisions, options.tolerance) succeeds
-  claim if succeeds
-      and optimize(system, first, options.max_revisions, options.tolerance) returns plain {
-    result.keeps_or_beats(plain, options)
-  }
-
-  Options { max_revisions, tolerance, shake } = options
-  plan = optimize(system, first, max_revisions, tolerance)
-  has_revision_to_spare = plan.costs.size <= max_revisions
-  if not (shake and has_revision_to_spare) { return plan }
-
-  // The first plan stands if the system isn't finite beside it, or has no scale or gains there.
-  beside = shaken(system, plan.path, plan.gains) catch _ { return plan }
-  other = optimize(system, beside, max_revisions, tolerance) catch _ { return plan }
-  if saves_enough(plan.path.breach, other.path.breach, tolerance) {
-    return Plan { ..other, costs: [other.path.cost] }
-  }
-
-  if other.path.breach > plan.path.breach { return plan }
-  if not saves_enough(plan.path.cost, other.path.cost, tolerance) { return plan }
-  Plan { ..other, costs: plan.costs + [other.path.cost] }
-}
-
-fn saves_enough(before: F64, after: F64, tolerance: Tolerance) -> Bool {
-  claim if result { after < before }
-
-  before - after > tolerance * before.abs()
 }

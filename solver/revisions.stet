@@ -1,13 +1,9 @@
 // Makes one revision that lowers the cost. Approximations only propose it, and a simulation
 // decides.
 
-import random
 import ./approximation { Approximation }
 import ./backward { Proposal, are_gains_for }
 import ./confined { propose_within }
-import ./errors { Error }
-import ./input_scales { input_scales_of }
-import ./matrices { Matrix }
 import ./proposals {
   DampingLevel, best_proposal, damping_at, last_damping_level, negligible_saving,
 }
@@ -26,9 +22,6 @@ const max_tries = 30
 // Once a trial can't be brought back within its limits, a smaller one is only worth that work if,
 // for its size, it's out by less than this fraction as much. A smooth curve gives a half.
 const nearer_enough = 0.6
-
-// A shake moves each input by up to this fraction of its scale.
-const shake_size = 0.01
 
 // A cheaper path, and the damping that the next revision should start with.
 pub data Cheaper<n, m> { revision: Revision<n, m>, next_level: DampingLevel }
@@ -244,28 +237,4 @@ fn luckier_trial<S: System<n, m>, n, m>(
   }
 
   none
-}
-
-// Returns a trajectory beside the path, with no pattern in how its inputs differ. The seed is
-// fixed, so that a problem always has the same answer.
-pub fn shaken<S: System<n, m>, n, m>(
-  system: S,
-  path: Trajectory<n, m>,
-  gains: [Matrix<m, n>],
-) -> Trajectory<n, m> fails Error {
-  claim if succeeds { result.replays_on(system) and result.is_alternative_to(path) }
-
-  var rng = random.new(1)
-  var shakes = List.filled(path.inputs.size, input_scales_of(system, path).typical)
-  for k, input in path.inputs {
-    for i in 0..m {
-      shake = shakes[k][i] * shake_size * (2.0 * rng.float() - 1.0)
-
-      // A limit would cancel a shake toward it, and leave the input where it was.
-      fits = path.limits.low[i] <= input[i] + shake <= path.limits.high[i]
-      shakes[k][i] = if fits { shake } else { -shake }
-    }
-  }
-
-  follow(system, path, gains, shakes, 1.0)
 }

@@ -3,7 +3,7 @@
 part search, shake
 
 import random
-import ./approximation { approximate, has_scales }
+import ./approximation { Approximation, approximate, has_scales }
 import ./assessment { Assessment, assess, overflows }
 import ./backward { are_gains_for }
 import ./errors { Error }
@@ -19,7 +19,7 @@ import ./revisions { revise }
 import ./runaway { revise_afresh }
 import ./simulation { Trajectory, check_state, steer, weighted_drift }
 import ./systems { System }
-import ./trials { follow }
+import ./trials { Revision, follow }
 
 // Why the search ended. The plan is valid in every case.
 pub type Outcome =

@@ -68,16 +68,17 @@ pub fn repair<S: System<n, m>, n, m>(
   }
 
   first_breach = guess.breach
-  var path = guess, level: ReluctanceLevel = 0, gains: List<Matrix<m, n>>? = none
-  for _ in 0..max_revisions {
-    if path.breach == 0.0 { break }
-    if gains is none
-        and revise_afresh(system, path) is some(afresh)
-        and afresh.path.breach < path.breach {
-      (path, gains) = (afresh.path, afresh.gains)
-      continue
-    }
+  var path = guess, gains: List<Matrix<m, n>>? = none, revisions = 0
+  if max_revisions > 0
+      and path.breach > 0.0
+      and revise_afresh(system, path) is some(afresh)
+      and afresh.path.breach < path.breach {
+    (path, gains, revisions) = (afresh.path, afresh.gains, 1)
+  }
 
+  var level: ReluctanceLevel = 0
+  for _ in revisions..max_revisions {
+    if path.breach == 0.0 { break }
     model = approximate(system, path)
 
     // Reluctance that an earlier trajectory needed mustn't hide what this one could gain.

@@ -21,7 +21,8 @@ import ./trials { Revision }
 // revision copes with some thousands of times as much.
 const far = 1e6
 
-// Returns none unless the path has run away. The caller has to check that the result is better.
+// Returns none unless the path has run away. A repair or a search tries this before anything else,
+// and counts it as its first revision if it's better.
 pub fn revise_afresh<S: System<n, m>, n, m>(system: S, path: Trajectory<n, m>) -> Revision<n, m>? {
   claim if result is some(revised) {
     revised.path.replays_on(system)

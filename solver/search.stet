@@ -41,7 +41,8 @@ fn optimize<S: System<n, m>, n, m>(
   descend(system, path, gains, max_revisions, tolerance)
 }
 
-// `first_gains` are the ones that led to this trajectory, if it was repaired.
+// Revises the trajectory until there's no more to save, or no revision left. `first_gains` are the
+// ones that led to it, if it was repaired.
 fn descend<S: System<n, m>, n, m>(
   system: S,
   take first: Trajectory<n, m>,
@@ -60,47 +61,41 @@ fn descend<S: System<n, m>, n, m>(
 
   claim if fails :no_gains { old first_gains is none }
 
-  var path = first, level: DampingLevel = 0, last_gains = first_gains
-  var costs: List<F64> = [path.cost], model = approximate(system, path)
-  var allowed_breach = path.breach
-  for _ in 0..max_revisions {
-    invariant path.is_alternative_to(old first) and path.cost <= (old first).cost
-    invariant path.breach <= (old first).breach and allowed_breach <= (old first).breach
-    invariant if last_gains is some(gains) {
-      are_gains_for(gains, path)
-    } else {
-      identical(path, old first)
-        and old first_gains is none
-        and approximate(system, old first) returns current
-        and identical(current, model)
-    }
-
-    revised = if costs.size == 1
-        and revise_afresh(system, path) is some(afresh)
-        and afresh.path.cost < path.cost
-        and afresh.path.breach <= allowed_breach {
-      afresh
-    } else {
-      cheaper = revise(system, path, model, level, tolerance, allowed_breach) else break
-      level = cheaper.next_level
-      cheaper.revision
-    }
-
-    path = revised.path
-    last_gains = revised.gains
-
-    // If a revision happens to cut the breach, later ones only get enough of it back for rounding.
-    allowed_breach = min(allowed_breach, path.breach * (1.0 + 1e-6))
-    costs.push(path.cost)
-    model = approximate(system, path)
+  var descent = Descent.new(system, first, first_gains)
+  if max_revisions > 0
+      and revise_afresh(system, descent.path) is some(afresh)
+      and afresh.path.cost < descent.path.cost
+      and afresh.path.breach <= descent.allowed_breach {
+    descent.accept(system, afresh)
   }
 
-  has_run_out = costs.size > max_revisions
+  var level: DampingLevel = 0
+  while descent.revisions() < max_revisions {
+    invariant descent.path.is_alternative_to(old first) and descent.path.cost <= (old first).cost
+    invariant descent.path.breach <= (old first).breach
+    invariant descent.allowed_breach <= (old first).breach
+    invariant if descent.gains is some(gains) {
+      are_gains_for(gains, descent.path)
+    } else {
+      identical(descent.path, old first)
+        and old first_gains is none
+        and approximate(system, old first) returns current
+        and identical(current, descent.model)
+    }
+
+    cheaper = revise(system, descent.path, descent.model, level, tolerance, descent.allowed_breach)
+      else break
+    level = cheaper.next_level
+    descent.accept(system, cheaper.revision)
+  }
+
+  has_run_out = descent.revisions() >= max_revisions
+  Descent { path, model, gains, costs, .. } = take descent
 
   // A cost that has no minimum is followed until its derivatives overflow. The plan is still valid,
   // with the gains that led to it.
   assessment = assess(path, model, tolerance, was_tried: not has_run_out)
-    else Assessment { gains: last_gains else fail :no_gains, is_minimum: false }
+    else Assessment { gains: gains else fail :no_gains, is_minimum: false }
   outcome: Outcome = if has_run_out and not assessment.is_minimum {
     :out_of_revisions
   } else if path.breach > 0.0 {
@@ -112,6 +107,39 @@ fn descend<S: System<n, m>, n, m>(
   }
 
   Plan { path, gains: assessment.gains, outcome, costs }
+}
+
+// If a revision happens to cut the breach, later ones may only add this fraction back, which allows
+// for rounding.
+const breach_leeway = 1e-6
+
+// How far the search for a cheaper path has got.
+data Descent<n, m> {
+  path: Trajectory<n, m>,
+  model: Approximation<n, m>,
+  gains: List<Matrix<m, n>>?,  // These led to the path. A guess has none.
+  costs: List<F64>,
+  allowed_breach: F64,
+}
+
+fn Descent.new<n, m, S: System<n, m>>(
+  system: S,
+  take path: Trajectory<n, m>,
+  take gains: List<Matrix<m, n>>?,
+) -> Descent<n, m> fails Error {
+  model = approximate(system, path)
+  Descent { costs: [path.cost], allowed_breach: path.breach, path, model, gains }
+}
+
+fn Descent.revisions<n, m>(self) -> Int { @costs.size - 1 }
+
+fn Descent.accept<n, m, S: System<n, m>>(edit self, system: S, take revision: Revision<n, m>)
+    fails Error {
+  Revision { path, gains } = take revision
+  (@path, @gains) = (path, gains)
+  @allowed_breach = min(@allowed_breach, @path.breach * (1.0 + breach_leeway))
+  @costs.push(@path.cost)
+  @model = approximate(system, @path)
 }
 
 // Says that the search began at this trajectory, and either kept it or found a cheaper one with no

@@ -2,7 +2,7 @@
 // decides.
 
 import ./approximation { Approximation }
-import ./backward { Proposal, are_gains_for }
+import ./backward { Proposal, are_gains_for, propose }
 import ./confined { propose_within }
 import ./proposals {
   DampingLevel, best_proposal, damping_at, last_damping_level, negligible_saving,
@@ -12,7 +12,8 @@ import ./simulation { Trajectory }
 import ./systems { System }
 import ./trials { Revision, bears_out, follow, level_after, max_halvings }
 
-// Changes too small to show in a breach can go on saving this fraction of the cost for ever.
+// Changes too small to show in a breach can go on saving this fraction of the cost for ever. So a
+// proposal that promises no more is only tried at the first level of damping.
 const crawl = 1e-6
 
 // A trial whose breach is too large by no more than this fraction gets this many more tries.
@@ -23,8 +24,13 @@ const max_tries = 30
 // for its size, it's out by less than this fraction as much. A smooth curve gives a half.
 const nearer_enough = 0.6
 
-// A cheaper path, and the damping that the next revision should start with.
-pub data Cheaper<n, m> { revision: Revision<n, m>, next_level: DampingLevel }
+// A cheaper path, and the damping that it took. It `fell_short` if it saved much less than its
+// proposal promised.
+pub data Cheaper<n, m> { revision: Revision<n, m>, level: DampingLevel, fell_short: Bool }
+
+pub fn Cheaper.next_level<n, m>(self) -> DampingLevel {
+  level_after(@level, last_damping_level, @fell_short)
+}
 
 // Returns a cheaper trajectory whose breach is at most `allowed_breach`, or none if there's no more
 // to gain. `level` is a hint at how much damping that will take.
@@ -66,7 +72,38 @@ spec fn improves_on<S: System<n, m>, n, m>(
     and revised.is_alternative_to(path)
 }
 
+// Adds damping until a trial is cheaper, or there's too little left to save.
 fn revise_from_level<S: System<n, m>, n, m>(
+  system: S,
+  path: Trajectory<n, m>,
+  model: Approximation<n, m>,
+  first_level: DampingLevel,
+  tolerance: F64,
+  allowed_breach: F64,
+) -> Cheaper<n, m>? {
+  claim if result is some(found) {
+    improves_on(system, found.revision.path, path, allowed_breach)
+  }
+
+  claim if result is some(found) { are_gains_for(found.revision.gains, path) }
+
+  if model.corridor is not none {
+    return revise_within_limits(system, path, model, first_level, tolerance, allowed_breach)
+  }
+
+  negligible = negligible_saving(path.cost, model.cost_scale, tolerance)
+  for level in first_level..=last_damping_level {
+    proposal = propose(path, model, damping_at(level)) else continue
+    if proposal.saving <= negligible { break }
+    if try_proposal(system, path, proposal, level, allowed_breach) is some(found) { return found }
+  }
+
+  none
+}
+
+// The same, for a system that has limits on its states. Its proposals are slow to make, and the
+// path may have a breach.
+fn revise_within_limits<S: System<n, m>, n, m>(
   system: S,
   path: Trajectory<n, m>,
   model: Approximation<n, m>,
@@ -83,35 +120,57 @@ fn revise_from_level<S: System<n, m>, n, m>(
   negligible = negligible_saving(path.cost, model.cost_scale, tolerance)
   var idle_damping = 0.0
   for level in first_level..=last_damping_level {
-    // Much the same proposal would fail again, and one that heeds state limits is slow to try.
-    if damping_at(min(level + 1, last_damping_level)) < idle_damping { continue }
-
-    var proposal = best_proposal(path, model, damping_at(level)) else continue
-    is_trade = proposal.saving <= negligible
-    if is_trade {
-      proposal = best_trade(path, model, damping_at(level)) else break
-      if proposal.saving <= negligible { break }
-    }
-
-    is_crawl = path.breach > 0.0 and proposal.saving <= crawl * path.cost.abs()
-    if is_crawl and level > first_level { break }
-
-    var found = try_proposal(system, path, proposal, level, allowed_breach)
-    if path.breach > 0.0 and (found?.next_level else last_damping_level) > level {
-      found = revise_after_breach(system, path, model, level, allowed_breach, found)
-    }
+    if is_idle(level, idle_damping) { continue }
+    proposal = best_proposal(path, model, damping_at(level)) else continue
+    may_crawl = level == first_level
 
     // A trade that fails at every size is up against the system's curves, and damping won't help.
-    if found is not none or is_trade { return found }
+    if proposal.saving <= negligible {
+      trade = try worthwhile_trade(path, model, level, negligible, may_crawl)
+      return try_around_breach(system, path, model, trade, level, allowed_breach)
+    }
+
+    if is_crawl(path, proposal.saving) and not may_crawl { break }
+    found = try_around_breach(system, path, model, proposal, level, allowed_breach)
+    if found is not none { return found }
     idle_damping = proposal.idle_damping
   }
 
   none
 }
 
-fn try_proposal<S: System<n, m>, n, m>(
+// Says that even the next level would give much the same proposal as the one that has just failed.
+fn is_idle(level: DampingLevel, idle_damping: F64) -> Bool {
+  damping_at(min(level + 1, last_damping_level)) < idle_damping
+}
+
+fn is_crawl<n, m>(path: Trajectory<n, m>, saving: F64) -> Bool {
+  path.breach > 0.0 and saving <= crawl * path.cost.abs()
+}
+
+// The same breach may be cheaper if it's spread over other places. Rounding can make it a little
+// larger then, so this is only tried once there's nothing else to save.
+fn worthwhile_trade<n, m>(
+  path: Trajectory<n, m>,
+  model: Approximation<n, m>,
+  level: DampingLevel,
+  negligible: F64,
+  may_crawl: Bool,
+) -> Proposal<n, m>? {
+  if path.breach == 0.0 { return none }
+  trade = try propose_within(path, model, try model.corridor, damping_at(level), :traded)
+  if trade.saving <= negligible { return none }
+  if is_crawl(path, trade.saving) and not may_crawl { return none }
+  trade
+}
+
+// A breach can be at the bottom of a curve, as a car's is that heads straight for its lane. It has
+// no slope there, and yet any change adds to it. So if a proposal fails or falls short on a path
+// that has a breach, this also tries leaving the breach alone.
+fn try_around_breach<S: System<n, m>, n, m>(
   system: S,
   path: Trajectory<n, m>,
+  model: Approximation<n, m>,
   proposal: Proposal<n, m>,
   level: DampingLevel,
   allowed_breach: F64,
@@ -120,19 +179,19 @@ fn try_proposal<S: System<n, m>, n, m>(
     improves_on(system, found.revision.path, path, allowed_breach)
   }
 
-  claim if result is some(found) { identical(found.revision.gains, proposal.gains) }
+  claim if result is some(found) { are_gains_for(found.revision.gains, path) }
 
-  cheaper = try try_shrinking(system, path, proposal, allowed_breach)
-  fell_short = not bears_out(path.cost - cheaper.cost, proposal.saving)
-  Cheaper {
-    revision: Revision { path: cheaper, gains: proposal.gains },
-    next_level: level_after(level, last_damping_level, fell_short),
+  found = try_proposal(system, path, proposal, level, allowed_breach)
+  fell_short = found?.fell_short else true
+  if path.breach > 0.0 and fell_short and level < last_damping_level {
+    revise_after_breach(system, path, model, level, allowed_breach, found)
+  } else {
+    found
   }
 }
 
-// A breach can be at the bottom of a curve, as a car's is that heads straight for its lane. It has
-// no slope there, and yet any change adds to it. So when a revision falls `short`, this leaves the
-// breach alone and revises the steps after it, and returns whichever does better.
+// Revises only the steps after the breach. Returns that or the revision that fell `short`,
+// whichever is cheaper, unless it's a crawl.
 fn revise_after_breach<S: System<n, m>, n, m>(
   system: S,
   path: Trajectory<n, m>,
@@ -152,31 +211,38 @@ fn revise_after_breach<S: System<n, m>, n, m>(
 
   claim if result is some(found) { are_gains_for(found.revision.gains, path) }
 
-  var best = short
+  var best = short, best_cost = best?.revision.path.cost else path.cost
   if model.corridor is some(corridor)
       and propose_within(path, model, corridor, damping_at(level), :untouched) is some(proposal)
-      and proposal.saving > path.cost - (best?.revision.path.cost else path.cost)
+      and proposal.saving > path.cost - best_cost
       and try_proposal(system, path, proposal, level, allowed_breach) is some(other)
-      and other.revision.path.cost < (best?.revision.path.cost else path.cost) {
+      and other.revision.path.cost < best_cost {
+    best_cost = other.revision.path.cost
     best = other
   }
 
-  if path.cost - (best?.revision.path.cost else path.cost) > crawl * path.cost.abs() {
-    best
-  } else {
-    none
-  }
+  if is_crawl(path, path.cost - best_cost) { none } else { best }
 }
 
-// The same breach may be cheaper if it's spread over other places. Rounding can make it a little
-// larger then, so this is only tried once there's nothing else to save.
-fn best_trade<n, m>(
+fn try_proposal<S: System<n, m>, n, m>(
+  system: S,
   path: Trajectory<n, m>,
-  model: Approximation<n, m>,
-  damping: F64,
-) -> Proposal<n, m>? {
-  if path.breach == 0.0 { return none }
-  propose_within(path, model, try model.corridor, damping, :traded)
+  proposal: Proposal<n, m>,
+  level: DampingLevel,
+  allowed_breach: F64,
+) -> Cheaper<n, m>? {
+  claim if result is some(found) {
+    improves_on(system, found.revision.path, path, allowed_breach)
+  }
+
+  claim if result is some(found) { identical(found.revision.gains, proposal.gains) }
+
+  cheaper = try try_shrinking(system, path, proposal, allowed_breach)
+  Cheaper {
+    fell_short: not bears_out(path.cost - cheaper.cost, proposal.saving),
+    revision: Revision { path: cheaper, gains: proposal.gains },
+    level,
+  }
 }
 
 // Simulates the proposal at shrinking sizes, and returns the cheapest trial that beats the path.

@@ -85,7 +85,7 @@ fn descend<S: System<n, m>, n, m>(
 
     cheaper = revise(system, descent.path, descent.model, level, tolerance, descent.allowed_breach)
       else break
-    level = cheaper.next_level
+    level = cheaper.next_level()
     descent.accept(system, cheaper.revision)
   }
 

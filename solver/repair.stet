@@ -7,7 +7,6 @@ import ./confined { Request, propose_repair, propose_within }
 import ./errors { Error }
 import ./input_scales { input_scales_of }
 import ./matrices { Matrix }
-import ./report { Excursion }
 import ./runaway { revise_afresh }
 import ./simulation { Trajectory, steer }
 import ./systems { System }
@@ -16,9 +15,9 @@ import ./trials { Revision, bears_out, follow, level_after, max_halvings }
 // At level 0, a repair makes almost any change that cuts the breach. Each later level is a hundred
 // times as reluctant, and the last hardly moves.
 const last_reluctance_level = 9
-type ReluctanceLevel = Int where 0 <= it <= last_reluctance_level
+pub type ReluctanceLevel = Int where 0 <= it <= last_reluctance_level
 
-fn eagerness_at(level: ReluctanceLevel) -> F64 { 100.0.powi(4 - level) }
+pub fn eagerness_at(level: ReluctanceLevel) -> F64 { 100.0.powi(4 - level) }
 
 // A cut of less than this fraction of the breach may only be rounding.
 const negligible_cut = 1e-10
@@ -26,9 +25,6 @@ const negligible_cut = 1e-10
 // A repair that leaves a breach trims each input to a multiple of a power of two, which is near
 // this fraction of the input's scale.
 const last_digit = 1e-13
-
-// Each step back toward the limits about doubles the digits that are right, so a few are enough.
-const max_restorations = 5
 
 // `gains` are those of the last revision, if there was one.
 pub data Repair<n, m> { path: Trajectory<n, m>, gains: List<Matrix<m, n>>? }
@@ -142,58 +138,6 @@ fn with_digits_trimmed<S: System<n, m>, n, m>(system: S, path: Trajectory<n, m>)
   }
 
   steer(system, path.limits, path.states[0], path.start_time, inputs.size, (k, _) => inputs[k])
-}
-
-// Returns the trial if its breach is allowed, or else one beside it whose breach is. A system that
-// curves takes a trial a little outside any limit that it was meant to run along. `earlier` is
-// the report of the path that the trial came from.
-pub fn restored<S: System<n, m>, n, m>(
-  system: S,
-  take trial: Trajectory<n, m>,
-  earlier: [Excursion],
-  allowed_breach: F64,
-) -> Trajectory<n, m>? {
-  claim if result is some(path) and (old trial).replays_on(system) {
-    path.breach <= allowed_breach and path.replays_on(system) and path.is_alternative_to(old trial)
-  }
-
-  var path = trial
-  for _ in 0..max_restorations {
-    if path.breach <= allowed_breach { break }
-    excess = path.breach - allowed_breach
-    model = approximate(system, path) catch _ { return none }
-    proposal = try propose_restoring(path, model, earlier, allowed_breach)
-    path = follow(system, path, proposal.gains, proposal.nudges, 1.0) catch _ { return none }
-
-    // It's too far out to be worth the work, and a smaller trial will do better.
-    if path.breach - allowed_breach > excess / 2.0 { return none }
-  }
-
-  if path.breach <= allowed_breach { path } else { none }
-}
-
-// A repair has already cut the earlier breach as far as it could. If that ended at a kink, the
-// approximation still promises more there, and chasing that would spoil the trial. So this leaves
-// those places alone, if mending the others will do.
-fn propose_restoring<n, m>(
-  path: Trajectory<n, m>,
-  model: Approximation<n, m>,
-  earlier: [Excursion],
-  allowed_breach: F64,
-) -> Proposal<n, m>? {
-  corridor = try model.corridor
-  excess = path.breach - allowed_breach
-  request = Request { excess, eagerness: eagerness_at(1), may_clear: excess == path.breach }
-  spared = Set.of(earlier.map(place => (place.time, place.part)))
-  left =
-    path.outside.filter(place => spared.has((place.time, place.part))).sum(place => place.distance)
-  if 0.0 < left <= allowed_breach
-      and propose_repair(path, model, corridor, Request { ..request, spared }) is some(sparing)
-      and sparing.saving >= excess / 2.0 {
-    return sparing
-  }
-
-  propose_repair(path, model, corridor, request)
 }
 
 fn mend_at_levels<S: System<n, m>, n, m>(

@@ -7,7 +7,7 @@ import ./confined { propose_within }
 import ./proposals {
   DampingLevel, best_proposal, damping_at, last_damping_level, negligible_saving,
 }
-import ./repair { restored }
+import ./rescue { Rescue }
 import ./simulation { Trajectory }
 import ./systems { System }
 import ./trials { Revision, bears_out, follow, level_after, max_halvings }
@@ -15,14 +15,6 @@ import ./trials { Revision, bears_out, follow, level_after, max_halvings }
 // Changes too small to show in a breach can go on saving this fraction of the cost for ever. So a
 // proposal that promises no more is only tried at the first level of damping.
 const crawl = 1e-6
-
-// A trial whose breach is too large by no more than this fraction gets this many more tries.
-const rounding = 1e-14
-const max_tries = 30
-
-// Once a trial can't be brought back within its limits, a smaller one is only worth that work if,
-// for its size, it's out by less than this fraction as much. A smooth curve gives a half.
-const nearer_enough = 0.6
 
 // A cheaper path, and the damping that it took. It `fell_short` if it saved much less than its
 // proposal promised.
@@ -254,53 +246,24 @@ fn try_shrinking<S: System<n, m>, n, m>(
 ) -> Trajectory<n, m>? {
   claim if result is some(revised) { improves_on(system, revised, path, allowed_breach) }
 
-  var best: Trajectory<n, m>? = none, hopeless_excess = F64.infinity()
+  var best: Trajectory<n, m>? = none, rescue = Rescue { allowed_breach }
   for halvings in 0..=max_halvings {
     size = 0.5.powi(halvings)
+    cost_to_beat = best?.cost else path.cost
 
     // A trial that stops being finite went too far, just as one that costs more did.
     var trial = follow(system, path, proposal.gains, proposal.nudges, size) catch _ { continue }
+
+    // With no limits on the states, every breach is 0.
     if not (trial.breach <= allowed_breach) {
-      if trial.cost >= (best?.cost else path.cost) { continue }
-      trial = if trial.breach <= (1.0 + rounding) * allowed_breach
-          and luckier_trial(system, path, proposal, size, allowed_breach) is some(lucky) {
-        lucky
-      } else {
-        excess = (trial.breach - allowed_breach) / size
-        if excess > hopeless_excess { continue }
-        restored(system, trial, path.outside, allowed_breach) else {
-          hopeless_excess = nearer_enough * excess
-          continue
-        }
-      }
+      if trial.cost >= cost_to_beat { continue }
+      trial = rescue.attempt(system, path, proposal, size, trial) else continue
     }
 
     saving = path.cost - trial.cost
-    if trial.cost < (best?.cost else path.cost) { best = trial }
+    if trial.cost < cost_to_beat { best = trial }
     if bears_out(saving, proposal.saving, size) { break }
   }
 
   best
-}
-
-// A breach that's only moved from place to place still rounds up or down. If the guess's own total
-// rounded down, it can take several tries, each a little smaller, to match it.
-fn luckier_trial<S: System<n, m>, n, m>(
-  system: S,
-  path: Trajectory<n, m>,
-  proposal: Proposal<n, m>,
-  size: F64,
-  allowed_breach: F64,
-) -> Trajectory<n, m>? {
-  claim if result is some(trial) {
-    trial.breach <= allowed_breach and trial.replays_on(system) and trial.is_alternative_to(path)
-  }
-
-  for tries in 1..=max_tries {
-    smaller = size * 0.9999.powi(tries)
-    trial = follow(system, path, proposal.gains, proposal.nudges, smaller) catch _ { continue }
-    if trial.breach <= allowed_breach { return trial }
-  }
-
-  none
 }

@@ -1,7 +1,7 @@
 // Judges the path that a search ended at, and works out the gains that its plan is returned with.
 
 import ./approximation { Approximation }
-import ./backward { are_gains_for }
+import ./changes { are_gains_for }
 import ./feedback { steady_gains }
 import ./matrices { Matrix }
 import ./proposals { best_proposal, damping_at, last_damping_level, negligible_saving }
@@ -26,9 +26,13 @@ pub spec fn overflows<n, m>(path: Trajectory<n, m>, model: Approximation<n, m>) 
   }
 }
 
-// Returns gains from the proposal that has the least damping, which weakens them, and whether it
-// shows the path to be a minimum. Returns none if every proposal overflows. `was_tried` says that
-// `revise` has found nothing cheaper than this path.
+// Returns the plan's gains, and whether the path is a minimum. Both go by the proposal that has the
+// least damping, since damping weakens gains. With no limits on the states, the gains are that
+// proposal's own. With limits, `steady_gains` works them out again so that a drift stays small, and
+// the proposal's own are only used if that can't be done.
+//
+// Returns none if every proposal overflows. `was_tried` says that `revise` has found nothing
+// cheaper than this path.
 pub fn assess<n, m>(
   path: Trajectory<n, m>,
   model: Approximation<n, m>,
@@ -43,13 +47,17 @@ pub fn assess<n, m>(
   unreal = if model.corridor is none { false_saving } else { margin_saving }
   for level in 0..=last_damping_level {
     damping = damping_at(level)
-    proposal = best_proposal(path, model, damping) else continue
+    best = best_proposal(path, model, damping) else continue
+    proposal = best.proposal()
     is_settled = proposal.saving <= negligible_saving(path.cost, model.cost_scale, tolerance)
       or (was_tried and proposal.saving <= unreal * model.cost_scale)
-    return Assessment {
-      gains: steady_gains(path, model, proposal, damping) else proposal.gains,
-      is_minimum: is_settled and damping <= slight_damping,
+    gains = match best {
+      :plain(_) => proposal.change.gains
+      :confined(found) =>
+        steady_gains(path, model, found.springs, damping) else proposal.change.gains
     }
+
+    return Assessment { gains, is_minimum: is_settled and damping <= slight_damping }
   }
 
   none

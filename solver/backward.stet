@@ -3,30 +3,12 @@
 
 import ./approximation { Approximation, Quadratic, Stage }
 import ./box_minimum { BoxMinimum, minimize }
+import ./changes { Change, are_gains_for }
 import ./matrices { Matrix, all_finite, dot, part, plus_transposed, plus_transposed_vector }
 import ./simulation { Trajectory }
 
-// At step k, it adds nudges[k] + gains[k] × (how far the state has moved) to the input.
-pub data Proposal<n, m> {
-  nudges: List<[F64; m]>,
-  gains: List<Matrix<m, n>>,
-  saving: F64,  // How much the approximation expects the cost to fall, or a repair's breach.
-
-  // If it heeds limits on the states, how firmly each step's state and input are held in place.
-  springs: List<[F64; n + m]>? = none,
-
-  // Damping up to this much is known to leave nearly all of the saving.
-  idle_damping: F64 = 0.0,
-}
-
-// Says that there's a gain for each of the path's steps, and that they're all finite.
-pub spec fn are_gains_for<n, m>(gains: [Matrix<m, n>], path: Trajectory<n, m>) -> Bool {
-  gains.size == path.inputs.size and every gain in gains {
-    every row in gain {
-      every x in row { x.is_finite() }
-    }
-  }
-}
+// A change, and how much the approximation expects it to lower the cost.
+pub data Proposal<n, m> { change: Change<n, m>, saving: F64 }
 
 // Damping charges for changing the inputs, which makes the nudges smaller and safer. Returns none
 // if it takes more damping for the cost to have a minimum, or if the numbers overflow.
@@ -37,8 +19,8 @@ pub fn propose<n, m>(
 ) -> Proposal<n, m>? {
   require model.stages.size == path.inputs.size
 
-  claim if result is some(proposal) { proposal.nudges.size == path.inputs.size }
-  claim if result is some(proposal) { are_gains_for(proposal.gains, path) }
+  claim if result is some(proposal) { proposal.change.nudges.size == path.inputs.size }
+  claim if result is some(proposal) { are_gains_for(proposal.change.gains, path) }
 
   steps = path.inputs.size
   var nudges = List.filled(steps, [0.0; m]), gains = List.filled(steps, [[0.0; n]; m])
@@ -62,7 +44,7 @@ pub fn propose<n, m>(
   }
 
   if not saving.is_finite() { return none }
-  Proposal { nudges, gains, saving }
+  Proposal { change: Change { nudges, gains }, saving }
 }
 
 // Returns the curvature that charges this much for a change of this size. An input whose range is

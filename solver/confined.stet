@@ -5,7 +5,8 @@
 // its scale.
 
 import ./approximation { Approximation, Quadratic }
-import ./backward { Proposal, are_gains_for }
+import ./backward { Proposal }
+import ./changes { Change, are_gains_for }
 import ./corridor { Corridor }
 import ./interior { Solution, Wall, minimize_between, solid }
 import ./matrices { all_finite, dot, joined, part }
@@ -38,6 +39,13 @@ pub type Outside =
   | traded     // One may, if that brings others in by as much.
   | untouched  // Only the inputs after the last of them may change.
 
+// A proposal that heeds the limits on the states.
+pub data Confined<n, m> {
+  proposal: Proposal<n, m>,
+  springs: List<[F64; n + m]>,  // How firmly each step's state and input are held in place.
+  idle_damping: F64,            // Damping up to this much would leave nearly all of the saving.
+}
+
 // Returns the cheapest change that doesn't add to the breach.
 pub fn propose_within<n, m>(
   path: Trajectory<n, m>,
@@ -45,9 +53,9 @@ pub fn propose_within<n, m>(
   corridor: Corridor<n>,
   damping: F64,
   outside: Outside,
-) -> Proposal<n, m>? {
-  claim if result is some(proposal) { proposal.nudges.size == path.inputs.size }
-  claim if result is some(proposal) { are_gains_for(proposal.gains, path) }
+) -> Confined<n, m>? {
+  claim if result is some(found) { found.proposal.change.nudges.size == path.inputs.size }
+  claim if result is some(found) { are_gains_for(found.proposal.change.gains, path) }
 
   scale = joined(corridor.scale, model.input_scale)
   var links = links_with_costs(model, scale, damping)
@@ -85,8 +93,14 @@ pub fn propose_within<n, m>(
     for i in n..n + m { cost_of_damping += move[i] * move[i] / 2.0 }
   }
 
-  proposal = try proposal_from(path, scale, walls, found, fineness, saving * model.cost_scale)
-  Proposal { ..proposal, idle_damping: idle_share * saving / cost_of_damping }
+  held = held_inputs(walls, found, fineness)
+  change = try change_from(path, scale, found, held)
+  proposal = Proposal { change, saving: saving * model.cost_scale }
+  if not proposal.saving.is_finite() { return none }
+
+  var springs = take found.springs
+  for wall in held { springs[wall.step][wall.index] = solid }
+  Confined { proposal, springs, idle_damping: idle_share * saving / cost_of_damping }
 }
 
 // What's asked of a repair.
@@ -99,14 +113,17 @@ pub data Request {
   spared: Set<(Int, Int)> = Set(),
 }
 
+// A change, and how much the approximation expects it to cut the breach.
+pub data Mend<n, m> { change: Change<n, m>, cut: F64 }
+
 // Returns a small change that takes the excess off the breach, or as much of it as it can.
 pub fn propose_repair<n, m>(
   path: Trajectory<n, m>,
   model: Approximation<n, m>,
   corridor: Corridor<n>,
   request: Request,
-) -> Proposal<n, m>? {
-  claim if result is some(proposal) { are_gains_for(proposal.gains, path) }
+) -> Mend<n, m>? {
+  claim if result is some(mend) { are_gains_for(mend.change.gains, path) }
 
   var furthest = 0.0
   for excursion in path.outside {
@@ -120,15 +137,15 @@ pub fn propose_repair<n, m>(
   // If the whole breach can go, aiming well inside allows for how the system curves.
   if request.may_clear {
     roomy = repair_with(path, model, corridor, request, reach, max(0.01 * reach, slight_margin))
-    if (roomy?.saving else 0.0) >= excess { return roomy }
+    if (roomy?.cut else 0.0) >= excess { return roomy }
   }
 
   slight = repair_with(path, model, corridor, request, reach, slight_margin)
-  if (slight?.saving else 0.0) >= excess / 2.0 or reach > 1e4 * slight_margin { return slight }
+  if (slight?.cut else 0.0) >= excess / 2.0 or reach > 1e4 * slight_margin { return slight }
 
   // What's left may be the margin's own doing, where a state has to be exactly at its limit.
   exact = repair_with(path, model, corridor, request, reach, 0.0)
-  if (exact?.saving else 0.0) >= excess / 2.0 { exact } else { slight }
+  if (exact?.cut else 0.0) >= excess / 2.0 { exact } else { slight }
 }
 
 fn repair_with<n, m>(
@@ -138,8 +155,8 @@ fn repair_with<n, m>(
   request: Request,
   distance: F64,
   margin: F64,
-) -> Proposal<n, m>? {
-  claim if result is some(proposal) { are_gains_for(proposal.gains, path) }
+) -> Mend<n, m>? {
+  claim if result is some(mend) { are_gains_for(mend.change.gains, path) }
 
   scale = joined(corridor.scale, effective_scale(model, corridor))
   var links = scaled_links(model, scale)
@@ -168,7 +185,9 @@ fn repair_with<n, m>(
     }
   }
 
-  proposal_from(path, scale, walls, found, fineness, path.breach - left)
+  change = try change_from(path, scale, found, held_inputs(walls, found, fineness))
+  cut = path.breach - left
+  if cut.is_finite() { Mend { change, cut } } else { none }
 }
 
 // Stretches each input's scale until it would move some state by that state's own. Otherwise a
@@ -285,19 +304,28 @@ pub fn walls_of<n, m>(
   walls
 }
 
+// Returns the walls that an input is pressed against.
+pub fn held_inputs<n, m>(walls: [Wall], found: Solution<n, m>, fineness: F64) -> List<Wall> {
+  var held = List<Wall>()
+  for w, wall in walls {
+    if wall.index < n or found.forces[w] < 1e3 * fineness.sqrt() { continue }
+    held.push(wall)
+  }
+
+  held
+}
+
 // Puts a solution back in the user's units.
-pub fn proposal_from<n, m>(
+pub fn change_from<n, m>(
   path: Trajectory<n, m>,
   scale: [F64; n + m],
-  walls: [Wall],
   found: Solution<n, m>,
-  fineness: F64,
-  saving: F64,
-) -> Proposal<n, m>? {
-  require every wall in walls { 0 <= wall.index < n + m }
+  held: [Wall],
+) -> Change<n, m>? {
+  require every wall in held { n <= wall.index < n + m }
 
-  claim if result is some(proposal) { proposal.nudges.size == path.inputs.size }
-  claim if result is some(proposal) { are_gains_for(proposal.gains, path) }
+  claim if result is some(change) { change.nudges.size == path.inputs.size }
+  claim if result is some(change) { are_gains_for(change.gains, path) }
 
   steps = path.inputs.size
   var nudges = List.filled(steps, [0.0; m]), gains = List.filled(steps, [[0.0; n]; m])
@@ -310,19 +338,15 @@ pub fn proposal_from<n, m>(
     }
   }
 
-  // A wall only brings an input close to its limit. One that's pressed goes right there, and is
-  // held.
-  var springs = copy found.springs
-  for w, wall in walls {
-    if wall.index < n or found.forces[w] < 1e3 * fineness.sqrt() { continue }
+  // A wall only brings an input close to its limit. One that's held goes right there, and stays.
+  for wall in held {
     (k, i) = (wall.step, wall.index - n)
     limit = if wall.sign > 0.0 { path.limits.low[i] } else { path.limits.high[i] }
     nudges[k][i] = (limit - path.inputs[k][i]) * (1.0 + 4.0 * F64.epsilon())
     gains[k][i] = [0.0; n]
-    springs[k][n + i] = solid
   }
 
   is_finite =
     nudges.all(nudge => all_finite(nudge)) and gains.all(gain => gain.all(row => all_finite(row)))
-  if is_finite and saving.is_finite() { Proposal { nudges, gains, saving, springs } } else { none }
+  if is_finite { Change { nudges, gains } } else { none }
 }

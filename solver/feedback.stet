@@ -6,7 +6,7 @@
 // works out how far drift would spread, and weakens the springs where that's too far.
 
 import ./approximation { Approximation }
-import ./backward { Proposal, are_gains_for }
+import ./changes { are_gains_for }
 import ./confined { links_with_costs }
 import ./interior { solid }
 import ./matrices { Matrix, add_scaled, all_finite, dot, joined, part, plus_transposed }
@@ -23,18 +23,19 @@ const gentle_allowance = 3.0
 // Errors in the derivatives stay well below this fraction of an input's curvature.
 const doubt = 1e-5
 
-// Returns none if the proposal didn't heed limits on the states, or if the numbers overflow.
+// The springs and the damping are those of a proposal that heeds the limits on the states. Returns
+// none if the numbers overflow.
 pub fn steady_gains<n, m>(
   path: Trajectory<n, m>,
   model: Approximation<n, m>,
-  proposal: Proposal<n, m>,
+  solved_springs: [[F64; n + m]],
   damping: F64,
 ) -> List<Matrix<m, n>>? {
   claim if result is some(gains) { are_gains_for(gains, path) }
 
   scale = joined((try model.corridor).scale, model.input_scale)
   links = links_with_costs(model, scale, damping)
-  springs = with_doubt(path, model, links, try proposal.springs)
+  springs = with_doubt(path, model, links, solved_springs)
   scaled = stiffest_steady(links, springs).gains
 
   var gains = List.filled(path.inputs.size, [[0.0; n]; m])

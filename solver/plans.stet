@@ -5,7 +5,7 @@ part search, shake
 import random
 import ./approximation { Approximation, approximate, has_scales }
 import ./assessment { Assessment, assess, overflows }
-import ./backward { are_gains_for }
+import ./changes { Change, are_gains_for }
 import ./errors { Error }
 import ./input_scales { input_scales_of }
 import ./matrices { Matrix }

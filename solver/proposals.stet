@@ -2,7 +2,7 @@
 
 import ./approximation { Approximation }
 import ./backward { Proposal, propose }
-import ./confined { propose_within }
+import ./confined { Confined, propose_within }
 import ./simulation { Trajectory }
 
 // Level 0 is no damping, and each later level has ten times as much as the one before. The last is
@@ -18,21 +18,30 @@ pub fn damping_at(level: DampingLevel) -> F64 {
   if level == 0 { 0.0 } else { 10.0.powi(level - 15) }
 }
 
+pub type BestProposal<n, m> = plain(Proposal<n, m>) | confined(Confined<n, m>)
+
+pub fn BestProposal.proposal<n, m>(self) -> read Proposal<n, m> {
+  match self {
+    :plain(proposal) => proposal
+    :confined(confined) => confined.proposal
+  }
+}
+
 // Heeds the limits on the states if there are any. If that can't be worked out, a proposal that
 // ignores them is still worth a trial, and still has gains.
 pub fn best_proposal<n, m>(
   path: Trajectory<n, m>,
   model: Approximation<n, m>,
   damping: F64,
-) -> Proposal<n, m>? {
+) -> BestProposal<n, m>? {
   require model.stages.size == path.inputs.size
 
   if model.corridor is some(corridor)
       and propose_within(path, model, corridor, damping, :held) is some(found) {
-    return found
+    return :confined(found)
   }
 
-  propose(path, model, damping)
+  :plain(try propose(path, model, damping))
 }
 
 pub fn negligible_saving(cost: F64, cost_scale: F64, tolerance: F64) -> F64 {

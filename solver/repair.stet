@@ -2,8 +2,8 @@
 // one, approximations only propose it, and a simulation decides.
 
 import ./approximation { Approximation, approximate, has_scales }
-import ./backward { Proposal, are_gains_for }
-import ./confined { Request, propose_repair, propose_within }
+import ./changes { are_gains_for }
+import ./confined { Mend, Request, propose_repair, propose_within }
 import ./errors { Error }
 import ./input_scales { input_scales_of }
 import ./matrices { Matrix }
@@ -104,8 +104,8 @@ fn settled<S: System<n, m>, n, m>(
       and are_gains_for(gains, found.path)
   }
 
-  trade = try propose_within(path, model, try model.corridor, 0.0, :traded)
-  var best = follow(system, path, trade.gains, trade.nudges, 1.0) catch _ { path }
+  trade = (try propose_within(path, model, try model.corridor, 0.0, :traded)).proposal.change
+  var best = follow(system, path, trade, 1.0) catch _ { path }
   if best.cost >= path.cost or not is_about_as_near(best, path) { best = path }
 
   trimmed = with_digits_trimmed(system, best) catch _ { best }
@@ -153,12 +153,12 @@ fn mend_at_levels<S: System<n, m>, n, m>(
   corridor = try model.corridor
   for level in first_level..=final_level {
     request = Request { excess: path.breach, eagerness: eagerness_at(level), may_clear: level == 0 }
-    proposal = propose_repair(path, model, corridor, request) else continue
-    if proposal.saving <= negligible_cut * path.breach { break }
-    nearer = try_mending(system, path, proposal) else continue
-    fell_short = not bears_out(path.breach - nearer.breach, proposal.saving)
+    mend = propose_repair(path, model, corridor, request) else continue
+    if mend.cut <= negligible_cut * path.breach { break }
+    nearer = try_mending(system, path, mend) else continue
+    fell_short = not bears_out(path.breach - nearer.breach, mend.cut)
     return Nearer {
-      revision: Revision { path: nearer, gains: proposal.gains },
+      revision: Revision { path: nearer, gains: mend.change.gains },
       next_level: level_after(level, last_reluctance_level, fell_short),
     }
   }
@@ -166,22 +166,22 @@ fn mend_at_levels<S: System<n, m>, n, m>(
   none
 }
 
-// Simulates the proposal at shrinking sizes, and returns the trial that cuts the breach most.
+// Simulates the mend at shrinking sizes, and returns the trial that cuts the breach most.
 fn try_mending<S: System<n, m>, n, m>(
   system: S,
   path: Trajectory<n, m>,
-  proposal: Proposal<n, m>,
+  mend: Mend<n, m>,
 ) -> Trajectory<n, m>? {
   claim if result is some(nearer) { is_nearer(system, nearer, path) }
 
   var best: Trajectory<n, m>? = none
   for halvings in 0..=max_halvings {
     size = 0.5.powi(halvings)
-    trial = follow(system, path, proposal.gains, proposal.nudges, size) catch _ { continue }
+    trial = follow(system, path, mend.change, size) catch _ { continue }
     cut = path.breach - trial.breach
     if cut <= negligible_cut * path.breach { continue }
     if trial.breach < (best?.breach else path.breach) { best = trial }
-    if bears_out(cut, proposal.saving, size) { break }
+    if bears_out(cut, mend.cut, size) { break }
   }
 
   best

@@ -2,8 +2,8 @@
 // system with limits on its states needs this.
 
 import ./approximation { Approximation, approximate }
-import ./backward { Proposal }
-import ./confined { Request, propose_repair }
+import ./changes { Change }
+import ./confined { Mend, Request, propose_repair }
 import ./repair { eagerness_at }
 import ./report { Excursion }
 import ./simulation { Trajectory }
@@ -32,12 +32,12 @@ pub data Rescue {
 }
 
 // Returns a path beside the trial whose breach is allowed. The trial came from following the
-// proposal along `path`, at this size.
+// change along `path`, at this size.
 pub fn Rescue.attempt<S: System<n, m>, n, m>(
   edit self,
   system: S,
   path: Trajectory<n, m>,
-  proposal: Proposal<n, m>,
+  change: Change<n, m>,
   size: F64,
   take trial: Trajectory<n, m>,
 ) -> Trajectory<n, m>? {
@@ -50,7 +50,7 @@ pub fn Rescue.attempt<S: System<n, m>, n, m>(
   }
 
   if trial.breach <= (1.0 + bad_luck) * @allowed_breach
-      and luckier_trial(system, path, proposal, size, @allowed_breach) is some(lucky) {
+      and luckier_trial(system, path, change, size, @allowed_breach) is some(lucky) {
     return lucky
   }
 
@@ -66,7 +66,7 @@ pub fn Rescue.attempt<S: System<n, m>, n, m>(
 fn luckier_trial<S: System<n, m>, n, m>(
   system: S,
   path: Trajectory<n, m>,
-  proposal: Proposal<n, m>,
+  change: Change<n, m>,
   size: F64,
   allowed_breach: F64,
 ) -> Trajectory<n, m>? {
@@ -76,7 +76,7 @@ fn luckier_trial<S: System<n, m>, n, m>(
 
   for tries in 1..=max_tries {
     smaller = size * slightly_smaller.powi(tries)
-    trial = follow(system, path, proposal.gains, proposal.nudges, smaller) catch _ { continue }
+    trial = follow(system, path, change, smaller) catch _ { continue }
     if trial.breach <= allowed_breach { return trial }
   }
 
@@ -101,8 +101,8 @@ fn restored<S: System<n, m>, n, m>(
     if path.breach <= allowed_breach { break }
     excess = path.breach - allowed_breach
     model = approximate(system, path) catch _ { return none }
-    proposal = try propose_restoring(path, model, earlier, allowed_breach)
-    path = follow(system, path, proposal.gains, proposal.nudges, 1.0) catch _ { return none }
+    mend = try propose_restoring(path, model, earlier, allowed_breach)
+    path = follow(system, path, mend.change, 1.0) catch _ { return none }
 
     // It's too far out to be worth the work, and a smaller trial will do better.
     if path.breach - allowed_breach > excess / 2.0 { return none }
@@ -119,7 +119,7 @@ fn propose_restoring<n, m>(
   model: Approximation<n, m>,
   earlier: [Excursion],
   allowed_breach: F64,
-) -> Proposal<n, m>? {
+) -> Mend<n, m>? {
   corridor = try model.corridor
   excess = path.breach - allowed_breach
   request = Request { excess, eagerness: eagerness_at(1), may_clear: excess == path.breach }
@@ -128,7 +128,7 @@ fn propose_restoring<n, m>(
     path.outside.filter(place => spared.has((place.time, place.part))).sum(place => place.distance)
   if 0.0 < left <= allowed_breach
       and propose_repair(path, model, corridor, Request { ..request, spared }) is some(sparing)
-      and sparing.saving >= excess / 2.0 {
+      and sparing.cut >= excess / 2.0 {
     return sparing
   }
 

@@ -2,7 +2,8 @@
 // decides.
 
 import ./approximation { Approximation }
-import ./backward { Proposal, are_gains_for, propose }
+import ./backward { Proposal, propose }
+import ./changes { are_gains_for }
 import ./confined { propose_within }
 import ./proposals {
   DampingLevel, best_proposal, damping_at, last_damping_level, negligible_saving,
@@ -113,7 +114,8 @@ fn revise_within_limits<S: System<n, m>, n, m>(
   var idle_damping = 0.0
   for level in first_level..=last_damping_level {
     if is_idle(level, idle_damping) { continue }
-    proposal = best_proposal(path, model, damping_at(level)) else continue
+    best = best_proposal(path, model, damping_at(level)) else continue
+    proposal = best.proposal()
     may_crawl = level == first_level
 
     // A trade that fails at every size is up against the system's curves, and damping won't help.
@@ -125,7 +127,7 @@ fn revise_within_limits<S: System<n, m>, n, m>(
     if is_crawl(path, proposal.saving) and not may_crawl { break }
     found = try_around_breach(system, path, model, proposal, level, allowed_breach)
     if found is not none { return found }
-    idle_damping = proposal.idle_damping
+    if best is :confined(failed) { idle_damping = failed.idle_damping }
   }
 
   none
@@ -150,7 +152,7 @@ fn worthwhile_trade<n, m>(
   may_crawl: Bool,
 ) -> Proposal<n, m>? {
   if path.breach == 0.0 { return none }
-  trade = try propose_within(path, model, try model.corridor, damping_at(level), :traded)
+  trade = (try propose_within(path, model, try model.corridor, damping_at(level), :traded)).proposal
   if trade.saving <= negligible { return none }
   if is_crawl(path, trade.saving) and not may_crawl { return none }
   trade
@@ -205,9 +207,9 @@ fn revise_after_breach<S: System<n, m>, n, m>(
 
   var best = short, best_cost = best?.revision.path.cost else path.cost
   if model.corridor is some(corridor)
-      and propose_within(path, model, corridor, damping_at(level), :untouched) is some(proposal)
-      and proposal.saving > path.cost - best_cost
-      and try_proposal(system, path, proposal, level, allowed_breach) is some(other)
+      and propose_within(path, model, corridor, damping_at(level), :untouched) is some(later)
+      and later.proposal.saving > path.cost - best_cost
+      and try_proposal(system, path, later.proposal, level, allowed_breach) is some(other)
       and other.revision.path.cost < best_cost {
     best_cost = other.revision.path.cost
     best = other
@@ -227,12 +229,12 @@ fn try_proposal<S: System<n, m>, n, m>(
     improves_on(system, found.revision.path, path, allowed_breach)
   }
 
-  claim if result is some(found) { identical(found.revision.gains, proposal.gains) }
+  claim if result is some(found) { identical(found.revision.gains, proposal.change.gains) }
 
   cheaper = try try_shrinking(system, path, proposal, allowed_breach)
   Cheaper {
     fell_short: not bears_out(path.cost - cheaper.cost, proposal.saving),
-    revision: Revision { path: cheaper, gains: proposal.gains },
+    revision: Revision { path: cheaper, gains: proposal.change.gains },
     level,
   }
 }
@@ -252,12 +254,12 @@ fn try_shrinking<S: System<n, m>, n, m>(
     cost_to_beat = best?.cost else path.cost
 
     // A trial that stops being finite went too far, just as one that costs more did.
-    var trial = follow(system, path, proposal.gains, proposal.nudges, size) catch _ { continue }
+    var trial = follow(system, path, proposal.change, size) catch _ { continue }
 
     // With no limits on the states, every breach is 0.
     if not (trial.breach <= allowed_breach) {
       if trial.cost >= cost_to_beat { continue }
-      trial = rescue.attempt(system, path, proposal, size, trial) else continue
+      trial = rescue.attempt(system, path, proposal.change, size, trial) else continue
     }
 
     saving = path.cost - trial.cost

@@ -5,9 +5,9 @@
 // and solves that problem whole. For a linear system with a quadratic cost, that's exact.
 
 import ./approximation { approximate_about }
-import ./backward { Proposal, are_gains_for }
+import ./changes { Change, are_gains_for }
 import ./confined {
-  accuracy, breach_price, links_with_costs, proposal_from, slight_margin, walls_of,
+  accuracy, breach_price, change_from, held_inputs, links_with_costs, slight_margin, walls_of,
 }
 import ./corridor { Corridor }
 import ./interior { Solution, Wall, minimize_between }
@@ -34,12 +34,12 @@ pub fn revise_afresh<S: System<n, m>, n, m>(system: S, path: Trajectory<n, m>) -
   scale = system.state_scale(start)
   if path.states.all(state => is_near(state, start, scale)) { return none }
 
-  proposal = try propose_afresh(system, path)
+  change = try propose_afresh(system, path)
   trial = steer(system, path.limits, start, path.start_time, path.inputs.size, (k, state) => {
     var input = path.inputs[k], drift = state
     add_scaled(edit drift, -1.0, start)
     for i in 0..m {
-      input[i] += proposal.nudges[k][i] + dot(proposal.gains[k][i], drift)
+      input[i] += change.nudges[k][i] + dot(change.gains[k][i], drift)
     }
 
     input
@@ -47,7 +47,7 @@ pub fn revise_afresh<S: System<n, m>, n, m>(system: S, path: Trajectory<n, m>) -
     return none
   }
 
-  Revision { path: trial, gains: proposal.gains }
+  Revision { path: trial, gains: change.gains }
 }
 
 fn is_near<n>(state: [F64; n], start: [F64; n], scale: [F64; n]) -> Bool {
@@ -55,8 +55,8 @@ fn is_near<n>(state: [F64; n], start: [F64; n], scale: [F64; n]) -> Bool {
 }
 
 // Its gains go by how far the state is from the first one.
-fn propose_afresh<S: System<n, m>, n, m>(system: S, path: Trajectory<n, m>) -> Proposal<n, m>? {
-  claim if result is some(proposal) { are_gains_for(proposal.gains, path) }
+fn propose_afresh<S: System<n, m>, n, m>(system: S, path: Trajectory<n, m>) -> Change<n, m>? {
+  claim if result is some(change) { are_gains_for(change.gains, path) }
 
   start = path.states[0]
   still = List.filled(path.states.size, start)
@@ -80,7 +80,7 @@ fn propose_afresh<S: System<n, m>, n, m>(system: S, path: Trajectory<n, m>) -> P
   })
 
   found = try minimize_with_slips(links_with_costs(model, scale, 0.0), walls, slips)
-  proposal_from(path, scale, walls, found, accuracy, 0.0)
+  change_from(path, scale, found, held_inputs(walls, found, accuracy))
 }
 
 // Like `minimize_between`, but each step takes the state slips[k] further than its link says.

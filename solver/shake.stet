@@ -65,7 +65,7 @@ fn shaken<S: System<n, m>, n, m>(
     }
   }
 
-  follow(system, path, gains, shakes, 1.0)
+  follow(system, path, Change { nudges: shakes, gains }, 1.0)
 }
 
 fn saves_enough(before: F64, after: F64, tolerance: Tolerance) -> Bool {

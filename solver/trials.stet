@@ -1,6 +1,7 @@
 // What the repair of a breach and the search for a cheaper path share. In both, an approximation
 // only proposes a change, and a simulated trial of it decides.
 
+import ./changes { Change }
 import ./errors { Error }
 import ./matrices { Matrix, add_scaled }
 import ./simulation { Trajectory, steer }
@@ -20,15 +21,14 @@ pub data Revision<n, m> { path: Trajectory<n, m>, gains: List<Matrix<m, n>> }
 pub fn follow<S: System<n, m>, n, m>(
   system: S,
   path: Trajectory<n, m>,
-  gains: [Matrix<m, n>],
-  nudges: [[F64; m]],
+  change: Change<n, m>,
   size: F64,
 ) -> Trajectory<n, m> fails Error {
   claim if succeeds { result.replays_on(system) and result.is_alternative_to(path) }
 
   steer(system, path.limits, path.states[0], path.start_time, path.inputs.size, (k, state) => {
-    var input = path.corrected(k, gains[k], state)
-    add_scaled(edit input, size, nudges[k])
+    var input = path.corrected(k, change.gains[k], state)
+    add_scaled(edit input, size, change.nudges[k])
     input
   })
 }

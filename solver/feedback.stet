@@ -7,10 +7,10 @@
 
 import ./approximation { Approximation }
 import ./changes { are_gains_for }
-import ./confined { links_with_costs }
 import ./interior { solid }
-import ./matrices { Matrix, add_scaled, all_finite, dot, joined, part, plus_transposed }
+import ./matrices { Matrix, add_scaled, dot, part, plus_transposed }
 import ./regulator { Link, Regulator }
+import ./scaled { Scaled }
 import ./simulation { Trajectory }
 
 // Steering straight back to a limit may move a state this many times as far as the calmest gains
@@ -33,19 +33,10 @@ pub fn steady_gains<n, m>(
 ) -> List<Matrix<m, n>>? {
   claim if result is some(gains) { are_gains_for(gains, path) }
 
-  scale = joined((try model.corridor).scale, model.input_scale)
-  links = links_with_costs(model, scale, damping)
+  scaled = Scaled.new(model, try model.corridor)
+  links = scaled.links_with_costs(damping)
   springs = with_doubt(path, model, links, solved_springs)
-  scaled = stiffest_steady(links, springs).gains
-
-  var gains = List.filled(path.inputs.size, [[0.0; n]; m])
-  for k in 0..path.inputs.size {
-    for i in 0..m {
-      for j in 0..n { gains[k][i][j] = scaled[k][i][j] * scale[n + i] / scale[j] }
-    }
-  }
-
-  if gains.all(gain => gain.all(row => all_finite(row))) { gains } else { none }
+  scaled.unscaled_gains(path, stiffest_steady(links, springs).gains)
 }
 
 // Two inputs that do the same job can pull against each other for nothing, and the errors in their

@@ -3,10 +3,11 @@
 
 import ./approximation { Approximation, approximate, has_scales }
 import ./changes { are_gains_for }
-import ./confined { Mend, Request, propose_repair, propose_within }
+import ./confined { propose_within }
 import ./errors { Error }
 import ./input_scales { input_scales_of }
 import ./matrices { Matrix }
+import ./mending { Mend, Request, propose_repair }
 import ./runaway { revise_afresh }
 import ./simulation { Trajectory, steer }
 import ./systems { System }

@@ -3,7 +3,7 @@
 
 import ./approximation { Approximation, approximate }
 import ./changes { Change }
-import ./confined { Mend, Request, propose_repair }
+import ./mending { Mend, Request, propose_repair }
 import ./repair { eagerness_at }
 import ./report { Excursion }
 import ./simulation { Trajectory }

@@ -6,16 +6,15 @@
 
 import ./approximation { approximate_about }
 import ./changes { Change, are_gains_for }
-import ./confined {
-  accuracy, breach_price, change_from, held_inputs, links_with_costs, slight_margin, walls_of,
-}
 import ./corridor { Corridor }
 import ./interior { Solution, Wall, minimize_between }
-import ./matrices { add_scaled, dot, joined, part }
+import ./matrices { add_scaled, dot, part }
 import ./regulator { Link, Regulator }
+import ./scaled { Scaled }
 import ./simulation { Trajectory, steer }
 import ./systems { StateLimits, System, step_within }
 import ./trials { Revision }
+import ./walls { Aim, accuracy, held_inputs, walls_of }
 
 // A path has run away once a state is this many times its scale from where it began. An ordinary
 // revision copes with some thousands of times as much.
@@ -67,20 +66,17 @@ fn propose_afresh<S: System<n, m>, n, m>(system: S, path: Trajectory<n, m>) -> C
     unit: 1.0,
   }
 
-  scale = joined(corridor.scale, model.input_scale)
   var slips = List<[F64; n]>()
   for k, input in path.inputs {
     var slip = step_within(system, path.limits, path.start_time + k, start, input)
-    for j in 0..n { slip[j] = (slip[j] - start[j]) / scale[j] }
+    for j in 0..n { slip[j] = (slip[j] - start[j]) / corridor.scale[j] }
     slips.push(slip)
   }
 
-  walls = walls_of(path, still, corridor, scale, breach_price, slight_margin, (room, inset) => {
-    room - inset
-  })
-
-  found = try minimize_with_slips(links_with_costs(model, scale, 0.0), walls, slips)
-  change_from(path, scale, found, held_inputs(walls, found, accuracy))
+  scaled = Scaled.new(model, corridor)
+  walls = walls_of(scaled, path, still, Aim { demand: :inside })
+  found = try minimize_with_slips(scaled.links_with_costs(0.0), walls, slips)
+  scaled.change_from(path, found, held_inputs(walls, found, accuracy))
 }
 
 // Like `minimize_between`, but each step takes the state slips[k] further than its link says.

@@ -5,7 +5,7 @@ import ./approximation { Approximation }
 import ./backward { Proposal }
 import ./changes { are_gains_for }
 import ./corridor { Corridor }
-import ./interior { minimize_between, solid }
+import ./interior { minimize_between }
 import ./matrices { dot }
 import ./regulator { Link }
 import ./scaled { Scaled }
@@ -17,6 +17,13 @@ const blur = 1e-14
 
 // Damping that takes less than this fraction off a saving hardly changes the proposal.
 const idle_share = 0.1
+
+// One steep term can make the cost's scale far more than the whole cost. The accuracy then goes by
+// the cost, but by no less than this fraction of the scale, since the cost may be 0.
+const least_cost_share = 1e-8
+
+// An input that's pressed against its limit gets a spring this stiff, so that it can't move.
+pub const holding_spring = 1e100
 
 // How a change treats the places that are outside their limits.
 pub type Outside =
@@ -44,9 +51,7 @@ pub fn propose_within<n, m>(
 
   scaled = Scaled.new(model, corridor)
   var links = scaled.links_with_costs(damping)
-
-  // One steep term can make the cost's scale far more than the whole cost.
-  fineness = accuracy * (path.cost.abs() / model.cost_scale).clamp(1e-8, 1.0)
+  fineness = accuracy * (path.cost.abs() / model.cost_scale).clamp(least_cost_share, 1.0)
   aim = Aim { demand: if outside == :traded { :tradable } else { :no_further_out } }
   var walls = walls_of(scaled, path, path.states, aim)
 
@@ -73,6 +78,6 @@ pub fn propose_within<n, m>(
   if not proposal.saving.is_finite() { return none }
 
   var springs = take found.springs
-  for wall in held { springs[wall.step][wall.index] = solid }
+  for wall in held { springs[wall.step][wall.index] = holding_spring }
   Confined { proposal, springs, idle_damping: idle_share * saving / cost_of_damping }
 }

@@ -7,7 +7,7 @@
 
 import ./approximation { Approximation }
 import ./changes { are_gains_for }
-import ./interior { solid }
+import ./confined { holding_spring }
 import ./matrices { Matrix, add_scaled, dot, part, plus_transposed }
 import ./regulator { Link, Regulator }
 import ./scaled { Scaled }
@@ -19,6 +19,13 @@ const straight_allowance = 15.0
 
 // Gains that can't steer straight back anyway are allowed less.
 const gentle_allowance = 3.0
+
+// This cap leaves the springs as stiff as the proposal made them, so its gains steer straight back.
+const stiffest_cap = 1e100
+
+// Gentler caps are the powers of 100 up to this one, and down to its inverse. That's 1e-30 to 1e30,
+// which spans the springs from a wall that's far away to one that's pressed hard.
+const largest_cap_power = 15
 
 // Errors in the derivatives stay well below this fraction of an input's curvature.
 const doubt = 1e-5
@@ -74,7 +81,7 @@ fn capped<n, k>(springs: [[F64; k]], caps: [F64; n]) -> List<[F64; k]> {
 data Feedback<n, m> { gains: List<Matrix<m, n>>, variances: List<[F64; n]> }
 
 fn stiffest_steady<n, m>(links: [Link<n, m>], springs: [[F64; n + m]]) -> Feedback<n, m> {
-  stiff = Feedback.new(links, springs, [solid; n])
+  stiff = Feedback.new(links, springs, [stiffest_cap; n])
   if stiff.variances.all(parts => parts.all(x => x <= straight_allowance.powi(2))) { return stiff }
 
   // The calmest cap is the one that keeps the system nearest to its plan, all told.
@@ -92,7 +99,7 @@ fn stiffest_steady<n, m>(links: [Link<n, m>], springs: [[F64; n + m]]) -> Feedba
   for j in 0..n {
     if springs.all(spring => spring[j] <= part_caps[j]) { continue }
     var stiffer = part_caps
-    stiffer[j] = solid
+    stiffer[j] = stiffest_cap
     if Feedback.new(links, springs, stiffer).is_within(straight_allowance, calmest) {
       part_caps = stiffer
     }
@@ -103,14 +110,15 @@ fn stiffest_steady<n, m>(links: [Link<n, m>], springs: [[F64; n + m]]) -> Feedba
 
 // Returns the powers of 100 from the weakest of the states' springs to the stiffest, in order.
 fn caps_for<n, m>(springs: [[F64; n + m]]) -> List<F64> {
-  var weakest = solid, stiffest = 0.0
+  var weakest = stiffest_cap, stiffest = 0.0
   for spring in springs {
     for j in 0..n {
       (weakest, stiffest) = (min(weakest, spring[j]), max(stiffest, spring[j]))
     }
   }
 
-  List.filled_by(31, rung => 100.0.powi(rung - 15)).filter(cap => weakest <= cap < stiffest)
+  caps = List.filled_by(2 * largest_cap_power + 1, rung => 100.0.powi(rung - largest_cap_power))
+  caps.filter(cap => weakest <= cap < stiffest)
 }
 
 fn Feedback.new<n, m>(
@@ -122,7 +130,7 @@ fn Feedback.new<n, m>(
   var gains = List.filled_by(links.size - 1, k => regulator.gain(k))
   for k, spring in springs[..gains.size] {
     for i in 0..m {
-      if spring[n + i] >= solid { gains[k][i] = [0.0; n] }
+      if spring[n + i] >= holding_spring { gains[k][i] = [0.0; n] }
     }
   }
 

@@ -11,6 +11,13 @@ import ./walls { Aim, accuracy, held_inputs, slight_margin, walls_of }
 // An input that moves no state by this fraction of its scale may have no real effect at all.
 const least_effect = 1e-6
 
+// A roomy repair aims inside the limits by this fraction of how far it has to go.
+const roomy_share = 0.01
+
+// Margins add up along a path, so a state that's outside by up to this much may only be there
+// because others keep theirs. One that's further out isn't worth a try with no margin.
+const margin_reach = 1e4 * slight_margin
+
 // What's asked of a repair.
 pub data Request {
   excess: F64,      // How much to take off the breach.
@@ -44,12 +51,13 @@ pub fn propose_repair<n, m>(
 
   // If the whole breach can go, aiming well inside allows for how the system curves.
   if request.may_clear {
-    roomy = repair_with(path, model, corridor, request, reach, max(0.01 * reach, slight_margin))
+    roomy =
+      repair_with(path, model, corridor, request, reach, max(roomy_share * reach, slight_margin))
     if (roomy?.cut else 0.0) >= excess { return roomy }
   }
 
   slight = repair_with(path, model, corridor, request, reach, slight_margin)
-  if (slight?.cut else 0.0) >= excess / 2.0 or reach > 1e4 * slight_margin { return slight }
+  if (slight?.cut else 0.0) >= excess / 2.0 or reach > margin_reach { return slight }
 
   // What's left may be the margin's own doing, where a state has to be exactly at its limit.
   exact = repair_with(path, model, corridor, request, reach, 0.0)

@@ -42,7 +42,8 @@ pub type Plan<n, m> {
   pub readonly outcome: Outcome,
 
   // The cost that the search began with, after any repair, and then the cost after each revision
-  // that it accepted.
+  // that it accepted. A shake that saves enough adds one more. A shake that cuts the breach starts
+  // the list again, with just the new plan's cost.
   pub readonly costs: List<F64>,
 }
   claim @gains.size == @path.inputs.size

@@ -5,8 +5,8 @@ import ./backward { Proposal, propose }
 import ./confined { Confined, propose_within }
 import ./simulation { Trajectory }
 
-// Level 0 is no damping, and each later level has ten times as much as the one before. The last is
-// about as much as a float can hold.
+// Level 0 is no damping. Level 1 is barely more than rounding, and each later level has ten times
+// as much as the one before. The last is about as much as a float can hold.
 pub const last_damping_level = 320
 pub type DampingLevel = Int where 0 <= it <= last_damping_level
 

@@ -14,6 +14,15 @@ const breach_price = 1e6
 // scale.
 pub const accuracy = 1e-15
 
+// A wall with this much room, for its scale, is never reached. It's left out, along with the
+// infinite ones, before it can make the numbers overflow.
+const out_of_reach = 1e100
+
+// At a solution, each wall's force times its slack is about the accuracy. So both are about the
+// root of that for an input which only touches its limit. One is held if the force is this many
+// times more.
+const holding_force = 1e3
+
 // What the walls ask of each state.
 pub type Demand =
   | inside          // It should be inside its limits by the margin.
@@ -70,7 +79,7 @@ pub fn walls_of<n, m>(
     }
   }
 
-  walls.retain(wall => wall.room < 1e100)
+  walls.retain(wall => wall.room < out_of_reach)
   walls
 }
 
@@ -86,11 +95,12 @@ fn room_left(demand: Demand, room: F64, inset: F64) -> F64 {
   }
 }
 
-// Returns the walls that an input is pressed against.
+// Returns the walls that an input is pressed against, in a solution that was found to this
+// accuracy.
 pub fn held_inputs<n, m>(walls: [Wall], found: Solution<n, m>, fineness: F64) -> List<Wall> {
   var held = List<Wall>()
   for w, wall in walls {
-    if wall.index < n or found.forces[w] < 1e3 * fineness.sqrt() { continue }
+    if wall.index < n or found.forces[w] < holding_force * fineness.sqrt() { continue }
     held.push(wall)
   }
 

@@ -169,6 +169,8 @@ fn try_around_breach<S: System<n, m>, n, m>(
   level: DampingLevel,
   allowed_breach: F64,
 ) -> Cheaper<n, m>? {
+  proved require are_gains_for(proposal.change.gains, path)
+
   claim if result is some(found) {
     improves_on(system, found.revision.path, path, allowed_breach)
   }

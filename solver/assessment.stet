@@ -48,13 +48,13 @@ pub fn assess<n, m>(
   for level in 0..=last_damping_level {
     damping = damping_at(level)
     best = best_proposal(path, model, damping) else continue
-    proposal = best.proposal()
-    is_settled = proposal.saving <= negligible_saving(path.cost, model.cost_scale, tolerance)
-      or (was_tried and proposal.saving <= unreal * model.cost_scale)
-    gains = match best {
-      :plain(_) => proposal.change.gains
+    saving = best.proposal().saving
+    is_settled = saving <= negligible_saving(path.cost, model.cost_scale, tolerance)
+      or (was_tried and saving <= unreal * model.cost_scale)
+    gains = match take best {
+      :plain(proposal) => proposal.change.gains
       :confined(found) =>
-        steady_gains(path, model, found.springs, damping) else proposal.change.gains
+        steady_gains(path, model, found.springs, damping) else found.proposal.change.gains
     }
 
     return Assessment { gains, is_minimum: is_settled and damping <= slight_damping }

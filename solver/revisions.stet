@@ -223,7 +223,7 @@ fn revise_after_breach<S: System<n, m>, n, m>(
 fn try_proposal<S: System<n, m>, n, m>(
   system: S,
   path: Trajectory<n, m>,
-  proposal: Proposal<n, m>,
+  take proposal: Proposal<n, m>,
   level: DampingLevel,
   allowed_breach: F64,
 ) -> Cheaper<n, m>? {
@@ -231,7 +231,7 @@ fn try_proposal<S: System<n, m>, n, m>(
     improves_on(system, found.revision.path, path, allowed_breach)
   }
 
-  claim if result is some(found) { identical(found.revision.gains, proposal.change.gains) }
+  claim if result is some(found) { identical(found.revision.gains, (old proposal).change.gains) }
 
   cheaper = try try_shrinking(system, path, proposal, allowed_breach)
   Cheaper {

@@ -1,5 +1,6 @@
 import ilqr { Limits, System, solve }
-import ./plants { Cart, Pendulum, is_within, replay }
+import ./support/checks { is_within, replay }
+import ./support/plants { Cart, Pendulum }
 
 test "with no drift, the correction is the planned input" {
   plan = solve(Pendulum {}, Limits.new([-3.0], [3.0]), [2.0, 0.0], List.filled(60, [0.0]))

@@ -1,7 +1,8 @@
 // Following the corrections of a plan that has limits on its states, after a drift or with a notch.
 
 import ilqr { Limits, Plan, StateLimits, System, solve }
-import ./stores { inf, slow_cart, zeros }
+import ./support/plants { slow_cart }
+import ./support/shorthand { inf, zeros }
 
 // Applies each corrected input, and adds the drift before step `at`. Returns the states and the
 // cost.

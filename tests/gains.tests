@@ -1,7 +1,7 @@
 // Checks the gains that a plan is returned with, against ones that were worked out by hand.
 
 import ilqr { Limits, Options, System, solve }
-import ./plants { Cart }
+import ./support/plants { Cart }
 
 // Its first input moves x, and its second moves both x and y. It should end at (0, 0).
 data Coupled {}

@@ -1,7 +1,7 @@
 // Tries the whole solver on generated problems.
 
 import ilqr { Limits, Options, StateLimits, System, Trajectory, simulate, solve }
-import ./plants { expect_rules, is_within, replay }
+import ./support/checks { expect_rules, is_within, replay }
 
 type Small = Int where -4 <= it <= 4
 type Width = Int where 0 <= it <= 4

@@ -1,8 +1,8 @@
 // Tries limits on the states in generated problems.
 
-import ilqr { Limits, Options, Plan, StateLimits, System, simulate, solve }
-import ./plants { expect_rules }
-import ./stores { inf }
+import ilqr { Limits, Options, Plan, StateLimits, System, solve }
+import ./support/checks { expect_rules }
+import ./support/shorthand { inf }
 
 type Small = Int where -4 <= it <= 4
 type Width = Int where 1 <= it <= 4

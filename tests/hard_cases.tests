@@ -2,7 +2,8 @@
 
 import ilqr { Limits, Options, System, solve }
 import math { pi }
-import ./plants { Cart, Pendulum, expect_local_minimum, expect_rules }
+import ./support/checks { expect_local_minimum, expect_rules }
+import ./support/plants { Cart, Pendulum }
 
 // Buys at a price that changes with time, and sells all that it has at the end for 2.5.
 data Market { prices: List<F64> }

@@ -1,8 +1,10 @@
 // Finding the cheapest plan that keeps the limits on the states.
 
 import ilqr { Limits, Options, Plan, StateLimits, System, solve }
-import ./plants { Cart, Pendulum, expect_rules }
-import ./stores { Fenced, Reservoir, Tank, expect_report, inf, pump, slow_cart, tank_inputs, zeros }
+import ./support/checks { expect_outside_at, expect_rules }
+import ./support/plants { Cart, Fenced, Pendulum, slow_cart }
+import ./support/shorthand { inf, zeros }
+import ./support/stores { Reservoir, Tank, pump, tank_inputs }
 
 test "a guess that keeps the limits is made as cheap as they allow" {
   plan = solve(Tank {}, tank_inputs(), [0.0], [[2.0], [1.0], [2.0]])
@@ -34,7 +36,7 @@ test "a repair isn't a revision, and has an allowance of its own" {
 test "a shifted tank overflows, until it's replanned" {
   later = solve(Tank {}, tank_inputs(), [0.0], zeros(3)).shifted(Tank {})
   expect_inputs(later, [1.0, 2.5, 2.5])
-  expect_report(later.path, [(4, 1.0)])
+  expect_outside_at(later.path, [(4, 1.0)])
 
   plan = later.replanned(Tank {}, [0.0])
   expect_inputs(plan, [1.0, 2.5, 0.0])
@@ -45,7 +47,7 @@ test "a tank that can't be brought within its limits is filled flat out, and say
   plan = solve(Tank {}, tank_inputs(), [-5.0], zeros(3))
   expect plan.path.inputs == [[3.0], [3.0], [3.0]] and plan.path.cost == 18.0
   expect plan.outcome == :outside_limits
-  expect_report(plan.path, [(1, 3.0), (2, 1.0), (3, 0.5)])
+  expect_outside_at(plan.path, [(1, 3.0), (2, 1.0), (3, 0.5)])
 }
 
 test "a reservoir is kept within its limits for a week, in the cheapest hours" {
@@ -60,7 +62,7 @@ test "a reservoir that starts too low is pumped flat out, and then as cheaply as
   plan = solve(Reservoir {}, pump(), [0.7], zeros(168))
   expect plan.path.inputs[..3] == [[0.1], [0.1], [0.1]] and plan.path.cost.is_near(96.522, 1e-3)
   expect plan.outcome == :outside_limits
-  expect_report(plan.path, [(1, 0.223), (2, 0.143), (3, 0.063)])
+  expect_outside_at(plan.path, [(1, 0.223), (2, 0.143), (3, 0.063)])
   expect_rules(Reservoir {}, pump(), [0.7], plan)
 }
 
@@ -171,7 +173,7 @@ Churn is System<1, 1> {
 test "a breach that any change would add to doesn't keep the later steps from being made cheap" {
   (limits, options) = (Limits.new([0.0], [4.0]), Options { shake: false })
   plan = solve(Churn {}, limits, [-2.0], List.filled(10, [each(2.0, 0.0)]), options: options)
-  expect_report(plan.path, [(1, 1.3), (2, 0.6)])
+  expect_outside_at(plan.path, [(1, 1.3), (2, 0.6)])
 
   // It pumps its most twice, then 0.9 to reach the floor, and then just what leaks.
   best = 2.0 * 2.0 + (2.0 - 2.0 * 0.1.sqrt()) + 7.0 * (2.0 - 2.0 * 0.7.sqrt())

@@ -1,8 +1,9 @@
 // How plans are chosen when a breach is at stake. Less of one comes before any saving.
 
 import ilqr { Limits, Options, Plan, StateLimits, System, solve }
-import ./plants { expect_rules }
-import ./stores { Tank, expect_report, tank_inputs, zeros }
+import ./support/checks { expect_outside_at, expect_rules }
+import ./support/shorthand { zeros }
+import ./support/stores { Tank, tank_inputs }
 
 test "a guess that keeps the limits isn't given up for a cheaper plan that doesn't" {
   plan = solve(Tank {}, tank_inputs(), [0.0], [[2.0], [1.0], [2.0]])
@@ -13,7 +14,7 @@ test "a guess that keeps the limits isn't given up for a cheaper plan that doesn
 test "with no revisions allowed, a guess with a breach is returned as it is" {
   plan = solve(Tank {}, tank_inputs(), [0.0], zeros(3), options: Options { max_revisions: 0 })
   expect plan.path.inputs == zeros(3) and plan.costs == [0.0] and plan.path.breach == 7.5
-  expect_report(plan.path, [(1, 1.0), (2, 2.0), (3, 4.5)])
+  expect_outside_at(plan.path, [(1, 1.0), (2, 2.0), (3, 4.5)])
 }
 
 // It's drawn to 0, and its floor may be above that.

@@ -2,7 +2,7 @@
 
 import ilqr { Limits, System, solve }
 import math { pi }
-import ./plants { expect_rules }
+import ./support/checks { expect_rules }
 
 // The parking problem from Tassa, Mansard and Todorov, "Control-Limited Differential Dynamic
 // Programming" (2014). Its state is x, y, a heading and a speed, and it steers and accelerates.

@@ -1,5 +1,6 @@
 import ilqr { Limits, Options, System, solve }
-import ./plants { Cart, Pendulum, expect_rules, is_within }
+import ./support/checks { expect_rules, is_within }
+import ./support/plants { Cart, Pendulum }
 
 test "a shift drops the first steps, and repeats the last" {
   limits = Limits.new([-0.5], [0.8])

@@ -1,12 +1,14 @@
 // Where a path is outside the limits on its states.
 
 import ilqr { Error, Excursion, Limits, Options, StateLimits, System, simulate, solve }
-import ./plants { Cart, expect_report_of }
-import ./stores { Tank, expect_report, tank_inputs, zeros }
+import ./support/checks { expect_outside_at, expect_report_of }
+import ./support/plants { Cart }
+import ./support/shorthand { zeros }
+import ./support/stores { Tank, tank_inputs }
 
 test "simulating reports where a tank runs dry, and changes no input" {
   path = simulate(Tank {}, tank_inputs(), [0.0], zeros(3))
-  expect_report(path, [(1, 1.0), (2, 2.0), (3, 4.5)])
+  expect_outside_at(path, [(1, 1.0), (2, 2.0), (3, 4.5)])
   expect path.breach == 7.5 and path.cost == 0.0 and path.inputs == zeros(3)
 }
 
@@ -18,10 +20,10 @@ test "a system with no state limits has nothing to report" {
 test "a deadline stays put when a plan is shifted" {
   options = Options { max_revisions: 0 }
   plan = solve(Tank {}, tank_inputs(), [0.0], [[1.0], [1.0], [2.0]], options: options)
-  expect_report(plan.path, [(3, 0.5)])
+  expect_outside_at(plan.path, [(3, 0.5)])
   later = plan.shifted(Tank {})
   expect later.path.inputs == [[1.0], [2.0], [2.0]]
-  expect_report(later.path, [(3, 0.5)])
+  expect_outside_at(later.path, [(3, 0.5)])
 }
 
 test "a low end that isn't below its high end is refused, if the plan covers its time" {

@@ -1,8 +1,9 @@
 // Rounding a plan to the settings that a machine has.
 
 import ilqr { Limits, Options, Plan, System, simulate, solve }
-import ./plants { expect_rules }
-import ./stores { Reservoir, Tank, expect_report, inf, pump, tank_inputs, zeros }
+import ./support/checks { expect_outside_at, expect_rules }
+import ./support/shorthand { inf, zeros }
+import ./support/stores { Reservoir, Tank, pump, tank_inputs }
 
 fn tank_plan() -> Plan<1, 1> { solve(Tank {}, tank_inputs(), [0.0], zeros(3)) }
 
@@ -17,7 +18,7 @@ test "each step makes up for the rounding before it, and the report shows what t
   expect plan.path.inputs == [[0.75], [1.5], [2.25]]
   expect plan.path.states == [[0.0], [-0.25], [0.25], [1.5]]
   expect plan.outcome == :rounded and plan.costs == [7.5] and plan.gains == tank_plan().gains
-  expect_report(plan.path, [(1, 0.25)])
+  expect_outside_at(plan.path, [(1, 0.25)])
   expect_rules(Tank {}, tank_inputs(), [0.0], plan)
 }
 
@@ -36,7 +37,7 @@ test "a rounded plan is corrected, shifted and replanned, with no more rounding"
 test "a plan is rounded from its own first state and start time" {
   plan = solve(Tank {}, tank_inputs(), [0.3], zeros(2), start_time: 1).rounded(Tank {}, [0.5])
   expect plan.path.start_time == 1 and plan.path.inputs == [[0.5], [2.5]]
-  expect_report(plan.path, [(2, 0.2), (3, 0.2)])
+  expect_outside_at(plan.path, [(2, 0.2), (3, 0.2)])
   expect_rules(Tank {}, tank_inputs(), [0.3], plan)
 }
 

@@ -2,7 +2,8 @@
 
 import ilqr { Limits, Options, Plan, System, solve }
 import math { pi }
-import ./plants { Cart, expect_rules }
+import ./support/checks { expect_rules }
+import ./support/plants { Cart }
 
 // Its state is the air that it has moved and the heat that it has given, which should end at these
 // amounts. Its inputs are a fan and a heater.

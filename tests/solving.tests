@@ -1,6 +1,7 @@
 import ilqr { Limits, Options, System, solve }
 import math { pi }
-import ./plants { Cart, Pendulum, expect_local_minimum, expect_rules, replay }
+import ./support/checks { expect_local_minimum, expect_rules, replay }
+import ./support/plants { Cart, Pendulum }
 
 test "with no limits, a linear system is solved in one revision" {
   plan = solve(Cart {}, Limits.unlimited(), [1.0, 0.0], List.filled(40, [0.0]))

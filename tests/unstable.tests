@@ -1,8 +1,8 @@
 // Long plans for unstable linear systems, from a guess that lets them run away.
 
 import ilqr { Limits, Options, StateLimits, System, solve }
-import ./plants { expect_rules }
-import ./stores { inf, zeros }
+import ./support/checks { expect_rules }
+import ./support/shorthand { inf, zeros }
 
 data Growing {}
 

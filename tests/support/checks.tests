@@ -1,42 +1,6 @@
-// Systems and checks that the tests share.
+// Checks on a path or a plan, which the tests share.
 
 import ilqr { Excursion, Limits, Plan, System, Trajectory }
-
-// Its state is a position and a speed, and it should stop at 0.
-pub data Cart {}
-
-pub Cart is System<2, 1> {
-  fn step(self, _time: Int, state: [F64; 2], input: [F64; 1]) -> [F64; 2] {
-    [position, speed] = state
-    [position + 0.1 * speed, speed + 0.1 * input[0]]
-  }
-
-  fn cost(self, _time: Int, state: [F64; 2], input: [F64; 1]) -> F64 {
-    state[0].powi(2) + 0.1 * input[0].powi(2)
-  }
-
-  fn final_cost(self, _time: Int, state: [F64; 2]) -> F64 {
-    10.0 * (state[0].powi(2) + state[1].powi(2))
-  }
-}
-
-// Its state is an angle from upright and a spin, and it should end up balanced.
-pub data Pendulum {}
-
-pub Pendulum is System<2, 1> {
-  fn step(self, _time: Int, state: [F64; 2], input: [F64; 1]) -> [F64; 2] {
-    spin = state[1] + 0.05 * (9.8 * state[0].sin() + input[0])
-    [state[0] + 0.05 * spin, spin]
-  }
-
-  fn cost(self, _time: Int, state: [F64; 2], input: [F64; 1]) -> F64 {
-    1.0 - state[0].cos() + 0.01 * input[0].powi(2)
-  }
-
-  fn final_cost(self, _time: Int, state: [F64; 2]) -> F64 {
-    200.0 * (1.0 - state[0].cos()) + 10.0 * state[1].powi(2)
-  }
-}
 
 // Replays inputs without any of the package's code, and returns the states and the cost.
 pub fn replay<S: System<n, m>, n, m>(
@@ -74,6 +38,15 @@ pub fn expect_report_of<S: System<n, m>, n, m>(system: S, path: Trajectory<n, m>
   }
 
   expect path.outside == outside and path.breach == breach
+}
+
+// Expects just these times and distances in the report of a path that has one part.
+pub fn expect_outside_at(path: Trajectory<1, 1>, wanted: [(Int, F64)]) {
+  expect path.outside.size == wanted.size
+  for i, (time, distance) in wanted {
+    expect path.outside[i].time == time and path.outside[i].part == 0
+    expect path.outside[i].distance.is_near(distance, 1e-3)
+  }
 }
 
 pub fn expect_rules<S: System<n, m>, n, m>(

@@ -1,8 +1,7 @@
-// Systems with limits on their states, which several files of tests share.
+// A tank and a reservoir, whose levels have limits. Several files of tests share them.
 
-import ilqr { Limits, StateLimits, System, Trajectory }
+import ilqr { Limits, StateLimits, System }
 import math { tau }
-import ./plants { Cart }
 
 // It loses one unit at each step, and is filled at a price. It has to be nearly full at time 3.
 pub data Tank { deadline_low: F64 = 1.5 }
@@ -52,37 +51,3 @@ pub Reservoir is System<1, 1> {
 }
 
 pub fn pump() -> Limits<1> { Limits.new([0.0], [0.1]) }
-
-// Another system, with the same limits at every time.
-pub data Fenced<S> { inner: S, limits: StateLimits<2> }
-
-pub Fenced<S: System<2, 1>> is System<2, 1> {
-  fn step(self, time: Int, state: [F64; 2], input: [F64; 1]) -> [F64; 2] {
-    @inner.step(time, state, input)
-  }
-
-  fn cost(self, time: Int, state: [F64; 2], input: [F64; 1]) -> F64 {
-    @inner.cost(time, state, input)
-  }
-
-  fn final_cost(self, time: Int, state: [F64; 2]) -> F64 { @inner.final_cost(time, state) }
-  fn state_limits(self, _time: Int) -> StateLimits<2> { @limits }
-}
-
-pub const inf = F64.infinity()
-
-pub const slow_cart = Fenced {
-  inner: Cart {},
-  limits: StateLimits { low: [-inf, -0.5], high: [inf, 0.5] },
-}
-
-pub fn zeros(steps: Size) -> List<[F64; 1]> { List.filled(steps, [0.0]) }
-
-// Expects just these times and distances in the report of a path that has one part.
-pub fn expect_report(path: Trajectory<1, 1>, wanted: [(Int, F64)]) {
-  expect path.outside.size == wanted.size
-  for i, (time, distance) in wanted {
-    expect path.outside[i].time == time and path.outside[i].part == 0
-    expect path.outside[i].distance.is_near(distance, 1e-3)
-  }
-}

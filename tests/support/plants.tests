@@ -1,0 +1,61 @@
+// Small systems that several files of tests share.
+
+import ilqr { StateLimits, System }
+import ./shorthand { inf }
+
+// Its state is a position and a speed, and it should stop at 0.
+pub data Cart {}
+
+pub Cart is System<2, 1> {
+  fn step(self, _time: Int, state: [F64; 2], input: [F64; 1]) -> [F64; 2] {
+    [position, speed] = state
+    [position + 0.1 * speed, speed + 0.1 * input[0]]
+  }
+
+  fn cost(self, _time: Int, state: [F64; 2], input: [F64; 1]) -> F64 {
+    state[0].powi(2) + 0.1 * input[0].powi(2)
+  }
+
+  fn final_cost(self, _time: Int, state: [F64; 2]) -> F64 {
+    10.0 * (state[0].powi(2) + state[1].powi(2))
+  }
+}
+
+// Its state is an angle from upright and a spin, and it should end up balanced.
+pub data Pendulum {}
+
+pub Pendulum is System<2, 1> {
+  fn step(self, _time: Int, state: [F64; 2], input: [F64; 1]) -> [F64; 2] {
+    spin = state[1] + 0.05 * (9.8 * state[0].sin() + input[0])
+    [state[0] + 0.05 * spin, spin]
+  }
+
+  fn cost(self, _time: Int, state: [F64; 2], input: [F64; 1]) -> F64 {
+    1.0 - state[0].cos() + 0.01 * input[0].powi(2)
+  }
+
+  fn final_cost(self, _time: Int, state: [F64; 2]) -> F64 {
+    200.0 * (1.0 - state[0].cos()) + 10.0 * state[1].powi(2)
+  }
+}
+
+// Another system, with the same limits at every time.
+pub data Fenced<S> { inner: S, limits: StateLimits<2> }
+
+pub Fenced<S: System<2, 1>> is System<2, 1> {
+  fn step(self, time: Int, state: [F64; 2], input: [F64; 1]) -> [F64; 2] {
+    @inner.step(time, state, input)
+  }
+
+  fn cost(self, time: Int, state: [F64; 2], input: [F64; 1]) -> F64 {
+    @inner.cost(time, state, input)
+  }
+
+  fn final_cost(self, time: Int, state: [F64; 2]) -> F64 { @inner.final_cost(time, state) }
+  fn state_limits(self, _time: Int) -> StateLimits<2> { @limits }
+}
+
+pub const slow_cart = Fenced {
+  inner: Cart {},
+  limits: StateLimits { low: [-inf, -0.5], high: [inf, 0.5] },
+}

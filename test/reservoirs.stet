@@ -8,9 +8,9 @@ import math { tau }
 type Outlet = root_of_size | root_of_depth
 
 // The demand is four times as much for the day that starts at `surge`.
-data Reservoir { outlet: Outlet, rate: F64, surge: Int? = none }
+data DrainedReservoir { outlet: Outlet, rate: F64, surge: Int? = none }
 
-Reservoir is System<1, 1> {
+DrainedReservoir is System<1, 1> {
   fn step(self, time: Int, state: [F64; 1], input: [F64; 1]) -> [F64; 1] {
     [level] = state
     usual = 0.04 + 0.02 * (tau * F64(time % 24 - 8) / 24.0).sin()
@@ -38,7 +38,7 @@ Reservoir is System<1, 1> {
 }
 
 fn timed_path(
-  reservoir: Reservoir,
+  reservoir: DrainedReservoir,
   guess: F64,
   steps: Size,
   allowed: Duration,
@@ -52,7 +52,7 @@ fn timed_path(
 }
 
 // Whether the guess drains it or floods it, the plan is quick, and about the same.
-fn check_any_guess(reservoir: Reservoir) {
+fn check_any_guess(reservoir: DrainedReservoir) {
   paths = [0.0, 0.06, 0.1].map(guess => timed_path(reservoir, guess, 1000, 5s))
   for path in paths {
     is_alike = path.cost.is_near(paths[0].cost, 0.002 * path.cost)
@@ -64,14 +64,15 @@ fn check_any_guess(reservoir: Reservoir) {
 fn main() {
   for outlet in Outlet.all {
     for rate in [0.01, 0.02, 0.04] {
-      check_any_guess(Reservoir { outlet, rate })
-      check_any_guess(Reservoir { outlet, rate, surge: 48 })
+      check_any_guess(DrainedReservoir { outlet, rate })
+      check_any_guess(DrainedReservoir { outlet, rate, surge: 48 })
     }
   }
 
-  calm = timed_path(Reservoir { outlet: :root_of_size, rate: 0.04 }, 0.0, 8760, 10s)
+  calm = timed_path(DrainedReservoir { outlet: :root_of_size, rate: 0.04 }, 0.0, 8760, 10s)
   if calm.breach > 0.0 or not calm.cost.is_near(11_601.91, 0.01) { panic("it isn't the best plan") }
 
-  drained = timed_path(Reservoir { outlet: :root_of_depth, rate: 0.02, surge: 48 }, 0.06, 8760, 10s)
+  drained =
+    timed_path(DrainedReservoir { outlet: :root_of_depth, rate: 0.02, surge: 48 }, 0.06, 8760, 10s)
   if drained.breach > 26.11 or drained.cost > 7956.0 { panic("it isn't a good plan") }
 }

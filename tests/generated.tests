@@ -2,6 +2,7 @@
 
 import ilqr { Limits, Options, StateLimits, System, Trajectory, simulate, solve }
 import ./support/checks { expect_rules, is_within, replay }
+import ./support/plants { Fenced, with_limits_by_turns }
 
 type Small = Int where -4 <= it <= 4
 type Width = Int where 0 <= it <= 4
@@ -421,22 +422,6 @@ test "a calm system isn't refused for an input whose range is tiny" {
   expect_no_refusal(Calm { shape: [1, 2, 3, 4] }, limits, [1.0, 0.0], [[0.0, 0.0], [0.0, 0.0]])
 }
 
-// Another system, whose limits on its state take turns.
-data Bounded<S> { inner: S, turns: [StateLimits<2>; 2] }
-
-Bounded<S: System<2, 2>> is System<2, 2> {
-  fn step(self, time: Int, state: [F64; 2], input: [F64; 2]) -> [F64; 2] {
-    @inner.step(time, state, input)
-  }
-
-  fn cost(self, time: Int, state: [F64; 2], input: [F64; 2]) -> F64 {
-    @inner.cost(time, state, input)
-  }
-
-  fn final_cost(self, time: Int, state: [F64; 2]) -> F64 { @inner.final_cost(time, state) }
-  fn state_limits(self, time: Int) -> StateLimits<2> { @turns[time % 2] }
-}
-
 // The ends are unrelated to the systems' numbers, so that a limit never leaves just no room.
 data Band { low: Small?, width: Width? }
 
@@ -473,7 +458,7 @@ test "a linear problem with limits on its states gets the same best plan from an
   start_time: StartTime,
   steps: Steps,
 ) {
-  system = Bounded { inner, turns: [limits_of(bands[0]), limits_of(bands[1])] }
+  system = with_limits_by_turns(inner, [limits_of(bands[0]), limits_of(bands[1])])
   (limits, start) = (Limits.new([-2.0, -1.0], [1.0, 3.0]), [F64(from[0]), F64(from[1])])
   zeros = List.filled(steps, [0.0, 0.0])
   plan = solve(system, limits, start, zeros, start_time)
@@ -500,8 +485,8 @@ fn expect_no_worse(path: Trajectory<2, 2>, before: Trajectory<2, 2>) {
 }
 
 // Solves, shifts and replans, and checks that the rules hold and that nothing gets worse.
-fn exercise_bounded<S: System<2, 2>>(
-  system: Bounded<S>,
+fn exercise_fenced<S: System<2, 2>>(
+  system: Fenced<S, 2>,
   limits: Limits<2>,
   start: [F64; 2],
   guess: [[F64; 2]],
@@ -530,8 +515,8 @@ test "the rules hold on a hostile system with limits on its states" (
   set_time_limit(120s)
   limits = Limits.new([-0.3, 0.1], [F64(width[0]) / 3.0 - 0.3, 0.1 + F64(width[1]) * 1e-7])
   turns = [limits_of(bands[0]), limits_of(bands[1])]
-  system = Bounded { inner: Hostile { limits, shape }, turns }
-  exercise_bounded(system, limits, [F64(from), 0.5], List.filled(3, [-0.3, 0.1]))
+  system = with_limits_by_turns(Hostile { limits, shape }, turns)
+  exercise_fenced(system, limits, [F64(from), 0.5], List.filled(3, [-0.3, 0.1]))
 }
 
 // Puts any floats in order, and leaves out the limit if they have none.
@@ -551,9 +536,9 @@ test "a calm system is never refused, whatever the limits on its states" (
   from: [Small; 2],
 ) {
   set_time_limit(120s)
-  system = Bounded { inner, turns: [ordered(ends[0]), ordered(ends[1])] }
+  system = with_limits_by_turns(inner, [ordered(ends[0]), ordered(ends[1])])
   limits = Limits.new(ordered(input_ends).low, ordered(input_ends).high)
-  exercise_bounded(system, limits, [F64(from[0]), F64(from[1])], List.filled(2, [0.0, 0.0]))
+  exercise_fenced(system, limits, [F64(from[0]), F64(from[1])], List.filled(2, [0.0, 0.0]))
 }
 
 test "a breach that two parts share is spread where it's cheapest" {
@@ -565,7 +550,7 @@ test "a breach that two parts share is spread where it's cheapest" {
   inner = Linear { motions, mix: [0, 0, -3, 0], target: [0, 0], drift: 1 }
   odd = limits_of([Band { low: 3, width: none }, Band { low: none, width: 0 }])
   guess = [[0.0, 0.0], [0.0, each(0.0, 1.0)], [0.0, 0.0]]
-  system = Bounded { inner, turns: [StateLimits {}, odd] }
+  system = with_limits_by_turns(inner, [StateLimits {}, odd])
   plan = solve(system, Limits.new([-2.0, -1.0], [1.0, 3.0]), [0.0, 0.0], guess, start_time: 2)
   expect plan.path.cost.is_near(48.45, 1e-3)
 }
@@ -579,7 +564,7 @@ test "a breach that two parts share isn't left at a lucky total that no cheaper 
   inner = Linear { motions, mix: [1, 1, 0, 0], target: [0, 0], drift: 0 }
   even = limits_of([Band { low: 1, width: none }, Band { low: -4, width: 2 }])
   guess = [[0.0, each(0.0, 1.0)], [0.0, 0.0], [0.0, 0.0]]
-  system = Bounded { inner, turns: [even, StateLimits {}] }
+  system = with_limits_by_turns(inner, [even, StateLimits {}])
   plan = solve(system, Limits.new([-2.0, -1.0], [1.0, 3.0]), [-4.0, 0.0], guess, start_time: 3)
   expect plan.path.cost.is_near(62.5208, 1e-3)
 }
@@ -593,7 +578,7 @@ test "a guess that has the least breach already is made cheap for that breach" {
   inner = Linear { motions, mix: [1, 1, 1, 0], target: [0, 0], drift: 0 }
   odd = limits_of([Band { low: 3, width: none }, Band { low: none, width: 2 }])
   guess = [[0.0, 0.0], [0.0, each(0.0, -1.0)]]
-  system = Bounded { inner, turns: [StateLimits {}, odd] }
+  system = with_limits_by_turns(inner, [StateLimits {}, odd])
   plan = solve(system, Limits.new([-2.0, -1.0], [1.0, 3.0]), [-3.0, -4.0], guess, start_time: 2)
   expect plan.path.cost.is_near(19.5729, 1e-3)
 }
@@ -608,8 +593,13 @@ test "a linear problem converges, though a plain interior point method would go 
   even = limits_of([Band { low: none, width: none }, Band { low: 4, width: none }])
   odd = limits_of([Band { low: 0, width: none }, Band { low: 2, width: none }])
   limits = Limits.new([-2.0, -1.0], [1.0, 3.0])
-  plan =
-    solve(Bounded { inner, turns: [even, odd] }, limits, [0.0, 0.0], [[0.0; 2]; 2], start_time: 1)
+  plan = solve(
+    with_limits_by_turns(inner, [even, odd]),
+    limits,
+    [0.0, 0.0],
+    [[0.0; 2]; 2],
+    start_time: 1,
+  )
   expect plan.outcome == :converged
 }
 
@@ -631,7 +621,7 @@ test "a rounded plan has the inputs that correcting and rounding by hand would g
   start_time: StartTime,
   steps: Steps,
 ) {
-  system = Bounded { inner, turns: [limits_of(bands[0]), limits_of(bands[1])] }
+  system = with_limits_by_turns(inner, [limits_of(bands[0]), limits_of(bands[1])])
   (limits, start) = (Limits.new([-2.0, -0.7], [0.95, 3.0]), [F64(from[0]), F64(from[1])])
   smooth = solve(system, limits, start, List.filled(steps, [0.0, 0.0]), start_time)
   notches = [F64(eighths[0]) / 8.0, F64(eighths[1]) / 8.0]

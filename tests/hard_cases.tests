@@ -3,7 +3,7 @@
 import ilqr { Limits, Options, System, solve }
 import math { pi }
 import ./support/checks { expect_local_minimum, expect_rules }
-import ./support/plants { Cart, Pendulum }
+import ./support/plants { Cart, Growing, Pendulum }
 
 // Buys at a price that changes with time, and sells all that it has at the end for 2.5.
 data Market { prices: List<F64> }
@@ -199,40 +199,27 @@ test "a revised path whose gains overflow keeps the gains that led to it" {
   expect solve(Brittle {}, Limits.unlimited(), [10.0, 0.0], plan.path.inputs) fails :no_gains
 }
 
-// Any drift from 0 grows tenfold at each step.
-data Runaway {}
-
-Runaway is System<1, 1> {
-  fn step(self, _time: Int, state: [F64; 1], input: [F64; 1]) -> [F64; 1] {
-    [10.0 * state[0] + input[0]]
-  }
-
-  fn cost(self, _time: Int, state: [F64; 1], input: [F64; 1]) -> F64 {
-    state[0].powi(2) + input[0].powi(2)
-  }
-
-  fn final_cost(self, _time: Int, state: [F64; 1]) -> F64 { state[0].powi(2) }
-}
+const tenfold = Growing { growth: 10.0 }
 
 test "an unstable system is tamed, though the guess lets it run away" {
-  plan = solve(Runaway {}, Limits.unlimited(), [1.0], List.filled(each(5, 12, 40), [0.0]))
+  plan = solve(tenfold, Limits.unlimited(), [1.0], List.filled(each(5, 12, 40), [0.0]))
   expect plan.outcome == :converged and plan.path.cost.is_near(100.01, 1e-3)
 }
 
 test "a guess that overflows is refused" {
   guess = List.filled(400, [0.0])
-  expect solve(Runaway {}, Limits.unlimited(), [1.0], guess) fails :cost_not_finite(155)
+  expect solve(tenfold, Limits.unlimited(), [1.0], guess) fails :cost_not_finite(155)
 }
 
 test "an input that only touches its limit still corrects drift" {
-  plan = solve(Runaway {}, Limits.new([0.0], [1.0]), [0.0], List.filled(400, [0.0]))
+  plan = solve(tenfold, Limits.new([0.0], [1.0]), [0.0], List.filled(400, [0.0]))
   expect plan.path.cost == 0.0 and plan.gains[0][0][0].is_near(-9.9, 0.01)
 }
 
 test "a runaway that no input can correct is refused once its sensitivity overflows" {
   fixed = Limits.new([0.0], [0.0])
-  expect solve(Runaway {}, fixed, [0.0], List.filled(100, [0.0])).outcome == :converged
-  expect solve(Runaway {}, fixed, [0.0], List.filled(400, [0.0])) fails :no_gains
+  expect solve(tenfold, fixed, [0.0], List.filled(100, [0.0])).outcome == :converged
+  expect solve(tenfold, fixed, [0.0], List.filled(400, [0.0])) fails :no_gains
 }
 
 // A store of hot water that's charged in joules, at a fixed price, and should end at 330 K.

@@ -2,7 +2,7 @@
 
 import ilqr { Limits, Options, Plan, StateLimits, System, solve }
 import ./support/checks { expect_outside_at, expect_rules }
-import ./support/plants { Cart, Fenced, Pendulum, slow_cart }
+import ./support/plants { Cart, Pendulum, slow_cart, with_state_limits }
 import ./support/shorthand { inf, zeros }
 import ./support/stores { Reservoir, Tank, pump, tank_inputs }
 
@@ -77,9 +77,9 @@ test "a reservoir is replanned each hour, though the demand is above the forecas
 }
 
 // It moves as much air as the square of its speed, and has to move 18 by time 20.
-data Fan {}
+data DeadlineFan {}
 
-Fan is System<1, 1> {
+DeadlineFan is System<1, 1> {
   fn step(self, _time: Int, state: [F64; 1], input: [F64; 1]) -> [F64; 1] {
     [state[0] + input[0].powi(2)]
   }
@@ -94,11 +94,11 @@ Fan is System<1, 1> {
 
 test "a fan that's off is started by the shake, to keep a limit" {
   limits = Limits.new([0.0], [1.0])
-  plan = solve(Fan {}, limits, [0.0], zeros(20))
+  plan = solve(DeadlineFan {}, limits, [0.0], zeros(20))
   expect plan.outcome == :converged and plan.path.outside == []
   expect plan.costs.size == 1 and plan.path.cost.is_near(1.8, 1e-6)
 
-  stuck = solve(Fan {}, limits, [0.0], zeros(20), options: Options { shake: false })
+  stuck = solve(DeadlineFan {}, limits, [0.0], zeros(20), options: Options { shake: false })
   expect stuck.outcome == :outside_limits and stuck.path.breach == 18.0
 }
 
@@ -127,7 +127,7 @@ test "gains steer back to a limit that the plan presses against, but don't move 
 }
 
 test "gains steer back to a limit on a position, which an input takes two steps to reach" {
-  walled = Fenced { inner: Cart {}, limits: StateLimits { low: [1.0, -inf] } }
+  walled = with_state_limits(Cart {}, StateLimits { low: [1.0, -inf] })
   plan = solve(walled, Limits.unlimited(), [2.0, 0.0], zeros(60))
   expect plan.path.states[32][0].is_near(1.0, 1e-7)
   var state = [plan.path.states[30][0] - 0.01, plan.path.states[30][1] + 0.02]
@@ -137,7 +137,7 @@ test "gains steer back to a limit on a position, which an input takes two steps 
 
 test "limits that are never reached change neither the cost nor the gains" {
   most = each(10.0, 1e9, 1e90, F64.max_value())
-  fenced = Fenced { inner: Pendulum {}, limits: StateLimits { low: [-most; 2], high: [most; 2] } }
+  fenced = with_state_limits(Pendulum {}, StateLimits { low: [-most; 2], high: [most; 2] })
   limits = each(Limits.new([-3.0], [3.0]), Limits<1>.unlimited())
   free = solve(Pendulum {}, limits, [0.28, 0.0], zeros(40))
   plan = solve(fenced, limits, [0.28, 0.0], zeros(40))
@@ -149,7 +149,7 @@ test "limits that are never reached change neither the cost nor the gains" {
 
 test "a pendulum is swung up with a limit on its spin, though that curves away from each trial" {
   spin = StateLimits { low: [-inf, -2.0], high: [inf, 2.0] }
-  (fenced, limits) = (Fenced { inner: Pendulum {}, limits: spin }, Limits.new([-8.0], [8.0]))
+  (fenced, limits) = (with_state_limits(Pendulum {}, spin), Limits.new([-8.0], [8.0]))
   plan = solve(fenced, limits, [3.0, 0.0], zeros(100))
   expect plan.outcome == :converged and plan.path.outside == []
   expect plan.path.states[100][0].cos() > 0.999
@@ -181,9 +181,9 @@ test "a breach that any change would add to doesn't keep the later steps from be
 }
 
 // The reservoir, with its level above the floor, its pump and its cost each in other units.
-data Rescaled { level: F64, pump: F64, cost: F64 }
+data RescaledReservoir { level: F64, pump: F64, cost: F64 }
 
-Rescaled is System<1, 1> {
+RescaledReservoir is System<1, 1> {
   fn step(self, time: Int, state: [F64; 1], input: [F64; 1]) -> [F64; 1] {
     [@level * Reservoir {}.step(time, [state[0] / @level], [input[0] / @pump])[0]]
   }
@@ -203,7 +203,7 @@ test "limits are kept whatever the units, even if an input hardly moves a state 
   set_time_limit(120s)
   (level, rate, cost) = each((1e-5, 1.0, 1.0), (1e6, 1e6, 1e-20), (1e9, 1e-6, 1e20))
   limits = Limits.new([0.0], [0.1 * rate])
-  plan = solve(Rescaled { level, pump: rate, cost }, limits, [0.2 * level], zeros(168))
+  plan = solve(RescaledReservoir { level, pump: rate, cost }, limits, [0.2 * level], zeros(168))
   expect plan.path.outside == [] and (plan.path.cost / cost).is_near(91.771, 0.09)
 }
 
@@ -227,7 +227,7 @@ test "a reservoir's gains make up all of a drift wherever a free pump holds it a
 test "three revisions at each step keep a pendulum that's being jostled within its limits" {
   set_time_limit(120s)
   spin = StateLimits { low: [-inf, -2.0], high: [inf, 2.0] }
-  (fenced, limits) = (Fenced { inner: Pendulum {}, limits: spin }, Limits.new([-8.0], [8.0]))
+  (fenced, limits) = (with_state_limits(Pendulum {}, spin), Limits.new([-8.0], [8.0]))
   var state = [3.0, 0.0], plan = solve(fenced, limits, [3.0, 0.0], zeros(100))
   for time in 0..100 {
     state = fenced.step(time, state, plan.input_at(0, state))

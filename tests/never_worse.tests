@@ -38,14 +38,14 @@ test "replanning starts from the smaller breach, and from the lower cost if ther
 
 // It has one breach and cost on a ledge at 0, and others off it. The ledge is too wide for a probe
 // to see past, but not for a shake.
-data Ledge { on: Standing, off: Standing }
+data LedgeWithBreach { on: Standing, off: Standing }
 data Standing { breach: F64, cost: F64 }
 
-fn Ledge.standing(self, input: [F64; 1]) -> Standing {
+fn LedgeWithBreach.standing(self, input: [F64; 1]) -> Standing {
   if input[0].abs() < 1e-3 { @on } else { @off }
 }
 
-Ledge is System<1, 1> {
+LedgeWithBreach is System<1, 1> {
   fn step(self, _time: Int, _state: [F64; 1], input: [F64; 1]) -> [F64; 1] {
     [@standing(input).breach]
   }
@@ -56,7 +56,7 @@ Ledge is System<1, 1> {
 }
 
 fn shaken_to(breach: F64, cost: F64, first_breach: F64 = 8.0) -> Plan<1, 1> {
-  ledge = Ledge {
+  ledge = LedgeWithBreach {
     on: Standing { breach: first_breach, cost: 100.0 },
     off: Standing { breach, cost },
   }

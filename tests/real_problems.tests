@@ -49,11 +49,11 @@ test "a car parks in 500 steps" {
 
 // It holds millions of liters, and is pumped full at a price that rises and falls each day. Steep
 // penalties keep it between 1 and 5 million.
-data Reservoir {}
+data PenalizedReservoir {}
 
 fn price(hour: Int) -> F64 { 0.01 * (2.0 + (F64(hour) / 3.8).sin()) }
 
-Reservoir is System<1, 1> {
+PenalizedReservoir is System<1, 1> {
   fn step(self, _time: Int, state: [F64; 1], input: [F64; 1]) -> [F64; 1] {
     [0.999 * state[0] + input[0] - 2e4]
   }
@@ -67,7 +67,7 @@ Reservoir is System<1, 1> {
 
 test "a reservoir is refilled over a week in the cheap hours, without crawling along a penalty" {
   limits = Limits.new([0.0], [1e5])
-  plan = solve(Reservoir {}, limits, [1.1e6], List.filled(168, [0.0]))
+  plan = solve(PenalizedReservoir {}, limits, [1.1e6], List.filled(168, [0.0]))
   expect plan.costs.size < 150 and plan.path.cost < 100_330.0
   expect plan.path.states.all(level => 0.999e6 < level[0] < 5e6)
   expect plan.path.states[168][0].is_near(4.9e6, 2000.0)
@@ -75,5 +75,5 @@ test "a reservoir is refilled over a week in the cheap hours, without crawling a
     if price(hour) > 0.025 { expect plan.path.inputs[hour][0] < 1.0 }
   }
 
-  expect_rules(Reservoir {}, limits, [1.1e6], plan)
+  expect_rules(PenalizedReservoir {}, limits, [1.1e6], plan)
 }

@@ -2,6 +2,7 @@
 
 import ilqr { Limits, Options, Plan, System, simulate, solve }
 import ./support/checks { expect_outside_at, expect_rules }
+import ./support/plants { Growing }
 import ./support/shorthand { inf, zeros }
 import ./support/stores { Reservoir, Tank, pump, tank_inputs }
 
@@ -133,37 +134,22 @@ test "a plan of no steps rounds to one of no steps, if its notch is sound" {
   expect empty.rounded(Tank {}, [-0.5]) fails :bad_notch(0)
 }
 
-// Left alone, its state is multiplied by `growth` at each step.
-data Unstable { growth: F64 = 1.2 }
-
-Unstable is System<1, 1> {
-  fn step(self, _time: Int, state: [F64; 1], input: [F64; 1]) -> [F64; 1] {
-    [@growth * state[0] + input[0]]
-  }
-
-  fn cost(self, _time: Int, state: [F64; 1], input: [F64; 1]) -> F64 {
-    state[0].powi(2) + input[0].powi(2)
-  }
-
-  fn final_cost(self, _time: Int, state: [F64; 1]) -> F64 { state[0].powi(2) }
-}
-
 test "an unstable system stays near its plan" {
-  smooth = solve(Unstable {}, Limits.new([-1.0], [1.0]), [1.0], zeros(100))
-  path = smooth.rounded(Unstable {}, [0.25]).path
+  smooth = solve(Growing {}, Limits.new([-1.0], [1.0]), [1.0], zeros(100))
+  path = smooth.rounded(Growing {}, [0.25]).path
   expect path.inputs[..7] == [[-0.75], [-0.25], [-0.25], [0.0], [0.0], [0.0], [-0.25]]
   expect path.states.size == 101 and path.states[3..].all(state => state[0].abs() <= 0.2)
 }
 
 test "a rounded path is refused as its simulation would be" {
   // The notch is so coarse that every input is 0, and the state runs away.
-  (system, limits) = (Unstable { growth: 10.0 }, Limits<1>.unlimited())
+  (system, limits) = (Growing { growth: 10.0 }, Limits<1>.unlimited())
   plan = solve(system, limits, [0.0], zeros(200)).replanned(system, [1.0])
   expect plan.rounded(system, [1e300]) fails :cost_not_finite(155)
   expect simulate(system, limits, [1.0], zeros(200)) fails :cost_not_finite(155)
 
-  expect plan.rounded(Unstable { growth: inf }, [0.5]) fails :state_not_finite(1)
-  expect plan.rounded(Unstable { growth: 1e308 }, [0.5]) fails :input_not_finite(1)
+  expect plan.rounded(Growing { growth: inf }, [0.5]) fails :state_not_finite(1)
+  expect plan.rounded(Growing { growth: 1e308 }, [0.5]) fails :input_not_finite(1)
   expect tank_plan().rounded(Tank { deadline_low: 2.0 }, [0.5]) fails :bad_state_limits(3, 0)
 }
 

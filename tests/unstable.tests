@@ -2,21 +2,8 @@
 
 import ilqr { Limits, Options, StateLimits, System, solve }
 import ./support/checks { expect_rules }
+import ./support/plants { Growing }
 import ./support/shorthand { inf, zeros }
-
-data Growing {}
-
-Growing is System<1, 1> {
-  fn step(self, _time: Int, state: [F64; 1], input: [F64; 1]) -> [F64; 1] {
-    [1.2 * state[0] + input[0]]
-  }
-
-  fn cost(self, _time: Int, state: [F64; 1], input: [F64; 1]) -> F64 {
-    state[0].powi(2) + input[0].powi(2)
-  }
-
-  fn final_cost(self, _time: Int, state: [F64; 1]) -> F64 { state[0].powi(2) }
-}
 
 test "a growing system gets its one minimum, however long its plan is" {
   set_time_limit(120s)

@@ -39,23 +39,47 @@ pub Pendulum is System<2, 1> {
   }
 }
 
-// Another system, with the same limits at every time.
-pub data Fenced<S> { inner: S, limits: StateLimits<2> }
+// Left alone, its state is multiplied by `growth` at each step.
+pub data Growing { growth: F64 = 1.2 }
 
-pub Fenced<S: System<2, 1>> is System<2, 1> {
-  fn step(self, time: Int, state: [F64; 2], input: [F64; 1]) -> [F64; 2] {
+pub Growing is System<1, 1> {
+  fn step(self, _time: Int, state: [F64; 1], input: [F64; 1]) -> [F64; 1] {
+    [@growth * state[0] + input[0]]
+  }
+
+  fn cost(self, _time: Int, state: [F64; 1], input: [F64; 1]) -> F64 {
+    state[0].powi(2) + input[0].powi(2)
+  }
+
+  fn final_cost(self, _time: Int, state: [F64; 1]) -> F64 { state[0].powi(2) }
+}
+
+// Another system, which has m inputs, with limits on its state for the even times and the odd ones.
+pub data Fenced<S, m> { inner: S, turns: [StateLimits<2>; 2] }
+
+pub fn with_state_limits<S: System<2, 1>>(take inner: S, limits: StateLimits<2>) -> Fenced<S, 1> {
+  Fenced { inner, turns: [limits; 2] }
+}
+
+pub fn with_limits_by_turns<S: System<2, 2>>(
+  take inner: S,
+  turns: [StateLimits<2>; 2],
+) -> Fenced<S, 2> {
+  Fenced { inner, turns }
+}
+
+pub Fenced<S: System<2, m>, m> is System<2, m> {
+  fn step(self, time: Int, state: [F64; 2], input: [F64; m]) -> [F64; 2] {
     @inner.step(time, state, input)
   }
 
-  fn cost(self, time: Int, state: [F64; 2], input: [F64; 1]) -> F64 {
+  fn cost(self, time: Int, state: [F64; 2], input: [F64; m]) -> F64 {
     @inner.cost(time, state, input)
   }
 
   fn final_cost(self, time: Int, state: [F64; 2]) -> F64 { @inner.final_cost(time, state) }
-  fn state_limits(self, _time: Int) -> StateLimits<2> { @limits }
+  fn state_limits(self, time: Int) -> StateLimits<2> { @turns[time % 2] }
 }
 
-pub const slow_cart = Fenced {
-  inner: Cart {},
-  limits: StateLimits { low: [-inf, -0.5], high: [inf, 0.5] },
-}
+pub const slow_cart =
+  with_state_limits(Cart {}, StateLimits { low: [-inf, -0.5], high: [inf, 0.5] })

@@ -1,6 +1,7 @@
 // Following the corrections of a plan that has limits on its states, after a drift or with a notch.
 
 import ilqr { Limits, Plan, StateLimits, System, solve }
+import ./support/drawn { Small }
 import ./support/plants { slow_cart }
 import ./support/shorthand { inf, zeros }
 
@@ -136,7 +137,6 @@ fn expect_steady<S: System<n, m>, n, m>(system: S, plan: Plan<n, m>, factor: F64
   }
 }
 
-type Small = Int where -4 <= it <= 4
 type Part = Int where 0 <= it <= 2
 
 // A linear system that forgets any drift by itself. One part is drawn toward 2, and has a ceiling.

@@ -1,7 +1,10 @@
-// Checks the gains that a plan is returned with, against ones that were worked out by hand.
+// Checks the gains that a plan is returned with, against hand calculations and slow descent.
 
 import ilqr { Limits, Options, System, solve }
+import ./support/checks { replay }
+import ./support/drawn { Digits, Linear, Small, StartTime, Steps, Width, limits_from }
 import ./support/plants { Cart }
+import ./support/slow_descent { slow_best_inputs }
 
 // Its first input moves x, and its second moves both x and y. It should end at (0, 0).
 data Coupled {}
@@ -111,5 +114,75 @@ test "a cart's gains don't depend on how far another cart has to go" {
   plan = solve(TwoCarts {}, limits, [distance, 0.0, 0.0, 0.0], List.filled(50, [0.0, 0.0]))
   for k, gain in plan.gains {
     for j in 0..2 { expect gain[1][2 + j].is_near(alone.gains[k][0][j], 1e-2) }
+  }
+}
+
+// Returns limits that fix the inputs which are at a limit, and free the others.
+fn holding(limits: Limits<2>, input: [F64; 2]) -> Limits<2> {
+  var low = [-F64.infinity(); 2], high = [F64.infinity(); 2]
+  for i, x in input {
+    if x == limits.low[i] or x == limits.high[i] { (low[i], high[i]) = (x, x) }
+  }
+
+  Limits.new(low, high) catch _ { panic("the input is finite") }
+}
+
+test "a gain is how far slow descent moves the best input, for a unit of drift" (
+  system: Linear,
+  low: [Small; 2],
+  width: [Width; 2],
+  from: [Small; 2],
+  start_time: StartTime,
+  steps: Steps,
+) {
+  // A best input that only just touches a limit has a different gain on each side. Two unrelated
+  // offsets keep the limits off the round numbers where that happens.
+  limits = limits_from(low, width, [0.5.sqrt(), 0.3.sqrt()])
+  (start, guess) = ([F64(from[0]), F64(from[1])], List.filled(steps, [0.0, 0.0]))
+  plan = solve(system, limits, start, guess, start_time, Options { tolerance: 0.0 })
+
+  best = slow_best_inputs(system, List.filled(steps, limits), start, start_time)
+  (states, _) = replay(system, start, best, start_time)
+  held = best.map(input => holding(limits, input))
+  for k, gain in plan.gains {
+    for j in 0..2 {
+      var drifted = copy states[k]
+      drifted[j] += 1.0
+      moved = slow_best_inputs(system, held[k..], drifted, start_time + k)[0]
+      for i in 0..2 { expect gain[i][j].is_near(moved[i] - best[k][i], 1e-4) }
+    }
+  }
+}
+
+// A linear system that also pays a fixed fee at each step, and at the end.
+data WithFee { inner: Linear, fee: F64 }
+
+WithFee is System<2, 2> {
+  fn step(self, time: Int, state: [F64; 2], input: [F64; 2]) -> [F64; 2] {
+    @inner.step(time, state, input)
+  }
+
+  fn cost(self, time: Int, state: [F64; 2], input: [F64; 2]) -> F64 {
+    @fee + @inner.cost(time, state, input)
+  }
+
+  fn final_cost(self, time: Int, state: [F64; 2]) -> F64 { @fee + @inner.final_cost(time, state) }
+}
+
+// With no limits, a linear system has the same gains along every path.
+test "a cost that no input can change doesn't change the gains, however large it is" (
+  system: Linear,
+  from: [Small; 2],
+  fee: Small,
+  digits: Digits,
+  steps: Steps,
+) {
+  (start, guess) = ([F64(from[0]), F64(from[1])], List.filled(steps, [0.0, 0.0]))
+  plain = solve(system, Limits.unlimited(), start, guess)
+  charged = WithFee { inner: system, fee: F64(fee) * 10.0.powi(digits) }
+  for k, gain in solve(charged, Limits.unlimited(), start, guess).gains {
+    for i in 0..2 {
+      for j in 0..2 { expect gain[i][j].is_near(plain.gains[k][i][j], 1e-3) }
+    }
   }
 }

@@ -2,161 +2,10 @@
 
 import ilqr { Limits, Options, StateLimits, System, Trajectory, simulate, solve }
 import ./support/checks { expect_rules, is_within, replay }
+import ./support/drawn {
+  Band, Calm, Digits, Linear, Small, StartTime, Steps, Width, limits_of, ordered, weighted,
+}
 import ./support/plants { Fenced, with_limits_by_turns }
-
-type Small = Int where -4 <= it <= 4
-type Width = Int where 0 <= it <= 4
-type Steps = Int where 0 <= it <= 5
-type StartTime = Int where 0 <= it <= 4
-
-// A linear system with a convex quadratic cost, which has just one minimum. The cost ties the
-// inputs to each other and to the state. The step and both costs change with time.
-data Linear { motions: [[[Small; 4]; 2]; 3], mix: [Small; 4], target: [Small; 2], drift: Small }
-
-fn weighted(weights: [Small; 4], state: [F64; 2], input: [F64; 2]) -> F64 {
-  var total = 0.0
-  for i, x in [state[0], state[1], input[0], input[1]] { total += F64(weights[i]) / 4.0 * x }
-  total
-}
-
-Linear is System<2, 2> {
-  fn step(self, time: Int, state: [F64; 2], input: [F64; 2]) -> [F64; 2] {
-    motion = @motions[time % 3]
-    [weighted(motion[0], state, input), weighted(motion[1], state, input)]
-  }
-
-  fn cost(self, time: Int, state: [F64; 2], input: [F64; 2]) -> F64 {
-    (weighted(@mix, state, input) - F64(time)).powi(2) + input[0].powi(2) + 2.0 * input[1].powi(2)
-  }
-
-  fn final_cost(self, time: Int, state: [F64; 2]) -> F64 {
-    (state[0] - F64(@target[0])).powi(2) + (state[1] - F64(@target[1] + @drift * time)).powi(2)
-  }
-}
-
-// Moves one input at a time to the bottom of its parabola, until none of them moves. Each step has
-// its own limits.
-fn slow_best_inputs(
-  system: Linear,
-  limits: [Limits<2>],
-  start: [F64; 2],
-  start_time: Int,
-) -> List<[F64; 2]> {
-  var inputs = List.filled(limits.size, [0.0, 0.0])
-  loop {
-    var largest_move = 0.0
-    for k, allowed in limits {
-      for i in 0..2 {
-        before = inputs[k][i]
-        var costs = List<F64>()
-        for value in [-1.0, 0.0, 1.0] {
-          inputs[k][i] = value
-          costs.push(replay(system, start, inputs, start_time).1)
-        }
-
-        bottom = (costs[0] - costs[2]) / (2.0 * (costs[0] + costs[2] - 2.0 * costs[1]))
-        inputs[k][i] = bottom.clamp(allowed.low[i], allowed.high[i])
-        largest_move = max(largest_move, (inputs[k][i] - before).abs())
-      }
-    }
-
-    if largest_move < 1e-9 { return inputs }
-  }
-}
-
-fn limits_from(low: [Small; 2], width: [Width; 2], offset: [F64; 2]) -> Limits<2> {
-  ends = [F64(low[0]) / 2.0 - offset[0], F64(low[1]) / 2.0 - offset[1]]
-  Limits.new(ends, [ends[0] + F64(width[0]), ends[1] + F64(width[1])])
-}
-
-test "a linear problem with limits gets the cost that slow descent finds" (
-  system: Linear,
-  low: [Small; 2],
-  width: [Width; 2],
-  from: [Small; 2],
-  start_time: StartTime,
-  steps: Steps,
-  shake: Bool,
-) {
-  (limits, start) = (limits_from(low, width, [0.0, 0.0]), [F64(from[0]), F64(from[1])])
-  plan = solve(system, limits, start, List.filled(steps, [0.0, 0.0]), start_time, Options { shake })
-  best_inputs = slow_best_inputs(system, List.filled(steps, limits), start, start_time)
-  (_, best) = replay(system, start, best_inputs, start_time)
-  expect plan.outcome == :converged and plan.path.cost.is_near(best, 1e-7 * (1.0 + best))
-  expect_rules(system, limits, start, plan)
-}
-
-// Returns limits that fix the inputs which are at a limit, and free the others.
-fn holding(limits: Limits<2>, input: [F64; 2]) -> Limits<2> {
-  var low = [-F64.infinity(); 2], high = [F64.infinity(); 2]
-  for i, x in input {
-    if x == limits.low[i] or x == limits.high[i] { (low[i], high[i]) = (x, x) }
-  }
-
-  Limits.new(low, high) catch _ { panic("the input is finite") }
-}
-
-test "a gain is how far slow descent moves the best input, for a unit of drift" (
-  system: Linear,
-  low: [Small; 2],
-  width: [Width; 2],
-  from: [Small; 2],
-  start_time: StartTime,
-  steps: Steps,
-) {
-  // A best input that only just touches a limit has a different gain on each side. Two unrelated
-  // offsets keep the limits off the round numbers where that happens.
-  limits = limits_from(low, width, [0.5.sqrt(), 0.3.sqrt()])
-  (start, guess) = ([F64(from[0]), F64(from[1])], List.filled(steps, [0.0, 0.0]))
-  plan = solve(system, limits, start, guess, start_time, Options { tolerance: 0.0 })
-
-  best = slow_best_inputs(system, List.filled(steps, limits), start, start_time)
-  (states, _) = replay(system, start, best, start_time)
-  held = best.map(input => holding(limits, input))
-  for k, gain in plan.gains {
-    for j in 0..2 {
-      var drifted = copy states[k]
-      drifted[j] += 1.0
-      moved = slow_best_inputs(system, held[k..], drifted, start_time + k)[0]
-      for i in 0..2 { expect gain[i][j].is_near(moved[i] - best[k][i], 1e-4) }
-    }
-  }
-}
-
-// A linear system that also pays a fixed fee at each step, and at the end.
-data WithFee { inner: Linear, fee: F64 }
-
-WithFee is System<2, 2> {
-  fn step(self, time: Int, state: [F64; 2], input: [F64; 2]) -> [F64; 2] {
-    @inner.step(time, state, input)
-  }
-
-  fn cost(self, time: Int, state: [F64; 2], input: [F64; 2]) -> F64 {
-    @fee + @inner.cost(time, state, input)
-  }
-
-  fn final_cost(self, time: Int, state: [F64; 2]) -> F64 { @fee + @inner.final_cost(time, state) }
-}
-
-type Digits = Int where 0 <= it <= 8
-
-// With no limits, a linear system has the same gains along every path.
-test "a cost that no input can change doesn't change the gains, however large it is" (
-  system: Linear,
-  from: [Small; 2],
-  fee: Small,
-  digits: Digits,
-  steps: Steps,
-) {
-  (start, guess) = ([F64(from[0]), F64(from[1])], List.filled(steps, [0.0, 0.0]))
-  plain = solve(system, Limits.unlimited(), start, guess)
-  charged = WithFee { inner: system, fee: F64(fee) * 10.0.powi(digits) }
-  for k, gain in solve(charged, Limits.unlimited(), start, guess).gains {
-    for i in 0..2 {
-      for j in 0..2 { expect gain[i][j].is_near(plain.gains[k][i][j], 1e-3) }
-    }
-  }
-}
 
 // Another system, whose inputs are each multiplied by a unit of their own.
 data InUnits<S> { inner: S, units: [F64; 2] }
@@ -378,21 +227,6 @@ test "any floats at all get a valid plan or a refusal, and never a panic" (
   exercise(Hostile { limits, shape }, start, guess, measured) catch _ {}
 }
 
-// It settles by itself, and its step and its costs are bounded and gentle wherever it goes.
-data Calm { shape: [Small; 4] }
-
-Calm is System<2, 2> {
-  fn step(self, _time: Int, state: [F64; 2], input: [F64; 2]) -> [F64; 2] {
-    [0.5 * state[0].tanh() + input[0].tanh(), 0.5 * state[0].sin() - input[1].tanh()]
-  }
-
-  fn cost(self, _time: Int, state: [F64; 2], input: [F64; 2]) -> F64 {
-    weighted(@shape, state, [input[0].tanh(), input[1].tanh()]).sin()
-  }
-
-  fn final_cost(self, _time: Int, state: [F64; 2]) -> F64 { weighted(@shape, state, state).cos() }
-}
-
 fn expect_no_refusal(system: Calm, limits: Limits<2>, start: [F64; 2], guess: [[F64; 2]]) {
   options = Options { max_revisions: 5 }
   plan = solve(system, limits, start, guess, options: options)
@@ -420,20 +254,6 @@ test "a calm system is never refused, whatever its limits and its guess" (
 test "a calm system isn't refused for an input whose range is tiny" {
   limits = Limits.new([-1.0, 0.0], [1.0, each(1e-100, 1e-200, 1e-320)])
   expect_no_refusal(Calm { shape: [1, 2, 3, 4] }, limits, [1.0, 0.0], [[0.0, 0.0], [0.0, 0.0]])
-}
-
-// The ends are unrelated to the systems' numbers, so that a limit never leaves just no room.
-data Band { low: Small?, width: Width? }
-
-fn limits_of(bands: [Band; 2]) -> StateLimits<2> {
-  var limits = StateLimits<2> {}
-  for j, band in bands {
-    base = F64(band.low else 0) / 2.0 - [0.5, 0.3][j].sqrt()
-    if band.low is not none { limits.low[j] = base }
-    if band.width is some(width) { limits.high[j] = base + F64(width) + 0.2.sqrt() }
-  }
-
-  limits
 }
 
 // Moves one input a little at a time, and takes a change that's clearly better as a fault.
@@ -519,16 +339,6 @@ test "the rules hold on a hostile system with limits on its states" (
   exercise_fenced(system, limits, [F64(from), 0.5], List.filled(3, [-0.3, 0.1]))
 }
 
-// Puts any floats in order, and leaves out the limit if they have none.
-fn ordered(ends: [[F64; 2]; 2]) -> StateLimits<2> {
-  var limits = StateLimits<2> {}
-  for j, [a, b] in ends {
-    if a < b or b < a { (limits.low[j], limits.high[j]) = (min(a, b), max(a, b)) }
-  }
-
-  limits
-}
-
 test "a calm system is never refused, whatever the limits on its states" (
   inner: Calm,
   ends: [[[F64; 2]; 2]; 2],
@@ -601,81 +411,4 @@ test "a linear problem converges, though a plain interior point method would go 
     start_time: 1,
   )
   expect plan.outcome == :converged
-}
-
-// Tries each multiple of the notch within the limits, and keeps the nearest.
-fn slow_setting(corrected: F64, notch: F64, low: F64, high: F64) -> F64 {
-  if notch == 0.0 { return corrected }
-  List
-      .filled_by(61, count => F64(count - 30) * notch)
-      .filter(x => low <= x <= high)
-      .min_by(x => ((x - corrected).abs(), -x.abs()))
-    else panic("0 is within the limits")
-}
-
-test "a rounded plan has the inputs that correcting and rounding by hand would give" (
-  inner: Linear,
-  bands: [[Band; 2]; 2],
-  eighths: [Width; 2],
-  from: [Small; 2],
-  start_time: StartTime,
-  steps: Steps,
-) {
-  system = with_limits_by_turns(inner, [limits_of(bands[0]), limits_of(bands[1])])
-  (limits, start) = (Limits.new([-2.0, -0.7], [0.95, 3.0]), [F64(from[0]), F64(from[1])])
-  smooth = solve(system, limits, start, List.filled(steps, [0.0, 0.0]), start_time)
-  notches = [F64(eighths[0]) / 8.0, F64(eighths[1]) / 8.0]
-  var state = start, inputs = List<[F64; 2]>()
-  for k in 0..steps {
-    var input = smooth.input_at(k, state)
-    for i in 0..2 {
-      input[i] = slow_setting(input[i], notches[i], limits.low[i], limits.high[i])
-    }
-
-    inputs.push(input)
-    state = system.step(start_time + k, state, input)
-  }
-
-  plan = smooth.rounded(system, notches)
-  expect plan.path.inputs == inputs and plan.path.start_time == start_time
-  expect plan.gains == smooth.gains and plan.outcome == :rounded and plan.costs.size == 1
-  expect_rules(system, limits, start, plan)
-  expect plan.rounded(system, notches).path.inputs == inputs
-}
-
-test "a calm system is rounded within its limits by any floats, unless an input has no setting" (
-  system: Calm,
-  ends: [[F64; 2]; 2],
-  notches: [F64; 2],
-  from: [Small; 2],
-) {
-  limits = Limits.new(ordered(ends).low, ordered(ends).high)
-  start = [F64(from[0]), F64(from[1])]
-  smooth = solve(system, limits, start, [[0.0; 2]; 3], options: Options { max_revisions: 3 })
-  if notches.find_where(notch => notch < 0.0 or not notch.is_finite()) is some(i) {
-    expect smooth.rounded(system, notches) fails :bad_notch(named) and named == i
-  }
-
-  var sound = notches
-  for i, notch in notches {
-    sound[i] = if notch.is_finite() { notch.abs() } else { 0.0 }
-  }
-
-  // Each input that's refused must hold no multiple, and is then left unrounded.
-  for _ in 0..2 {
-    _ = smooth.rounded(system, sound) catch :no_setting(i) {
-      (low, high) = (limits.low[i], limits.high[i])
-      expect sound[i] > 0.0 and not (low <= 0.0 <= high)
-      for end in [low, high] {
-        for count in [(end / sound[i]).floor(), (end / sound[i]).ceil()] {
-          multiple = count * sound[i]
-          expect not (multiple.is_finite() and low <= multiple <= high)
-        }
-      }
-
-      sound[i] = 0.0
-    }
-  }
-
-  expect_rules(system, limits, start, smooth.rounded(system, sound))
 }

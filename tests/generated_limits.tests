@@ -2,9 +2,9 @@
 
 import ilqr { Limits, Options, Plan, StateLimits, System, solve }
 import ./support/checks { expect_rules }
+import ./support/drawn { Small }
 import ./support/shorthand { inf }
 
-type Small = Int where -4 <= it <= 4
 type Width = Int where 1 <= it <= 4
 type Amount = Int where 0 <= it <= 3
 type Steps = Int where 0 <= it <= 6

@@ -2,7 +2,8 @@
 
 import ilqr { Limits, Options, Plan, System, simulate, solve }
 import ./support/checks { expect_outside_at, expect_rules }
-import ./support/plants { Growing }
+import ./support/drawn { Band, Calm, Linear, Small, StartTime, Steps, Width, limits_of, ordered }
+import ./support/plants { Growing, with_limits_by_turns }
 import ./support/shorthand { inf, zeros }
 import ./support/stores { Reservoir, Tank, pump, tank_inputs }
 
@@ -159,4 +160,81 @@ test "a reservoir's rounding errors don't add up over a week" {
   expect plan.path.inputs.size == 168 and plan.path.inputs.all(input => settings.has(input))
   expect plan.path.states.all(level => 0.98 <= level[0] <= 1.32)
   expect_rules(Reservoir {}, pump(), [1.2], plan)
+}
+
+// Tries each multiple of the notch within the limits, and keeps the nearest.
+fn slow_setting(corrected: F64, notch: F64, low: F64, high: F64) -> F64 {
+  if notch == 0.0 { return corrected }
+  List
+      .filled_by(61, count => F64(count - 30) * notch)
+      .filter(x => low <= x <= high)
+      .min_by(x => ((x - corrected).abs(), -x.abs()))
+    else panic("0 is within the limits")
+}
+
+test "a rounded plan has the inputs that correcting and rounding by hand would give" (
+  inner: Linear,
+  bands: [[Band; 2]; 2],
+  eighths: [Width; 2],
+  from: [Small; 2],
+  start_time: StartTime,
+  steps: Steps,
+) {
+  system = with_limits_by_turns(inner, [limits_of(bands[0]), limits_of(bands[1])])
+  (limits, start) = (Limits.new([-2.0, -0.7], [0.95, 3.0]), [F64(from[0]), F64(from[1])])
+  smooth = solve(system, limits, start, List.filled(steps, [0.0, 0.0]), start_time)
+  notches = [F64(eighths[0]) / 8.0, F64(eighths[1]) / 8.0]
+  var state = start, inputs = List<[F64; 2]>()
+  for k in 0..steps {
+    var input = smooth.input_at(k, state)
+    for i in 0..2 {
+      input[i] = slow_setting(input[i], notches[i], limits.low[i], limits.high[i])
+    }
+
+    inputs.push(input)
+    state = system.step(start_time + k, state, input)
+  }
+
+  plan = smooth.rounded(system, notches)
+  expect plan.path.inputs == inputs and plan.path.start_time == start_time
+  expect plan.gains == smooth.gains and plan.outcome == :rounded and plan.costs.size == 1
+  expect_rules(system, limits, start, plan)
+  expect plan.rounded(system, notches).path.inputs == inputs
+}
+
+test "a calm system is rounded within its limits by any floats, unless an input has no setting" (
+  system: Calm,
+  ends: [[F64; 2]; 2],
+  notches: [F64; 2],
+  from: [Small; 2],
+) {
+  limits = Limits.new(ordered(ends).low, ordered(ends).high)
+  start = [F64(from[0]), F64(from[1])]
+  smooth = solve(system, limits, start, [[0.0; 2]; 3], options: Options { max_revisions: 3 })
+  if notches.find_where(notch => notch < 0.0 or not notch.is_finite()) is some(i) {
+    expect smooth.rounded(system, notches) fails :bad_notch(named) and named == i
+  }
+
+  var sound = notches
+  for i, notch in notches {
+    sound[i] = if notch.is_finite() { notch.abs() } else { 0.0 }
+  }
+
+  // Each input that's refused must hold no multiple, and is then left unrounded.
+  for _ in 0..2 {
+    _ = smooth.rounded(system, sound) catch :no_setting(i) {
+      (low, high) = (limits.low[i], limits.high[i])
+      expect sound[i] > 0.0 and not (low <= 0.0 <= high)
+      for end in [low, high] {
+        for count in [(end / sound[i]).floor(), (end / sound[i]).ceil()] {
+          multiple = count * sound[i]
+          expect not (multiple.is_finite() and low <= multiple <= high)
+        }
+      }
+
+      sound[i] = 0.0
+    }
+  }
+
+  expect_rules(system, limits, start, smooth.rounded(system, sound))
 }

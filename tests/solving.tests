@@ -1,7 +1,9 @@
 import ilqr { Limits, Options, System, solve }
 import math { pi }
 import ./support/checks { expect_local_minimum, expect_rules, replay }
+import ./support/drawn { Linear, Small, StartTime, Steps, Width, limits_from }
 import ./support/plants { Cart, Pendulum }
+import ./support/slow_descent { slow_best_inputs }
 
 test "with no limits, a linear system is solved in one revision" {
   plan = solve(Cart {}, Limits.unlimited(), [1.0, 0.0], List.filled(40, [0.0]))
@@ -141,4 +143,21 @@ Fan is System<1, 1> {
 test "a fan that's off in the guess is turned on for as many steps as it takes" {
   plan = solve(Fan { amount: 18.0 }, Limits.new([0.0], [1.0]), [0.0], List.filled(20, [0.0]))
   expect plan.path.states[20][0].is_near(17.95, 1e-3)
+}
+
+test "a linear problem with limits gets the cost that slow descent finds" (
+  system: Linear,
+  low: [Small; 2],
+  width: [Width; 2],
+  from: [Small; 2],
+  start_time: StartTime,
+  steps: Steps,
+  shake: Bool,
+) {
+  (limits, start) = (limits_from(low, width, [0.0, 0.0]), [F64(from[0]), F64(from[1])])
+  plan = solve(system, limits, start, List.filled(steps, [0.0, 0.0]), start_time, Options { shake })
+  best_inputs = slow_best_inputs(system, List.filled(steps, limits), start, start_time)
+  (_, best) = replay(system, start, best_inputs, start_time)
+  expect plan.outcome == :converged and plan.path.cost.is_near(best, 1e-7 * (1.0 + best))
+  expect_rules(system, limits, start, plan)
 }

@@ -2,6 +2,7 @@
 
 import ilqr { Limits, Options, StateLimits, System, solve }
 import ./support/checks { expect_rules }
+import ./support/drawn { Small }
 import ./support/plants { Growing }
 import ./support/shorthand { inf, zeros }
 
@@ -39,7 +40,6 @@ test "a balancer gets its one minimum, over thousands of steps" {
   expect plan.path.cost.is_near(9.494, 0.01) and plan.outcome == :converged
 }
 
-type Small = Int where -4 <= it <= 4
 type Length = Int where 2 <= it <= 300
 type Spare = Int where 1 <= it <= 8
 type Fence = nowhere | below | all_round

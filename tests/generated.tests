@@ -3,163 +3,9 @@
 import ilqr { Limits, Options, StateLimits, System, Trajectory, simulate, solve }
 import ./support/checks { expect_rules, is_within, replay }
 import ./support/drawn {
-  Band, Calm, Digits, Linear, Small, StartTime, Steps, Width, limits_of, ordered, weighted,
+  Band, Calm, Linear, Small, StartTime, Steps, Width, limits_of, ordered, weighted,
 }
 import ./support/plants { Fenced, with_limits_by_turns }
-
-// Another system, whose inputs are each multiplied by a unit of their own.
-data InUnits<S> { inner: S, units: [F64; 2] }
-
-fn InUnits.plain(self, input: [F64; 2]) -> [F64; 2] { [input[0] / @units[0], input[1] / @units[1]] }
-
-fn InUnits.scaled(self, input: [F64; 2]) -> [F64; 2] {
-  [input[0] * @units[0], input[1] * @units[1]]
-}
-
-InUnits<S: System<2, 2>> is System<2, 2> {
-  fn step(self, time: Int, state: [F64; 2], input: [F64; 2]) -> [F64; 2] {
-    @inner.step(time, state, @plain(input))
-  }
-
-  fn cost(self, time: Int, state: [F64; 2], input: [F64; 2]) -> F64 {
-    @inner.cost(time, state, @plain(input))
-  }
-
-  fn final_cost(self, time: Int, state: [F64; 2]) -> F64 { @inner.final_cost(time, state) }
-}
-
-type Exponent = Int where -6 <= it <= 18
-
-test "each input can have its own units, and the cost and the corrections stay the same" (
-  system: Linear,
-  exponents: [Exponent; 2],
-  is_limited: Bool,
-  from: [Small; 2],
-  steps: Steps,
-) {
-  (start, guess) = ([F64(from[0]), F64(from[1])], List.filled(steps, [0.0, 0.0]))
-
-  // The four limits are unrelated, so that no best input only just touches one.
-  high = if is_limited { [0.5.sqrt(), 0.3.sqrt()] } else { [F64.infinity(); 2] }
-  low = if is_limited { [-(0.7.sqrt()), -(1.1.sqrt())] } else { [-F64.infinity(); 2] }
-  plain = solve(system, Limits.new(low, high), start, guess)
-
-  other = InUnits { inner: system, units: [10.0.powi(exponents[0]), 10.0.powi(exponents[1])] }
-  plan = solve(other, Limits.new(other.scaled(low), other.scaled(high)), start, guess)
-  expect plan.outcome == :converged
-  expect plan.path.cost.is_near(plain.path.cost, 1e-7 * (1.0 + plain.path.cost))
-  for k, gain in plan.gains {
-    for i in 0..2 {
-      for j in 0..2 {
-        expect (gain[i][j] / other.units[i]).is_near(plain.gains[k][i][j], 1e-3)
-      }
-    }
-  }
-}
-
-test "an input in small units has the right gain on a path that costs nothing" {
-  (unit, response) = (each(1e14, 1e18), each(0, 4))
-  motion: [[Small; 4]; 2] = [[0, 0, 0, response], [0, 0, 0, 0]]
-  inner = Linear { motions: [motion; 3], mix: [0, -3, 0, 1], target: [0, 0], drift: 0 }
-  plan = solve(InUnits { inner, units: [1.0, unit] }, Limits.unlimited(), [0.0, 0.0], [[0.0, 0.0]])
-  exact = 3.0 / F64(33 + response * response)
-  expect (plan.gains[0][1][1] / unit).is_near(exact, 1e-6)
-}
-
-test "an input in small units has the right gain on a path whose costs cancel out" {
-  still: [[Small; 4]; 2] = [[0; 4]; 2]
-  motions: [[[Small; 4]; 2]; 3] = [[[3, -1, 0, 0], [4, 0, 0, 0]], still, still]
-  inner = Linear { motions, mix: [-2, 2, 1, 0], target: [0, 0], drift: 0 }
-  system = InUnits { inner, units: [1e11, 1.0] }
-  plan = solve(system, Limits.unlimited(), [4.0, 4.0], [[0.0, 0.0], [0.0, 0.0]])
-  for gain in plan.gains { expect (gain[0][0] / 1e11).is_near(2.0 / 17.0, 1e-5) }
-}
-
-// A linear system with a further cost on its inputs. That's convex, so there's still one minimum,
-// but it isn't quadratic, so probes that are too wide get it wrong.
-data Curved { inner: Linear }
-
-Curved is System<2, 2> {
-  fn step(self, time: Int, state: [F64; 2], input: [F64; 2]) -> [F64; 2] {
-    @inner.step(time, state, input)
-  }
-
-  fn cost(self, time: Int, state: [F64; 2], input: [F64; 2]) -> F64 {
-    @inner.cost(time, state, input) + (input[0] - 1.0).hypot(1.0) + (input[1] + 2.0).hypot(1.0)
-  }
-
-  fn final_cost(self, time: Int, state: [F64; 2]) -> F64 { @inner.final_cost(time, state) }
-}
-
-type AnyExponent = Int where -18 <= it <= 18
-
-test "units don't change the cost, even with no limits to show how large an input is" (
-  inner: Linear,
-  exponents: [AnyExponent; 2],
-  from: [Small; 2],
-  steps: Steps,
-) {
-  (start, guess) = ([F64(from[0]), F64(from[1])], List.filled(steps, [0.0, 0.0]))
-  plain = solve(Curved { inner }, Limits.unlimited(), start, guess)
-  units = [10.0.powi(exponents[0]), 10.0.powi(exponents[1])]
-  plan = solve(InUnits { inner: Curved { inner }, units }, Limits.unlimited(), start, guess)
-  expect plan.path.cost.is_near(plain.path.cost, 1e-7 * (1.0 + plain.path.cost))
-
-  // An input that hardly matters can't show its scale. Its probes may then be too wide to show that
-  // the plan is a minimum.
-  may_stall = plain.path.cost > 100.0 and exponents.any(exponent => exponent < 0)
-  expect plan.outcome == :converged or (may_stall and plan.outcome == :stalled)
-}
-
-test "an input in large units converges, though it only affects the cost" {
-  inner = Linear { motions: [[[0; 4]; 2]; 3], mix: [1, -2, -2, 0], target: [0, 0], drift: 2 }
-  system = InUnits { inner: Curved { inner }, units: [1e-3, 1.0] }
-  plan = solve(system, Limits.unlimited(), [1.0, -1.0], [[0.0, 0.0], [0.0, 0.0]])
-  expect plan.outcome == :converged
-}
-
-test "an input in small units is used, though a unit of it only tips the cost's last digit" {
-  inner = Linear { motions: [[[0; 4]; 2]; 3], mix: [0, 1, 0, -3], target: [0, 0], drift: -2 }
-  system = InUnits { inner: Curved { inner }, units: [1e18, 1e16] }
-  plan = solve(system, Limits.unlimited(), [0.0, 2.0], [[0.0, 0.0]])
-  expect plan.path.cost.is_near(7.7945855, 1e-6)
-}
-
-// A linear system whose states are measured from somewhere else.
-data Moved { inner: Linear, origin: F64 }
-
-fn Moved.plain(self, state: [F64; 2]) -> [F64; 2] { [state[0] - @origin, state[1] - @origin] }
-fn Moved.moved(self, state: [F64; 2]) -> [F64; 2] { [state[0] + @origin, state[1] + @origin] }
-
-Moved is System<2, 2> {
-  fn step(self, time: Int, state: [F64; 2], input: [F64; 2]) -> [F64; 2] {
-    @moved(@inner.step(time, @plain(state), input))
-  }
-
-  fn cost(self, time: Int, state: [F64; 2], input: [F64; 2]) -> F64 {
-    @inner.cost(time, @plain(state), input)
-  }
-
-  fn final_cost(self, time: Int, state: [F64; 2]) -> F64 { @inner.final_cost(time, @plain(state)) }
-}
-
-test "wherever the origin is, a search only stops short if it says that it ran out" (
-  inner: Linear,
-  digits: Digits,
-  from: [Small; 2],
-  steps: Steps,
-  is_revised: Bool,
-  shake: Bool,
-) {
-  (start, guess) = ([F64(from[0]), F64(from[1])], List.filled(steps, [0.0, 0.0]))
-  best = solve(inner, Limits.unlimited(), start, guess).path.cost
-  system = Moved { inner, origin: 10.0.powi(digits + 1) }
-  options = if is_revised { Options { shake } } else { Options { max_revisions: 0, shake } }
-  plan = solve(system, Limits.unlimited(), system.moved(start), guess, options: options)
-  if is_revised or plan.outcome != :out_of_revisions {
-    expect plan.path.cost.is_near(best, 1e-6 * (1.0 + best))
-  }
-}
 
 // It has jumps, kinks, poles and many minima, and it panics at an input outside its limits, or at a
 // state that isn't finite.

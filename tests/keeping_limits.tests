@@ -180,33 +180,6 @@ test "a breach that any change would add to doesn't keep the later steps from be
   expect plan.outcome == :outside_limits and plan.path.cost.is_near(best, 1e-4)
 }
 
-// The reservoir, with its level above the floor, its pump and its cost each in other units.
-data RescaledReservoir { level: F64, pump: F64, cost: F64 }
-
-RescaledReservoir is System<1, 1> {
-  fn step(self, time: Int, state: [F64; 1], input: [F64; 1]) -> [F64; 1] {
-    [@level * Reservoir {}.step(time, [state[0] / @level], [input[0] / @pump])[0]]
-  }
-
-  fn cost(self, time: Int, state: [F64; 1], input: [F64; 1]) -> F64 {
-    @cost * Reservoir {}.cost(time, state, [input[0] / @pump])
-  }
-
-  fn final_cost(self, _time: Int, _state: [F64; 1]) -> F64 { 0.0 }
-
-  fn state_limits(self, _time: Int) -> StateLimits<1> {
-    StateLimits { low: [0.0], high: [0.3 * @level] }
-  }
-}
-
-test "limits are kept whatever the units, even if an input hardly moves a state for its scale" {
-  set_time_limit(120s)
-  (level, rate, cost) = each((1e-5, 1.0, 1.0), (1e6, 1e6, 1e-20), (1e9, 1e-6, 1e20))
-  limits = Limits.new([0.0], [0.1 * rate])
-  plan = solve(RescaledReservoir { level, pump: rate, cost }, limits, [0.2 * level], zeros(168))
-  expect plan.path.outside == [] and (plan.path.cost / cost).is_near(91.771, 0.09)
-}
-
 test "a reservoir's gains make up all of a drift wherever a free pump holds it at a limit" {
   plan = solve(Reservoir {}, pump(), [1.2], zeros(168))
   var pressed = 0

@@ -1,6 +1,6 @@
 // Checks on a path or a plan, which the tests share.
 
-import ilqr { Excursion, Limits, Plan, System, Trajectory }
+import ilqr { Excursion, Limits, Options, Plan, System, Trajectory, simulate, solve }
 
 // Replays inputs without any of the package's code, and returns the states and the cost.
 pub fn replay<S: System<n, m>, n, m>(
@@ -78,4 +78,30 @@ pub fn expect_local_minimum<S: System<n, m>, n, m>(system: S, plan: Plan<n, m>) 
       }
     }
   }
+}
+
+fn expect_no_worse(path: Trajectory<2, 2>, before: Trajectory<2, 2>) {
+  expect path.breach < before.breach or (path.breach == before.breach and path.cost <= before.cost)
+}
+
+// Solves, shifts and replans, and checks that the rules hold and that nothing gets worse.
+pub fn expect_valid_and_never_worse<S: System<2, 2>>(
+  system: S,
+  limits: Limits<2>,
+  start: [F64; 2],
+  guess: [[F64; 2]],
+) {
+  options = Options { max_revisions: 3 }
+  plan = solve(system, limits, start, guess, options: options)
+  plain = solve(system, limits, start, guess, options: Options { ..options, shake: false })
+  expect_rules(system, limits, start, plan)
+  expect_no_worse(plan.path, plain.path)
+  expect_no_worse(plain.path, simulate(system, limits, start, guess))
+
+  later = plan.shifted(system)
+  expect_rules(system, limits, plan.path.states[1], later)
+  again = later.replanned(system, start, options)
+  expect_rules(system, limits, start, again)
+  bare = simulate(system, limits, start, later.path.inputs, start_time: 1)
+  expect_no_worse(again.path, bare)
 }

@@ -76,32 +76,6 @@ test "a reservoir is replanned each hour, though the demand is above the forecas
   }
 }
 
-// It moves as much air as the square of its speed, and has to move 18 by time 20.
-data DeadlineFan {}
-
-DeadlineFan is System<1, 1> {
-  fn step(self, _time: Int, state: [F64; 1], input: [F64; 1]) -> [F64; 1] {
-    [state[0] + input[0].powi(2)]
-  }
-
-  fn cost(self, _time: Int, _state: [F64; 1], input: [F64; 1]) -> F64 { 0.1 * input[0].powi(2) }
-  fn final_cost(self, _time: Int, _state: [F64; 1]) -> F64 { 0.0 }
-
-  fn state_limits(self, time: Int) -> StateLimits<1> {
-    if time == 20 { StateLimits { low: [18.0] } } else { StateLimits {} }
-  }
-}
-
-test "a fan that's off is started by the shake, to keep a limit" {
-  limits = Limits.new([0.0], [1.0])
-  plan = solve(DeadlineFan {}, limits, [0.0], zeros(20))
-  expect plan.outcome == :converged and plan.path.outside == []
-  expect plan.costs.size == 1 and plan.path.cost.is_near(1.8, 1e-6)
-
-  stuck = solve(DeadlineFan {}, limits, [0.0], zeros(20), options: Options { shake: false })
-  expect stuck.outcome == :outside_limits and stuck.path.breach == 18.0
-}
-
 test "a cart keeps to its speed limit, in its first plan and as it's replanned" {
   (limits, options) = (Limits.new([-1.0], [1.0]), Options { max_revisions: 3 })
   var state = [2.0, 0.0], plan = solve(slow_cart, limits, [2.0, 0.0], zeros(40))

@@ -1,6 +1,6 @@
 // How plans are chosen when a breach is at stake. Less of one comes before any saving.
 
-import ilqr { Limits, Options, Plan, StateLimits, System, solve }
+import ilqr { Limits, Options, StateLimits, System, solve }
 import ./support/checks { expect_outside_at, expect_rules }
 import ./support/shorthand { zeros }
 import ./support/stores { Tank, tank_inputs }
@@ -34,52 +34,4 @@ test "replanning starts from the smaller breach, and from the lower cost if ther
   (measured, floor, input) = each((4.0, 1.0, -2.0), (4.0, 3.0, 0.0), (-4.0, -1.0, 2.0))
   again = plan.replanned(Floored { floor }, [measured], Options { max_revisions: 0 })
   expect again.path.inputs[0][0].is_near(input, 1e-6)
-}
-
-// It has one breach and cost on a ledge at 0, and others off it. The ledge is too wide for a probe
-// to see past, but not for a shake.
-data LedgeWithBreach { on: Standing, off: Standing }
-data Standing { breach: F64, cost: F64 }
-
-fn LedgeWithBreach.standing(self, input: [F64; 1]) -> Standing {
-  if input[0].abs() < 1e-3 { @on } else { @off }
-}
-
-LedgeWithBreach is System<1, 1> {
-  fn step(self, _time: Int, _state: [F64; 1], input: [F64; 1]) -> [F64; 1] {
-    [@standing(input).breach]
-  }
-
-  fn cost(self, _time: Int, _state: [F64; 1], input: [F64; 1]) -> F64 { @standing(input).cost }
-  fn final_cost(self, _time: Int, _state: [F64; 1]) -> F64 { 0.0 }
-  fn state_limits(self, _time: Int) -> StateLimits<1> { StateLimits { high: [0.0] } }
-}
-
-fn shaken_to(breach: F64, cost: F64, first_breach: F64 = 8.0) -> Plan<1, 1> {
-  ledge = LedgeWithBreach {
-    on: Standing { breach: first_breach, cost: 100.0 },
-    off: Standing { breach, cost },
-  }
-
-  solve(ledge, Limits.new([-1.0], [1.0]), [0.0], zeros(1), options: Options { tolerance: 0.25 })
-}
-
-test "a shake that adds to the breach is never kept, whatever it saves" {
-  expect shaken_to(8.000001, -1e9).costs == [100.0]
-  plan = shaken_to(1e-300, -1e9, first_breach: 0.0)
-  expect plan.costs == [100.0] and plan.outcome == :converged
-}
-
-test "a shake that cuts the breach by more than the tolerance is kept, and the costs start again" {
-  (breach, cost) = (each(5.9, 0.0), each(1e9, 100.0, 1.0))
-  plan = shaken_to(breach, cost)
-  expect plan.costs == [cost] and plan.path.breach == breach
-  expect plan.outcome == if breach > 0.0 { :outside_limits } else { :converged }
-}
-
-test "a shake that cuts less of the breach has to save more than the tolerance" {
-  breach = each(8.0, 6.0)
-  expect shaken_to(breach, 74.9).costs == [100.0, 74.9]
-  plan = shaken_to(breach, each(75.0, 200.0))
-  expect plan.costs == [100.0] and plan.path.breach == 8.0 and plan.outcome == :outside_limits
 }

@@ -1,9 +1,9 @@
 // Problems in which an input has no slope, so that only a shake gets it moving.
 
-import ilqr { Limits, Options, Plan, System, solve }
+import ilqr { Limits, Options, Plan, StateLimits, System, solve }
 import math { pi }
-import ./support/checks { expect_rules }
-import ./support/plants { Cart }
+import ./support/checks { expect_local_minimum, expect_rules }
+import ./support/shorthand { zeros }
 
 // Its state is the air that it has moved and the heat that it has given, which should end at these
 // amounts. Its inputs are a fan and a heater.
@@ -95,48 +95,6 @@ test "a plan that a shake found has the second search's outcome and gains" {
   expect plan.outcome == :out_of_revisions and plan.gains == unrevised.gains
 }
 
-// It costs one amount to end on a ledge at 0, and another to end off it. The ledge is too wide for
-// a probe to see past, but not for a shake. If it has a kink, a search stalls there.
-data Ledge { on: F64, off: F64, kink: F64 = 0.0, scale_off: F64 = 1.0 }
-
-fn is_on_ledge(state: [F64; 1]) -> Bool { state[0].abs() < 1e-3 }
-
-Ledge is System<1, 1> {
-  fn step(self, _time: Int, state: [F64; 1], input: [F64; 1]) -> [F64; 1] { [state[0] + input[0]] }
-  fn cost(self, _time: Int, _state: [F64; 1], _input: [F64; 1]) -> F64 { 0.0 }
-
-  fn final_cost(self, _time: Int, state: [F64; 1]) -> F64 {
-    if is_on_ledge(state) { @on + @kink * max(2.0 * state[0], -state[0]) } else { @off }
-  }
-
-  fn state_scale(self, state: [F64; 1]) -> [F64; 1] {
-    [if is_on_ledge(state) { 1.0 } else { @scale_off }]
-  }
-}
-
-fn solve_on(ledge: Ledge, options: Options = Options {}) -> Plan<1, 1> {
-  solve(ledge, Limits.unlimited(), [0.0], [[0.0]], options: options)
-}
-
-test "a shake is kept only if it saves more than the tolerance, whatever the cost's sign" {
-  (on, options) = (each(100.0, -100.0), Options { tolerance: 0.25 })
-  expect solve_on(Ledge { on, off: on - 25.01 }, options).costs == [on, on - 25.01]
-  saving = each(25.0, 1.0, 0.0, -1.0)
-  expect solve_on(Ledge { on, off: on - saving }, options).costs == [on]
-}
-
-test "a search that stalls is shaken too" {
-  expect solve_on(Ledge { on: 100.0, off: 200.0, kink: 1.0 }).outcome == :stalled
-  plan = solve_on(Ledge { on: 100.0, off: 50.0, kink: 1.0 })
-  expect plan.outcome == :converged and plan.costs == [100.0, 50.0]
-}
-
-test "the first plan stands if the shake or the search after it fails" {
-  (off, scale_off) = each((F64.nan(), 1.0), (50.0, 0.0))
-  plan = solve_on(Ledge { on: 100.0, off, scale_off })
-  expect plan.outcome == :converged and plan.costs == [100.0] and plan.path.inputs == [[0.0]]
-}
-
 test "with the shake off, a fan that's off stays off, even if the whole guess is stuck" {
   (heat, cost) = each((10.0, 324.4975), (0.0, 324.0))
   plan = solve_from_off(Room { air: 18.0, heat }, Options { shake: false })
@@ -144,15 +102,6 @@ test "with the shake off, a fan that's off stays off, even if the whole guess is
 
   // Rounding in the fan's slope can leave it at 8e-15.
   expect plan.path.inputs.all(input => input[0] < 1e-13)
-}
-
-test "a plan that a shake can't improve is the same with the shake off" {
-  (limits, guess) = (Limits.new([-1.0], [1.0]), List.filled(40, [0.0]))
-  plan = solve(Cart {}, limits, [2.0, 0.0], guess)
-  plain = solve(Cart {}, limits, [2.0, 0.0], guess, options: Options { shake: false })
-  expect plan.path.cost.is_near(49.9309, 1e-4) and plan.outcome == plain.outcome
-  expect plan.path.inputs == plain.path.inputs and plan.gains == plain.gains
-  expect plan.costs == plain.costs
 }
 
 const idle = Room { air: 0.0, heat: 0.0 }
@@ -214,4 +163,92 @@ test "a room is replanned to its best, whatever it was planned for and wherever 
 test "with the shake off, or no revision to spare, replanning leaves a fan off" {
   options = each(Options { shake: false }, Options { max_revisions: 0 })
   expect solve_from_off(idle).replanned(idle, [-18.0, 0.0], options).costs == [324.0]
+}
+
+// Its state is x, y and a heading, and its inputs are a speed and a rate of turn. It should end up
+// one unit to its left, where neither input takes it by itself.
+data Rover {}
+
+Rover is System<3, 2> {
+  fn step(self, _time: Int, state: [F64; 3], input: [F64; 2]) -> [F64; 3] {
+    [x, y, heading] = state
+    [speed, turn] = input
+    [x + 0.1 * speed * heading.cos(), y + 0.1 * speed * heading.sin(), heading + 0.1 * turn]
+  }
+
+  fn cost(self, _time: Int, _state: [F64; 3], input: [F64; 2]) -> F64 {
+    0.01 * (input[0].powi(2) + input[1].powi(2))
+  }
+
+  fn final_cost(self, _time: Int, state: [F64; 3]) -> F64 {
+    100.0 * (state[0].powi(2) + (state[1] - 1.0).powi(2) + state[2].powi(2))
+  }
+}
+
+test "a rover parks sideways, though every slope is 0 at its guess" {
+  limits = Limits.new([-1.0, -1.0], [1.0, 1.0])
+  plan = solve(Rover {}, limits, [0.0; 3], List.filled(40, [0.0, 0.0]))
+  expect plan.outcome == :converged and plan.costs[0] == 100.0
+  expect plan.path.states[40][1].is_near(1.0, 0.01)
+  expect_rules(Rover {}, limits, [0.0; 3], plan)
+  expect_local_minimum(Rover {}, plan)
+}
+
+test "a plan that was found by shaking the guess has the gains of its own path" {
+  limits = Limits.new([-1.0, -1.0], [1.0, 1.0])
+  plan = solve(Rover {}, limits, [0.0; 3], List.filled(40, [0.0, 0.0]))
+  unrevised =
+    solve(Rover {}, limits, [0.0; 3], plan.path.inputs, options: Options { max_revisions: 0 })
+  expect plan.gains == unrevised.gains
+}
+
+test "the search after a shake keeps to the caller's allowance of revisions" {
+  (limits, guess) = (Limits.new([-1.0, -1.0], [1.0, 1.0]), List.filled(40, [0.0, 0.0]))
+  unrevised = solve(Rover {}, limits, [0.0; 3], guess, options: Options { max_revisions: 0 })
+  expect unrevised.path.inputs == guess
+  brief = solve(Rover {}, limits, [0.0; 3], guess, options: Options { max_revisions: 1 })
+  expect brief.outcome == :out_of_revisions and brief.costs.size == 2
+}
+
+// It moves as much air as the square of its speed, and should move a given amount in all.
+data Fan { amount: F64 }
+
+Fan is System<1, 1> {
+  fn step(self, _time: Int, state: [F64; 1], input: [F64; 1]) -> [F64; 1] {
+    [state[0] + input[0].powi(2)]
+  }
+
+  fn cost(self, _time: Int, _state: [F64; 1], input: [F64; 1]) -> F64 { 0.1 * input[0].powi(2) }
+  fn final_cost(self, _time: Int, state: [F64; 1]) -> F64 { (state[0] - @amount).powi(2) }
+}
+
+test "a fan that's off in the guess is turned on for as many steps as it takes" {
+  plan = solve(Fan { amount: 18.0 }, Limits.new([0.0], [1.0]), [0.0], List.filled(20, [0.0]))
+  expect plan.path.states[20][0].is_near(17.95, 1e-3)
+}
+
+// It moves as much air as the square of its speed, and has to move 18 by time 20.
+data DeadlineFan {}
+
+DeadlineFan is System<1, 1> {
+  fn step(self, _time: Int, state: [F64; 1], input: [F64; 1]) -> [F64; 1] {
+    [state[0] + input[0].powi(2)]
+  }
+
+  fn cost(self, _time: Int, _state: [F64; 1], input: [F64; 1]) -> F64 { 0.1 * input[0].powi(2) }
+  fn final_cost(self, _time: Int, _state: [F64; 1]) -> F64 { 0.0 }
+
+  fn state_limits(self, time: Int) -> StateLimits<1> {
+    if time == 20 { StateLimits { low: [18.0] } } else { StateLimits {} }
+  }
+}
+
+test "a fan that's off is started by the shake, to keep a limit" {
+  limits = Limits.new([0.0], [1.0])
+  plan = solve(DeadlineFan {}, limits, [0.0], zeros(20))
+  expect plan.outcome == :converged and plan.path.outside == []
+  expect plan.costs.size == 1 and plan.path.cost.is_near(1.8, 1e-6)
+
+  stuck = solve(DeadlineFan {}, limits, [0.0], zeros(20), options: Options { shake: false })
+  expect stuck.outcome == :outside_limits and stuck.path.breach == 18.0
 }

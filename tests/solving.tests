@@ -83,68 +83,6 @@ test "a plan can have no steps" {
   expect plan.outcome == :converged and plan.path.states == [[1.0, 2.0]] and plan.path.cost == 50.0
 }
 
-// Its state is x, y and a heading, and its inputs are a speed and a rate of turn. It should end up
-// one unit to its left, where neither input takes it by itself.
-data Rover {}
-
-Rover is System<3, 2> {
-  fn step(self, _time: Int, state: [F64; 3], input: [F64; 2]) -> [F64; 3] {
-    [x, y, heading] = state
-    [speed, turn] = input
-    [x + 0.1 * speed * heading.cos(), y + 0.1 * speed * heading.sin(), heading + 0.1 * turn]
-  }
-
-  fn cost(self, _time: Int, _state: [F64; 3], input: [F64; 2]) -> F64 {
-    0.01 * (input[0].powi(2) + input[1].powi(2))
-  }
-
-  fn final_cost(self, _time: Int, state: [F64; 3]) -> F64 {
-    100.0 * (state[0].powi(2) + (state[1] - 1.0).powi(2) + state[2].powi(2))
-  }
-}
-
-test "a rover parks sideways, though every slope is 0 at its guess" {
-  limits = Limits.new([-1.0, -1.0], [1.0, 1.0])
-  plan = solve(Rover {}, limits, [0.0; 3], List.filled(40, [0.0, 0.0]))
-  expect plan.outcome == :converged and plan.costs[0] == 100.0
-  expect plan.path.states[40][1].is_near(1.0, 0.01)
-  expect_rules(Rover {}, limits, [0.0; 3], plan)
-  expect_local_minimum(Rover {}, plan)
-}
-
-test "a plan that was found by shaking the guess has the gains of its own path" {
-  limits = Limits.new([-1.0, -1.0], [1.0, 1.0])
-  plan = solve(Rover {}, limits, [0.0; 3], List.filled(40, [0.0, 0.0]))
-  unrevised =
-    solve(Rover {}, limits, [0.0; 3], plan.path.inputs, options: Options { max_revisions: 0 })
-  expect plan.gains == unrevised.gains
-}
-
-test "the search after a shake keeps to the caller's allowance of revisions" {
-  (limits, guess) = (Limits.new([-1.0, -1.0], [1.0, 1.0]), List.filled(40, [0.0, 0.0]))
-  unrevised = solve(Rover {}, limits, [0.0; 3], guess, options: Options { max_revisions: 0 })
-  expect unrevised.path.inputs == guess
-  brief = solve(Rover {}, limits, [0.0; 3], guess, options: Options { max_revisions: 1 })
-  expect brief.outcome == :out_of_revisions and brief.costs.size == 2
-}
-
-// It moves as much air as the square of its speed, and should move a given amount in all.
-data Fan { amount: F64 }
-
-Fan is System<1, 1> {
-  fn step(self, _time: Int, state: [F64; 1], input: [F64; 1]) -> [F64; 1] {
-    [state[0] + input[0].powi(2)]
-  }
-
-  fn cost(self, _time: Int, _state: [F64; 1], input: [F64; 1]) -> F64 { 0.1 * input[0].powi(2) }
-  fn final_cost(self, _time: Int, state: [F64; 1]) -> F64 { (state[0] - @amount).powi(2) }
-}
-
-test "a fan that's off in the guess is turned on for as many steps as it takes" {
-  plan = solve(Fan { amount: 18.0 }, Limits.new([0.0], [1.0]), [0.0], List.filled(20, [0.0]))
-  expect plan.path.states[20][0].is_near(17.95, 1e-3)
-}
-
 test "a linear problem with limits gets the cost that slow descent finds" (
   system: Linear,
   low: [Small; 2],

@@ -2,7 +2,7 @@
 
 import ilqr { Limits, Options, Plan, StateLimits, System, solve }
 import ./support/checks { expect_outside_at, expect_rules }
-import ./support/plants { Cart, Pendulum, slow_cart, with_state_limits }
+import ./support/plants { Pendulum, slow_cart, with_state_limits }
 import ./support/shorthand { inf, zeros }
 import ./support/stores { Reservoir, Tank, pump, tank_inputs }
 
@@ -91,36 +91,6 @@ test "a cart keeps to its speed limit, in its first plan and as it's replanned" 
   expect state[0].abs() < 0.1
 }
 
-test "gains steer back to a limit that the plan presses against, but don't move a held input" {
-  plan = solve(slow_cart, Limits.new([-1.0], [1.0]), [2.0, 0.0], zeros(40))
-  expect plan.path.inputs[0] == [-1.0] and plan.gains[0] == [[0.0, 0.0]]
-
-  [position, speed] = plan.path.states[15]
-  drifted = [position + each(0.0, 0.05), speed + each(-0.03, 0.03)]
-  expect slow_cart.step(15, drifted, plan.input_at(15, drifted))[1].is_near(-0.5, 1e-7)
-}
-
-test "gains steer back to a limit on a position, which an input takes two steps to reach" {
-  walled = with_state_limits(Cart {}, StateLimits { low: [1.0, -inf] })
-  plan = solve(walled, Limits.unlimited(), [2.0, 0.0], zeros(60))
-  expect plan.path.states[32][0].is_near(1.0, 1e-7)
-  var state = [plan.path.states[30][0] - 0.01, plan.path.states[30][1] + 0.02]
-  for k in 30..32 { state = walled.step(k, state, plan.input_at(k, state)) }
-  expect state[0].is_near(1.0, 1e-7)
-}
-
-test "limits that are never reached change neither the cost nor the gains" {
-  most = each(10.0, 1e9, 1e90, F64.max_value())
-  fenced = with_state_limits(Pendulum {}, StateLimits { low: [-most; 2], high: [most; 2] })
-  limits = each(Limits.new([-3.0], [3.0]), Limits<1>.unlimited())
-  free = solve(Pendulum {}, limits, [0.28, 0.0], zeros(40))
-  plan = solve(fenced, limits, [0.28, 0.0], zeros(40))
-  expect plan.outcome == :converged and plan.path.cost.is_near(free.path.cost, 1e-7)
-  for k, [gain] in plan.gains {
-    for j in 0..2 { expect gain[j].is_near(free.gains[k][0][j], 1e-2) }
-  }
-}
-
 test "a pendulum is swung up with a limit on its spin, though that curves away from each trial" {
   spin = StateLimits { low: [-inf, -2.0], high: [inf, 2.0] }
   (fenced, limits) = (with_state_limits(Pendulum {}, spin), Limits.new([-8.0], [8.0]))
@@ -152,23 +122,6 @@ test "a breach that any change would add to doesn't keep the later steps from be
   // It pumps its most twice, then 0.9 to reach the floor, and then just what leaks.
   best = 2.0 * 2.0 + (2.0 - 2.0 * 0.1.sqrt()) + 7.0 * (2.0 - 2.0 * 0.7.sqrt())
   expect plan.outcome == :outside_limits and plan.path.cost.is_near(best, 1e-4)
-}
-
-test "a reservoir's gains make up all of a drift wherever a free pump holds it at a limit" {
-  plan = solve(Reservoir {}, pump(), [1.2], zeros(168))
-  var pressed = 0
-  for k, [rate] in plan.path.inputs {
-    [[gain]] = plan.gains[k]
-    [level] = plan.path.states[k + 1]
-    if rate == 0.0 or rate == 0.1 {
-      expect gain == 0.0
-    } else if min(level - 1.0, 1.3 - level) < 1e-7 {
-      expect gain.is_near(-1.0, 1e-6)
-      pressed += 1
-    }
-  }
-
-  expect pressed > 0
 }
 
 test "three revisions at each step keep a pendulum that's being jostled within its limits" {

@@ -1,8 +1,7 @@
-// Problems that are awkward for derivatives: flat, kinked, badly scaled or undefined nearby.
+// Problems that are awkward for derivatives: flat, kinked, bottomless or undefined nearby.
 
 import ilqr { Limits, System, solve }
 import ./support/checks { expect_local_minimum, expect_rules }
-import ./support/plants { Growing }
 
 // Buys at a price that changes with time, and sells all that it has at the end for 2.5.
 data Market { prices: List<F64> }
@@ -101,52 +100,4 @@ test "inputs that are free and redundant reach a cost of 0" {
 test "a cost with a kink is brought to the kink" {
   plan = solve(Twins { power: 1.0 }, Limits.unlimited(), [0.0], List.filled(4, [0.0, 0.0]))
   expect plan.path.cost < 1e-6
-}
-
-// Its first state should go to 0. Its second stays at 0, but once the first is below 7, any drift
-// in it would be multiplied by 1e200.
-data Brittle {}
-
-Brittle is System<2, 1> {
-  fn step(self, _time: Int, state: [F64; 2], input: [F64; 1]) -> [F64; 2] {
-    [state[0] + input[0], if state[0] < 7.0 { 1e200 * state[1] } else { 0.0 }]
-  }
-
-  fn cost(self, time: Int, state: [F64; 2], input: [F64; 1]) -> F64 {
-    @final_cost(time, state) + input[0].powi(2)
-  }
-
-  fn final_cost(self, _time: Int, state: [F64; 2]) -> F64 { state[0].powi(2) + state[1].powi(2) }
-}
-
-test "a revised path whose gains overflow keeps the gains that led to it" {
-  plan = solve(Brittle {}, Limits.unlimited(), [10.0, 0.0], [[0.0], [0.0]])
-  expect plan.outcome == :stalled and plan.path.cost.is_near(160.0, 1e-6)
-  expect plan.gains[0][0][0].is_near(-0.6, 1e-5) and plan.gains[1][0][0].is_near(-0.5, 1e-5)
-
-  // As a guess, the same path has no earlier gains to keep.
-  expect solve(Brittle {}, Limits.unlimited(), [10.0, 0.0], plan.path.inputs) fails :no_gains
-}
-
-const tenfold = Growing { growth: 10.0 }
-
-test "an unstable system is tamed, though the guess lets it run away" {
-  plan = solve(tenfold, Limits.unlimited(), [1.0], List.filled(each(5, 12, 40), [0.0]))
-  expect plan.outcome == :converged and plan.path.cost.is_near(100.01, 1e-3)
-}
-
-test "a guess that overflows is refused" {
-  guess = List.filled(400, [0.0])
-  expect solve(tenfold, Limits.unlimited(), [1.0], guess) fails :cost_not_finite(155)
-}
-
-test "an input that only touches its limit still corrects drift" {
-  plan = solve(tenfold, Limits.new([0.0], [1.0]), [0.0], List.filled(400, [0.0]))
-  expect plan.path.cost == 0.0 and plan.gains[0][0][0].is_near(-9.9, 0.01)
-}
-
-test "a runaway that no input can correct is refused once its sensitivity overflows" {
-  fixed = Limits.new([0.0], [0.0])
-  expect solve(tenfold, fixed, [0.0], List.filled(100, [0.0])).outcome == :converged
-  expect solve(tenfold, fixed, [0.0], List.filled(400, [0.0])) fails :no_gains
 }

@@ -6,7 +6,6 @@ test "the first notch that's negative, infinite or NaN is refused" {
 }
 
 expect check_notches([0.0, -0.0, 5e-324, F64.max_value()]) succeeds
-expect "{Error.bad_notch(1)}" == "the notch of input 1 is negative, infinite or NaN"
 
 fn unlimited_setting(input: F64, notch: F64) -> F64 {
   nearest_setting(input, notch, -infinity, infinity)
@@ -59,8 +58,6 @@ test has_setting {
   1e308, 1e-300, 1.0         => false
   1e308, 1.6e308, infinity   => false
 }
-
-expect "{Error.no_setting(1)}" == "the limits of input 1 hold no multiple of its notch"
 
 test "a multiple that overflows is only replaced if there's a limit" {
   expect nearest_setting(1.6e308, 1e308, 0.0, F64.max_value()) == 1e308

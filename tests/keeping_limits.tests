@@ -1,6 +1,6 @@
 // Finding the cheapest plan that keeps the limits on the states.
 
-import ilqr { Limits, Options, Plan, StateLimits, System, solve }
+import ilqr { Excursion, Limits, Options, Plan, StateLimits, System, solve }
 import ./support/checks { expect_outside_at, expect_rules }
 import ./support/plants { Pendulum, slow_cart, with_state_limits }
 import ./support/shorthand { inf, zeros }
@@ -48,6 +48,16 @@ test "a tank that can't be brought within its limits is filled flat out, and say
   expect plan.path.inputs == [[3.0], [3.0], [3.0]] and plan.path.cost == 18.0
   expect plan.outcome == :outside_limits
   expect_outside_at(plan.path, [(1, 3.0), (2, 1.0), (3, 0.5)])
+}
+
+test "a tank that's measured far too full is replanned to drain, and says where it's outside" {
+  plan = solve(Tank {}, tank_inputs(), [0.0], zeros(3)).replanned(Tank {}, [5.0])
+  expect plan.path.inputs == zeros(3) and plan.path.cost == 0.0
+  expect plan.outcome == :outside_limits and plan.path.breach == 3.0
+  expect plan.path.outside == [
+    Excursion { time: 1, part: 0, distance: 2.0 },
+    Excursion { time: 2, part: 0, distance: 1.0 },
+  ]
 }
 
 test "a reservoir is kept within its limits for a week, in the cheapest hours" {

@@ -1,6 +1,6 @@
 import ilqr { Limits, Options, System, solve }
 import ./support/checks { expect_rules, is_within }
-import ./support/plants { Cart, Pendulum }
+import ./support/plants { Cart, Growing, Pendulum }
 
 test "a shift drops the first steps, and repeats the last" {
   limits = Limits.new([-0.5], [0.8])
@@ -12,6 +12,16 @@ test "a shift drops the first steps, and repeats the last" {
   expect later.gains == plan.gains[steps..] + List.filled(steps, plan.gains[5])
   expect later.path.states[..7 - steps] == plan.path.states[steps..]
   expect_rules(Cart {}, limits, plan.path.states[steps], later)
+}
+
+test "a plan of no steps can be shifted by none, and replanned" {
+  plan = solve(Growing {}, Limits.new([-1.0], [1.0]), [3.0], [], start_time: 5)
+  later = plan.shifted(Growing {}, 0)
+  expect later.outcome == :shifted and later.costs == [9.0]
+
+  again = later.replanned(Growing {}, [2.0])
+  expect again.outcome == :converged and again.path.start_time == 5
+  expect again.path.states == [[2.0]] and again.costs == [4.0]
 }
 
 test "replanning finds what solving afresh would" {

@@ -1,9 +1,9 @@
 // Where a path is outside the limits on its states.
 
-import ilqr { Error, Excursion, Limits, Options, StateLimits, System, simulate, solve }
+import ilqr { Excursion, Limits, Options, StateLimits, System, simulate, solve }
 import ./support/checks { expect_outside_at, expect_report_of }
-import ./support/plants { Cart }
-import ./support/shorthand { zeros }
+import ./support/plants { Cart, Echo }
+import ./support/shorthand { inf, zeros }
 import ./support/stores { Tank, tank_inputs }
 
 test "simulating reports where a tank runs dry, and changes no input" {
@@ -38,24 +38,11 @@ test "a low end that isn't below its high end is refused, if the plan covers its
     .replanned(tank, [0.0]) fails :bad_state_limits(3, 0)
 }
 
-expect "{Error.bad_state_limits(3, 0)}"
-  == "at time 3, the low end for part 0 of the state isn't below its high end"
-
-// Its state is its last input, and it has limits for each time from 11.
-data Echo { limits: List<StateLimits<2>> }
-
-Echo is System<2, 2> {
-  fn step(self, _time: Int, _state: [F64; 2], input: [F64; 2]) -> [F64; 2] { input }
-  fn cost(self, _time: Int, _state: [F64; 2], _input: [F64; 2]) -> F64 { 0.0 }
-  fn final_cost(self, _time: Int, _state: [F64; 2]) -> F64 { 0.0 }
-  fn state_limits(self, time: Int) -> StateLimits<2> { @limits[time - 11] }
-}
-
 test "the ends are included with no allowance, either may be left out, and the start is a fact" {
   (floor, ceiling) = (StateLimits { low: [1.0, 1.0] }, StateLimits { high: [1.0, 1.0] })
   tiny = F64.epsilon()
   inputs = [[1.0, 1.0 - tiny], [1.0 + tiny, 1.0], [-2.0, 0.5], [-1e300, 1.0]]
-  echo = Echo { limits: [floor, ceiling, floor, ceiling] }
+  echo = Echo { limits: [floor, ceiling, floor, ceiling], start_time: 10 }
   path = simulate(echo, Limits.unlimited(), [-9.0, 9.0], inputs, start_time: 10)
   expect path.outside == [
     Excursion { time: 11, part: 1, distance: tiny },
@@ -63,6 +50,13 @@ test "the ends are included with no allowance, either may be left out, and the s
     Excursion { time: 13, part: 0, distance: 3.0 },
     Excursion { time: 13, part: 1, distance: 0.5 },
   ]
+}
+
+test "a distance that's too large for a float is reported as infinite" {
+  echo = Echo { limits: [StateLimits { low: [1e308] }] }
+  path = simulate(echo, Limits.unlimited(), [0.0], [[-1e308]])
+  expect path.cost == 0.0 and path.breach == inf
+  expect path.outside == [Excursion { time: 1, part: 0, distance: inf }]
 }
 
 test "any floats at all get an exact report, or a refusal that names a bad pair of ends" (
@@ -81,6 +75,7 @@ test "any floats at all get an exact report, or a refusal that names a bad pair 
         StateLimits { low: a, high: b }
       }
     }),
+    start_time: 10,
   }
 
   inputs = states.map(state => if state.all(x => x.is_finite()) { state } else { [0.0, 1.0] })

@@ -1,9 +1,9 @@
 // Rounding a plan to the settings that a machine has.
 
-import ilqr { Limits, Options, Plan, System, simulate, solve }
+import ilqr { Limits, Options, Plan, StateLimits, System, simulate, solve }
 import ./support/checks { expect_outside_at, expect_rules }
 import ./support/drawn { Band, Calm, Linear, Small, StartTime, Steps, Width, limits_of, ordered }
-import ./support/plants { Growing, with_limits_by_turns }
+import ./support/plants { Echo, Growing, with_limits_by_turns }
 import ./support/shorthand { inf, zeros }
 import ./support/stores { Reservoir, Tank, pump, tank_inputs }
 
@@ -76,6 +76,13 @@ test "halfway goes away from 0, and no input becomes -0" {
   plan = plan_of(guess, Limits.new([-1.0], [1.0])).rounded(aimless, [0.5])
   expect plan.path.inputs == [[0.5], [-0.5], [1.0], [0.0]] and plan.path.inputs[3][0].bits() == 0
   expect plan.path.cost == 1.5
+}
+
+test "halfway goes by floats, which put 0.15 just short of it for a notch of 0.1" {
+  echo = Echo { limits: List.filled(3, StateLimits<1> {}) }
+  (guess, options) = ([[0.15], [-0.15], [0.25]], Options { max_revisions: 0 })
+  plan = solve(echo, Limits.new([-1.0], [1.0]), [0.0], guess, options: options)
+  expect plan.rounded(echo, [0.1]).path.inputs == [[0.1], [-0.1], [3.0 * 0.1]]
 }
 
 test "an input at a limit that isn't a multiple gets the last setting before it" {

@@ -3,7 +3,9 @@ import math { pi }
 import ./support/checks { expect_local_minimum, expect_rules, replay }
 import ./support/drawn { Linear, Small, StartTime, Steps, Width, limits_from }
 import ./support/plants { Cart, Pendulum }
+import ./support/shorthand { inf }
 import ./support/slow_descent { slow_best_inputs }
+import ./support/stores { Tank, tank_inputs }
 
 test "with no limits, a linear system is solved in one revision" {
   plan = solve(Cart {}, Limits.unlimited(), [1.0, 0.0], List.filled(40, [0.0]))
@@ -81,6 +83,18 @@ test "a guess that's already the best is left alone" {
 test "a plan can have no steps" {
   plan = solve(Cart {}, Limits.new([-1.0], [1.0]), [1.0, 2.0], [])
   expect plan.outcome == :converged and plan.path.states == [[1.0, 2.0]] and plan.path.cost == 50.0
+}
+
+test "an infinite guess is moved to its limits, but a NaN is refused" {
+  guess = [[inf], [-inf], [2.0]]
+  moved = solve(Tank {}, tank_inputs(), [0.0], guess, options: Options { max_revisions: 0 }).path
+  expect moved.inputs == [[3.0], [0.0], [2.0]] and moved.states == [[0.0], [2.0], [1.0], [2.0]]
+  expect moved.cost == 11.0 and moved.breach == 0.0
+  expect solve(Tank {}, tank_inputs(), [0.0], guess).path.cost.is_near(7.5, 1e-6)
+
+  expect solve(Tank {}, tank_inputs(), [0.0], [[1.0], [F64.nan()], [2.0]]) fails :input_not_finite(
+    1
+  )
 }
 
 test "a linear problem with limits gets the cost that slow descent finds" (

@@ -16,6 +16,16 @@ test "a growing system gets its one minimum, however long its plan is" {
   }
 }
 
+test "a growing system is held back flat out, with no gains, until its input is free" {
+  plan = solve(Growing {}, Limits.new([-1.0], [1.0]), [3.0], zeros(200))
+  expect plan.outcome == :converged and plan.path.cost.is_near(28.058, 1e-3)
+  for k in 0..4 {
+    expect plan.path.inputs[k] == [-1.0] and plan.gains[k] == [[0.0]]
+  }
+
+  expect plan.path.inputs[4][0].is_near(-0.677, 1e-3) and plan.gains[4][0][0].is_near(-0.794, 1e-3)
+}
+
 // Its state is a tilt and a spin.
 data Balancer {}
 

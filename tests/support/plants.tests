@@ -54,6 +54,16 @@ pub Growing is System<1, 1> {
   fn final_cost(self, _time: Int, state: [F64; 1]) -> F64 { state[0].powi(2) }
 }
 
+// Its state is its last input, and it costs nothing. It has limits for each time after its start.
+pub data Echo<n> { limits: List<StateLimits<n>>, start_time: Int = 0 }
+
+pub Echo<n> is System<n, n> {
+  fn step(self, _time: Int, _state: [F64; n], input: [F64; n]) -> [F64; n] { input }
+  fn cost(self, _time: Int, _state: [F64; n], _input: [F64; n]) -> F64 { 0.0 }
+  fn final_cost(self, _time: Int, _state: [F64; n]) -> F64 { 0.0 }
+  fn state_limits(self, time: Int) -> StateLimits<n> { @limits[time - @start_time - 1] }
+}
+
 // Another system, which has m inputs, with limits on its state for the even times and the odd ones.
 pub data Fenced<S, m> { inner: S, turns: [StateLimits<2>; 2] }
 

@@ -70,7 +70,7 @@ fn descend<S: System<n, m>, n, m>(
   }
 
   var level: DampingLevel = 0
-  while descent.revisions() < max_revisions {
+  for _ in descent.revisions()..max_revisions {
     invariant descent.path.is_alternative_to(old first) and descent.path.cost <= (old first).cost
     invariant descent.path.breach <= (old first).breach
     invariant descent.allowed_breach <= (old first).breach

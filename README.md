@@ -1,10 +1,14 @@
 # ilqr
-Finds a cheap sequence of bounded inputs for any stepped system, such as a cart, a heated tank or a
-reservoir, by iterative LQR. You supply a step function and costs, with no derivatives. You get the
-inputs, the states that they lead to, and feedback gains for correcting drift. The states can have
-limits too, and a plan can be rounded to the settings that a machine has.
+Steering a cart, heating a tank and refilling a reservoir all mean choosing many inputs whose
+effects come later. This package chooses them for you, by iterative LQR. You give it a step
+function, costs, limits and a starting state, and it needs no derivatives. It gives you a *plan*,
+which has cheap inputs, the states that they lead to, and feedback gains that correct drift.
 
 Add it with `stet add PATH/TO/THIS/FOLDER control/ilqr`.
+
+## Making and following a plan
+Describe your system as a `System<n, m>`, whose state is n numbers and which takes m inputs. Then
+call `solve` with a guess at the inputs. The plan has as many steps as the guess.
 
 ```stet
 import control/ilqr { Limits, Options, System }
@@ -42,27 +46,47 @@ fn main() {
   Console.print("{state[0].abs().to_fixed(2)} from the goal")
 }
 ```
+```text
+converged, at a cost of 49.9
+0.00 from the goal
+```
 
-demo/main.stet heats a tank in the hours when power is cheap, so that it's hot by morning.
+The simplest way to follow a plan is to apply `plan.input_at(k, measured)` at each step k. The cart
+above also shifts its plan and replans at every step, which copes with more drift. demo/main.stet
+compares the two on a tank that's heated while power is cheap.
 
 | Call | What it does |
 |-|-|
-| `Limits.new(low, high)` | Gives each input a range. An end may be infinite, and `Limits.unlimited()` has none. |
-| `solve(system, limits, start, guess)` | Improves a guess at the inputs, and returns a plan with as many steps. It also takes a `start_time` and `options`. |
+| `Limits.new(low, high)` | Gives each input one range for all steps. An end may be infinite, and `Limits.unlimited()` has none. |
+| `solve(system, limits, start, guess)` | Moves the guess within the limits, and improves it. It also takes a `start_time` and `options`. |
 | `plan.path` | Has the `inputs`, the `states`, the `cost`, and what's `spent` before each step. |
-| `plan.path.outside`, `plan.path.breach` | List where a state is outside its limits, and add up those distances. |
 | `plan.gains` | Has a matrix for each step, with a row for each input and a column for each state. |
-| `plan.outcome`, `plan.costs` | Say why the search ended, and what the plan cost after each revision. |
+| `plan.outcome`, `plan.costs` | Say why the search ended, and what the plan cost at first and after each revision. |
 | `plan.input_at(k, measured)` | Returns `inputs[k] + gains[k] × (measured − states[k])`, kept within the limits. |
-| `plan.shifted(system, steps = 1)` | Drops the first steps, and keeps the plan's length by repeating its last input. |
+| `plan.shifted(system, steps = 1)` | Drops the first steps, and keeps the plan's length by repeating its last input and gain. |
 | `plan.replanned(system, measured)` | Optimizes again, from the state that was measured at the plan's first step. |
 | `plan.rounded(system, notches)` | Rounds each input to a multiple of its notch, correcting for that as it goes. |
-| `simulate(system, limits, start, inputs)` | Just runs the inputs. |
+| `simulate(system, limits, start, inputs)` | Moves the inputs within the limits, and just runs them. |
 
-`Options` has `max_revisions` (500), `tolerance` (1e-9 of the cost) and `shake` (true). A call fails
-with an `Error` if its limits are empty, or if it has no finite path or gains to work from.
+The search revises the guess until a revision would save no more than `tolerance` of the cost (1e-9
+by default), or it has made `max_revisions` (500). Both are in `Options`. The plan is valid whatever
+its outcome is.
 
-## Limits on the states
+| Outcome | What it means |
+|-|-|
+| `converged` | No small change is expected to save more than the tolerance. |
+| `stalled` | No trial was cheaper, although the derivatives don't show a minimum. |
+| `outside_limits` | The search converged or stalled, and a state is outside its limits. |
+| `out_of_revisions` | The search used all of its revisions before it converged. |
+| `shifted`, `rounded` | The plan was made from another one, with no search. |
+
+After any of the first three, `solve` and `replanned` *shake* the plan. They move each input by up
+to 1% of its scale and search once more, which frees an input that has no slope, such as a fan
+that's off. You get the second plan if it saves more than `tolerance` of the cost, and keeps any
+limits on the states as well as the first. You also get it, whatever it costs, if it's nearer to
+keeping them by more than that fraction. Pass `Options { shake: false }` to leave this out.
+
+## Keeping the states within limits
 Give your system a `state_limits`, and you get the cheapest plan that the search finds within them.
 
 ```stet
@@ -88,162 +112,184 @@ Tank is System<1, 1> {
 fn main() {
   tank = Tank { prices: [3.0, 2.0, 1.0] }
   plan = ilqr.solve(tank, Limits.new([0.0], [3.0]), [0.0], List.filled(3, [0.0]))
-  Console.print("{plan.outcome}, at a cost of {plan.path.cost.to_fixed(1)}")  // 7.5
+  Console.print("{plan.outcome}, at a cost of {plan.path.cost.to_fixed(1)}")
 
   // Limits that can't be kept aren't a refusal, so look at the report.
-  for place in plan.path.outside {
+  for place in plan.replanned(tank, [5.0]).path.outside {
     Console.print("part {place.part} is {place.distance} outside at time {place.time}")
   }
 }
 ```
+```text
+converged, at a cost of 7.5
+part 0 is 2 outside at time 1
+part 0 is 1 outside at time 2
+```
 
-- Leave out `low` or `high`, or make an end infinite, for no limit. The ends are included, with no
-  allowance for rounding. A low end that isn't below its high end, or a NaN, is refused as
-  `bad_state_limits(time, part)`.
-- The limits go by the same `time` as the costs, so a deadline stays put when a plan is shifted.
-  They apply to every state but the first. Input limits always come first, and your functions may
-  still be given a state that's outside its limits.
-- Every path has a report, `outside`, in order of time and then part. Its `breach` is the sum of the
-  distances, each in its own part's units. One plan is *worse* than another if its breach is larger,
-  or is the same and it costs more. The cost is your own, with no penalty in it.
-- `simulate` and `shifted` only report. `solve` and `replanned` first repair a breach, whatever that
-  costs, in up to `max_revisions` revisions that `plan.costs` doesn't list. Then they look for a
-  cheaper plan with no more of a breach. If one is left, the outcome is `outside_limits`, unless
-  it's `out_of_revisions`.
-- **The search is local, so a breach doesn't prove that no plan exists.** A pendulum that falls in
-  your guess may still fall in the plan. Try a guess that's nearer to keeping the limits.
-- **A real system that drifts needs a margin.** The cheapest plan runs right along a limit. Its
-  gains steer back there, as far as free inputs can, but only after the drift. So tighten each limit
-  by as much as the system may drift before it can be corrected.
+Leave out `low` or `high`, or make an end infinite, for no limit. The ends are included, with no
+allowance for rounding. The limits apply to every state but the first, and go by the same `time` as
+the costs, so a deadline stays put when a plan is shifted. Input limits always come first.
+
+Every path has a report, `outside`, in order of time and then part. Its `breach` is the sum of the
+distances, each in its own part's units. One plan is *worse* than another if its breach is larger,
+or is the same and it costs more. The cost is your own, with no penalty in it.
+
+`simulate` and `shifted` only report a breach. `solve` and `replanned` first repair it, whatever
+that costs, in up to `max_revisions` revisions that `plan.costs` doesn't list. Then they look for a
+cheaper plan with no more of a breach.
+
+## Rounding to a machine's settings
+A pump that's set in notches can't take just any input, and if you round each one by hand, the
+errors add up. `rounded` corrects each step for the rounding before it.
+
+```stet
+import control/ilqr { Limits, System }
+
+// It should deliver 2.8 in all, and pays for running hard.
+data Pump {}
+
+Pump is System<1, 1> {
+  fn step(self, _time: Int, state: [F64; 1], input: [F64; 1]) -> [F64; 1] { [state[0] + input[0]] }
+  fn cost(self, _time: Int, _state: [F64; 1], input: [F64; 1]) -> F64 { input[0].powi(2) }
+  fn final_cost(self, _time: Int, state: [F64; 1]) -> F64 { 100.0 * (state[0] - 2.8).powi(2) }
+}
+
+fn main() {
+  plan = ilqr.solve(Pump {}, Limits.new([0.0], [1.0]), [0.0], List.filled(4, [0.0]))
+  Console.print(plan.path.inputs.map(input => input[0].to_fixed(2)).join(" "))
+  Console.print("{plan.rounded(Pump {}, [0.5]).path.inputs}")
+}
+```
+```text
+0.70 0.70 0.70 0.70
+[[0.5], [1], [0.5], [1]]
+```
+
+Each corrected input goes to the nearest multiple of its notch that's within its limits. Halfway
+goes away from 0, and the result is never −0. An input whose notch is 0 is only corrected.
+`input_at`, `shifted` and `replanned` work on a rounded plan as on any other, and don't round.
+
+## If something goes wrong
+### A call is refused
+| Error | Why it's given |
+|-|-|
+| `bad_limits(input)` | No finite number is within that input's limits. |
+| `input_not_finite(time)` | An input is NaN, or is infinite and has no limit on that side. |
+| `state_not_finite(time)`, `cost_not_finite(time)` | The guess, the measurement, or the path that's simulated, shifted or rounded isn't finite. |
+| `bad_scale(time)` | Your `state_scale` isn't finite and above 0. |
+| `no_gains` | The system is so sensitive along the guess that its gains overflow. |
+| `bad_state_limits(time, part)` | A low end isn't below its high end, or one of them is NaN. |
+| `bad_notch(input)` | A notch is negative, infinite or NaN. The first is named, even for a plan of no steps. |
+| `no_setting(input)` | No notch is bad, but an input's limits hold no multiple of its notch. The first is named in the same way. |
+
+An unstable system may overflow under your guess. With a growth of 1.2 a step and a squared cost,
+zeros do for about 1,900 steps. For more than that, give a guess that holds the system.
+
+### A call panics
+- Your functions may be given any finite state, even one that's outside its limits. They should
+  return NaN for one that makes no sense, rather than panic.
+- `time` moves on with each shift, so a forecast has to reach that much further. For a fixed
+  deadline, solve for the steps that are left, as the demo does.
+- Asking for a step that the plan doesn't have panics.
+
+### The plan costs too much
+- The search is local, even with the shake. If there are several minima, the guess decides which one
+  you get, so try another.
+- `converged` goes by slopes, so it can also mean a point with no slope that isn't a minimum, such
+  as a hanging pendulum. The shake usually gets away from one, but it's only one small shake. With
+  a loose `tolerance`, such as 0.1, its search may stop before it gets anywhere. A search that used
+  all of its `max_revisions` isn't shaken, even if it says `converged`.
+- The search may stall at a kink, or where the derivatives overflow. Smooth costs converge best.
+- A typical change in a state is taken to be its size, or 1 if that's more, and derivatives start
+  from 1e-4 of that. If that's far out, give your system a `state_scale`, or the search may be slow
+  and stall, or call a poor plan `converged`. Nanometers need one, as do map coordinates, and a
+  total that starts at 0 and runs into billions. An input's scale is worked out from its effect.
+- If an unstable system gets a million times its scale from where it began, the search starts afresh
+  from the first state, so the guess has little say. A linear system with a convex cost then gets
+  its minimum, with two exceptions. A tiny state needs a `state_scale`, or its runaway may go
+  unnoticed. And if the guess or the best plan lingers for 100 steps or so at the very edge of what
+  the inputs can hold, the search may end `stalled` or `out_of_revisions` with a dear plan.
+- A breach that can't be avoided may leave little freedom before it. If rounding or the system's
+  curves make every change there add to it, only the later steps are made cheaper. So a breach at
+  the end can spoil inputs that have nothing to do with it, such as the heater of a car whose goal
+  is out of reach. Ask for a goal that can be reached.
+
+### The plan is outside its state limits
+- Only the report is sure to tell you. `out_of_revisions`, `shifted` and `rounded` may each come
+  with a breach.
+- The search is local, so a breach doesn't prove that no plan exists. A pendulum that falls in your
+  guess may still fall in the plan. Try a guess that's nearer to keeping the limits.
+- A plan aims 1e-9 of a state's scale inside a limit, so its inputs and cost may be off by about as
+  much. Limits that leave no room at all to spare may be missed by a rounding error.
+
+### The real system crosses a limit
+- **A system that drifts needs a margin.** The cheapest plan runs right along a limit. Its gains
+  steer back there, as far as free inputs can, but only after the drift. So tighten each limit by as
+  much as the system may drift before it can be corrected.
 - Staying near the plan comes before steering straight back. A tank can do both, but a cart that's
   held to its speed limit drops the pole that it's balancing. So if steering straight back would
   move some part of the state over 15 times as far as gentler gains do, you get gentle ones, and the
   state may be outside its limit for longer. That's decided for each part, and for the whole plan.
-- A plan aims 1e-9 of a state's scale inside a limit. Limits that can only be kept with no room at
-  all to spare may be missed by a rounding error, which is then reported.
-- A breach that can't be avoided may leave little freedom before it. If rounding or the system's
-  curves make every change there add to it, only the later steps are made cheaper.
-- Such a breach is slower to plan for if it takes the system to a kink in `step`, as at an outlet
-  that goes by the root of a level that has fallen to 0. A year of that usually takes seconds. It
-  can take minutes if the breach comes late in the year and runs through a kink that's steep on both
-  sides.
-
-A revision typically takes 5 to 15 times as long with state limits, but a linear system with a
-convex quadratic cost usually needs just one. A system without them pays nothing for this. These
-were measured on one machine:
-
-| Call | Shake off | Shake on |
-|-|-:|-:|
-| Solving the cart above, with its speed limited to 0.5 | 0.34 ms | 0.78 ms |
-| Its 60 replans | 18 ms | 38 ms |
-| Keeping a reservoir between two levels, 168 steps | 1.8 ms | 3.5 ms |
-| The same, starting too low | 3.5 ms | 7.3 ms |
-| The same for a year, 8,760 steps | 110 ms | 210 ms |
-| Parking a car inside a box, 500 steps | 1.3 s | 1.9 s |
-| The same, starting outside it, 200 steps | 3.9 s | 5.8 s |
-| Solving 40 states and 10 inputs, 100 steps | 380 ms | 700 ms |
-
-With an outlet that goes by the root of its level, the reservoir's year takes about twice as long,
-even from a guess that drains it. With a surge that empties it too, it takes about ten times.
-
-## Rounding to a machine's settings
-A pump that's set in notches can't take just any input, and if you round each one by hand, the
-errors add up. `rounded` takes a notch for each input. With the tank and the plan above:
-
-```stet
-notched = plan.rounded(tank, [0.75])
-Console.print("{notched.path.inputs}")  // [[0.75], [1.5], [2.25]], from 1, 1 and 2.5
-Console.print("{notched.path.breach}")  // 0.25, as the level dips below 0 at time 1
-```
-
-- At each step, it takes the plan's corrected input for the state that the rounded inputs have
-  reached, and rounds each part to the nearest multiple of its notch. Halfway goes away from 0, and
-  rounding never gives −0. An input whose notch is 0 is corrected, but isn't rounded.
-- You get a plan with the same first state, start time, number of steps and gains. Its outcome is
-  `rounded`, even if it has a breach, and `costs` holds just its own cost. `input_at`, `shifted` and
-  `replanned` work on it as on any plan, and don't round.
-- **Limits on the states need a margin for rounding.** There's no new search, so the plan may cost
-  more or have a larger breach, which its report shows. The gains only make up for an error after
-  it's made, and not at all while they're 0, so half a notch may not be margin enough. A reservoir
-  that's planned to stay above 1 sinks to 0.98 in a week, with a notch of 0.025. Solve with tighter
-  limits, round with a system that has the real ones, and look at the report.
-- Input limits still come first. If the nearest multiple is outside them, you get the nearest one
-  that's within, so a pump from 0 to 1 with a notch of 0.6 never runs above 0.6. A limit that's a
-  multiple but for float error, as 0.3 is of 0.1, counts as one.
-- A notch that's negative, infinite or NaN is refused as `bad_notch(input)`, naming the first. If
-  there's none, the first input whose limits hold no multiple of its notch is refused as
-  `no_setting(input)`. Both go for a plan of no steps too. A path that stops being finite is
-  refused, as it is by `simulate`.
-
-Rounding is one pass over the steps. It took 17 ms for 500,000 steps of the reservoir.
-
-## Where corrections can fail
-The gains are worked out for a small drift from the plan. If any of these apply, replan as you go.
-- An input that the plan presses against its limit isn't corrected. If that leaves none to correct
-  an unstable system, a drift grows until one is free again.
-- A large drift or a coarse notch can ask for more than an input's limits allow, or take the system
-  where it behaves differently. An unstable one may then run away.
 - The gains serve your costs, and the limits that the plan presses against. A part of the state that
   neither depends on may be left to drift, even past a limit that the plan stays clear of.
-- A cost that's very steep gives very large gains, and so does an input that costs nothing.
 
-## Getting a good plan
-- The search is local. If there are several minima, the guess decides which one you get.
-- An unstable system may run away under your guess, as it does under zeros. If a state gets a
-  million times its scale from where it began, the search starts afresh from the first state, so
-  the guess then has little say. A linear system with a convex cost gets its minimum, except that:
-  - The guess still has to stay finite, and so does its cost. With a growth of 1.2 a step and a
-    squared cost, zeros do for about 1,900 steps. For more, give a guess that holds the system.
-  - If the guess or the best plan lingers for 100 steps or so at the very edge of what the inputs
-    can hold, the search may end `stalled` or `out_of_revisions`, and the plan may be dear.
-  - A tiny state needs a `state_scale`, or its runaway may go unnoticed.
-- `outcome` is `converged`, `out_of_revisions`, or `stalled` if no trial was cheaper although the
-  derivatives don't show a minimum, as at a kink or where they overflow. A plan with a breach says
-  `outside_limits` in place of `converged` or `stalled`. The plan is valid in every case. Smooth
-  costs converge best.
-- `converged` goes by slopes, so it can also mean a point with no slope that isn't a minimum, such
-  as a hanging pendulum or a fan that's off. The shake, below, is there to get away from one.
-- Gains leave out how `step` curves, and any direction in which a cost curves downward, as level ×
-  flow does. Replanning makes up for that.
-- `time` moves on with each shift, so a forecast has to reach that much further. For a fixed
-  deadline, solve for the steps that are left, as the demo does.
-- A typical change in a state is taken to be its size, or 1 if that's more, and derivatives start
-  from 1e-4 of that. If that's far out, give your system a `state_scale`, or a poor plan may be
-  called `converged`. Nanometers need one, as do map coordinates, and a total that starts at 0 and
-  runs into billions. An input's scale is worked out from what it does to the states.
+### The corrections don't hold the system
+The gains are worked out for a small drift from the plan. If any of these apply, replan as you go.
+- An input that the plan presses against its limit has gains of 0. If that leaves none to correct an
+  unstable system, a drift grows until one is free again.
+- A large drift or a coarse notch can ask for more than an input's limits allow, or take the system
+  where it behaves differently. An unstable one may then run away.
+- A cost that's very steep gives very large gains, and so does an input that costs nothing.
+- The gains leave out how `step` curves, and any direction in which a cost curves downward, as
+  level × flow does.
+
+If a replan jumps to a very different plan, the shake may have found another minimum. Turn it off
+if you don't want that.
+
+### A rounded plan isn't what you expected
+- **Limits on the states need a margin for rounding.** There's no new search, so the plan may cost
+  more or have a larger breach. The gains only make up for an error after it's made, and not at all
+  while they're 0, so half a notch may not be margin enough. A reservoir that's planned to stay
+  above 1 sinks to 0.98 in a week, with a notch of 0.025. Solve with tighter limits, round with a
+  system that has the real ones, and look at the report.
+- Halfway goes by the float `input / notch`, so 0.15 with a notch of 0.1 gives 0.1 and not 0.2. A
+  multiple is the float `count × notch`, so 0.25 gives 3 × 0.1, which is just above 0.3.
+- A pump from 0 to 1 with a notch of 0.6 never runs above 0.6, since 1 isn't a multiple. A limit
+  that's a multiple but for float error, as 0.3 is of 0.1, does count as one.
+
+### A call is slow
 - A revision's time grows with the number of steps, and with the cube of the states and inputs. It
   took about 1 µs a step for 2 states and 1 input, and 0.2 ms for 40 and 10.
+- A revision typically takes 5 to 15 times as long with state limits, but a linear system with a
+  convex quadratic cost usually needs just one. A system without them pays nothing for this.
+- The shake's search has its own `max_revisions`, so a call may make nearly twice that many, and
+  each search may have a repair before it. The shake adds the most where the first search had little
+  to do. Turn it off if you have a fixed time for each step.
+- A breach that can't be avoided is slower to plan for if it takes the system to a kink in `step`,
+  as at an outlet that goes by the root of the level. Such an outlet about doubles the time for the
+  reservoir's year below, even from a guess that drains it. With a surge that empties it, the year
+  takes about ten times as long. It can take minutes if the breach comes late in the year and runs
+  through a kink that's steep on both sides.
 
-## The shake
-When a search ends `converged`, `stalled` or `outside_limits`, `solve` and `replanned` move each
-input a little and search once more. If that cuts the breach by more than `tolerance` of it, you get
-the second plan whatever it costs, and `plan.costs` starts again there. If it adds nothing to the
-breach and saves more than `tolerance` of the cost, you also get the second plan, which counts as
-one more revision. Otherwise you get the first, just as it was.
+These were measured on one machine, where rounding 500,000 steps of the reservoir took 17 ms.
 
-It has limits, so a plan that says `converged` can still be poor. If so, give another guess.
-- It's one small shake, of up to 1% of each input's scale. With a loose `tolerance`, such as 0.1,
-  the second search may stop before it gets anywhere.
-- It needs a revision to spare. A search that used all of its `max_revisions` isn't shaken, even if
-  it says `converged`.
-- The search is still local, so it may not find the best minimum.
-
-The second search has its own `max_revisions`, so a call may make nearly twice that many, and each
-search may have a repair before it. It adds the most where the first search had little to do. These
-were measured on one machine, with no state limits:
-
-| Call | Shake off | Shake on |
-|-|-:|-:|
-| Solving the cart above | 0.14 ms | 0.19 ms |
-| Its 60 replans | 1.8 ms | 3.7 ms |
-| Replanning a pendulum that's already upright, 100 steps | 0.06 ms | 0.33 ms |
-| Replanning one that has fallen, which only the shake raises | 0.05 ms | 10 ms |
-| Parking a car, 500 steps | 360 ms | 490 ms |
-| Solving 40 states and 10 inputs, 100 steps | 180 ms | 220 ms |
-| Solving 2 states and 1 input, 50,000 steps | 1.5 s | 1.6 s |
-
-Pass `Options { shake: false }` if you have a fixed time for each step, or don't want a replan to
-jump to another minimum.
+| Call | State limits | Shake off | Shake on |
+|-|-|-:|-:|
+| Solving the cart above | None | 0.14 ms | 0.19 ms |
+| | A speed of 0.5 | 0.34 ms | 0.78 ms |
+| Its 60 replans | None | 1.8 ms | 3.7 ms |
+| | A speed of 0.5 | 18 ms | 38 ms |
+| Replanning an upright pendulum, 100 steps | None | 0.06 ms | 0.33 ms |
+| Replanning a fallen one, which only the shake raises | None | 0.05 ms | 10 ms |
+| A reservoir, 168 steps | Two levels | 1.8 ms | 3.5 ms |
+| The same, starting too low | Two levels | 3.5 ms | 7.3 ms |
+| The same for a year, 8,760 steps | Two levels | 110 ms | 210 ms |
+| Parking a car, 500 steps | None | 360 ms | 490 ms |
+| | A box | 1.3 s | 1.9 s |
+| The same, starting outside it, 200 steps | A box | 3.9 s | 5.8 s |
+| 40 states and 10 inputs, 100 steps | None | 180 ms | 220 ms |
+| | Some | 380 ms | 700 ms |
+| 2 states and 1 input, 50,000 steps | None | 1.5 s | 1.6 s |
 
 ## What's proved
 The proofs are for a system about which nothing is known, at several sizes, and for the systems in
@@ -251,7 +297,7 @@ demo/ and test/. Other sizes run the same code, but aren't proved one by one. Th
 calls that return or are refused. It isn't proved that a call never panics, in your functions or in
 the solver, or how long it takes.
 
-**Of every call that succeeds:**
+### What a call returns
 - A plan has exactly one more state than it has inputs, and a gain for each input.
 - It begins at the state that you gave, and replaying its inputs gives its states and its cost,
   bit for bit. That includes a plan that was shifted, replanned or rounded.
@@ -262,7 +308,7 @@ the solver, or how long it takes.
   with the distance, in order, and nothing else. The breach is their sum, and is 0 only if there are
   none. Each low end was below its high end at those times.
 - A plan with a breach never says `converged` or `stalled`, and only such a plan says
-  `outside_limits`. Any other outcome may come with a breach, so look at the report.
+  `outside_limits`.
 - Each accepted revision has a lower simulated cost, and no more of a breach than the repaired
   guess. `plan.costs` lists no more than `max_revisions` of them.
 - `solve` returns your guess, moved within the input limits, or something better, and with no
@@ -282,7 +328,7 @@ the solver, or how long it takes.
 - A plan's inputs, states, gains and costs are finite. This is checked on every call, which drops or
   refuses whatever isn't.
 
-**Of when a call succeeds:**
+### Which calls succeed
 - `simulate` and `shifted` succeed whenever their inputs lead to finite states and costs, and each
   low end is below its high end.
 - `rounded` refuses a bad notch, and names the first. Next it refuses the first input for which it
@@ -297,37 +343,34 @@ the solver, or how long it takes.
   corrections or without them.
 - Neither is refused with the shake on if it succeeds with the shake off.
 
-**Of your functions:** `step` and `cost` are never given an input outside its limits, even while
-derivatives are estimated, or in a call that fails. The proof covers the two functions through which
-the solver calls them. A script checks the source to see that nothing goes around those, and that
-the solver makes no limits of its own.
+### What your functions are given
+`step` and `cost` are never given an input outside its limits, even while derivatives are estimated,
+or in a call that fails. The proof covers the two functions through which the solver calls them. A
+script checks the source to see that nothing goes around those, and that the solver makes no limits
+of its own.
 
 ## What's only tested
-- That a plan is a minimum, and that its gains and its outcome are the right ones. Tests compare
-  them with hand calculations and with slow descent, for free and held inputs, and for systems that
-  change with time. They also solve a pendulum, a car, a reservoir and many awkward cases, and
-  generated unstable systems from a guess that runs away.
-- That corrected or rounded inputs keep a system near its plan. Tests follow generated stable
-  linear systems and poles along their limits, and round a few examples.
-- That limits which a plan never comes near don't make its corrections worse. Tests compare
-  generated systems whose inputs overlap, with such limits and without.
-- That a breach is repaired, that what's left is the least, that the plan is the cheapest for it,
-  and that its gains steer back to a limit. Generated stores are compared with their best plans,
-  found by trying every whole input, and generated linear problems are solved from two guesses.
-- That a reservoir with an outlet is planned in seconds. A script times it for a year, and for 1,000
+- A plan is a minimum, and its gains and its outcome are the right ones. Tests compare them with
+  hand calculations and with slow descent, for free and held inputs, and for systems that change
+  with time. They also solve a pendulum, a car, a reservoir and many awkward cases, and generated
+  unstable systems from a guess that runs away.
+- Corrected or rounded inputs keep a system near its plan. Tests follow generated stable linear
+  systems and poles along their limits, and round a few examples.
+- Limits that a plan never comes near don't make its corrections worse, even if two inputs do the
+  same job. Tests compare generated systems with such limits and without.
+- A breach is repaired, what's left is the least, the plan is the cheapest for it, and its gains
+  steer back to a limit. Generated stores are compared with their best plans, found by trying every
+  whole input, and generated linear problems are solved from two guesses.
+- A reservoir with an outlet is planned in seconds. A script times it for a year, and for 1,000
   steps with several outlets and guesses.
-- That a shake is tried when it should be, that it frees a stuck input, and that a plan which it
-  finds is kept, with its own gains and outcome.
-- That every rounded input is a multiple of its notch, and that `no_setting` is only given when
-  there's none within its limits. Also which setting an input gets if the nearest multiple is
-  outside its limits, or is 1e15 notches or more from 0, and that rounding never moves an input by
-  more than a notch. Tests compare it with trying every multiple.
-- That the answer doesn't depend on an input's units, or the gains on a large fixed cost.
-- That a stable system with gentle costs is never refused as `no_gains`, whatever its limits. So
-  it's only tested that state limits which can't be kept give a plan, and not a refusal.
-- Which error a refusal of `simulate`, `shifted`, `input_at` or a rounded path gives, and the time
-  or part in any error.
-- That derivatives are taken at the right time, and that your functions only get finite states. They
-  may get any finite state, and should return NaN for one that makes no sense, rather than panic.
-
-Indexes are checked at run time, so asking for a step that the plan doesn't have panics.
+- A shake is tried when it should be, it frees a stuck input, and a plan that it finds is kept, with
+  its own gains and outcome.
+- Every rounded input is a multiple of its notch, and is never more than a notch from the corrected
+  one. `no_setting` is only given when the limits hold no multiple. Tests compare the setting with
+  trying every multiple, and cover one that's beyond a limit, or 1e15 notches or more from 0.
+- The answer doesn't depend on an input's units, and the gains don't depend on a large fixed cost.
+- A stable system with gentle costs is never refused as `no_gains`, whatever its limits. So it's
+  only tested that state limits which can't be kept give a plan, and not a refusal.
+- `simulate`, `shifted`, `input_at` and a rounded path are refused with the right error, and each
+  error has the right time or part.
+- Derivatives are taken at the right time, and your functions only get finite states.

@@ -66,6 +66,8 @@ pub fn repair<S: System<n, m>, n, m>(
 
   first_breach = guess.breach
   var path = guess, gains: List<Matrix<m, n>>? = none, revisions = 0
+
+  // A path that has run away is started afresh, and that counts as the first revision.
   if max_revisions > 0
       and path.breach > 0.0
       and revise_afresh(system, path) is some(afresh)

@@ -160,7 +160,8 @@ fn worthwhile_trade<n, m>(
 
 // A breach can be at the bottom of a curve, as a car's is that heads straight for its lane. It has
 // no slope there, and yet any change adds to it. So if a proposal fails or falls short on a path
-// that has a breach, this also tries leaving the breach alone.
+// that has a breach, this also tries leaving the breach alone, unless the damping is already so
+// heavy that there's no level above it.
 fn try_around_breach<S: System<n, m>, n, m>(
   system: S,
   path: Trajectory<n, m>,

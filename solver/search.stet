@@ -62,6 +62,8 @@ fn descend<S: System<n, m>, n, m>(
   claim if fails :no_gains { old first_gains is none }
 
   var descent = Descent.new(system, first, first_gains)
+
+  // A path that has run away is started afresh, and that counts as the first revision.
   if max_revisions > 0
       and revise_afresh(system, descent.path) is some(afresh)
       and afresh.path.cost < descent.path.cost
